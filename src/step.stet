@@ -1,0 +1,109 @@
+// The simple operations. A formula and a sheet are both lists of steps, so they share this meaning.
+import ./number { Number, Rounding }
+
+// `earlier` is a position in the same list: a node of the formula, or a line of the sheet.
+pub type Operand = fixed(Number) | earlier(Size)
+
+pub type Operation =
+  | input(Size)
+  | repeat
+  | add
+  | subtract
+  | subtract_or_zero
+  | multiply(Rounding?)
+  | divide(Rounding)
+  | round(Rounding)
+  | smallest
+  | largest
+
+pub data Step { operation: Operation, operands: List<Operand> } where operation.takes(operands.size)
+
+pub fn Operation.takes(self, operand_count: Int) -> Bool {
+  match self {
+    :input(_) => operand_count == 0
+    :repeat | :round(_) => operand_count == 1
+    :subtract | :subtract_or_zero | :multiply(_) | :divide(_) => operand_count == 2
+    :add | :smallest | :largest => operand_count >= 2
+  }
+}
+
+// What an operation gives, in arithmetic that has no limits. `inputs` are the taxpayer's figures.
+pub spec fn outcome(operation: Operation, values: [Int], inputs: [Number]) -> Int {
+  a = values.get(0) else 0
+  b = values.get(1) else 0
+  match operation {
+    :input(index) => if index < inputs.size { inputs[index] } else { 0 }
+    :repeat => a
+    :add => values.sum()
+    :subtract => a - b
+    :subtract_or_zero => max(a - b, 0)
+    :multiply(none) => a * b / number.one
+    :multiply(some(rounding)) => rounded_to(a * b, number.one, rounding)
+    :divide(rounding) => rounded_to(a * number.one, b, rounding)
+    :round(rounding) => rounded_to(a, 1, rounding)
+    :smallest => least(values)
+    :largest => greatest(values)
+  }
+}
+
+spec fn least(values: [Int]) -> Int {
+  claim every value in values { result <= value }
+  claim values.size == 0 or any value in values { result == value }
+
+  if values.size <= 1 { values.sum() } else { min(values[0], least(values[1..])) }
+}
+
+spec fn greatest(values: [Int]) -> Int {
+  claim every value in values { result >= value }
+  claim values.size == 0 or any value in values { result == value }
+
+  if values.size <= 1 { values.sum() } else { max(values[0], greatest(values[1..])) }
+}
+
+spec fn rounded_to(dividend: Int, divisor: Int, rounding: Rounding) -> Int {
+  unit = number.unit(rounding.places)
+  number.rounded(dividend, divisor * unit, rounding.way) * unit
+}
+
+// The reasons why a step may have no answer.
+pub type Stop = zero_divisor | too_large
+
+pub fn carry_out(operation: Operation, values: [Number], inputs: [Number]) -> Number {
+  require operation.takes(values.size)
+  claim if succeeds { result == outcome(operation, values, inputs) }
+  claim (fails :zero_divisor) == (operation is :divide(_) and values[1] == 0)
+
+  exact: i128 = match operation {
+    :input(index) => inputs[index]
+    :repeat => values[0]
+    :add => values.sum()
+    :subtract => values[0] - values[1]
+    :subtract_or_zero => max(values[0] - values[1], 0)
+    :multiply(rounding) => multiply(values[0], values[1], rounding)
+    :divide(_) if values[1] == 0 => fail Stop.zero_divisor
+    :divide(rounding) => round_to(values[0] * number.one, values[1], rounding)
+    :round(rounding) => round_to(values[0], 1, rounding)
+    :smallest => values.min() else panic("there are at least two values")
+    :largest => values.max() else panic("there are at least two values")
+  }
+
+  Number.of(exact) else fail Stop.too_large
+}
+
+fn multiply(a: Number, b: Number, rounding: Rounding?) -> i128 {
+  // A product is exact unless the formula rounds it.
+  claim if succeeds and rounding is none { result * number.one == a * b }
+
+  product = a.checked_mul(b) else fail Stop.too_large
+  if rounding is some(stated) { return round_to(product, number.one, stated) }
+  if product % number.one != 0 { panic("a product with too many decimals has to be rounded") }
+  product / number.one
+}
+
+fn round_to(dividend: i128, divisor: i128, rounding: Rounding) -> i128 {
+  require divisor != 0
+  claim result == rounded_to(dividend, divisor, rounding)
+
+  unit = number.unit(rounding.places)
+  number.divide(dividend, divisor * unit, rounding.way) * unit
+}
