@@ -1,0 +1,238 @@
+// Reads a formula's file into a tree. Each `at` is a byte offset in the file, for messages.
+import scan { Scanner }
+import unicode
+import ./number { Number, Places }
+
+pub data Mistake { at: Size, message: Text }
+
+pub type Language = spanish | english
+pub data Source { title: Text, language: Language, statements: List<Statement> }
+pub data Statement { at: Size, name: Text, label: Text?, content: Content }
+pub type Content = input(Entry) | definition(Expression) | result(Expression)
+
+// What the taxpayer may write on an input's line.
+pub data Entry { places: Places, low: Number = 0, high: Number? = none }
+
+pub data Expression { at: Size, form: Form }
+
+pub type Form =
+  | number(Number)
+  | name(Text)
+  | sum(added: List<Expression>, subtracted: List<Expression>)
+  | product(factors: List<Expression>, divisors: List<Expression>)
+  | call(name: Text, arguments: List<Expression>)
+
+const keywords: List<Text> = ["title", "language", "input", "let", "result", "from", "to"]
+
+pub fn parse(text: Str) -> Source {
+  var input = scan.new(text, scan.Comments { line: "#" })
+  expect_word(edit input, "title")
+  title = parse_label(edit input)
+  language = if eat_word(edit input, "language") { parse_language(edit input) } else { :spanish }
+
+  var statements = List<Statement>()
+  while input.skip_to_token() is not none { statements.push(parse_statement(edit input)) }
+  Source { title, language, statements }
+}
+
+fn parse_language(edit input: Scanner) -> Language {
+  at = next_offset(edit input)
+  Language.from_name(next_word(edit input))
+    else fail Mistake { at, message: "expected spanish or english" }
+}
+
+fn parse_statement(edit input: Scanner) -> Statement {
+  start = next_offset(edit input)
+  keyword = next_word(edit input)
+  if keyword is not ("input" | "let" | "result") {
+    fail Mistake { at: start, message: "expected input, let or result" }
+  }
+
+  at = next_offset(edit input)
+  name = parse_name(edit input, "a name")
+  has_label = keyword != "let" or input.skip_to_token() == '"'
+  label: Text? = if has_label { parse_label(edit input) } else { none }
+  content: Content = match keyword {
+    "input" => :input(parse_entry(edit input))
+    "let" => :definition(parse_value(edit input))
+    else => :result(parse_value(edit input))
+  }
+
+  Statement { at, name, label, content }
+}
+
+fn parse_entry(edit input: Scanner) -> Entry {
+  expect_symbol(edit input, ":")
+  at = next_offset(edit input)
+  places: Places = match next_word(edit input) {
+    "money" => 2
+    "whole" => 0
+    "decimals" => as_places(parse_number(edit input))
+      else fail Mistake { at, message: "an input can have from 0 to 8 decimals" }
+    else => fail Mistake { at, message: "expected money, whole or decimals" }
+  }
+
+  var entry = Entry { places }
+  if eat_word(edit input, "from") { entry.low = parse_number(edit input) }
+  if eat_word(edit input, "to") { entry.high = parse_number(edit input) }
+  if entry.high is some(high) and high < entry.low {
+    fail Mistake { at, message: "this range ends before it starts" }
+  }
+
+  if max(number.places_of(entry.low), number.places_of(entry.high else 0)) > places {
+    fail Mistake { at, message: "this range has more decimals than the input does" }
+  }
+
+  entry
+}
+
+// Reads a number as a count of decimal places.
+pub fn as_places(count: Number) -> Places? {
+  if count % number.one != 0 { return none }
+  Places.of(Int(count / number.one))
+}
+
+fn parse_value(edit input: Scanner) -> Expression {
+  expect_symbol(edit input, "=")
+  parse_expression(edit input) catch TooDeep(_) {
+    fail mistake(edit input, "this nests too deeply")
+  }
+}
+
+fn parse_expression(edit input: Scanner) -> Expression {
+  max_depth 200
+
+  parse_sum(edit input)
+}
+
+fn parse_sum(edit input: Scanner) -> Expression {
+  at = next_offset(edit input)
+  var added: List<Expression> = [parse_product(edit input)], subtracted = List<Expression>()
+  loop {
+    if input.eat_token("+") {
+      added.push(parse_product(edit input))
+    } else if input.eat_token("-") {
+      subtracted.push(parse_product(edit input))
+    } else {
+      break
+    }
+  }
+
+  if added.size + subtracted.size == 1 { return added.remove(0) }
+  Expression { at, form: :sum(added, subtracted) }
+}
+
+fn parse_product(edit input: Scanner) -> Expression {
+  at = next_offset(edit input)
+  var factors: List<Expression> = [parse_atom(edit input)], divisors = List<Expression>()
+  loop {
+    if input.eat_token("*") {
+      factors.push(parse_atom(edit input))
+    } else if input.eat_token("/") {
+      divisors.push(parse_atom(edit input))
+    } else {
+      break
+    }
+  }
+
+  if factors.size + divisors.size == 1 { return factors.remove(0) }
+  Expression { at, form: :product(factors, divisors) }
+}
+
+fn parse_atom(edit input: Scanner) -> Expression {
+  at = next_offset(edit input)
+  if input.eat("(") {
+    inner = parse_expression(edit input)
+    expect_symbol(edit input, ")")
+    return inner
+  }
+
+  if input.peek_byte() is some(first) and first.is_digit() {
+    return Expression { at, form: :number(parse_number(edit input)) }
+  }
+
+  name = parse_name(edit input, "a number or a name")
+  if not input.eat_token("(") { return Expression { at, form: :name(name) } }
+
+  var arguments: List<Expression> = [parse_expression(edit input)]
+  while input.eat_token(",") { arguments.push(parse_expression(edit input)) }
+  expect_symbol(edit input, ")")
+  Expression { at, form: :call(name, arguments) }
+}
+
+const digits_and_point = ascii_set("0123456789.")
+
+// A comma with a digit right after it belongs to the number, as in 1,000.
+fn parse_number(edit input: Scanner) -> Number {
+  at = next_offset(edit input)
+  input.skip_while(digits_and_point)
+  while input.rest.get(1) is some(next) and next.is_digit() and input.eat(",") {
+    input.skip_while(digits_and_point)
+  }
+
+  _ = input.eat("%")
+  written = input.text_since(at)
+  number.read(written) catch e {
+    hint = if written.has(',') { " (between two numbers, put a space after the comma)" } else { "" }
+    fail Mistake { at, message: "{e.message}{hint}" }
+  }
+}
+
+fn parse_label(edit input: Scanner) -> Text {
+  at = next_offset(edit input)
+  if not input.eat("\"") {
+    fail Mistake { at, message: "expected some words in double quotes" }
+  }
+
+  label = unicode.trim(input.eat_chars_while(c => c != '"' and not c.is_unsafe_to_print()))
+  if label.is_empty() {
+    fail Mistake { at, message: "expected some words between the quotes" }
+  }
+
+  if not input.eat("\"") {
+    fail Mistake { at: input.offset(), message: "expected a closing quote" }
+  }
+
+  label
+}
+
+fn parse_name(edit input: Scanner, expected: Str) -> Text {
+  at = next_offset(edit input)
+  name = next_word(edit input)
+  if name.is_empty() or name[0].is_digit() { fail Mistake { at, message: "expected {expected}" } }
+  if keywords.any(keyword => keyword == name) {
+    fail Mistake { at, message: "expected {expected}, but `{name}` is a keyword" }
+  }
+
+  name
+}
+
+fn next_word(edit input: Scanner) -> Text {
+  _ = input.skip_to_token()
+  input.eat_chars_while(c => unicode.is_letter(c) or c is '0'..='9' | '_')
+}
+
+fn eat_word(edit input: Scanner, word: Str) -> Bool {
+  var ahead = copy input
+  if next_word(edit ahead) != word { return false }
+  input = ahead
+  true
+}
+
+fn expect_word(edit input: Scanner, word: Str) {
+  if not eat_word(edit input, word) { fail mistake(edit input, "expected `{word}`") }
+}
+
+fn expect_symbol(edit input: Scanner, symbol: Str) {
+  if not input.eat_token(symbol) { fail mistake(edit input, "expected `{symbol}`") }
+}
+
+// Skips spaces and comments, and returns where the next token starts.
+fn next_offset(edit input: Scanner) -> Size {
+  _ = input.skip_to_token()
+  input.offset()
+}
+
+fn mistake(edit input: Scanner, message: Str) -> Mistake {
+  Mistake { at: next_offset(edit input), message }
+}

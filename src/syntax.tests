@@ -1,0 +1,63 @@
+// Writes a tree with its grouping made plain.
+fn shape(expression: Expression) -> Text {
+  match expression.form {
+    :number(value) => number.text(value)
+    :name(name) => name
+    :sum(added, subtracted) => "sum({shapes(added)}; {shapes(subtracted)})"
+    :product(factors, divisors) => "product({shapes(factors)}; {shapes(divisors)})"
+    :call(name, arguments) => "{name}({shapes(arguments)})"
+  }
+}
+
+fn shapes(expressions: [Expression]) -> Text {
+  expressions.map(each_one => shape(each_one)).join(" ")
+}
+
+fn parsed(expression: Str) -> Text {
+  :definition(tree) =
+    parse(`title "T" let x = ` + expression).statements[0].content else panic("that's a definition")
+  shape(tree)
+}
+
+// The message, and the text that it points to.
+fn complaint(statements: Str) -> Text {
+  text = `title "T" ` + statements
+  _ = parse(text) catch e { return "{e.message} @{text[e.at..].first_bytes(8)}" }
+  "no mistake"
+}
+
+test "operators group as in arithmetic" {
+  expect parsed("a - b * 2 + c") == "sum(a c; product(b 2; ))"
+  expect parsed("a / b * (c - año)") == "product(a sum(c; año); b)"
+  expect parsed("min(a, 1,000.50, 16%)  # a comment") == "min(a 1,000.5 0.16)"
+}
+
+test "a file has a title, a language and statements" {
+  source = parse("""
+    title "Días"
+    language english
+    input days "Days worked": whole from 1 to 31
+    result letters "Twice" = days * 2
+    """)
+  expect source.title == "Días" and source.language == :english
+  expect source.statements.map(statement => statement.name) == ["days", "letters"]
+  expect source.statements[0].content
+    == :input(Entry { places: 0, low: number.read("1"), high: number.read("31") })
+  expect parse(`title "T"`).language == :spanish
+}
+
+test "a mistake says what was expected, and where" {
+  expect complaint("language french") == "expected spanish or english @french"
+  expect complaint("let x = 1 2") == "expected input, let or result @2"
+  expect complaint("let x = (1 + 2") == "expected `)` @"
+  expect complaint("let x = 1 + let y")
+    == "expected a number or a name, but `let` is a keyword @let y"
+  expect complaint("result x = 1") == "expected some words in double quotes @= 1"
+  expect complaint("let x \"A\n\" = 1") == "expected a closing quote @\n\" = 1"
+  expect complaint(`let x " " = 1`) == `expected some words between the quotes @" " = 1`
+  expect complaint(`input x "X": decimals 9`) == "an input can have from 0 to 8 decimals @decimals"
+  expect complaint(`input x "X": whole from 2 to 1`) == "this range ends before it starts @whole fr"
+  expect complaint(`input x "X": whole to 1.5`).starts_with("this range has more decimals")
+  expect complaint("let x = min(1,5)").contains("put a space after the comma")
+  expect complaint("let x = " + "(".repeat(5_000)).starts_with("this nests too deeply")
+}
