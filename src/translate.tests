@@ -1,0 +1,62 @@
+const opening = `title "T" input a "A": money input b "B": money `
+
+// The steps that follow the inputs a and b, which are #0 and #1.
+fn steps(statements: Str) -> List<Text> {
+  translate(syntax.parse(opening + statements)).nodes[2..].map(node => {
+    operands = node.step.operands.map(operand => match operand {
+      :fixed(value) => number.text(value)
+      :earlier(at) => "#{at}"
+    })
+
+    name = "{node.step.operation}".trim_prefix(":").cut('(').0
+    "{name} {operands.join(" ")} ({node.places})"
+  })
+}
+
+fn steps_of(expression: Str) -> List<Text> { steps(`result r "R" = ` + expression) }
+
+fn complaint(statements: Str) -> Text {
+  _ = steps(statements) catch e { return e.message }
+  "no mistake"
+}
+
+test "the same work is done once, in whichever order it's written" {
+  expect steps_of("min(a + b, 10) + (b + a)")
+    == ["add #0 #1 (2)", "smallest #2 10 (2)", "add #2 #3 (2)"]
+}
+
+test "a sum has one subtraction, and fixed numbers are worked out" {
+  expect steps_of("a - b - 2 * 50") == ["add #1 100 (2)", "subtract #0 #2 (2)"]
+  expect steps_of("max(0, a - b)").last() == "subtract_or_zero #0 #1 (2)"
+}
+
+test "division comes last, and only the last step rounds" {
+  expect steps_of("round((a / 30.4) * b, cents)") == ["multiply #0 #1 (4)", "divide #2 30.4 (2)"]
+  expect steps_of("round(2 * a * 8% * b, 3)") == ["multiply #0 0.16 (4)", "multiply #1 #2 (3)"]
+  expect steps_of("round(a + b, cents)") == ["add #0 #1 (2)"]
+}
+
+test "a second label for a value gets a line of its own" {
+  expect steps(`let s "S" = a + b result r "R" = s`) == ["add #0 #1 (2)", "repeat #2 (2)"]
+}
+
+test "rounding is never guessed" {
+  expect complaint(`result r "R" = a * 16% + b`).contains("fractions of a cent")
+  expect complaint(`result r "R" = round(a / 3 + b, cents)`).contains("rounded at once")
+  expect complaint(`result r "R" = round(a / (b / 3), cents)`).contains("rounded at once")
+  expect complaint(`result r "R" = round(a * 0.1234567 + b, 2)`).contains("more than 8 decimals")
+  expect complaint(`result r "R" = round(a + b)`).contains("takes an amount, and then")
+  expect complaint(`result r "R" = round(a + b, 0.01)`).contains("expected cents, pesos")
+}
+
+test "other mistakes" {
+  expect complaint("") == "the formula has no result"
+  expect complaint(`result r "R" = a`) == "`b` is never used"
+  expect complaint(`result r "R" = r + 1`) == "`r` isn't defined above"
+  expect complaint(`let a = 1`) == "the name `a` is already taken"
+  expect complaint(`let max = 1`) == "the name `max` is already taken"
+  expect complaint(`let x = sqrt(a)`) == "there's no function called `sqrt`"
+  expect complaint(`let x = min(100,200)`) == "`min` takes two amounts or more"
+  expect complaint(`let x = round(a / (2 - 2), 2)`) == "this divides by zero"
+  expect complaint(`let x = 999,999,999 * 999,999,999`) == "this comes to more than 15 digits"
+}
