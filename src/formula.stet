@@ -1,6 +1,6 @@
 // A formula as a graph of simple steps, in which no step appears twice.
 import ./number { Places }
-import ./step { Step }
+import ./step { Operand, Step }
 import ./syntax { Entry, Language }
 
 pub data Input { name: Text, entry: Entry }
@@ -15,4 +15,16 @@ pub data Formula {
   inputs: List<Input>,
   nodes: List<Node>,
   results: List<Size>,
+}
+
+// Whether dividing by this needs a warning. It's true if in doubt.
+pub fn Formula.can_be_zero(self, operand: Operand) -> Bool {
+  match operand {
+    :fixed(value) => value == 0
+    :earlier(node) => match @nodes[node].step {
+      Step { operation: :input(index), .. } => @inputs[index].entry.low == 0
+      Step { operation: :repeat, operands: [:fixed(value)] } => value == 0
+      else => true
+    }
+  }
 }

@@ -1,0 +1,171 @@
+// What each line says to the taxpayer, in Spanish or in English.
+import ./number { Number, Rounding }
+import ./sheet { Sheet }
+import ./step { Operand }
+import ./syntax { Entry, Language }
+
+pub type Voice { language: Language }
+
+pub fn Voice.new(language: Language) -> Voice { Voice { language } }
+
+pub fn Voice.say(self, spanish: Str, english: Str) -> Text {
+  match @language {
+    :spanish => spanish
+    :english => english
+  }
+}
+
+// The advice at the top of the sheet.
+pub fn Voice.advice(self, sheet: Sheet) -> List<Text> {
+  var advice: List<Text> = [
+    @say(
+      "Llene las líneas en orden. Redondee solo donde se indique.",
+      "Fill in the lines in order. Round only where a line says to.",
+    ),
+  ]
+
+  if sheet.lines.any(line => line.step.operation is :subtract) {
+    advice.push(
+      @say(
+        "Si anota un signo menos (-), úselo también en la calculadora (tecla +/-). Un número "
+          + "negativo es menor que cero. Para redondearlo, redondee sus cifras y conserve el signo.",
+        "If you write a minus sign (-), use it on the calculator too (the +/- key). A negative "
+          + "number is less than zero. To round one, round its digits and keep its sign.",
+      )
+    )
+  }
+
+  advice
+}
+
+pub fn Voice.instruction(self, sheet: Sheet, at: Size) -> Text {
+  line = sheet.lines[at]
+  operands = line.step.operands
+  names = operands.map(operand => @operand(operand))
+  match line.step.operation {
+    :input(index) => @entry(sheet.formula.inputs[index].entry)
+    :repeat => "{@enter(operands[0])}."
+    :add => @say("Sume {@list(operands)}.", "Add {@list(operands)}.")
+    :subtract => @subtract(names[0], names[1]) + @say(
+      " Si da menos de cero, anótelo con signo menos (-).",
+      " If the answer is below zero, write it with a minus sign (-).",
+    )
+    :subtract_or_zero => @subtract(names[0], names[1])
+      + @say(" Si da menos de cero, anote 0.", " If the answer is below zero, enter 0.")
+    :multiply(rounding) => @say(
+      "Multiplique {names[0]} por {names[1]}. ",
+      "Multiply {names[0]} by {names[1]}. ",
+    )
+      + if rounding is some(stated) {
+        @rounding(stated)
+      } else {
+        @say("No redondee.", "Don't round.")
+      }
+    :divide(rounding) => @say(
+      "Divida {names[0]} entre {names[1]}. ",
+      "Divide {names[0]} by {names[1]}. ",
+    )
+      + @rounding(rounding)
+      + if can_be_zero(sheet, operands[1]) { @stop_if_zero(names[1]) } else { "" }
+    :round(rounding) => @say("Tome {names[0]}. ", "Take {names[0]}. ") + @rounding(rounding)
+    :smallest => @pick(operands, "menor", "smaller", "smallest")
+    :largest => @pick(operands, "mayor", "larger", "largest")
+  }
+}
+
+fn Voice.entry(self, entry: Entry) -> Text {
+  what = match entry.places {
+    0 => @say("Anote un número entero", "Enter a whole number")
+    2 => @say("Anote la cantidad", "Enter the amount")
+    else =>
+      @say("Anote el número con hasta ", "Enter the number with up to ") + @decimals(entry.places)
+  }
+
+  low = amount(entry.low)
+  if entry.high is some(high) {
+    what + @say(", de {low} a {amount(high)}.", ", from {low} to {amount(high)}.")
+  } else if entry.low > 0 {
+    what + @say(", de {low} en adelante.", ", {low} or more.")
+  } else {
+    "{what}."
+  }
+}
+
+fn Voice.enter(self, operand: Operand) -> Text {
+  name = @operand(operand)
+  match operand {
+    :fixed(_) => @say("Anote {name}", "Enter {name}")
+    :earlier(_) => @say("Copie {name}", "Copy {name}")
+  }
+}
+
+fn Voice.subtract(self, from: Str, taken: Str) -> Text {
+  @say("A {from} réstele {taken}.", "Subtract {taken} from {from}.")
+}
+
+fn Voice.pick(self, operands: [Operand], spanish: Str, of_two: Str, of_more: Str) -> Text {
+  english = if operands.size == 2 { of_two } else { of_more }
+  choices = @list(operands)
+  @say("Anote la cantidad {spanish} entre {choices}.", "Enter the {english} of {choices}.")
+}
+
+fn Voice.rounding(self, rounding: Rounding) -> Text {
+  whole = rounding.places == 0
+  size = if whole { @say("un número entero", "a whole number") } else { @decimals(rounding.places) }
+  match rounding.way {
+    :half_up => @say(
+      "Redondee a {size} (justo a la mitad, hacia arriba).",
+      "Round to {size} (exactly half goes up).",
+    )
+    :half_down => @say(
+      "Redondee a {size} (justo a la mitad, hacia abajo).",
+      "Round to {size} (exactly half goes down).",
+    )
+    :up => @say("Redondee siempre hacia arriba a {size}.", "Always round up to {size}.")
+    :down if whole => @say("Descarte los decimales.", "Drop the decimals.")
+    :down => @say("Conserve {size} y descarte los demás.", "Keep {size} and drop the rest.")
+  }
+}
+
+fn Voice.decimals(self, count: Int) -> Text {
+  @say(count.with_noun("decimal", "decimales"), count.with_noun("decimal", "decimals"))
+}
+
+fn Voice.stop_if_zero(self, name: Str) -> Text {
+  @say(" Si {name} es cero, deténgase y pida ayuda.", " If {name} is zero, stop and ask for help.")
+}
+
+fn can_be_zero(sheet: Sheet, divisor: Operand) -> Bool {
+  :earlier(line) = divisor else return false
+  sheet.formula.can_be_zero(:earlier(sheet.lines[line].node))
+}
+
+fn Voice.operand(self, operand: Operand) -> Text {
+  match operand {
+    :fixed(value) => amount(value)
+    :earlier(line) => @say("la línea {line + 1}", "line {line + 1}")
+  }
+}
+
+// A fixed number is called a number here, or "line 4 and 6" would read as two lines.
+fn Voice.list(self, operands: [Operand]) -> Text {
+  lines = operands.filter_map(operand => if operand is :earlier(line) { line + 1 } else { none })
+  if lines.size == operands.size {
+    return @say("las líneas ", "lines ") + @join(lines.sorted().map(line => "{line}"))
+  }
+
+  @join(operands.map(operand => match operand {
+    :fixed(_) => @say("el número ", "the number ") + @operand(operand)
+    :earlier(_) => @operand(operand)
+  }))
+}
+
+fn Voice.join(self, items: [Text]) -> Text {
+  last = items.size - 1
+  items[..last].join(", ") + @say(" y ", " and ") + items[last]
+}
+
+// A fraction has two decimals at least, so that it looks like money: 0.10 and not 0.1.
+pub fn amount(value: Number) -> Text {
+  number.text(value, if number.places_of(value) == 0 { 0 } else { 2 })
+}

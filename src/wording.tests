@@ -1,0 +1,46 @@
+import ./lower { lower }
+import ./translate { translate }
+
+fn sheet_of(expression: Str) -> Sheet {
+  opening = `title "T" input a "A": money input b "B": whole from 1 to 31 result r "R" = `
+  lower(translate(syntax.parse(opening + expression)))
+}
+
+fn last_line(language: Language, expression: Str) -> Text {
+  sheet = sheet_of(expression)
+  Voice(language).instruction(sheet, sheet.lines.size - 1)
+}
+
+test "a list tells lines from fixed numbers" {
+  expect last_line(:english, "min(b, a)") == "Enter the smaller of lines 1 and 2."
+  expect last_line(:english, "max(6, a, b)")
+    == "Enter the largest of line 1, line 2 and the number 6."
+  expect last_line(:spanish, "a + b + a") == "Sume las líneas 1, 1 y 2."
+}
+
+test "a subtraction says what to do below zero" {
+  expect last_line(:english, "a - b")
+    == "Subtract line 2 from line 1. If the answer is below zero, write it with a minus sign (-)."
+  expect last_line(:spanish, "max(a - b, 0)")
+    == "A la línea 1 réstele la línea 2. Si da menos de cero, anote 0."
+  expect Voice(:english).advice(sheet_of("a - b"))[1].contains("+/- key")
+  expect Voice(:english).advice(sheet_of("a + b")).size == 1
+}
+
+test "rounding is spelled out" {
+  expect last_line(:english, "a * b") == "Multiply line 1 by line 2. Don't round."
+  expect last_line(:english, "round_down(a + b, pesos)") == "Take line 3. Drop the decimals."
+  expect last_line(:spanish, "round_up(a * b * 10%, 1)")
+    == "Multiplique la línea 2 por la línea 3. Redondee siempre hacia arriba a 1 decimal."
+}
+
+test "a division warns of zero unless the divisor can't be" {
+  expect last_line(:english, "round(a / b, cents)")
+    == "Divide line 1 by line 2. Round to 2 decimals (exactly half goes up)."
+  expect last_line(:english, "round(b / a, 4)")
+    .ends_with("If line 1 is zero, stop and ask for help.")
+}
+
+test "an input gives its range" {
+  expect Voice(:spanish).instruction(sheet_of("a + b"), 1) == "Anote un número entero, de 1 a 31."
+}
