@@ -1,0 +1,51 @@
+// Reads one taxpayer's figures, which are given as NAME=VALUE.
+import unicode
+import ./formula { Input }
+import ./number { Number }
+import ./syntax { Entry }
+
+pub data Refusal { message: Text }
+
+// Returns a value for each input, in order.
+pub fn read(inputs: [Input], figures: [Text]) -> List<Number> {
+  var written = Map<Text, Text>()
+  for figure in figures {
+    (typed_name, some(value)) = figure.cut('=')
+      else fail Refusal { message: "expected NAME=VALUE, but got `{figure}`" }
+    name = unicode.nfc(typed_name)
+    if not inputs.any(input => input.name == name) {
+      fail Refusal { message: "the formula has no input called `{name}`" }
+    }
+
+    if written.put(name, value) is not none { fail Refusal { message: "`{name}` is given twice" } }
+  }
+
+  missing = inputs.filter(input => not written.has(input.name)).map(input => input.name)
+  if not missing.is_empty() {
+    fail Refusal { message: "no value for {missing.join(", ")}" }
+  }
+
+  inputs.map(input => read_value(input.entry, written[input.name]) catch e {
+    fail Refusal { message: "{input.name}: {e.message}" }
+  })
+}
+
+fn read_value(entry: Entry, written: Str) -> Number {
+  claim if succeeds { result >= entry.low and result <= (entry.high else result) }
+
+  if written.starts_with("-") { fail Refusal { message: "an input can't be negative" } }
+  value = number.read(written) catch e { fail Refusal { message: e.message } }
+  if number.places_of(value) > entry.places {
+    fail Refusal { message: "expected at most {entry.places.with_noun("decimal", "decimals")}" }
+  }
+
+  if value < entry.low {
+    fail Refusal { message: "expected {number.text(entry.low)} or more" }
+  }
+
+  if entry.high is some(high) and value > high {
+    fail Refusal { message: "expected {number.text(high)} or less" }
+  }
+
+  value
+}

@@ -1,0 +1,69 @@
+// Sets a sheet out as plain text, 78 columns wide, either blank or filled in.
+import unicode
+import unicode/wrapping
+import ./number { Number }
+import ./sheet { Sheet }
+import ./wording { Voice }
+
+const page_width = 78
+const box_width = 16
+
+pub fn blank(sheet: Sheet) -> Text { page(sheet, none) }
+
+pub fn completed(sheet: Sheet, written: [Number]) -> Text { page(sheet, written) }
+
+fn page(sheet: Sheet, written: [Number]?) -> Text {
+  voice = Voice(sheet.formula.language)
+  var rows = wrap(sheet.formula.title, page_width)
+  rows.push("=".repeat(page_width))
+  for paragraph in voice.advice(sheet) { rows.append(wrap(paragraph, page_width)) }
+
+  for at in 0..sheet.lines.size {
+    rows.push("")
+    rows.append(line_rows(sheet, voice, at, written.map(amounts => amounts[at])))
+  }
+
+  rows.join("\n") + "\n"
+}
+
+// A line has its number on the left, and again beside its box, which is level with its last words.
+fn line_rows(sheet: Sheet, voice: Voice, at: Size, value: Number?) -> List<Text> {
+  tag = "{at + 1}.".pad_start("{sheet.lines.size}.".size)
+  width = page_width - 2 * tag.size - box_width - 6
+
+  node = sheet.lines[at].node
+  var words = List<Text>()
+  if sheet.formula.nodes[node].label is some(label) {
+    is_result = sheet.formula.results.has(node)
+    words.append(
+      wrap(if is_result { voice.say("RESULTADO: ", "RESULT: ") + label } else { label }, width)
+    )
+  }
+
+  words.append(wrap(voice.instruction(sheet, at), width))
+  edit last = words[words.size - 1]
+  last = "{lead_to(last, width)}  {tag} [{box(value, sheet.formula.nodes[node].places)}]"
+
+  var rows = List<Text>()
+  for index, row in words {
+    rows.push("{if index == 0 { tag } else { " ".repeat(tag.size) }} {row}")
+  }
+
+  rows
+}
+
+// Cents are always shown on a line that can have them. Further decimals only if they aren't zero.
+fn box(value: Number?, places: number.Places) -> Text {
+  amount = value else return "_".repeat(box_width)
+  "{number.text(amount, if places == 0 { 0 } else { 2 })} ".pad_start(box_width)
+}
+
+// Pads the text with dots, which lead the eye across to the box.
+fn lead_to(text: Str, width: Int) -> Text {
+  gap = max(width - unicode.display_width(text), 0)
+  "{text}{" ".repeat(gap % 2)}{" .".repeat(gap / 2)}"
+}
+
+fn wrap(text: Str, width: Int) -> List<Text> {
+  wrapping.at_spaces(text, F64(width), word => F64(unicode.display_width(word)))
+}
