@@ -2,7 +2,8 @@
 import unicode
 import ./formula { Input }
 import ./number { Number }
-import ./syntax { Entry }
+import ./step
+import ./syntax { Entry, Range }
 
 pub data Refusal { message: Text }
 
@@ -31,19 +32,28 @@ pub fn read(inputs: [Input], figures: [Text]) -> List<Number> {
 }
 
 fn read_value(entry: Entry, written: Str) -> Number {
-  claim if succeeds { result >= entry.low and result <= (entry.high else result) }
+  if entry is :amount(range) { return read_amount(range, written) }
+  match unicode.name_key(written) {
+    "yes" | "sí" | "si" => step.yes
+    "no" => step.no
+    else => fail Refusal { message: "expected yes, sí or no" }
+  }
+}
+
+fn read_amount(range: Range, written: Str) -> Number {
+  claim if succeeds { result >= range.low and result <= (range.high else result) }
 
   if written.starts_with("-") { fail Refusal { message: "an input can't be negative" } }
   value = number.read(written) catch e { fail Refusal { message: e.message } }
-  if number.places_of(value) > entry.places {
-    fail Refusal { message: "expected at most {entry.places.with_noun("decimal", "decimals")}" }
+  if number.places_of(value) > range.places {
+    fail Refusal { message: "expected at most {range.places.with_noun("decimal", "decimals")}" }
   }
 
-  if value < entry.low {
-    fail Refusal { message: "expected {number.text(entry.low)} or more" }
+  if value < range.low {
+    fail Refusal { message: "expected {number.text(range.low)} or more" }
   }
 
-  if entry.high is some(high) and value > high {
+  if range.high is some(high) and value > high {
     fail Refusal { message: "expected {number.text(high)} or less" }
   }
 

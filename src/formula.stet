@@ -5,8 +5,10 @@ import ./syntax { Entry, Language }
 
 pub data Input { name: Text, entry: Entry }
 
-// `places` is the most decimals that the step's answer can have.
-pub data Node { step: Step, places: Places, label: Text? = none }
+// An amount comes with the most decimals that it can have.
+pub type Kind = amount(Places) | question
+
+pub data Node { step: Step, kind: Kind, label: Text? = none }
 
 // The first nodes are the inputs, in order. `results` are positions in `nodes`.
 pub data Formula {
@@ -22,7 +24,8 @@ pub fn Formula.can_be_zero(self, operand: Operand) -> Bool {
   match operand {
     :fixed(value) => value == 0
     :earlier(node) => match @nodes[node].step {
-      Step { operation: :input(index), .. } => @inputs[index].entry.low == 0
+      Step { operation: :input(index), .. } =>
+        @inputs[index].entry is :amount(range) and range.low == 0
       Step { operation: :repeat, operands: [:fixed(value)] } => value == 0
       else => true
     }

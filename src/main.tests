@@ -74,6 +74,15 @@ test "wrong figures are refused, and nothing is printed" with scenarios {
   })
 }
 
+test "a question is answered by marking Yes or No" with scenarios {
+  with_formula(`title "T" input q "¿Q?": yes_no result r "R" = if q then 8 else 16`, () => {
+    expect run_command("blank f").stdout.contains("1. [ ( ) Sí  ( ) No ]")
+    expect run_command("fill f q={each("yes", "Sí", "si")}").stdout.contains("(X) Sí  ( ) No")
+    expect run_command("fill f q=no").stdout.ends_with(" 16 ]\n")
+    expect run_command("fill f q=1") == refusal("q: expected yes, sí or no")
+  })
+}
+
 test "figures that have no result name the line" with scenarios {
   with_formula(`title "T" input a "A": money result r "R" = round(a * a / a, 2)`, () => {
     expect run_command("fill f a=0") == refusal("with these figures, line 3 divides by zero")

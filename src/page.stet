@@ -1,8 +1,10 @@
 // Sets a sheet out as plain text, 78 columns wide, either blank or filled in.
 import unicode
 import unicode/wrapping
+import ./formula { Kind }
 import ./number { Number }
 import ./sheet { Sheet }
+import ./step
 import ./wording { Voice }
 
 const page_width = 78
@@ -42,7 +44,7 @@ fn line_rows(sheet: Sheet, voice: Voice, at: Size, value: Number?) -> List<Text>
 
   words.append(wrap(voice.instruction(sheet, at), width))
   edit last = words[words.size - 1]
-  last = "{lead_to(last, width)}  {tag} [{box(value, sheet.formula.nodes[node].places)}]"
+  last = "{lead_to(last, width)}  {tag} [{box(voice, sheet.formula.nodes[node].kind, value)}]"
 
   var rows = List<Text>()
   for index, row in words {
@@ -53,9 +55,19 @@ fn line_rows(sheet: Sheet, voice: Voice, at: Size, value: Number?) -> List<Text>
 }
 
 // Cents are always shown on a line that can have them. Further decimals only if they aren't zero.
-fn box(value: Number?, places: number.Places) -> Text {
+fn box(voice: Voice, kind: Kind, value: Number?) -> Text {
+  :amount(places) = kind else return unicode.center(
+    "{mark(value == step.yes)} {voice.yes()}  {mark(value == step.no)} No",
+    box_width,
+  )
+
   amount = value else return "_".repeat(box_width)
   "{number.text(amount, if places == 0 { 0 } else { 2 })} ".pad_start(box_width)
+}
+
+table mark(is_marked: Bool) -> Str {
+  true  => "(X)"
+  false => "( )"
 }
 
 // Pads the text with dots, which lead the eye across to the box.

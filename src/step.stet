@@ -4,6 +4,20 @@ import ./number { Number, Rounding }
 // `earlier` is a position in the same list: a node of the formula, or a line of the sheet.
 pub type Operand = fixed(Number) | earlier(Size)
 
+// The answer to a question is kept as a number.
+pub const yes = number.one
+pub const no = 0
+
+// A symbol comes before any other that it starts with, since the parser tries them in order.
+pub table Comparison | symbol: Str {
+  at_most            | "<="
+  at_least           | ">="
+  unequal            | "!="
+  less               | "<"
+  more               | ">"
+  equal              | "="
+}
+
 pub type Operation =
   | input(Size)
   | repeat
@@ -15,15 +29,21 @@ pub type Operation =
   | round(Rounding)
   | smallest
   | largest
+  | compare(Comparison)
+  | all_yes
+  | any_yes
+  | opposite
+  | choose  // The operands are a question, the value for yes and the value for no.
 
 pub data Step { operation: Operation, operands: List<Operand> } where operation.takes(operands.size)
 
 pub fn Operation.takes(self, operand_count: Int) -> Bool {
   match self {
     :input(_) => operand_count == 0
-    :repeat | :round(_) => operand_count == 1
-    :subtract | :subtract_or_zero | :multiply(_) | :divide(_) => operand_count == 2
-    :add | :smallest | :largest => operand_count >= 2
+    :repeat | :round(_) | :opposite => operand_count == 1
+    :subtract | :subtract_or_zero | :multiply(_) | :divide(_) | :compare(_) => operand_count == 2
+    :choose => operand_count == 3
+    :add | :smallest | :largest | :all_yes | :any_yes => operand_count >= 2
   }
 }
 
@@ -43,7 +63,23 @@ pub spec fn outcome(operation: Operation, values: [Int], inputs: [Number]) -> In
     :round(rounding) => rounded_to(a, 1, rounding)
     :smallest => least(values)
     :largest => greatest(values)
+    :compare(comparison) => answer_to(match comparison {
+      :less => a < b
+      :at_most => a <= b
+      :equal => a == b
+      :unequal => a != b
+      :at_least => a >= b
+      :more => a > b
+    })
+    :all_yes => answer_to(every value in values { value != no })
+    :any_yes => answer_to(any value in values { value != no })
+    :opposite => answer_to(a == no)
+    :choose => if a != no { b } else { values.get(2) else 0 }
   }
+}
+
+spec fn answer_to(is_true: Bool) -> Int {
+  if is_true { yes } else { no }
 }
 
 spec fn least(values: [Int]) -> Int {
@@ -85,9 +121,20 @@ pub fn carry_out(operation: Operation, values: [Number], inputs: [Number]) -> Nu
     :round(rounding) => round_to(values[0], 1, rounding)
     :smallest => values.min() else panic("there are at least two values")
     :largest => values.max() else panic("there are at least two values")
+    :compare(comparison) => if compare(values[0], comparison, values[1]) { yes } else { no }
+    :all_yes => if values.has(no) { no } else { yes }
+    :any_yes => if values.all(value => value == no) { no } else { yes }
+    :opposite => if values[0] == no { yes } else { no }
+    :choose => if values[0] == no { values[2] } else { values[1] }
   }
 
   Number.of(exact) else fail Stop.too_large
+}
+
+fn compare(a: Number, comparison: Comparison, b: Number) -> Bool {
+  if a < b { return comparison is :less | :at_most | :unequal }
+  if a > b { return comparison is :more | :at_least | :unequal }
+  comparison is :equal | :at_most | :at_least
 }
 
 fn multiply(a: Number, b: Number, rounding: Rounding?) -> i128 {

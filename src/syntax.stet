@@ -2,6 +2,7 @@
 import scan { Scanner }
 import unicode
 import ./number { Number, Places }
+import ./step { Comparison }
 
 pub data Mistake { at: Size, message: Text }
 
@@ -11,7 +12,8 @@ pub data Statement { at: Size, name: Text, label: Text?, content: Content }
 pub type Content = input(Entry) | definition(Expression) | result(Expression)
 
 // What the taxpayer may write on an input's line.
-pub data Entry { places: Places, low: Number = 0, high: Number? = none }
+pub type Entry = amount(Range) | yes_or_no
+pub data Range { places: Places, low: Number = 0, high: Number? = none }
 
 pub data Expression { at: Size, form: Form }
 
@@ -21,8 +23,16 @@ pub type Form =
   | sum(added: List<Expression>, subtracted: List<Expression>)
   | product(factors: List<Expression>, divisors: List<Expression>)
   | call(name: Text, arguments: List<Expression>)
+  | compare(left: Expression, comparison: Comparison, right: Expression)
+  | all_of(List<Expression>)
+  | any_of(List<Expression>)
+  | opposite(Expression)
+  | choice(question: Expression, if_yes: Expression, if_no: Expression)
 
-const keywords: List<Text> = ["title", "language", "input", "let", "result", "from", "to"]
+const keywords: List<Text> = [
+  "title", "language", "input", "let", "result", "from", "to", "if", "then", "else", "and", "or",
+  "not",
+]
 
 pub fn parse(text: Str) -> Source {
   var input = scan.new(text, scan.Comments { line: "#" })
@@ -63,27 +73,31 @@ fn parse_statement(edit input: Scanner) -> Statement {
 
 fn parse_entry(edit input: Scanner) -> Entry {
   expect_symbol(edit input, ":")
+  if eat_word(edit input, "yes_no") { :yes_or_no } else { :amount(parse_range(edit input)) }
+}
+
+fn parse_range(edit input: Scanner) -> Range {
   at = next_offset(edit input)
   places: Places = match next_word(edit input) {
     "money" => 2
     "whole" => 0
     "decimals" => as_places(parse_number(edit input))
       else fail Mistake { at, message: "an input can have from 0 to 8 decimals" }
-    else => fail Mistake { at, message: "expected money, whole or decimals" }
+    else => fail Mistake { at, message: "expected money, whole, decimals or yes_no" }
   }
 
-  var entry = Entry { places }
-  if eat_word(edit input, "from") { entry.low = parse_number(edit input) }
-  if eat_word(edit input, "to") { entry.high = parse_number(edit input) }
-  if entry.high is some(high) and high < entry.low {
+  var range = Range { places }
+  if eat_word(edit input, "from") { range.low = parse_number(edit input) }
+  if eat_word(edit input, "to") { range.high = parse_number(edit input) }
+  if range.high is some(high) and high < range.low {
     fail Mistake { at, message: "this range ends before it starts" }
   }
 
-  if max(number.places_of(entry.low), number.places_of(entry.high else 0)) > places {
+  if max(number.places_of(range.low), number.places_of(range.high else 0)) > places {
     fail Mistake { at, message: "this range has more decimals than the input does" }
   }
 
-  entry
+  range
 }
 
 // Reads a number as a count of decimal places.
@@ -102,7 +116,45 @@ fn parse_value(edit input: Scanner) -> Expression {
 fn parse_expression(edit input: Scanner) -> Expression {
   max_depth 200
 
-  parse_sum(edit input)
+  at = next_offset(edit input)
+  if not eat_word(edit input, "if") { return parse_any_of(edit input) }
+  question = parse_expression(edit input)
+  expect_word(edit input, "then")
+  if_yes = parse_expression(edit input)
+  expect_word(edit input, "else")
+  Expression { at, form: :choice(question, if_yes, parse_expression(edit input)) }
+}
+
+fn parse_any_of(edit input: Scanner) -> Expression {
+  at = next_offset(edit input)
+  var parts: List<Expression> = [parse_all_of(edit input)]
+  while eat_word(edit input, "or") { parts.push(parse_all_of(edit input)) }
+  if parts.size == 1 { parts.remove(0) } else { Expression { at, form: :any_of(parts) } }
+}
+
+fn parse_all_of(edit input: Scanner) -> Expression {
+  at = next_offset(edit input)
+  var parts: List<Expression> = [parse_opposite(edit input)]
+  while eat_word(edit input, "and") { parts.push(parse_opposite(edit input)) }
+  if parts.size == 1 { parts.remove(0) } else { Expression { at, form: :all_of(parts) } }
+}
+
+fn parse_opposite(edit input: Scanner) -> Expression {
+  at = next_offset(edit input)
+  if not eat_word(edit input, "not") { return parse_comparison(edit input) }
+  Expression { at, form: :opposite(parse_comparison(edit input)) }
+}
+
+fn parse_comparison(edit input: Scanner) -> Expression {
+  at = next_offset(edit input)
+  left = parse_sum(edit input)
+  for comparison in Comparison.all {
+    if input.eat_token(comparison.symbol) {
+      return Expression { at, form: :compare(left, comparison, parse_sum(edit input)) }
+    }
+  }
+
+  left
 }
 
 fn parse_sum(edit input: Scanner) -> Expression {

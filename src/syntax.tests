@@ -6,6 +6,11 @@ fn shape(expression: Expression) -> Text {
     :sum(added, subtracted) => "sum({shapes(added)}; {shapes(subtracted)})"
     :product(factors, divisors) => "product({shapes(factors)}; {shapes(divisors)})"
     :call(name, arguments) => "{name}({shapes(arguments)})"
+    :compare(left, comparison, right) => "({shape(left)} {comparison.symbol} {shape(right)})"
+    :all_of(parts) => "all({shapes(parts)})"
+    :any_of(parts) => "any({shapes(parts)})"
+    :opposite(question) => "not({shape(question)})"
+    :choice(question, if_yes, if_no) => "if({shape(question)} {shape(if_yes)} {shape(if_no)})"
   }
 }
 
@@ -32,6 +37,12 @@ test "operators group as in arithmetic" {
   expect parsed("min(a, 1,000.50, 16%)  # a comment") == "min(a 1,000.5 0.16)"
 }
 
+test "conditions group as in speech" {
+  expect parsed("a or not b <= 1 and c") == "any(a all(not((b <= 1)) c))"
+  expect parsed("if a then 1 else if ifs then 2 else 3 + 4") == "if(a 1 if(ifs 2 sum(3 4; )))"
+  expect complaint("let x = if a then 1") == "expected `else` @"
+}
+
 test "a file has a title, a language and statements" {
   source = parse("""
     title "Días"
@@ -42,7 +53,7 @@ test "a file has a title, a language and statements" {
   expect source.title == "Días" and source.language == :english
   expect source.statements.map(statement => statement.name) == ["days", "letters"]
   expect source.statements[0].content
-    == :input(Entry { places: 0, low: number.read("1"), high: number.read("31") })
+    == :input(:amount(Range { places: 0, low: number.read("1"), high: number.read("31") }))
   expect parse(`title "T"`).language == :spanish
 }
 

@@ -1,6 +1,6 @@
 // Turns a file's tree into a formula. This is where names are looked up, repeated work is merged,
 // and a formula is refused if it leaves its rounding unstated.
-import ./formula { Formula, Input, Node }
+import ./formula { Formula, Input, Kind, Node }
 import ./number { Number, Places, Rounding, Way }
 import ./step { Operand, Operation, Step }
 import ./syntax { Expression, Mistake, Source, Statement }
@@ -21,7 +21,7 @@ pub fn translate(source: Source) -> Formula {
     :input(entry) = statement.content else continue
     translator.nodes.push(Node {
       step: Step { operation: :input(inputs.size), operands: [] },
-      places: entry.places,
+      kind: if entry is :amount(range) { :amount(range.places) } else { :question },
       label: statement.label,
     })
 
@@ -65,7 +65,7 @@ fn Translator.bind(edit self, statement: Statement, operand: Operand) {
 }
 
 fn Translator.define(edit self, statement: Statement, expression: Expression) {
-  operand = @amount(expression)
+  operand = @value(expression)
   @bind(
     statement,
     if statement.label is some(label) { :earlier(@label(operand, label)) } else { operand },
@@ -73,9 +73,9 @@ fn Translator.define(edit self, statement: Statement, expression: Expression) {
 }
 
 fn Translator.define_result(edit self, statement: Statement, expression: Expression) -> Size {
-  operand = @amount(expression)
+  operand = @value(expression)
   states_rounding = expression.form is :call(name, _) and rounding_way(name) is not none
-  if @places(operand) > 2 and not states_rounding {
+  if @kind(operand) is :amount(places) and places > 2 and not states_rounding {
     message = "this result can have fractions of a cent, so round it, as in round(…, cents)"
     fail Mistake { at: expression.at, message }
   }
@@ -95,14 +95,14 @@ fn Translator.label(edit self, operand: Operand, label: Str) -> Size {
 
   @nodes.push(Node {
     step: Step { operation: :repeat, operands: [operand] },
-    places: @places(operand),
+    kind: @kind(operand),
     label,
   })
 
   @nodes.size - 1
 }
 
-fn Translator.amount(edit self, expression: Expression) -> Operand {
+fn Translator.value(edit self, expression: Expression) -> Operand {
   at = expression.at
   match expression.form {
     :number(value) => :fixed(value)
@@ -110,7 +110,53 @@ fn Translator.amount(edit self, expression: Expression) -> Operand {
     :sum(added, subtracted) => @sum(at, added, subtracted)
     :product(_, _) => @product(expression, none)
     :call(name, arguments) => @call(at, name, arguments)
+    :compare(left, comparison, right) =>
+      @add_step(at, :compare(comparison), [@amount(left), @amount(right)])
+    :all_of(parts) => @combine(at, :all_yes, parts.map(part => @question(part)))
+    :any_of(parts) => @combine(at, :any_yes, parts.map(part => @question(part)))
+    :opposite(question) => @add_step(at, :opposite, [@question(question)])
+    :choice(question, if_yes, if_no) =>
+      @choose(at, @question(question), @amount(if_yes), @amount(if_no))
   }
+}
+
+fn Translator.amount(edit self, expression: Expression) -> Operand {
+  operand = @value(expression)
+  if @kind(operand) is :question {
+    fail Mistake { at: expression.at, message: "expected an amount, but this is a yes or a no" }
+  }
+
+  operand
+}
+
+fn Translator.question(edit self, expression: Expression) -> Operand {
+  operand = @value(expression)
+  if @kind(operand) is not :question {
+    fail Mistake { at: expression.at, message: "expected a yes or a no, but this is an amount" }
+  }
+
+  operand
+}
+
+fn Translator.choose(
+  edit self,
+  at: Size,
+  question: Operand,
+  if_yes: Operand,
+  if_no: Operand,
+) -> Operand {
+  if @unlabeled(question, :opposite) is some([inner]) {
+    return @add_step(at, :choose, [inner, if_no, if_yes])
+  }
+
+  @add_step(at, :choose, [question, if_yes, if_no])
+}
+
+// The operands of a step that may be merged into another. One with a label keeps its own line.
+fn Translator.unlabeled(self, operand: Operand, operation: Operation) -> List<Operand>? {
+  :earlier(at) = operand else return none
+  node = @nodes[at]
+  if node.step.operation == operation and node.label is none { node.step.operands } else { none }
 }
 
 fn Translator.amounts(edit self, expressions: [Expression]) -> List<Operand> {
@@ -223,18 +269,24 @@ fn stated_places(written: Expression) -> Places {
 }
 
 fn Translator.round(edit self, expression: Expression, rounding: Rounding) -> Operand {
-  if expression.form is :product(_, _) { return @product(expression, rounding) }
-  operand = @amount(expression)
+  at = expression.at
+  match expression.form {
+    :product(_, _) => @product(expression, rounding)
+    :choice(question, if_yes, if_no) =>
+      @choose(at, @question(question), @round(if_yes, rounding), @round(if_no, rounding))
+    else => @round_operand(at, @amount(expression), rounding)
+  }
+}
+
+fn Translator.round_operand(edit self, at: Size, operand: Operand, rounding: Rounding) -> Operand {
   if @places(operand) <= rounding.places { return operand }
-  @add_step(expression.at, :round(rounding), [operand])
+  @add_step(at, :round(rounding), [operand])
 }
 
 // max(a - b, 0) is one line: "Subtract. If the answer is below zero, enter 0."
 fn Translator.largest(edit self, at: Size, operands: [Operand]) -> Operand {
-  if in_order(operands) is [:earlier(node), :fixed(0)]
-      and @nodes[node].step.operation is :subtract
-      and @nodes[node].label is none {
-    return @add_step(at, :subtract_or_zero, @nodes[node].step.operands)
+  if in_order(operands) is [first, :fixed(0)] and @unlabeled(first, :subtract) is some(pair) {
+    return @add_step(at, :subtract_or_zero, pair)
   }
 
   @combine(at, :largest, operands)
@@ -255,15 +307,15 @@ fn in_order(operands: [Operand]) -> List<Operand> {
 // Returns the step's value: a fixed number if it can be worked out now, and otherwise its one node.
 fn Translator.add_step(edit self, at: Size, operation: Operation, operands: [Operand]) -> Operand {
   step = Step { operation, operands }
-  places = Places.of(@places_after(step)) else fail Mistake {
+  kind = @kind_after(step) else fail Mistake {
     at,
     message: "this can have more than 8 decimals, so round it or a part of it",
   }
 
-  if work_out(at, step) is some(value) { return :fixed(value) }
+  if kind is :amount(_) and work_out(at, step) is some(value) { return :fixed(value) }
   if @positions.get(step) is some(node) { return :earlier(node) }
   @positions[step] = @nodes.size
-  @nodes.push(Node { step, places })
+  @nodes.push(Node { step, kind })
   :earlier(@nodes.size - 1)
 }
 
@@ -285,20 +337,31 @@ fn work_out(at: Size, known: Step) -> Number? {
   if answer >= 0 { answer } else { none }
 }
 
-fn Translator.places(self, operand: Operand) -> Places {
+fn Translator.kind(self, operand: Operand) -> Kind {
   match operand {
-    :fixed(value) => number.places_of(value)
-    :earlier(node) => @nodes[node].places
+    :fixed(value) => :amount(number.places_of(value))
+    :earlier(node) => @nodes[node].kind
   }
 }
 
-fn Translator.places_after(self, step: Step) -> Int {
-  places = step.operands.map(operand => Int(@places(operand)))
+fn Translator.places(self, operand: Operand) -> Places {
+  :amount(places) = @kind(operand) else panic("only an amount gets here")
+  places
+}
+
+// Returns none if the answer can have more decimals than a line holds.
+fn Translator.kind_after(self, step: Step) -> Kind? {
+  operands = step.operands
   match step.operation {
-    :multiply(some(rounding)) | :divide(rounding) | :round(rounding) => rounding.places
-    :multiply(none) => places.sum()
-    :repeat | :add | :subtract | :subtract_or_zero | :smallest | :largest =>
-      places.max() else panic("these have operands")
-    :input(_) => panic("an input states its own decimals")
+    :multiply(some(rounding)) | :divide(rounding) | :round(rounding) => :amount(rounding.places)
+    :multiply(none) => :amount(try Places.of(@places(operands[0]) + @places(operands[1])))
+    :add | :subtract | :subtract_or_zero | :smallest | :largest => @widest(operands)
+    :choose => @widest(operands[1..])
+    :compare(_) | :all_yes | :any_yes | :opposite => :question
+    :input(_) | :repeat => panic("these are made with their kinds")
   }
+}
+
+fn Translator.widest(self, amounts: [Operand]) -> Kind {
+  :amount(amounts.map(amount => @places(amount)).max() else panic("there are some amounts"))
 }

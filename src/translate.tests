@@ -9,7 +9,8 @@ fn steps(statements: Str) -> List<Text> {
     })
 
     name = "{node.step.operation}".trim_prefix(":").cut('(').0
-    "{name} {operands.join(" ")} ({node.places})"
+    kind = if node.kind is :amount(places) { "{places}" } else { "?" }
+    "{name} {operands.join(" ")} ({kind})"
   })
 }
 
@@ -38,6 +39,16 @@ test "division comes last, and only the last step rounds" {
 
 test "a second label for a value gets a line of its own" {
   expect steps(`let s "S" = a + b result r "R" = s`) == ["add #0 #1 (2)", "repeat #2 (2)"]
+}
+
+test "rounding reaches into a condition's branches, and `not` swaps them" {
+  expect steps_of("round(if not b = 0 then a / b else 1.005, cents)")
+    == ["compare #1 0 (?)", "opposite #2 (?)", "divide #0 #1 (2)", "choose #2 1.01 #4 (2)"]
+}
+
+test "amounts and questions don't mix" {
+  expect complaint(`let x = (a > b) + 1`) == "expected an amount, but this is a yes or a no"
+  expect complaint(`let x = if a then 1 else 2`) == "expected a yes or a no, but this is an amount"
 }
 
 test "rounding is never guessed" {

@@ -1,8 +1,8 @@
 // What each line says to the taxpayer, in Spanish or in English.
 import ./number { Number, Rounding }
 import ./sheet { Sheet }
-import ./step { Operand }
-import ./syntax { Entry, Language }
+import ./step { Comparison, Operand }
+import ./syntax { Language, Range }
 
 pub type Voice { language: Language }
 
@@ -43,7 +43,11 @@ pub fn Voice.instruction(self, sheet: Sheet, at: Size) -> Text {
   operands = line.step.operands
   names = operands.map(operand => @operand(operand))
   match line.step.operation {
-    :input(index) => @entry(sheet.formula.inputs[index].entry)
+    :input(index) => match sheet.formula.inputs[index].entry {
+      :amount(range) => @entry(range)
+      :yes_or_no => @say("Marque Sí o No.", "Mark Yes or No.")
+    }
+    :repeat if sheet.formula.nodes[line.node].kind is :question => @answered(@yes(), names[0])
     :repeat => "{@enter(operands[0])}."
     :add => @say("Sume {@list(operands)}.", "Add {@list(operands)}.")
     :subtract => @subtract(names[0], names[1]) + @say(
@@ -70,21 +74,50 @@ pub fn Voice.instruction(self, sheet: Sheet, at: Size) -> Text {
     :round(rounding) => @say("Tome {names[0]}. ", "Take {names[0]}. ") + @rounding(rounding)
     :smallest => @pick(operands, "menor", "smaller", "smallest")
     :largest => @pick(operands, "mayor", "larger", "largest")
+    :compare(comparison) => @compare(names[0], comparison, names[1])
+    :all_yes => @answered(@yes(), @say("cada una de ", "each of ") + @list(operands))
+    :any_yes => @answered(@yes(), @say("al menos una de ", "at least one of ") + @list(operands))
+    :opposite => @answered("No", names[0])
+    :choose => @say(
+      "Si marcó Sí en {names[0]}, {@enter(operands[1]).lower_ascii()}. ",
+      "If you marked Yes on {names[0]}, {@enter(operands[1]).lower_ascii()}. ",
+    )
+      + @say("Si marcó No, ", "If you marked No, ")
+      + "{@enter(operands[2]).lower_ascii()}."
   }
 }
 
-fn Voice.entry(self, entry: Entry) -> Text {
-  what = match entry.places {
+pub fn Voice.yes(self) -> Text { @say("Sí", "Yes") }
+
+fn Voice.answered(self, answer: Str, lines: Str) -> Text {
+  @say("¿Marcó {answer} en {lines}?", "Did you mark {answer} on {lines}?")
+}
+
+fn Voice.compare(self, left: Str, comparison: Comparison, right: Str) -> Text {
+  relation = match comparison {
+    :less => @say("menor que", "less than")
+    :at_most => @say("menor o igual que", "less than or equal to")
+    :equal => @say("igual a", "equal to")
+    :unequal => @say("diferente de", "different from")
+    :at_least => @say("mayor o igual que", "more than or equal to")
+    :more => @say("mayor que", "more than")
+  }
+
+  @say("¿Es {left} {relation} {right}?", "Is {left} {relation} {right}?")
+}
+
+fn Voice.entry(self, range: Range) -> Text {
+  what = match range.places {
     0 => @say("Anote un número entero", "Enter a whole number")
     2 => @say("Anote la cantidad", "Enter the amount")
     else =>
-      @say("Anote el número con hasta ", "Enter the number with up to ") + @decimals(entry.places)
+      @say("Anote el número con hasta ", "Enter the number with up to ") + @decimals(range.places)
   }
 
-  low = amount(entry.low)
-  if entry.high is some(high) {
+  low = amount(range.low)
+  if range.high is some(high) {
     what + @say(", de {low} a {amount(high)}.", ", from {low} to {amount(high)}.")
-  } else if entry.low > 0 {
+  } else if range.low > 0 {
     what + @say(", de {low} en adelante.", ", {low} or more.")
   } else {
     "{what}."

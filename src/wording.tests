@@ -44,3 +44,10 @@ test "a division warns of zero unless the divisor can't be" {
 test "an input gives its range" {
   expect Voice(:spanish).instruction(sheet_of("a + b"), 1) == "Anote un número entero, de 1 a 31."
 }
+
+test "a condition is a question, and then a choice" {
+  expect last_line(:english, "a + b >= 1,000") == "Is line 3 more than or equal to 1,000?"
+  expect last_line(:spanish, "a > 1 or b < 2") == "¿Marcó Sí en al menos una de las líneas 3 y 4?"
+  expect last_line(:english, "if a > b then a else 0")
+    == "If you marked Yes on line 3, copy line 1. If you marked No, enter 0."
+}
