@@ -31,3 +31,14 @@ pub fn Formula.can_be_zero(self, operand: Operand) -> Bool {
     }
   }
 }
+
+// What the reader is known to have answered to the question at a node.
+pub data Fact { question: Size, is_yes: Bool }
+
+// If the node is a choice that the facts decide, returns the value that it takes.
+pub fn Formula.decided(self, node: Size, facts: [Fact]) -> Operand? {
+  Step { operation: :choose, operands: [:earlier(question), if_yes, if_no] } =
+    @nodes[node].step else return none
+  fact = try facts.first_where(known => known.question == question)
+  if fact.is_yes { if_yes } else { if_no }
+}

@@ -1,28 +1,186 @@
 // Lays a formula's steps out as the lines of a sheet.
-import ./formula { Formula }
-import ./sheet { Line, Sheet }
+//
+// A choice becomes a question and up to two runs of lines. Whichever way the reader goes, they put
+// its value on the choice's last line, so later lines never have to look inside a branch.
+import ./formula { Fact, Formula }
+import ./placement
+import ./sheet { Jump, Line, Sheet }
 import ./step { Operand, Step }
 
+// Branches that repeat a division can double in size at each level, so there has to be a limit.
+const max_lines = 10_000
+
+pub table TooBig | message: Str {
+  too_long       | "the sheet would have more than 10,000 lines"
+  too_deep       | "the conditions nest too deeply"
+}
+
+type Layout {
+  formula: read Formula,
+  late_questions: Set<Size>,
+  lines: List<Line> = [],
+  line_of: Map<Size, Size> = Map(),  // only the lines that the next line may use
+  facts: List<Fact> = [],            // the answers that lead to the next line
+}
+
+// A choice that's being written, and the lines whose jumps will carry a value to its last line.
+type Choice { node: Size, carriers: List<Size> = [] }
+
 pub fn lower(formula: Formula) -> Sheet {
-  var needed = Set.of(formula.results)
-  for node in reverse 0..formula.nodes.size {
-    if not needed.has(node) { continue }
-    for operand in formula.nodes[node].step.operands {
-      if operand is :earlier(source) { needed.add(source) }
+  var layout = Layout { formula, late_questions: placement.late_questions(formula) }
+  goals = List.filled_by(formula.inputs.size, input => Size(input)) + formula.results
+  layout.write_all(placement.nodes_to_write(formula, goals, layout.line_of)) catch TooDeep(_) {
+    fail TooBig.too_deep
+  }
+
+  Sheet { formula, lines: layout.lines, results: formula.results.map(node => layout.line_of[node]) }
+}
+
+fn Layout.write_all(edit self, nodes: [Size]) {
+  for node in nodes {
+    if not @late_questions.has(node) { @write(node) }
+  }
+}
+
+// Gives the node a line that later ones can use.
+fn Layout.write(edit self, node: Size) {
+  var choice = Choice { node }
+  @write_step(node, edit choice, is_last: true)
+
+  last = @lines.size - 1
+  @lines[last].label = @formula.nodes[node].label
+  for carrier in choice.carriers { @aim(carrier, last) }
+  @line_of[node] = last
+}
+
+// Writes the step of a node that gives the choice its value. All that it's sure to use is written.
+fn Layout.write_step(edit self, node: Size, edit choice: Choice, is_last: Bool) {
+  content = @formula.nodes[node].step
+  if content is Step { operation: :choose, operands: [:earlier(question), if_yes, if_no] } {
+    if not @line_of.has(question) { @write(question) }
+    if @formula.decided(node, @facts) is some(value) {
+      return @write_branch(value, edit choice, is_last)
+    }
+
+    if not (@is_ready(if_yes) and @is_ready(if_no)) {
+      return @fork(question, if_yes, if_no, edit choice, is_last)
     }
   }
 
-  var lines = List<Line>(), line_of = Map<Size, Size>()
-  for node, content in formula.nodes {
-    if not needed.has(node) { continue }
-    operands: List<Operand> = content.step.operands.map(operand => match operand {
-      :fixed(_) => operand
-      :earlier(source) => :earlier(line_of[source])
-    })
+  @push(content, if is_last { choice.node } else { node })
+  if not is_last { @carry_last_line(edit choice) }
+}
 
-    line_of[node] = lines.size
-    lines.push(Line { step: Step { operation: content.step.operation, operands }, node })
+fn Layout.fork(
+  edit self,
+  question: Size,
+  if_yes: Operand,
+  if_no: Operand,
+  edit choice: Choice,
+  is_last: Bool,
+) {
+  if @line_of[question] != @lines.size - 1 or @lines[@lines.size - 1].jump is not none {
+    @push(Step { operation: :repeat, operands: [:earlier(question)] }, question)
   }
 
-  Sheet { formula, lines }
+  asked = @lines.size - 1
+  yes = Fact { question, is_yes: true }
+  no = Fact { question, is_yes: false }
+
+  // A branch whose value is at hand needs no lines: the question itself says what to enter.
+  for (short, short_value, long, long_value) in [
+    (no, if_no, yes, if_yes),
+    (yes, if_yes, no, if_no),
+  ] {
+    @facts.push(short)
+    value = @settle(short_value)
+    _ = @facts.pop()
+    if not @is_ready(value) { continue }
+    @lines[asked].jump = Jump { when: short.is_yes, entry: @on_sheet(value), to: 0 }
+    choice.carriers.push(asked)
+    return @write_branch_if(long, long_value, edit choice, is_last)
+  }
+
+  @lines[asked].jump = Jump { when: false, entry: none, to: 0 }
+  @write_branch_if(yes, if_yes, edit choice, is_last: false)
+  @aim(asked, @lines.size)
+  @write_branch_if(no, if_no, edit choice, is_last)
+}
+
+fn Layout.write_branch_if(
+  edit self,
+  fact: Fact,
+  value: Operand,
+  edit choice: Choice,
+  is_last: Bool,
+) {
+  start = @lines.size
+  @facts.push(fact)
+  @write_branch(value, edit choice, is_last)
+  _ = @facts.pop()
+
+  // These lines may be skipped, so nothing after the branch can use them.
+  for line in @lines[start..] {
+    if @line_of.get(line.node) is some(at) and at >= start { _ = @line_of.swap_remove(line.node) }
+  }
+}
+
+fn Layout.write_branch(edit self, written: Operand, edit choice: Choice, is_last: Bool) {
+  max_depth 250
+
+  value = @settle(written)
+  if value is :earlier(node) and not @is_ready(value) {
+    nodes = placement.nodes_to_write(@formula, [node], @line_of)
+    @write_all(nodes[..nodes.size - 1])
+    if @formula.nodes[node].label is none { return @write_step(node, edit choice, is_last) }
+
+    // A value with a label gets a line of its own. Jumps may lead past a choice's last line, so
+    // that one can't be trusted to carry the value on.
+    @write(node)
+    if not is_last and @formula.nodes[node].step.operation is not :choose {
+      return @carry_last_line(edit choice)
+    }
+  }
+
+  @push(Step { operation: :repeat, operands: [value] }, choice.node)
+  if not is_last { @carry_last_line(edit choice) }
+}
+
+fn Layout.carry_last_line(edit self, edit choice: Choice) {
+  last = @lines.size - 1
+  @lines[last].jump = Jump { when: none, entry: :earlier(last), to: 0 }
+  choice.carriers.push(last)
+}
+
+// A jump is written before its target is known.
+fn Layout.aim(edit self, from: Size, to: Size) {
+  edit jump = @lines[from].jump else panic("only a line with a jump is aimed")
+  jump.to = to
+}
+
+fn Layout.push(edit self, step: Step, node: Size) {
+  if @lines.size == max_lines { fail TooBig.too_long }
+  operands = step.operands.map(operand => @on_sheet(operand))
+  @lines.push(Line { step: Step { operation: step.operation, operands }, node })
+}
+
+fn Layout.on_sheet(self, value: Operand) -> Operand {
+  if value is :earlier(node) { :earlier(@line_of[node]) } else { value }
+}
+
+fn Layout.is_ready(self, value: Operand) -> Bool {
+  if value is :earlier(node) { @line_of.has(node) } else { true }
+}
+
+// Looks through the choices that the facts decide, so that a branch never asks its question
+// again.
+fn Layout.settle(self, value: Operand) -> Operand {
+  var settled = value
+  while settled is :earlier(node)
+      and not @line_of.has(node)
+      and @formula.nodes[node].label is none {
+    settled = @formula.decided(node, @facts) else break
+  }
+
+  settled
 }

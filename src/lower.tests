@@ -9,7 +9,7 @@ fn sheet_of(statements: Str) -> Sheet {
 // What's written on each line for these values of a and b.
 fn filled(statements: Str, a: Str, b: Str) -> Text {
   written = sheet_of(statements).fill([number.read(a), number.read(b)])
-  written.map(value => number.text(value)).join(" ")
+  written.map(line => if line is some(value) { number.text(value) } else { "_" }).join(" ")
 }
 
 test "each step that a result needs gets one line" {
@@ -23,4 +23,50 @@ test "a zero divisor stops the reader at its line" {
     line: 2,
     reason: :zero_divisor,
   }
+}
+
+// In these, a question's line has 1 for yes and 0 for no.
+test "a branch that isn't taken is skipped, so a condition can protect a division" {
+  formula = `result r "R" = if b > 0 then round((a + 1) / b, 2) else 0`
+  expect filled(formula, "5", "4") == "5 4 1 6 1.5"
+  expect filled(formula, "5", "0") == "5 0 0 _ 0"
+}
+
+test "every branch of a chain ends on the same line" {
+  formula = `result r "R" = if a > 9 then a * 2 + 1 else if b > 9 then 7 else a + b`
+  expect filled(formula, "10", "0") == "10 0 1 20 21 _ 21"
+  expect filled(formula, "1", "10") == "1 10 0 _ _ 1 7"
+  expect filled(formula, "1", "2") == "1 2 0 _ _ 0 3"
+}
+
+test "a step that two conditions share goes ahead of both" {
+  formula = `result r "R" = (if a > 9 then (a + b) * 2 else 0) + (if b > 9 then (a + b) * 3 else 0)`
+  expect filled(formula, "1", "10") == "1 10 11 0 0 1 33 33"
+}
+
+test "but a division that they share stays behind each of them" {
+  formula = """
+    let share = round(a / b, 2)
+    result r "R" = (if b > 0 then share else 0) + (if b > 1 then share else 0)
+    """
+  expect filled(formula, "6", "0") == "6 0 0 0 0 0 0"
+  expect filled(formula, "6", "2") == "6 2 1 3 1 3 6"
+}
+
+test "a branch doesn't ask its own question again" {
+  formula = `result r "R" = if a > b then (if a > b then a * 2 else 5) else 0`
+  expect filled(formula, "3", "1") == "3 1 1 6"
+}
+
+test "a sheet that nobody could use is refused" {
+  var doubling = "let x0 = round(a / b, 2)", nested = "let x0 = a + b"
+  for n in 1..=300 {
+    doubling += " let x{n} = (if a > {n} then x{n - 1} else 0) + (if b > {n} then x{n - 1} else 0)"
+    nested += " let x{n} = if a > {n} then x{n - 1} else 0"
+    if n == 20 {
+      expect sheet_of(doubling + ` result r "R" = x20`) fails TooBig.too_long
+    }
+  }
+
+  expect sheet_of(nested + ` result r "R" = x300`) fails TooBig.too_deep
 }

@@ -30,10 +30,14 @@ fn compile(file: cli.File) -> Sheet {
 
   // Editors differ on the byte-order mark, and on whether ñ is one character or two.
   text = unicode.nfc(contents.trim_prefix("\u{feff}"))
-  lower(translate(syntax.parse(text))) catch mistake {
+  formula = translate(syntax.parse(text)) catch mistake {
     place = scan.position(text, mistake.at)
     message = "{file.text()}:{place.line}:{place.column}: {mistake.message}"
     fail Failure { exit_code: 1, message }
+  }
+
+  lower(formula) catch e {
+    fail Failure { exit_code: 1, message: "{file.text()}: {e.message}" }
   }
 }
 

@@ -12,9 +12,9 @@ const box_width = 16
 
 pub fn blank(sheet: Sheet) -> Text { page(sheet, none) }
 
-pub fn completed(sheet: Sheet, written: [Number]) -> Text { page(sheet, written) }
+pub fn completed(sheet: Sheet, written: [Number?]) -> Text { page(sheet, written) }
 
-fn page(sheet: Sheet, written: [Number]?) -> Text {
+fn page(sheet: Sheet, written: [Number?]?) -> Text {
   voice = Voice(sheet.formula.language)
   var rows = wrap(sheet.formula.title, page_width)
   rows.push("=".repeat(page_width))
@@ -22,7 +22,9 @@ fn page(sheet: Sheet, written: [Number]?) -> Text {
 
   for at in 0..sheet.lines.size {
     rows.push("")
-    rows.append(line_rows(sheet, voice, at, written.map(amounts => amounts[at])))
+    rows.append(
+      line_rows(sheet, voice, at, if written is some(values) { values[at] } else { none })
+    )
   }
 
   rows.join("\n") + "\n"
@@ -33,10 +35,10 @@ fn line_rows(sheet: Sheet, voice: Voice, at: Size, value: Number?) -> List<Text>
   tag = "{at + 1}.".pad_start("{sheet.lines.size}.".size)
   width = page_width - 2 * tag.size - box_width - 6
 
-  node = sheet.lines[at].node
+  line = sheet.lines[at]
   var words = List<Text>()
-  if sheet.formula.nodes[node].label is some(label) {
-    is_result = sheet.formula.results.has(node)
+  if line.label is some(label) {
+    is_result = sheet.results.has(at)
     words.append(
       wrap(if is_result { voice.say("RESULTADO: ", "RESULT: ") + label } else { label }, width)
     )
@@ -44,7 +46,15 @@ fn line_rows(sheet: Sheet, voice: Voice, at: Size, value: Number?) -> List<Text>
 
   words.append(wrap(voice.instruction(sheet, at), width))
   edit last = words[words.size - 1]
-  last = "{lead_to(last, width)}  {tag} [{box(voice, sheet.formula.nodes[node].kind, value)}]"
+  last = "{lead_to(last, width)}  {tag} [{box(voice, sheet.formula.nodes[line.node].kind, value)}]"
+
+  if line.jump is some(jump) {
+    for direction in voice.directions(sheet, at, jump) {
+      for index, row in wrap(direction, page_width - tag.size - 3) {
+        words.push("{if index == 0 { ">" } else { " " }} {row}")
+      }
+    }
+  }
 
   var rows = List<Text>()
   for index, row in words {

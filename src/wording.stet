@@ -1,6 +1,6 @@
 // What each line says to the taxpayer, in Spanish or in English.
 import ./number { Number, Rounding }
-import ./sheet { Sheet }
+import ./sheet { Jump, Sheet }
 import ./step { Comparison, Operand }
 import ./syntax { Language, Range }
 
@@ -23,6 +23,15 @@ pub fn Voice.advice(self, sheet: Sheet) -> List<Text> {
       "Fill in the lines in order. Round only where a line says to.",
     ),
   ]
+
+  if sheet.lines.any(line => line.jump is not none) {
+    advice.push(
+      @say(
+        "Las flechas (>) indican cómo seguir. Deje en blanco las líneas que salte.",
+        "The arrows (>) say how to go on. Leave the lines that you skip blank.",
+      )
+    )
+  }
 
   if sheet.lines.any(line => line.step.operation is :subtract) {
     advice.push(
@@ -86,6 +95,36 @@ pub fn Voice.instruction(self, sheet: Sheet, at: Size) -> Text {
       + "{@enter(operands[2]).lower_ascii()}."
   }
 }
+
+// Where to go after a line that has a jump. A question has a sentence for each answer.
+pub fn Voice.directions(self, sheet: Sheet, at: Size, jump: Jump) -> List<Text> {
+  target = jump.to + 1
+  leap = match jump.entry {
+    none => @go_to(target)
+    some(entry) => {
+      what = if entry == :earlier(at) {
+        @say("Copie esta cantidad", "Copy this amount")
+      } else {
+        @enter(entry)
+      }
+
+      onto = if entry is :fixed(_) { "on" } else { "onto" }
+      then = if target == sheet.lines.size {
+        @say("Ya terminó.", "You have finished.")
+      } else {
+        @go_to(target + 1)
+      }
+
+      @say("{what} en la línea {target}. {then}", "{what} {onto} line {target}. {then}")
+    }
+  }
+
+  is_yes = jump.when else return [leap]
+  stay = @go_to(at + 2)
+  ["{@yes()}: {if is_yes { leap } else { stay }}", "No: {if is_yes { stay } else { leap }}"]
+}
+
+fn Voice.go_to(self, line: Int) -> Text { @say("Pase a la línea {line}.", "Go to line {line}.") }
 
 pub fn Voice.yes(self) -> Text { @say("Sí", "Yes") }
 

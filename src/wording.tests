@@ -51,3 +51,21 @@ test "a condition is a question, and then a choice" {
   expect last_line(:english, "if a > b then a else 0")
     == "If you marked Yes on line 3, copy line 1. If you marked No, enter 0."
 }
+
+test "a jump says what to write, and where to go on" {
+  sheet = sheet_of("if a > 9 then a * 2 else if b > 9 then a else a + b")
+  var directions = List<Text>()
+  for at, line in sheet.lines {
+    if line.jump is some(jump) {
+      directions.append(Voice(:english).directions(sheet, at, jump))
+    }
+  }
+
+  expect directions == [
+    "Yes: Go to line 4.",
+    "No: Go to line 5.",
+    "Copy this amount onto line 6. You have finished.",
+    "Yes: Copy line 1 onto line 6. You have finished.",
+    "No: Go to line 6.",
+  ]
+}
