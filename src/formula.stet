@@ -1,6 +1,6 @@
 // A formula as a graph of simple steps, in which no step appears twice.
-import ./number { Places }
-import ./step { Operand, Step }
+import ./number { Number, Places }
+import ./step { Operand, Operation, Step }
 import ./syntax { Entry, Language }
 
 pub data Input { name: Text, entry: Entry }
@@ -17,6 +17,70 @@ pub data Formula {
   inputs: List<Input>,
   nodes: List<Node>,
   results: List<Size>,
+}
+  where every at, node in nodes {
+    every operand in node.step.operands {
+      if operand is :earlier(source) { source < at } else { true }
+    }
+  }
+
+// What the formula means: a node's exact value for one taxpayer's figures.
+pub spec fn Formula.value(self, node: Int, inputs: [Number]) -> Int {
+  opaque
+
+  @first_values(node + 1, inputs).get(node) else 0
+}
+
+// The values of this many nodes, each worked out from those before it.
+spec fn Formula.first_values(self, count: Int, inputs: [Number]) -> [Int] {
+  claim result.size == if 0 <= count <= @nodes.size { count } else { 0 }
+
+  if not 0 < count <= @nodes.size { return [] }
+  before = @first_values(count - 1, inputs)
+  content = @nodes[count - 1].step
+  values = content.operands.map(operand => match operand {
+    :fixed(value) => value
+    :earlier(source) => before.get(source) else 0
+  })
+
+  before + [step.outcome(content.operation, values, inputs)]
+}
+
+proof fn values_are_kept(formula: Formula, count: Int, inputs: [Number]) {
+  require 0 <= count <= formula.nodes.size
+  claim every node in 0..count {
+    formula.first_values(count, inputs)[node] == formula.value(node, inputs)
+  }
+
+  if count > 0 { values_are_kept(formula, count - 1, inputs) }
+}
+
+pub spec fn Formula.value_of(self, operand: Operand, inputs: [Number]) -> Int {
+  match operand {
+    :fixed(value) => value
+    :earlier(node) => @value(node, inputs)
+  }
+}
+
+// The value of any step on the formula's nodes.
+pub spec fn Formula.outcome(
+  self,
+  operation: Operation,
+  operands: [Operand],
+  inputs: [Number],
+) -> Int {
+  step.outcome(operation, operands.map(operand => @value_of(operand, inputs)), inputs)
+}
+
+pub proof fn value_is_outcome(formula: Formula, node: Size, inputs: [Number]) {
+  require node < formula.nodes.size
+  claim formula.value(node, inputs) == formula.outcome(
+    formula.nodes[node].step.operation,
+    formula.nodes[node].step.operands,
+    inputs,
+  )
+
+  values_are_kept(formula, node, inputs)
 }
 
 // Whether dividing by this needs a warning. It's true if in doubt.
@@ -35,10 +99,28 @@ pub fn Formula.can_be_zero(self, operand: Operand) -> Bool {
 // What the reader is known to have answered to the question at a node.
 pub data Fact { question: Size, is_yes: Bool }
 
+pub spec fn Formula.agrees(self, facts: [Fact], inputs: [Number]) -> Bool {
+  opaque
+
+  every fact in facts { fact.is_yes == (@value(fact.question, inputs) != step.no) }
+}
+
 // If the node is a choice that the facts decide, returns the value that it takes.
 pub fn Formula.decided(self, node: Size, facts: [Fact]) -> Operand? {
+  claim every inputs: List<Number> {
+    if result is some(taken) and @agrees(facts, inputs) {
+      @value_of(taken, inputs) == @value(node, inputs)
+    }
+  }
+
   Step { operation: :choose, operands: [:earlier(question), if_yes, if_no] } =
     @nodes[node].step else return none
+  prove every inputs: List<Number> {
+    @value(node, inputs) == @outcome(:choose, @nodes[node].step.operands, inputs)
+  } by {
+    value_is_outcome(self, node, inputs)
+  }
+
   fact = try facts.first_where(known => known.question == question)
   if fact.is_yes { if_yes } else { if_no }
 }

@@ -3,8 +3,9 @@
 // A choice becomes a question and up to two runs of lines. Whichever way the reader goes, they put
 // its value on the choice's last line, so later lines never have to look inside a branch.
 import ./formula { Fact, Formula }
+import ./line { Jump, Line }
 import ./placement
-import ./sheet { Jump, Line, Sheet }
+import ./sheet { Sheet }
 import ./step { Operand, Step }
 
 // Branches that repeat a division can double in size at each level, so there has to be a limit.
@@ -27,13 +28,16 @@ type Layout {
 type Choice { node: Size, carriers: List<Size> = [] }
 
 pub fn lower(formula: Formula) -> Sheet {
+  claim if succeeds { result.formula == formula }
+
   var layout = Layout { formula, late_questions: placement.late_questions(formula) }
   goals = List.filled_by(formula.inputs.size, input => Size(input)) + formula.results
   layout.write_all(placement.nodes_to_write(formula, goals, layout.line_of)) catch TooDeep(_) {
     fail TooBig.too_deep
   }
 
-  Sheet { formula, lines: layout.lines, results: formula.results.map(node => layout.line_of[node]) }
+  results = formula.results.map(node => layout.line_of[node])
+  Sheet.checked(formula, layout.lines, results) else panic("the lines don't match the formula")
 }
 
 fn Layout.write_all(edit self, nodes: [Size]) {
@@ -49,6 +53,7 @@ fn Layout.write(edit self, node: Size) {
 
   last = @lines.size - 1
   @lines[last].label = @formula.nodes[node].label
+  @lines[last].filled_if = @facts
   for carrier in choice.carriers { @aim(carrier, last) }
   @line_of[node] = last
 }
@@ -161,7 +166,12 @@ fn Layout.aim(edit self, from: Size, to: Size) {
 fn Layout.push(edit self, step: Step, node: Size) {
   if @lines.size == max_lines { fail TooBig.too_long }
   operands = step.operands.map(operand => @on_sheet(operand))
-  @lines.push(Line { step: Step { operation: step.operation, operands }, node })
+  @lines.push(Line {
+    step: Step { operation: step.operation, operands },
+    node,
+    reached_if: @facts,
+    filled_if: @facts,
+  })
 }
 
 fn Layout.on_sheet(self, value: Operand) -> Operand {

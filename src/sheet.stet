@@ -1,38 +1,82 @@
-// A worksheet, and what happens when someone follows it.
+// A worksheet that's known to match its formula, and what happens when someone follows it.
+import ./check
 import ./formula { Formula }
+import ./line { Line }
 import ./number { Number }
-import ./step { Operand, Step, Stop }
-
-// The step's operands are earlier lines, counted from 0. `node` is the formula's node whose value
-// belongs on this line.
-pub data Line { step: Step, node: Size, label: Text? = none, jump: Jump? = none }
-
-// After doing a line, the reader skips ahead to line `to`: always, or `when` they've answered so.
-// With an `entry`, they write that on line `to` in place of doing it, and go on from the next.
-pub data Jump { when: Bool?, entry: Operand?, to: Size }
-
-pub fn Jump.is_taken(self, is_yes: Bool) -> Bool { @when is none or @when == is_yes }
+import ./step { Operand, Stop }
 
 // `results` has the line of each of the formula's results.
-pub data Sheet { formula: Formula, lines: List<Line>, results: List<Size> }
+pub type Sheet {
+  pub readonly formula: Formula,
+  pub readonly lines: List<Line>,
+  pub readonly results: List<Size>,
+}
+  claim @lines.size > 0 and @lines[0].reached_if.is_empty()
+  claim every at in 0..@lines.size {
+    every inputs: List<Number> { check.line_works(@formula, @lines, at, inputs) }
+  }
+  claim has_results(@formula, @lines, @results)
+
+// Returns none unless the lines are right for every taxpayer.
+pub fn Sheet.checked(
+  take formula: Formula,
+  take lines: List<Line>,
+  take results: List<Size>,
+) -> Sheet? {
+  claim if result is some(sheet) { sheet.formula == old formula }
+
+  if lines.is_empty() or not lines[0].reached_if.is_empty() { return none }
+  if not has_results(formula, lines, results) { return none }
+  for at in 0..lines.size {
+    invariant every done in 0..at {
+      every inputs: List<Number> { check.line_works(formula, lines, done, inputs) }
+    }
+
+    if not check.check_line(formula, lines, at) { return none }
+  }
+
+  Sheet { formula, lines, results }
+}
+
+// Each result is on a line that everybody fills in.
+fn has_results(formula: Formula, lines: [Line], results: [Size]) -> Bool {
+  results.size == formula.results.size and every index, at in results {
+    at < lines.size and lines[at].node == formula.results[index] and lines[at].filled_if.is_empty()
+  }
+}
 
 // The line at which the reader can't go on.
 pub data Stopped { line: Size, reason: Stop }
 
 // Follows the sheet as a person would, and returns what's written on each line. A skipped line has
 // none.
-pub fn Sheet.fill(self, inputs: [Number]) -> List<Number?> {
+pub fn Sheet.fill(self, inputs: List<Number>) -> List<Number?> {
   require inputs.size == @formula.inputs.size
+
+  // Following the sheet gives each of the formula's results exactly.
+  claim if succeeds {
+    result.size == @lines.size and every index, node in @formula.results {
+      result[@results[index]] is some(amount) and amount == @formula.value(node, inputs)
+    }
+  }
+
+  // So does every other line that's filled in, for its own part of the formula.
+  claim if succeeds { is_right_so_far(@formula, @lines, result, inputs) }
 
   var written = List<Number?>()
   while written.size < @lines.size {
+    invariant is_right_so_far(@formula, @lines, written, inputs)
+    invariant check.may_reach(@formula, @lines, written.size, inputs)
+
     at = written.size
     line = @lines[at]
+    prove check.line_works(@formula, @lines, at, inputs)
     values = line.step.operands.map(operand => look_back(written, operand))
     answer = step.carry_out(line.step.operation, values, inputs) catch reason {
       fail Stopped { line: at, reason }
     }
 
+    prove answer == @formula.value(line.node, inputs)
     written.push(answer)
     if line.jump is some(jump) and jump.is_taken(answer != step.no) {
       entry = jump.entry.map(operand => look_back(written, operand))
@@ -44,7 +88,24 @@ pub fn Sheet.fill(self, inputs: [Number]) -> List<Number?> {
   written
 }
 
+spec fn is_right_so_far(
+  formula: Formula,
+  lines: [Line],
+  written: [Number?],
+  inputs: [Number],
+) -> Bool {
+  written.size <= lines.size and every at, content in written {
+    match content {
+      some(amount) => amount == formula.value(lines[at].node, inputs)
+      none => not formula.agrees(lines[at].filled_if, inputs)
+    }
+  }
+}
+
 fn look_back(written: [Number?], operand: Operand) -> Number {
+  // The reader is never asked for a line that they haven't come to, or that they skipped.
+  proved require if operand is :earlier(line) { line < written.size and written[line] is not none }
+
   match operand {
     :fixed(value) => value
     :earlier(line) => written[line] else panic("a line refers to one that was skipped")

@@ -1,6 +1,7 @@
 // What each line says to the taxpayer, in Spanish or in English.
+import ./line { Jump }
 import ./number { Number, Rounding }
-import ./sheet { Jump, Sheet }
+import ./sheet { Sheet }
 import ./step { Comparison, Operand }
 import ./syntax { Language, Range }
 

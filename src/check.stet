@@ -1,0 +1,167 @@
+// Checks a sheet's lines against its formula, for all figures at once. The layout can then be as
+// clever as it likes, since nothing that it gets wrong will be printed.
+import ./formula { Fact, Formula, value_is_outcome }
+import ./line { Jump, Line }
+import ./number { Number }
+import ./step { Operand, Step }
+
+// A reader who arrives at this line with the earlier ones right finds what it needs, gets the
+// formula's value, and is sent to the right place.
+pub spec fn line_works(formula: Formula, lines: [Line], at: Int, inputs: [Number]) -> Bool {
+  if not 0 <= at < lines.size or not formula.agrees(lines[at].reached_if, inputs) { return true }
+  line = lines[at]
+  answer = formula.value(line.node, inputs)
+  operands = line.step.operands
+  (every operand in operands { is_filled(formula, lines, operand, at, inputs) })
+    and formula.outcome(
+      line.step.operation,
+      operands.map(operand => source(lines, operand)),
+      inputs,
+    ) == answer
+    and if line.jump is some(jump) and jump.is_taken(answer != step.no) {
+      jump_works(formula, lines, at, jump, inputs)
+    } else {
+      may_reach(formula, lines, at + 1, inputs)
+    }
+}
+
+pub spec fn jump_works(
+  formula: Formula,
+  lines: [Line],
+  at: Int,
+  jump: Jump,
+  inputs: [Number],
+) -> Bool {
+  0 <= at < jump.to < lines.size
+    and (every skipped in at + 1..jump.to { not formula.agrees(lines[skipped].filled_if, inputs) })
+    and if jump.entry is some(entry) {
+      is_filled(formula, lines, entry, at + 1, inputs)
+        and formula.value_of(source(lines, entry), inputs)
+          == formula.value(lines[jump.to].node, inputs)
+        and may_reach(formula, lines, jump.to + 1, inputs)
+    } else {
+      may_reach(formula, lines, jump.to, inputs)
+    }
+}
+
+pub spec fn is_filled(
+  formula: Formula,
+  lines: [Line],
+  operand: Operand,
+  before: Int,
+  inputs: [Number],
+) -> Bool {
+  :earlier(at) = operand else return true
+  at < before and at < lines.size and formula.agrees(lines[at].filled_if, inputs)
+}
+
+pub spec fn may_reach(formula: Formula, lines: [Line], at: Int, inputs: [Number]) -> Bool {
+  not 0 <= at < lines.size or formula.agrees(lines[at].reached_if, inputs)
+}
+
+// An operand of the sheet, as an operand of the formula.
+pub spec fn source(lines: [Line], operand: Operand) -> Operand {
+  if operand is :earlier(at) and at < lines.size { :earlier(lines[at].node) } else { operand }
+}
+
+pub fn check_line(formula: Formula, lines: [Line], at: Size) -> Bool {
+  require at < lines.size
+  claim if result {
+    every inputs: List<Number> { line_works(formula, lines, at, inputs) }
+  }
+
+  line = lines[at]
+  facts = line.reached_if
+  if not line.step.operands.all(operand => can_use(lines, operand, at, facts)) { return false }
+  operands = line.step.operands.map(operand => in_formula(lines, operand))
+  if not gives(formula, Step { operation: line.step.operation, operands }, line.node, facts) {
+    return false
+  }
+
+  jump = line.jump else return can_reach(lines, at + 1, facts)
+  is_yes = jump.when else return check_jump(formula, lines, at, jump, facts)
+  check_jump(formula, lines, at, jump, facts + [Fact { question: line.node, is_yes }])
+    and can_reach(lines, at + 1, facts + [Fact { question: line.node, is_yes: not is_yes }])
+}
+
+fn check_jump(formula: Formula, lines: [Line], at: Size, jump: Jump, facts: [Fact]) -> Bool {
+  claim every inputs: List<Number> {
+    if result and formula.agrees(facts, inputs) { jump_works(formula, lines, at, jump, inputs) }
+  }
+
+  if not at < jump.to < lines.size { return false }
+  if not (every skipped in at + 1..jump.to { contradicts(lines[skipped].filled_if, facts) }) {
+    return false
+  }
+
+  entry = jump.entry else return can_reach(lines, jump.to, facts)
+  if not can_use(lines, entry, at + 1, facts) { return false }
+  carried = Step { operation: :repeat, operands: [in_formula(lines, entry)] }
+  gives(formula, carried, lines[jump.to].node, facts) and can_reach(lines, jump.to + 1, facts)
+}
+
+// Whether a step on the formula's nodes has this node's value, for a reader who has answered so.
+fn gives(formula: Formula, found: Step, node: Size, facts: [Fact]) -> Bool {
+  claim every inputs: List<Number> {
+    if result and formula.agrees(facts, inputs) {
+      formula.outcome(found.operation, found.operands, inputs) == formula.value(node, inputs)
+    }
+  }
+
+  var wanted: Operand = :earlier(node)
+  loop {
+    invariant every inputs: List<Number> {
+      if formula.agrees(facts, inputs) {
+        formula.value_of(wanted, inputs) == formula.value(node, inputs)
+      }
+    }
+
+    if found.operation is :repeat and found.operands[0] == wanted { return true }
+    :earlier(at) = wanted else return false
+    if formula.nodes[at].step == found {
+      prove every inputs: List<Number> {
+        formula.value(at, inputs) == formula.outcome(found.operation, found.operands, inputs)
+      } by {
+        value_is_outcome(formula, at, inputs)
+      }
+
+      return true
+    }
+
+    wanted = formula.decided(at, facts) else return false
+  }
+}
+
+fn can_use(lines: [Line], operand: Operand, before: Int, facts: [Fact]) -> Bool {
+  :earlier(at) = operand else return true
+  at < before and at < lines.size and follows_from(lines[at].filled_if, facts)
+}
+
+fn can_reach(lines: [Line], at: Size, facts: [Fact]) -> Bool {
+  at >= lines.size or follows_from(lines[at].reached_if, facts)
+}
+
+// Facts are listed from the outermost condition inward, so two lists are compared side by side.
+fn follows_from(needed: [Fact], known: [Fact]) -> Bool {
+  claim every formula: Formula, inputs: List<Number> {
+    if result and formula.agrees(known, inputs) { formula.agrees(needed, inputs) }
+  }
+
+  needed.size <= known.size and every depth in 0..needed.size { needed[depth] == known[depth] }
+}
+
+fn contradicts(a: [Fact], b: [Fact]) -> Bool {
+  claim every formula: Formula, inputs: List<Number> {
+    not (result and formula.agrees(a, inputs) and formula.agrees(b, inputs))
+  }
+
+  any depth in 0..min(a.size, b.size) {
+    a[depth].question == b[depth].question and a[depth].is_yes != b[depth].is_yes
+  }
+}
+
+fn in_formula(lines: [Line], operand: Operand) -> Operand {
+  claim result == source(lines, operand)
+
+  if operand is :earlier(at) { :earlier(lines[at].node) } else { operand }
+}

@@ -1,0 +1,18 @@
+// One line of a sheet. Lines are counted from 0 here, and from 1 on paper.
+import ./formula { Fact }
+import ./step { Operand, Step }
+
+pub data Line {
+  step: Step,  // its operands are lines
+  node: Size,  // the formula's node whose value belongs on this line
+  label: Text? = none,
+  jump: Jump? = none,
+  reached_if: List<Fact>,  // what anyone who does this line has answered
+  filled_if: List<Fact>,  // whoever has answered so has this line filled, perhaps by a jump's entry
+}
+
+// After doing a line, the reader skips ahead to line `to`: always, or `when` they've answered so.
+// With an `entry`, they write that on line `to` in place of doing it, and go on from the next.
+pub data Jump { when: Bool?, entry: Operand?, to: Size }
+
+pub fn Jump.is_taken(self, is_yes: Bool) -> Bool { @when is none or @when == is_yes }

@@ -1,0 +1,48 @@
+// The check is proved to refuse every wrong sheet. These show what that means, on ways in which a
+// layout could slip.
+import ./line { Jump }
+import ./lower { lower }
+import ./step { Step }
+import ./syntax
+import ./translate { translate }
+
+// 0: a   1: a > 9?   2: a * 2   3: + 1, carried to 4   4: a * 3   5: + a
+fn right_sheet() -> Sheet {
+  lower(translate(syntax.parse("""
+    title "T" input a "A": money
+    result r "R" = (if a > 9 then a * 2 + 1 else a * 3) + a
+    """)))
+}
+
+fn passes(change: fn(edit List<Line>)) -> Bool {
+  sheet = right_sheet()
+  var lines = copy sheet.lines
+  change(edit lines)
+  Sheet.checked(sheet.formula, lines, sheet.results) is not none
+}
+
+fn sum_with(line: Size) -> Step {
+  Step { operation: :add, operands: [:earlier(0), :earlier(line)] }
+}
+
+test "the right lines pass" { expect passes((edit lines) => lines[5].step = sum_with(4)) }
+
+test "a line can't use a later line, itself, or one that may be skipped" {
+  line = each(Size(2), 3, 5, 6)
+  expect not passes((edit lines) => lines[5].step = sum_with(line))
+}
+
+test "a line can't work out something else" {
+  expect not passes((edit lines) => lines[2].step.operands[1] = :fixed(7))
+  expect not passes((edit lines) => lines[5].step.operation = :largest)
+}
+
+test "a jump can't be lost, reversed or sent elsewhere" {
+  from = each(1, 3)
+  expect not passes((edit lines) => lines[from].jump = none)
+  expect not passes((edit lines) => lines[1].jump = Jump { when: true, entry: none, to: 4 })
+  expect not passes((edit lines) => lines[1].jump = Jump { when: false, entry: none, to: 5 })
+  expect not passes((edit lines) => lines[3].jump = Jump { when: none, entry: :earlier(2), to: 4 })
+}
+
+test "a result can't be left off" { expect not passes((edit lines) => lines.truncate(5)) }
