@@ -160,7 +160,7 @@ fn contradicts(a: [Fact], b: [Fact]) -> Bool {
   }
 }
 
-fn in_formula(lines: [Line], operand: Operand) -> Operand {
+pub fn in_formula(lines: [Line], operand: Operand) -> Operand {
   claim result == source(lines, operand)
 
   if operand is :earlier(at) { :earlier(lines[at].node) } else { operand }

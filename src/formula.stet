@@ -124,3 +124,54 @@ pub fn Formula.decided(self, node: Size, facts: [Fact]) -> Operand? {
   fact = try facts.first_where(known => known.question == question)
   if fact.is_yes { if_yes } else { if_no }
 }
+
+// Whether a - b plainly can't be below zero, for a reader who has answered so. It's false if in
+// doubt.
+pub fn Formula.is_at_least(self, a: Operand, b: Operand, facts: [Fact]) -> Bool {
+  claim every inputs: List<Number> {
+    if result and @agrees(facts, inputs) { @value_of(a, inputs) >= @value_of(b, inputs) }
+  }
+
+  @is_picked_from(a, :largest, b)
+    or @is_picked_from(b, :smallest, a)
+    or facts.any(fact => @shows_at_least(fact, a, b))
+}
+
+fn Formula.is_picked_from(self, picked: Operand, operation: Operation, other: Operand) -> Bool {
+  claim every inputs: List<Number> {
+    spec margin = @value_of(picked, inputs) - @value_of(other, inputs)
+    not result
+      or ((operation != :largest or margin >= 0) and (operation != :smallest or margin <= 0))
+  }
+
+  :earlier(node) = picked else return false
+  content = @nodes[node].step
+  prove every inputs: List<Number> {
+    @value(node, inputs) == @outcome(content.operation, content.operands, inputs)
+  } by {
+    value_is_outcome(self, node, inputs)
+  }
+
+  content.operation == operation and content.operands.has(other)
+}
+
+fn Formula.shows_at_least(self, fact: Fact, a: Operand, b: Operand) -> Bool {
+  claim every inputs: List<Number> {
+    if result and fact.is_yes == (@value(fact.question, inputs) != step.no) {
+      @value_of(a, inputs) >= @value_of(b, inputs)
+    }
+  }
+
+  content = @nodes[fact.question].step
+  prove every inputs: List<Number> {
+    @value(fact.question, inputs) == @outcome(content.operation, content.operands, inputs)
+  } by {
+    value_is_outcome(self, fact.question, inputs)
+  }
+
+  :compare(comparison) = content.operation else return false
+  if comparison is :equal | :unequal { return false }
+  is_left_higher = fact.is_yes == (comparison is :more | :at_least)
+  (higher, lower) = if is_left_higher { (0, 1) } else { (1, 0) }
+  content.operands[higher] == a and content.operands[lower] == b
+}

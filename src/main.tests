@@ -24,9 +24,6 @@ test "a completed copy" with scenarios {
       Year-end bonus
       ==============================================================================
       Fill in the lines in order. Round only where a line says to.
-      If you write a minus sign (-), use it on the calculator too (the +/- key). A
-      negative number is less than zero. To round one, round its digits and keep its
-      sign.
 
       1. Bonus received
          Enter the amount.  . . . . . . . . . . . . . . . . .  1. [       9,000.00 ]
@@ -43,8 +40,7 @@ test "a completed copy" with scenarios {
          Enter the smaller of lines 1 and 4.  . . . . . . . .  5. [       1,859.84 ]
 
       6. RESULT: Taxed part
-         Subtract line 5 from line 1. If the answer is below
-         zero, write it with a minus sign (-).  . . . . . . .  6. [       7,140.16 ]
+         Subtract line 5 from line 1. . . . . . . . . . . . .  6. [       7,140.16 ]
 
       """
   })

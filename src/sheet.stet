@@ -45,6 +45,27 @@ fn has_results(formula: Formula, lines: [Line], results: [Size]) -> Bool {
   }
 }
 
+// Whether the line is a subtraction that tells the reader to write a minus sign if need be.
+pub fn Sheet.warns_of_minus(self, at: Size) -> Bool {
+  require at < @lines.size
+
+  // Any other plain subtraction is never below zero, for anyone who comes to it.
+  claim every inputs: List<Number> {
+    spec line = @lines[at]
+    if not result
+        and line.step.operation is :subtract
+        and @formula.agrees(line.reached_if, inputs) {
+      @formula.value(line.node, inputs) >= 0
+    }
+  }
+
+  line = @lines[at]
+  if line.step.operation is not :subtract { return false }
+  a = check.in_formula(@lines, line.step.operands[0])
+  b = check.in_formula(@lines, line.step.operands[1])
+  not @formula.is_at_least(a, b, line.reached_if)
+}
+
 // The line at which the reader can't go on.
 pub data Stopped { line: Size, reason: Stop }
 
@@ -69,16 +90,10 @@ pub fn Sheet.fill(self, inputs: List<Number>) -> List<Number?> {
     invariant check.may_reach(@formula, @lines, written.size, inputs)
 
     at = written.size
-    line = @lines[at]
+    answer = @do_next_line(written, inputs)
     prove check.line_works(@formula, @lines, at, inputs)
-    values = line.step.operands.map(operand => look_back(written, operand))
-    answer = step.carry_out(line.step.operation, values, inputs) catch reason {
-      fail Stopped { line: at, reason }
-    }
-
-    prove answer == @formula.value(line.node, inputs)
     written.push(answer)
-    if line.jump is some(jump) and jump.is_taken(answer != step.no) {
+    if @lines[at].jump is some(jump) and jump.is_taken(answer != step.no) {
       entry = jump.entry.map(operand => look_back(written, operand))
       written.grow_to(jump.to, none)
       if entry is some(value) { written.push(value) }
@@ -86,6 +101,26 @@ pub fn Sheet.fill(self, inputs: List<Number>) -> List<Number?> {
   }
 
   written
+}
+
+fn Sheet.do_next_line(self, written: [Number?], inputs: List<Number>) -> Number {
+  proved require written.size < @lines.size and is_right_so_far(@formula, @lines, written, inputs)
+  proved require check.may_reach(@formula, @lines, written.size, inputs)
+  spec operation = @lines[written.size].step.operation
+  claim if succeeds { result == @formula.value(@lines[written.size].node, inputs) }
+
+  // A subtraction only comes out below zero on a line that says to write a minus sign.
+  claim if succeeds and operation is :subtract | :subtract_or_zero and result < 0 {
+    if @warns_of_minus(written.size) returns warns { warns }
+  }
+
+  at = written.size
+  line = @lines[at]
+  prove check.line_works(@formula, @lines, at, inputs)
+  values = line.step.operands.map(operand => look_back(written, operand))
+  step.carry_out(line.step.operation, values, inputs) catch reason {
+    fail Stopped { line: at, reason }
+  }
 }
 
 spec fn is_right_so_far(

@@ -34,7 +34,7 @@ pub fn Voice.advice(self, sheet: Sheet) -> List<Text> {
     )
   }
 
-  if sheet.lines.any(line => line.step.operation is :subtract) {
+  if (any at in 0..sheet.lines.size { sheet.warns_of_minus(at) }) {
     advice.push(
       @say(
         "Si anota un signo menos (-), úselo también en la calculadora (tecla +/-). Un número "
@@ -60,6 +60,7 @@ pub fn Voice.instruction(self, sheet: Sheet, at: Size) -> Text {
     :repeat if sheet.formula.nodes[line.node].kind is :question => @answered(@yes(), names[0])
     :repeat => "{@enter(operands[0])}."
     :add => @say("Sume {@list(operands)}.", "Add {@list(operands)}.")
+    :subtract if not sheet.warns_of_minus(at) => @subtract(names[0], names[1])
     :subtract => @subtract(names[0], names[1]) + @say(
       " Si da menos de cero, anótelo con signo menos (-).",
       " If the answer is below zero, write it with a minus sign (-).",

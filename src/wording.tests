@@ -27,6 +27,27 @@ test "a subtraction says what to do below zero" {
   expect Voice(:english).advice(sheet_of("a + b")).size == 1
 }
 
+test "a subtraction that plainly can't go below zero has no warning" {
+  safe = each(
+    "a - min(a, b)",
+    "max(a, b) - b",
+    "if a > b then a - b else 0",
+    "if a >= b then 0 else b - a",
+  )
+  expect not last_line(:english, safe).contains("below zero")
+  expect Voice(:english).advice(sheet_of(safe)).all(advice => not advice.contains("minus"))
+}
+
+test "one that only looks safe keeps its warning" {
+  unsafe = each(
+    "min(a, b) - a",
+    "b - max(a, b)",
+    "if a > b then b - a else 0",
+    "if a != b then a - b else 0",
+  )
+  expect last_line(:english, unsafe).ends_with("write it with a minus sign (-).")
+}
+
 test "rounding is spelled out" {
   expect last_line(:english, "a * b") == "Multiply line 1 by line 2. Don't round."
   expect last_line(:english, "round_down(a + b, pesos)") == "Take line 3. Drop the decimals."
