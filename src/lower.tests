@@ -58,6 +58,13 @@ test "a branch doesn't ask its own question again" {
   expect filled(formula, "3", "1") == "3 1 1 6"
 }
 
+test "an amount on a row's edge belongs to that row, and one below them all to the first" {
+  formula = `chart c "C" from 0.01: 1 from 100: 2 result r "R" = c(a - b)`
+  expect filled(formula, "100", "0") == "100 0 100 2"
+  expect filled(formula, "100", "0.01") == "100 0.01 99.99 1"
+  expect filled(formula, "0", "5") == "0 5 -5 1"
+}
+
 test "a sheet that nobody could use is refused" {
   var doubling = "let x0 = round(a / b, 2)", nested = "let x0 = a + b"
   for n in 1..=300 {

@@ -79,6 +79,29 @@ test "a question is answered by marking Yes or No" with scenarios {
   })
 }
 
+test "brackets that state only their rates get a chart with the fixed amounts" with scenarios {
+  formula = """
+    title "T" language english input pay "Pay": money
+    brackets scale "Scale" from 0: 0% from 1,000: 10% from 5,000.50: 21.36%
+    result tax "Tax" = round(scale(pay), cents)
+    """
+  with_formula(formula, () => {
+    completed = run_command("fill f pay=6,000").stdout
+    expect completed.contains(" 613.54 ]")
+    expect completed.ends_with("""
+      Chart 1. Scale
+      +------------+---------------+-------------+--------+--------------+
+      |   At least | But less than | Lower limit |   Rate | Fixed amount |
+      +------------+---------------+-------------+--------+--------------+
+      | no minimum |      1,000.00 |        0.00 | 0.0000 |         0.00 |
+      |   1,000.00 |      5,000.50 |    1,000.00 | 0.1000 |         0.00 |
+      |   5,000.50 |    no maximum |    5,000.50 | 0.2136 |       400.05 |
+      +------------+---------------+-------------+--------+--------------+
+
+      """)
+  })
+}
+
 test "figures that have no result name the line" with scenarios {
   with_formula(`title "T" input a "A": money result r "R" = round(a * a / a, 2)`, () => {
     expect run_command("fill f a=0") == refusal("with these figures, line 3 divides by zero")

@@ -1,6 +1,7 @@
 // Sets a sheet out as plain text, 78 columns wide, either blank or filled in.
 import unicode
 import unicode/wrapping
+import ./chart { Chart, Column }
 import ./formula { Kind }
 import ./number { Number }
 import ./sheet { Sheet }
@@ -27,7 +28,57 @@ fn page(sheet: Sheet, written: [Number?]?) -> Text {
     )
   }
 
+  for index, chart in sheet.charts() {
+    rows.push("")
+    rows.append(wrap("{voice.say("Tabla", "Chart")} {index + 1}. {chart.title}", page_width))
+    rows.append(chart_rows(voice, chart))
+  }
+
   rows.join("\n") + "\n"
+}
+
+// A row ends just where the next begins, so an amount with many decimals can't fall between two.
+fn chart_rows(voice: Voice, chart: Chart) -> List<Text> {
+  headings: List<Text> = [voice.say("Desde", "At least"), voice.say("Y menor que", "But less than")]
+  var cells: List<List<Text>> = [
+    headings + chart.columns().map(column => voice.heading(chart, column)),
+  ]
+  for index in 0..chart.rows.size {
+    low = if index == 0 {
+      voice.say("sin mínimo", "no minimum")
+    } else {
+      cell(chart, index, :start)
+    }
+
+    is_last = index == chart.rows.size - 1
+    high = if is_last {
+      voice.say("sin máximo", "no maximum")
+    } else {
+      cell(chart, index + 1, :start)
+    }
+
+    range: List<Text> = [low, high]
+    cells.push(range + chart.columns().map(column => cell(chart, index, column)))
+  }
+
+  widths = List.filled_by(cells[0].size, column => {
+    cells.map(row => unicode.display_width(row[column])).max() else panic("there are headings")
+  })
+
+  var rows = cells.map(row => {
+    "| {List.filled_by(row.size, column => unicode.pad_start(row[column], widths[column])).join(" | ")} |"
+  })
+
+  rule = "+{widths.map(width => "-".repeat(width + 2)).join("+")}+"
+  rows.insert(1, rule)
+  rows.insert(0, rule)
+  rows.push(rule)
+  rows
+}
+
+fn cell(chart: Chart, row: Size, column: Column) -> Text {
+  places = chart.places(column)
+  number.text(chart.rows[row].cell(column), if places == 1 { 2 } else { places })
 }
 
 // A line has its number on the left, and again beside its box, which is level with its last words.

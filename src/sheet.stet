@@ -1,4 +1,5 @@
 // A worksheet that's known to match its formula, and what happens when someone follows it.
+import ./chart { Chart }
 import ./check
 import ./formula { Formula }
 import ./line { Line }
@@ -43,6 +44,16 @@ fn has_results(formula: Formula, lines: [Line], results: [Size]) -> Bool {
   results.size == formula.results.size and every index, at in results {
     at < lines.size and lines[at].node == formula.results[index] and lines[at].filled_if.is_empty()
   }
+}
+
+// The charts that the lines use, in the order that they're first needed.
+pub fn Sheet.charts(self) -> List<Chart> {
+  var charts = Set<Chart>()
+  for line in @lines {
+    if line.step.operation is :look_up(chart, _) { charts.add(chart) }
+  }
+
+  charts.keys()
 }
 
 // Whether the line is a subtraction that tells the reader to write a minus sign if need be.

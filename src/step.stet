@@ -1,4 +1,5 @@
 // The simple operations. A formula and a sheet are both lists of steps, so they share this meaning.
+import ./chart { Chart, Column }
 import ./number { Number, Rounding }
 
 // `earlier` is a position in the same list: a node of the formula, or a line of the sheet.
@@ -29,6 +30,7 @@ pub type Operation =
   | round(Rounding)
   | smallest
   | largest
+  | look_up(Chart, Column)
   | compare(Comparison)
   | all_yes
   | any_yes
@@ -40,7 +42,7 @@ pub data Step { operation: Operation, operands: List<Operand> } where operation.
 pub fn Operation.takes(self, operand_count: Int) -> Bool {
   match self {
     :input(_) => operand_count == 0
-    :repeat | :round(_) | :opposite => operand_count == 1
+    :repeat | :round(_) | :look_up(_, _) | :opposite => operand_count == 1
     :subtract | :subtract_or_zero | :multiply(_) | :divide(_) | :compare(_) => operand_count == 2
     :choose => operand_count == 3
     :add | :smallest | :largest | :all_yes | :any_yes => operand_count >= 2
@@ -63,6 +65,7 @@ pub spec fn outcome(operation: Operation, values: [Int], inputs: [Number]) -> In
     :round(rounding) => rounded_to(a, 1, rounding)
     :smallest => least(values)
     :largest => greatest(values)
+    :look_up(chart, column) => chart.cell_for(a, column, 0)
     :compare(comparison) => answer_to(match comparison {
       :less => a < b
       :at_most => a <= b
@@ -121,6 +124,7 @@ pub fn carry_out(operation: Operation, values: [Number], inputs: [Number]) -> Nu
     :round(rounding) => round_to(values[0], 1, rounding)
     :smallest => values.min() else panic("there are at least two values")
     :largest => values.max() else panic("there are at least two values")
+    :look_up(chart, column) => chart.look_up(values[0], column)
     :compare(comparison) => if compare(values[0], comparison, values[1]) { yes } else { no }
     :all_yes => if values.has(no) { no } else { yes }
     :any_yes => if values.all(value => value == no) { no } else { yes }

@@ -9,7 +9,16 @@ pub data Mistake { at: Size, message: Text }
 pub type Language = spanish | english
 pub data Source { title: Text, language: Language, statements: List<Statement> }
 pub data Statement { at: Size, name: Text, label: Text?, content: Content }
-pub type Content = input(Entry) | definition(Expression) | result(Expression)
+
+pub type Content =
+  | input(Entry)
+  | definition(Expression)
+  | result(Expression)
+  | chart(List<Tier>)
+  | brackets(List<Tier>)
+
+// A row of a chart has an amount. A bracket has a rate, and may have an amount before it.
+pub data Tier { at: Size, start: Number, amount: Number?, rate: Number? }
 
 // What the taxpayer may write on an input's line.
 pub type Entry = amount(Range) | yes_or_no
@@ -30,8 +39,8 @@ pub type Form =
   | choice(question: Expression, if_yes: Expression, if_no: Expression)
 
 const keywords: List<Text> = [
-  "title", "language", "input", "let", "result", "from", "to", "if", "then", "else", "and", "or",
-  "not",
+  "title", "language", "input", "let", "result", "chart", "brackets", "from", "to", "if", "then",
+  "else", "and", "or", "not",
 ]
 
 pub fn parse(text: Str) -> Source {
@@ -54,8 +63,8 @@ fn parse_language(edit input: Scanner) -> Language {
 fn parse_statement(edit input: Scanner) -> Statement {
   start = next_offset(edit input)
   keyword = next_word(edit input)
-  if keyword is not ("input" | "let" | "result") {
-    fail Mistake { at: start, message: "expected input, let or result" }
+  if keyword is not ("input" | "let" | "result" | "chart" | "brackets") {
+    fail Mistake { at: start, message: "expected input, let, result, chart or brackets" }
   }
 
   at = next_offset(edit input)
@@ -64,6 +73,8 @@ fn parse_statement(edit input: Scanner) -> Statement {
   label: Text? = if has_label { parse_label(edit input) } else { none }
   content: Content = match keyword {
     "input" => :input(parse_entry(edit input))
+    "chart" => :chart(parse_tiers(edit input, has_rates: false))
+    "brackets" => :brackets(parse_tiers(edit input, has_rates: true))
     "let" => :definition(parse_value(edit input))
     else => :result(parse_value(edit input))
   }
@@ -98,6 +109,28 @@ fn parse_range(edit input: Scanner) -> Range {
   }
 
   range
+}
+
+fn parse_tiers(edit input: Scanner, has_rates: Bool) -> List<Tier> {
+  var tiers = List<Tier>()
+  expect_word(edit input, "from")
+  loop {
+    at = next_offset(edit input)
+    start = parse_number(edit input)
+    expect_symbol(edit input, ":")
+    first = parse_number(edit input)
+    tiers.push(
+      if not has_rates {
+        Tier { at, start, amount: first, rate: none }
+      } else if input.eat_token("+") {
+        Tier { at, start, amount: first, rate: parse_number(edit input) }
+      } else {
+        Tier { at, start, amount: none, rate: first }
+      }
+    )
+
+    if not eat_word(edit input, "from") { return tiers }
+  }
 }
 
 // Reads a number as a count of decimal places.

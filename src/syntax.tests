@@ -59,7 +59,7 @@ test "a file has a title, a language and statements" {
 
 test "a mistake says what was expected, and where" {
   expect complaint("language french") == "expected spanish or english @french"
-  expect complaint("let x = 1 2") == "expected input, let or result @2"
+  expect complaint("let x = 1 2") == "expected input, let, result, chart or brackets @2"
   expect complaint("let x = (1 + 2") == "expected `)` @"
   expect complaint("let x = 1 + let y")
     == "expected a number or a name, but `let` is a keyword @let y"

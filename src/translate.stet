@@ -1,11 +1,13 @@
 // Turns a file's tree into a formula. This is where names are looked up, repeated work is merged,
 // and a formula is refused if it leaves its rounding unstated.
+import ./chart { Chart, Row }
 import ./formula { Formula, Input, Kind, Node }
 import ./number { Number, Places, Rounding, Way }
 import ./step { Operand, Operation, Step }
-import ./syntax { Expression, Mistake, Source, Statement }
+import ./syntax { Expression, Mistake, Source, Statement, Tier }
 
-type Binding { at: Size, operand: Operand, is_used: Bool }
+type Meaning = value(Operand) | chart(Chart)
+type Binding { at: Size, meaning: Meaning, is_used: Bool }
 
 type Translator {
   nodes: List<Node> = [],
@@ -25,13 +27,14 @@ pub fn translate(source: Source) -> Formula {
       label: statement.label,
     })
 
-    translator.bind(statement, :earlier(inputs.size))
+    translator.bind(statement, :value(:earlier(inputs.size)))
     inputs.push(Input { name: statement.name, entry })
   }
 
   for statement in source.statements {
     match statement.content {
       :input(_) => {}
+      :chart(tiers) | :brackets(tiers) => translator.define_chart(statement, tiers)
       :definition(expression) => translator.define(statement, expression)
       :result(expression) => results.push(translator.define_result(statement, expression))
     }
@@ -55,21 +58,24 @@ pub fn translate(source: Source) -> Formula {
   }
 }
 
-fn Translator.bind(edit self, statement: Statement, operand: Operand) {
+fn Translator.bind(edit self, statement: Statement, take meaning: Meaning) {
   name = statement.name
   if @names.has(name) or is_built_in(name) {
     fail Mistake { at: statement.at, message: "the name `{name}` is already taken" }
   }
 
-  @names[name] = Binding { at: statement.at, operand, is_used: statement.content is :result(_) }
+  @names[name] = Binding { at: statement.at, meaning, is_used: statement.content is :result(_) }
 }
 
 fn Translator.define(edit self, statement: Statement, expression: Expression) {
   operand = @value(expression)
-  @bind(
-    statement,
-    if statement.label is some(label) { :earlier(@label(operand, label)) } else { operand },
-  )
+  named: Operand = if statement.label is some(label) {
+    :earlier(@label(operand, label))
+  } else {
+    operand
+  }
+
+  @bind(statement, :value(named))
 }
 
 fn Translator.define_result(edit self, statement: Statement, expression: Expression) -> Size {
@@ -81,8 +87,42 @@ fn Translator.define_result(edit self, statement: Statement, expression: Express
   }
 
   node = @label(operand, statement.label else panic("the parser requires a result's label"))
-  @bind(statement, :earlier(node))
+  @bind(statement, :value(:earlier(node)))
   node
+}
+
+fn Translator.define_chart(edit self, statement: Statement, tiers: [Tier]) {
+  // Official tariffs start at 0.01. Any later start would leave small amounts without a stated row.
+  if tiers[0].start > number.unit(2) {
+    fail Mistake { at: tiers[0].at, message: "the first row has to be from 0 or from 0.01" }
+  }
+
+  var rows = List<Row>()
+  for tier in tiers {
+    if rows.last() is some(above) and tier.start <= above.start {
+      fail Mistake { at: tier.at, message: "each row has to start above the one before it" }
+    }
+
+    if (tier.amount is none) != (tiers[0].amount is none) {
+      fail Mistake { at: tier.at, message: "give a fixed amount in every bracket, or in none" }
+    }
+
+    amount = tier.amount else @tax_below(tier, rows)
+    rows.push(Row { start: tier.start, amount, rate: tier.rate else 0 })
+  }
+
+  title = statement.label else panic("the parser requires a chart's label")
+  @bind(statement, :chart(Chart { title, has_rates: statement.content is :brackets(_), rows }))
+}
+
+// The fixed amount of a bracket that states only its rate: all the tax of the brackets below it.
+fn Translator.tax_below(edit self, tier: Tier, below: [Row]) -> Number {
+  last = below.last() else return 0
+  width = @add_step(tier.at, :subtract, [:fixed(tier.start), :fixed(last.start)])
+  tax = @add_step(tier.at, :multiply(none), [width, :fixed(last.rate)])
+  :fixed(total) = @add_step(tier.at, :add, [tax, :fixed(last.amount)])
+    else panic("fixed numbers that aren't negative are worked out")
+  total
 }
 
 // Returns a node that has this value and this label. It's a new one unless the value's has no
@@ -106,10 +146,14 @@ fn Translator.value(edit self, expression: Expression) -> Operand {
   at = expression.at
   match expression.form {
     :number(value) => :fixed(value)
-    :name(name) => @look_up(at, name)
+    :name(name) => match @meaning(at, name) {
+      :value(operand) => operand
+      :chart(_) => fail Mistake { at, message: "a chart needs an amount, as in {name}(income)" }
+    }
     :sum(added, subtracted) => @sum(at, added, subtracted)
     :product(_, _) => @product(expression, none)
-    :call(name, arguments) => @call(at, name, arguments)
+    :call(name, arguments) if is_built_in(name) => @call(at, name, arguments)
+    :call(name, arguments) => @look_up(at, name, arguments, none)
     :compare(left, comparison, right) =>
       @add_step(at, :compare(comparison), [@amount(left), @amount(right)])
     :all_of(parts) => @combine(at, :all_yes, parts.map(part => @question(part)))
@@ -163,10 +207,10 @@ fn Translator.amounts(edit self, expressions: [Expression]) -> List<Operand> {
   expressions.map(expression => @amount(expression))
 }
 
-fn Translator.look_up(edit self, at: Size, name: Str) -> Operand {
+fn Translator.meaning(edit self, at: Size, name: Str) -> Meaning {
   edit binding = @names.get(name) else fail Mistake { at, message: "`{name}` isn't defined above" }
   binding.is_used = true
-  binding.operand
+  binding.meaning
 }
 
 // Adding up each side first leaves one subtraction, so that no line is negative only for a while.
@@ -244,16 +288,36 @@ fn Translator.call(edit self, at: Size, name: Str, arguments: [Expression]) -> O
     return @round(value, Rounding { way, places: stated_places(written) })
   }
 
-  if not is_built_in(name) {
-    fail Mistake { at, message: "there's no function called `{name}`" }
-  }
-
   if arguments.size < 2 {
     fail Mistake { at, message: "`{name}` takes two amounts or more" }
   }
 
   operands = @amounts(arguments)
   if name == "min" { @combine(at, :smallest, operands) } else { @largest(at, operands) }
+}
+
+// A bracket's tax is its fixed amount, plus its rate on whatever is above its start.
+fn Translator.look_up(
+  edit self,
+  at: Size,
+  name: Str,
+  arguments: [Expression],
+  rounding: Rounding?,
+) -> Operand {
+  :chart(chart) = @meaning(at, name) else fail Mistake { at, message: "`{name}` isn't a chart" }
+  [argument] = arguments else fail Mistake { at, message: "`{name}` takes one amount" }
+  base = @amount(argument)
+  if not chart.has_rates { return @add_step(at, :look_up(chart, :amount), [base]) }
+
+  start = @add_step(at, :look_up(chart, :start), [base])
+  excess = @add_step(at, :subtract_or_zero, [base, start])
+  rate = @add_step(at, :look_up(chart, :rate), [base])
+
+  // If the fixed amounts need no rounding, then rounding the product is the same as rounding the
+  // sum, since neither part is negative. That saves a line, and the copying of many decimals.
+  rounds_early = rounding is some(stated) and chart.places(:amount) <= stated.places
+  tax = @multiply(at, [excess, rate], if rounds_early { rounding } else { none })
+  @combine(at, :add, [tax, @add_step(at, :look_up(chart, :amount), [base])])
 }
 
 fn stated_places(written: Expression) -> Places {
@@ -274,6 +338,8 @@ fn Translator.round(edit self, expression: Expression, rounding: Rounding) -> Op
     :product(_, _) => @product(expression, rounding)
     :choice(question, if_yes, if_no) =>
       @choose(at, @question(question), @round(if_yes, rounding), @round(if_no, rounding))
+    :call(name, arguments) if not is_built_in(name) =>
+      @round_operand(at, @look_up(at, name, arguments, rounding), rounding)
     else => @round_operand(at, @amount(expression), rounding)
   }
 }
@@ -356,6 +422,7 @@ fn Translator.kind_after(self, step: Step) -> Kind? {
     :multiply(some(rounding)) | :divide(rounding) | :round(rounding) => :amount(rounding.places)
     :multiply(none) => :amount(try Places.of(@places(operands[0]) + @places(operands[1])))
     :add | :subtract | :subtract_or_zero | :smallest | :largest => @widest(operands)
+    :look_up(chart, column) => :amount(chart.places(column))
     :choose => @widest(operands[1..])
     :compare(_) | :all_yes | :any_yes | :opposite => :question
     :input(_) | :repeat => panic("these are made with their kinds")

@@ -46,6 +46,29 @@ test "rounding reaches into a condition's branches, and `not` swaps them" {
     == ["compare #1 0 (?)", "opposite #2 (?)", "divide #0 #1 (2)", "choose #2 1.01 #4 (2)"]
 }
 
+test "brackets are looked up, and rounded as early as gives the same answer" {
+  tariff = `brackets t "T" from 0.01: 0 + 1.92% from 746.05: 14.32 + 6.4% `
+  expect steps(tariff + `result r "R" = round(t(a + b), cents)`)[1..] == [
+    "look_up #2 (2)",
+    "subtract_or_zero #2 #3 (2)",
+    "look_up #2 (4)",
+    "multiply #4 #5 (2)",
+    "look_up #2 (2)",
+    "add #6 #7 (2)",
+  ]
+  expect steps(tariff + `result r "R" = round(t(a + b), pesos)`).last() == "round #8 (0)"
+}
+
+test "a chart has to cover every amount once" {
+  expect complaint(`chart c "C" from 5: 1`) == "the first row has to be from 0 or from 0.01"
+  expect complaint(`chart c "C" from 0: 1 from 9: 2 from ` + each("8: 3", "9: 3"))
+    .contains("start above")
+  expect complaint(`brackets c "C" from 0: 1% from 9: 2 + 3%`).contains("or in none")
+  expect complaint(`chart c "C" from 0: 1 let x = c`).contains("needs an amount")
+  expect complaint(`chart c "C" from 0: 1 let x = c(a, b)`) == "`c` takes one amount"
+  expect complaint(`let x = a(b)`) == "`a` isn't a chart"
+}
+
 test "amounts and questions don't mix" {
   expect complaint(`let x = (a > b) + 1`) == "expected an amount, but this is a yes or a no"
   expect complaint(`let x = if a then 1 else 2`) == "expected a yes or a no, but this is an amount"
@@ -66,7 +89,7 @@ test "other mistakes" {
   expect complaint(`result r "R" = r + 1`) == "`r` isn't defined above"
   expect complaint(`let a = 1`) == "the name `a` is already taken"
   expect complaint(`let max = 1`) == "the name `max` is already taken"
-  expect complaint(`let x = sqrt(a)`) == "there's no function called `sqrt`"
+  expect complaint(`let x = sqrt(a)`) == "`sqrt` isn't defined above"
   expect complaint(`let x = min(100,200)`) == "`min` takes two amounts or more"
   expect complaint(`let x = round(a / (2 - 2), 2)`) == "this divides by zero"
   expect complaint(`let x = 999,999,999 * 999,999,999`) == "this comes to more than 15 digits"

@@ -1,4 +1,5 @@
 // What each line says to the taxpayer, in Spanish or in English.
+import ./chart { Chart, Column }
 import ./line { Jump }
 import ./number { Number, Rounding }
 import ./sheet { Sheet }
@@ -85,6 +86,14 @@ pub fn Voice.instruction(self, sheet: Sheet, at: Size) -> Text {
     :round(rounding) => @say("Tome {names[0]}. ", "Take {names[0]}. ") + @rounding(rounding)
     :smallest => @pick(operands, "menor", "smaller", "smallest")
     :largest => @pick(operands, "mayor", "larger", "largest")
+    :look_up(chart, column) => {
+      which = (sheet.charts().find(chart) else panic("it's a line's chart")) + 1
+      heading = @heading(chart, column)
+      @say(
+        "En la tabla {which}, busque el renglón de {names[0]}. Anote su columna \"{heading}\".",
+        "In chart {which}, find the row for {names[0]}. Enter its \"{heading}\" column.",
+      )
+    }
     :compare(comparison) => @compare(names[0], comparison, names[1])
     :all_yes => @answered(@yes(), @say("cada una de ", "each of ") + @list(operands))
     :any_yes => @answered(@yes(), @say("al menos una de ", "at least one of ") + @list(operands))
@@ -127,6 +136,15 @@ pub fn Voice.directions(self, sheet: Sheet, at: Size, jump: Jump) -> List<Text> 
 }
 
 fn Voice.go_to(self, line: Int) -> Text { @say("Pase a la línea {line}.", "Go to line {line}.") }
+
+pub fn Voice.heading(self, chart: Chart, column: Column) -> Text {
+  match column {
+    :start => @say("Límite inferior", "Lower limit")
+    :rate => @say("Tasa", "Rate")
+    :amount if chart.has_rates => @say("Cuota fija", "Fixed amount")
+    :amount => @say("Valor", "Value")
+  }
+}
 
 pub fn Voice.yes(self) -> Text { @say("Sí", "Yes") }
 
