@@ -1,0 +1,67 @@
+// From a made-up formula to the printed page, and from there by hand to the result.
+import ./example
+import ./fraction { Fraction, whole }
+import ./lower { lower }
+import ./random_formula { Sample }
+import ./reader
+import ./sheet { Stopped }
+import ./syntax
+import ./translate { translate }
+
+fn in_box(box: Str) -> Fraction? {
+  if box.starts_with("(X)") { return whole(1) }
+  if box.contains("(X)") { whole(0) } else { fraction.parse(box) }
+}
+
+fn is_same(a: Fraction?, b: Fraction?) -> Bool {
+  if a is some(x) and b is some(y) { x.compare(y) == 0 } else { a is none and b is none }
+}
+
+fn try_by_hand(sample: Sample) {
+  sheet = lower(translate(syntax.parse(sample.text)))
+  printed = blank(sheet)
+  expect printed.lines().all(row => row.char_count() <= page_width)
+  paper = reader.read_page(printed)
+  expect paper.lines.count(line => line.is_result) == sample.results.size
+
+  for taxpayer in 0..random_formula.taxpayers {
+    given = sample.figures.map(figure => "{figure.name}={figure.written[taxpayer]}")
+    inputs = example.read(sheet.formula.inputs, given)
+    figures = sample.figures.map(figure => random_formula.figure_value(figure.written[taxpayer]))
+
+    // The sheet says to stop just when the formula itself divides by zero.
+    outcome = reader.follow(paper, figures)
+    expect (outcome is none) == sample.results.any(result => result.values[taxpayer] is none)
+    by_hand = outcome else {
+      expect sheet.fill(inputs) fails Stopped { reason: :zero_divisor, .. }
+      continue
+    }
+
+    for index, at in sheet.results {
+      expect paper.lines[at].is_result
+        and is_same(by_hand[at], sample.results[index].values[taxpayer])
+    }
+
+    for at, line in reader.read_page(completed(sheet, sheet.fill(inputs))).lines {
+      expect is_same(in_box(line.box), by_hand[at])
+    }
+  }
+}
+
+test "following the printed sheet gives the formula's results, and the completed copy" {
+  set_time_limit(120s)
+  for seed in 0..1_000 {
+    try_by_hand(random_formula.sample(u64(seed), if seed % 2 == 0 { "spanish" } else { "english" }))
+  }
+}
+
+test "a damaged file is compiled or refused, and never panics" (
+  seed: u64,
+  position: u16,
+  new_byte: u8?,
+) {
+  var damaged = copy random_formula.sample(seed, "spanish").text.bytes
+  at = Int(position) % damaged.size
+  if new_byte is some(byte) { damaged[at] = byte } else { damaged.truncate(at) }
+  _ = blank(lower(translate(syntax.parse(damaged.utf8_lossy())))) catch _ { "" }
+}

@@ -1,0 +1,230 @@
+// Makes up formulas, along with what each should come to for a few taxpayers. The values follow the
+// README's words, in exact fractions, and call nothing of the program's.
+import random
+import ./fraction { Fraction, whole }
+
+pub const taxpayers = 6
+
+// `values` has one for each taxpayer: none if it divides by zero, and 1 or 0 for yes or no. `needs`
+// has the positions of the statements that the text names.
+pub data Term { text: Text, places: Int, values: List<Fraction?>, needs: Set<Size> = Set() }
+
+pub data Figure { name: Text, written: List<Text> }
+pub data Sample { text: Text, figures: List<Figure>, results: List<Term> }
+
+// With so few, amounts often tie with each other and with a chart's edges.
+const numbers: List<Text> = ["0", "0", "0.01", "0.5", "1", "2.25", "3", "99.99", "100", "1,000.05"]
+const rates: List<Text> = ["0.16", "0.0192", "0.5", "1.125"]
+
+const charts: List<Text> = [
+  `chart steps "*" from 0: 0.01 from 1: 0.025 from 100: 7`,
+  `brackets rates "*" from 0: 0% from 1: 10% from 99.99: 21.36%`,
+  `brackets tariff "*" from 0.01: 0 + 1.92% from 3: 14.32 + 6.4% from 100: 20 + 35%`,
+]
+
+fn chart_value(chart: Int, x: Fraction) -> Fraction {
+  reaches = [x.compare(whole(1)) >= 0, x.compare(whole(3)) >= 0, x.compare(whole(100)) >= 0]
+  match chart {
+    0 => fraction.of(if reaches[2] { "7" } else if reaches[0] { "0.025" } else { "0.01" })
+    1 => tax(x.smaller(fraction.of("99.99")), "1", "0.1").plus(tax(x, "99.99", "0.2136"))
+    _ if reaches[2] => tax(x, "100", "0.35").plus(whole(20))
+    _ if reaches[1] => tax(x, "3", "0.064").plus(fraction.of("14.32"))
+    else => tax(x, "0.01", "0.0192")
+  }
+}
+
+fn tax(x: Fraction, above: Str, rate: Str) -> Fraction {
+  x.minus(fraction.of(above)).larger(whole(0)).times(fraction.of(rate))
+}
+
+type Maker { rng: random.Rng, statements: List<Text>, amounts: List<Term>, questions: List<Term> }
+
+pub fn sample(seed: u64, language: Str) -> Sample {
+  var maker = Maker { rng: random.new(seed), statements: charts, amounts: [], questions: [] }
+  figures: List<Figure> = [
+    maker.input("money"),
+    maker.input("money"),
+    maker.input("money"),
+    maker.input("yes_no"),
+  ]
+
+  // Later terms are built from earlier ones, by name or written out again, so much is shared.
+  for _ in 0..maker.rng.below(7) {
+    maker.amounts.push(maker.maybe_name(maker.amount(2)))
+    maker.questions.push(maker.maybe_name(maker.question(1)))
+  }
+
+  var results = List<Term>(), needs = Set<Size>()
+  for _ in 0..=maker.rng.below(2) {
+    result = maker.name(maker.round(maker.amount(3), 2), "result", `"*"`)
+    needs.add_all(result.needs)
+    results.push(result)
+  }
+
+  statements = needs.keys().sorted().map(at => maker.statements[at])
+  Sample {
+    text: "title \"*\" language {language}\n{statements.join("\n")}",
+    figures: figures.filter(
+      figure => statements.any(text => text.starts_with("input {figure.name} "))
+    ),
+    results,
+  }
+}
+
+fn Maker.input(edit self, kind: Str) -> Figure {
+  name = "n{@statements.size}"
+  choices: List<Text> = if kind == "money" { numbers } else { ["yes", "no"] }
+  written = List.filled_by(taxpayers, _ => choices[@rng.below(choices.size)])
+  term = Term {
+    text: name,
+    places: 2,
+    values: written.map(text => some(figure_value(text))),
+    needs: Set.of([@statements.size]),
+  }
+
+  if kind == "money" { @amounts.push(term) } else { @questions.push(term) }
+  @statements.push("input {name} \"*\": {kind}")
+  Figure { name, written }
+}
+
+pub fn figure_value(text: Str) -> Fraction { fraction.parse(text) else truth(text == "yes") }
+
+fn truth(is_true: Bool) -> Fraction {
+  whole(if is_true { 1 } else { 0 })
+}
+
+fn is_yes(value: Fraction) -> Bool { value.compare(whole(0)) != 0 }
+
+fn Maker.name(edit self, term: Term, keyword: Str, label: Str) -> Term {
+  at = @statements.size
+  @statements.push("{keyword} n{at} {label} = {term.text}")
+  Term { ..term, text: "n{at}", needs: term.needs.union(Set.of([at])) }
+}
+
+fn Maker.maybe_name(edit self, term: Term) -> Term {
+  match @rng.below(3) {
+    0 if term.text.size < 200 => term
+    1 => @name(term, "let", "")
+    else => @name(term, "let", `"*"`)
+  }
+}
+
+fn Maker.pick(edit self, terms: [Term]) -> Term { terms[@rng.below(terms.size)] }
+
+fn Maker.fixed(edit self, choices: [Text], places: Int) -> Term {
+  text = choices[@rng.below(choices.size)]
+  Term { text, places, values: List.filled(taxpayers, fraction.parse(text)) }
+}
+
+fn joined(
+  text: Str,
+  places: Int,
+  a: Term,
+  b: Term,
+  value: fn(Fraction, Fraction) -> Fraction?,
+) -> Term {
+  values = List.filled_by(taxpayers, at => value(try a.values[at], try b.values[at]))
+  Term { text, places, values, needs: a.needs.union(b.needs) }
+}
+
+// Its values stay small enough, and its decimals few enough, to be multiplied by another.
+fn Maker.amount(edit self, depth: Int) -> Term {
+  if depth <= 0 {
+    return if @rng.below(4) == 0 { @fixed(numbers, 2) } else { @pick(@amounts) }
+  }
+
+  term = @operation(@amount(depth - 1 - @rng.below(2)), @amount(depth - 1 - @rng.below(2)), depth)
+  is_huge = term.values.any(value => value is some(x) and x.times(x).compare(whole(1 << 40)) > 0)
+  if is_huge { @amount(0) } else if term.places > 4 { @round(term, @rng.below(5)) } else { term }
+}
+
+fn Maker.operation(edit self, a: Term, b: Term, depth: Int) -> Term {
+  widest = max(a.places, b.places)
+  match @rng.below(14) {
+    0 => joined("({a.text} + {b.text})", widest, a, b, (x, y) => x.plus(y))
+    1 => joined("({a.text} - {b.text})", widest, a, b, (x, y) => x.minus(y))
+    2 => joined(
+      "max({a.text} - {b.text} - 1, 0)",
+      widest,
+      a,
+      b,
+      (x, y) => x.minus(y).minus(whole(1)).larger(whole(0)),
+    )
+    3 => joined("min({a.text}, {b.text})", widest, a, b, (x, y) => x.smaller(y))
+    4 => joined("max({a.text}, {b.text})", widest, a, b, (x, y) => x.larger(y))
+    5 => joined("({a.text} * {b.text})", a.places + b.places, a, b, (x, y) => x.times(y))
+    6 => {
+      rate = @fixed(rates, 4)
+      joined("({a.text} * {rate.text})", a.places + 4, a, rate, (x, y) => x.times(y))
+    }
+    7 | 8 => {
+      // A divisor that's always zero may be a fixed number, which the program refuses.
+      if b.values.all(value => value is some(x) and not is_yes(x)) { return a }
+      joined("({a.text} / {b.text} * 3)", 99, a, b, (x, y) => (try x.over(y)).times(whole(3)))
+    }
+    9 => {
+      chart = @rng.below(charts.size)
+      name = charts[chart].words().list()[1]
+      term = joined("{name}({a.text})", max(a.places, 2) + 4, a, a, (x, _) => chart_value(chart, x))
+      Term { ..term, needs: term.needs.union(Set.of([Size(chart)])) }
+    }
+    10 => {
+      difference = joined("{a.text} - {b.text}", widest, a, b, (x, y) => x.minus(y))
+      choice(
+        if @rng.below(2) == 0 { @compare(a, b) } else { @compare(b, a) },
+        difference,
+        @amount(0),
+      )
+    }
+    else => choice(@question(depth - 1), a, b)
+  }
+}
+
+fn choice(question: Term, a: Term, b: Term) -> Term {
+  Term {
+    text: "(if {question.text} then {a.text} else {b.text})",
+    places: max(a.places, b.places),
+    values: List.filled_by(taxpayers, at => if is_yes(try question.values[at]) {
+      a.values[at]
+    } else {
+      b.values[at]
+    }),
+    needs: question.needs.union(a.needs).union(b.needs),
+  }
+}
+
+fn Maker.round(edit self, term: Term, places: Size) -> Term {
+  ways: List<(Text, Round)> = [
+    ("round", :half_up),
+    ("round_half_down", :half_down),
+    ("round_down", :down),
+    ("round_up", :up),
+  ]
+  (name, way) = ways[@rng.below(ways.size)]
+  joined("{name}({term.text}, {places})", places, term, term, (x, _) => x.rounded(places, way))
+}
+
+fn Maker.question(edit self, depth: Int) -> Term {
+  if @rng.below(2) == 0 { return @pick(@questions) }
+  if depth <= 0 or @rng.below(2) == 0 { return @compare(@amount(depth), @amount(0)) }
+  a = @question(depth - 1)
+  b = @question(depth - 1)
+  match @rng.below(3) {
+    0 => joined("({a.text} and {b.text})", 0, a, b, (x, y) => truth(is_yes(x) and is_yes(y)))
+    1 => joined("({a.text} or {b.text})", 0, a, b, (x, y) => truth(is_yes(x) or is_yes(y)))
+    else => joined("(not {a.text})", 0, a, a, (x, _) => truth(not is_yes(x)))
+  }
+}
+
+fn Maker.compare(edit self, a: Term, b: Term) -> Term {
+  symbols: List<(Text, List<Int>)> = [
+    ("<", [-1]),
+    ("<=", [-1, 0]),
+    ("=", [0]),
+    ("!=", [-1, 1]),
+    (">=", [0, 1]),
+    (">", [1]),
+  ]
+  (symbol, signs) = symbols[@rng.below(symbols.size)]
+  joined("({a.text} {symbol} {b.text})", 0, a, b, (x, y) => truth(signs.has(x.compare(y))))
+}

@@ -1,0 +1,227 @@
+// A taxpayer with a pencil and a calculator. They see only the printed page, in either language,
+// and panic at anything that a person couldn't follow.
+import ./fraction { Fraction, whole }
+
+// `box` is what's printed between the line's brackets.
+pub data Printed { is_result: Bool, sentences: List<Text>, directions: List<Text>, box: Text }
+pub data Page { lines: List<Printed>, charts: List<List<List<Text>>> }
+
+// The tests' labels start with *, which tells them from instructions.
+pub fn read_page(text: Str) -> Page {
+  var page = Page { lines: [], charts: [] }
+  for block in text.split_text("\n\n").list()[1..] {
+    if block.starts_with("Chart") or block.starts_with("Tabla") {
+      rows = block.lines().filter(row => row.starts_with("|"))
+      page.charts.push(
+        rows.map(row => row.trim_chars("|").split('|').map(cell => copy cell.trim()))
+      )
+      continue
+    }
+
+    tag = "{page.lines.size + 1}."
+    body = block.trim().strip_prefix(tag) else panic("the lines aren't in order: {block}")
+    (words, some(rest)) = body.cut_text("{tag} [") else panic("a line has no box: {block}")
+    (box, some(below)) = rest.cut(']') else panic("a box isn't closed: {block}")
+    instruction = words.lines().filter(row => not row.has('*')).join(" ")
+    page.lines.push(Printed {
+      is_result: words.contains("RESULT"),
+      sentences: sentences_of(instruction),
+      directions: below.split('>').map(part => part.words().list().join(" "))[1..],
+      box: box.trim(),
+    })
+  }
+
+  page
+}
+
+fn sentences_of(text: Str) -> List<Text> {
+  spaced = text.words().list().join(" ") + " "
+  spaced.split_text(". ")
+    .map(sentence => copy sentence.trim())
+    .filter(sentence => not sentence.is_empty())
+}
+
+fn says(sentence: Str, spanish: Str, english: Str) -> Bool {
+  sentence.contains(spanish) or sentence.contains(english)
+}
+
+fn numbers_in(sentence: Str) -> List<Size> {
+  sentence.words().filter_map(word => Size.of(try word.trim_chars(".").to_int()))
+}
+
+// Yes is written as 1, and No as 0.
+type Reader { page: read Page, written: List<Fraction?>, figures: List<Fraction> }
+
+// Returns what ends up on each line, or none if the sheet says to stop.
+pub fn follow(page: Page, figures: [Fraction]) -> List<Fraction?>? {
+  var reader = Reader { page, written: [], figures: figures.reversed() }
+  while reader.written.size < page.lines.size {
+    line = page.lines[reader.written.size]
+    answer = try reader.work_out(line.sentences)
+    reader.written.push(answer)
+    match line.directions {
+      [] => {}
+      [only] => reader.go_on(only)
+      [if_yes, if_no] => {
+        if not says(if_yes, "Sí:", "Yes:") or not if_no.starts_with("No:") {
+          panic("which is which?")
+        }
+
+        reader.go_on(if is_yes(answer) { if_yes } else { if_no })
+      }
+      else => panic("there are too many directions")
+    }
+  }
+
+  reader.written
+}
+
+fn is_yes(answer: Fraction) -> Bool { answer.compare(whole(1)) == 0 }
+
+fn mark(yes: Bool) -> Fraction {
+  whole(if yes { 1 } else { 0 })
+}
+
+fn Reader.go_on(edit self, direction: Str) {
+  for sentence in sentences_of(direction) {
+    if says(sentence, "Ya terminó", "You have finished") {
+      if @written.size != @page.lines.size { panic("there are lines left") }
+      continue
+    }
+
+    target = numbers_in(sentence).last() else panic("go where? {sentence}")
+    if target <= @written.size { panic("that line is behind me: {sentence}") }
+    entry: Fraction? = if says(sentence, "Pase a", "Go to") {
+      none
+    } else if says(sentence, "esta cantidad", "this amount") {
+      @written[@written.size - 1]
+    } else {
+      @operands(sentence.cut_last(' ').0)[0]
+    }
+
+    @written.grow_to(target - 1, none)
+    if entry is not none { @written.push(entry) }
+  }
+}
+
+// The amounts that a sentence names, in order.
+fn Reader.operands(self, sentence: Str) -> List<Fraction> {
+  var found = List<Fraction>(), previous = ""
+  for word in sentence.words() {
+    bare = word.trim_chars(ascii_set(",?"))
+    if fraction.parse(bare) is some(value) {
+      if previous is "line" | "línea" or says(sentence, "líneas", "lines") {
+        line = bare.to_int() else panic("that's no line: {sentence}")
+        if line > @written.size { panic("I haven't come to that line: {sentence}") }
+        found.push(@written[line - 1] else panic("I skipped that line: {sentence}"))
+      } else {
+        found.push(value)
+      }
+    }
+
+    previous = word
+  }
+
+  found
+}
+
+fn Reader.work_out(edit self, sentences: [Text]) -> Fraction? {
+  first = sentences[0]
+  if says(first, "Anote un número", "Enter a whole")
+      or says(first, "Marque", "Mark Yes")
+      or first is "Anote la cantidad" | "Enter the amount" {
+    return @figures.pop() else panic("I have no more figures")
+  }
+
+  if says(first, "En la tabla", "In chart") { return @look_up(first, sentences[1]) }
+  values = @operands(first)
+  a = values[0]
+  if first.ends_with("?") { return mark(answer(first, values)) }
+  if says(first, "Si marcó Sí", "If you marked Yes") {
+    otherwise = @operands(sentences[1])[0]
+    return if is_yes(a) { values[1] } else { otherwise }
+  }
+
+  if says(first, "Multiplique", "Multiply") { return round(a.times(values[1]), sentences[1]) }
+  if says(first, "Tome", "Take") { return round(a, sentences[1]) }
+  if says(first, "Divida", "Divide") {
+    if a.over(values[1]) is some(quotient) { return round(quotient, sentences[1]) }
+    if not says(sentences[2], "es cero, deténgase", "is zero, stop") {
+      panic("I can't divide by 0")
+    }
+
+    return none
+  }
+
+  if first.contains("réstele") { return below_zero(a.minus(values[1]), sentences[1..]) }
+  if first.starts_with("Subtract") { return below_zero(values[1].minus(a), sentences[1..]) }
+
+  var total = copy a
+  for value in values[1..] {
+    total = if says(first, "Sume", "Add") {
+      total.plus(value)
+    } else if says(first, "cantidad menor", "the small") {
+      total.smaller(value)
+    } else if says(first, "cantidad mayor", "the large") {
+      total.larger(value)
+    } else {
+      panic("I don't understand: {first}")
+    }
+  }
+
+  total
+}
+
+fn below_zero(difference: Fraction, advice: [Text]) -> Fraction {
+  if difference.compare(whole(0)) >= 0 { return difference }
+  [sentence] = advice else panic("the answer is below zero, and the sheet doesn't say what to do")
+  if says(sentence, "anote 0", "enter 0") { return whole(0) }
+  if says(sentence, "signo menos", "minus sign") {
+    difference
+  } else {
+    panic("what now? {sentence}")
+  }
+}
+
+fn answer(question: Str, values: [Fraction]) -> Bool {
+  if says(question, "Marcó No", "mark No") { return not is_yes(values[0]) }
+  if says(question, "al menos una", "at least one") { return values.any(is_yes) }
+  if says(question, "Marcó Sí", "mark Yes") { return values.all(is_yes) }
+  match values[0].compare(values[1]) {
+    0 => says(question, "igual", "equal")
+    1 => says(question, "mayor", "more") or says(question, "diferente", "different")
+    else => says(question, "menor", "less") or says(question, "diferente", "different")
+  }
+}
+
+fn round(value: Fraction, sentence: Str) -> Fraction {
+  if says(sentence, "No redondee", "Don't round") { return value }
+  way: Round = if says(sentence, "mitad, hacia arriba", "half goes up") {
+    :half_up
+  } else if says(sentence, "mitad, hacia abajo", "half goes down") {
+    :half_down
+  } else if says(sentence, "siempre hacia arriba", "Always round up") {
+    :up
+  } else if says(sentence, "escarte", "rop the") {
+    :down
+  } else {
+    panic("round how? {sentence}")
+  }
+
+  value.rounded(numbers_in(sentence).first() else 0, way)
+}
+
+fn Reader.look_up(self, find: Str, enter: Str) -> Fraction {
+  (which, some(row_of)) = find.cut(',') else panic("look up what? {find}")
+  chart = @page.charts[numbers_in(which)[0] - 1]
+  value = @operands(row_of)[0]
+  heading = enter.split('"').get(1) else panic("which column? {enter}")
+  column = chart[0].find_where(cell => cell == heading) else panic("there's no column {heading}")
+  rows = chart[1..].filter(row => {
+    value.compare(fraction.parse(row[0]) else value) >= 0
+      and (fraction.parse(row[1]).map(end => value.compare(end) < 0) else true)
+  })
+
+  [row] = rows else panic("the amount isn't in exactly one row")
+  fraction.of(row[column])
+}
