@@ -118,7 +118,7 @@ fn line_rows(sheet: Sheet, voice: Voice, at: Size, value: Number?) -> List<Text>
 // Cents are always shown on a line that can have them. Further decimals only if they aren't zero.
 fn box(voice: Voice, kind: Kind, value: Number?) -> Text {
   :amount(places) = kind else return unicode.center(
-    "{mark(value == step.yes)} {voice.yes()}  {mark(value == step.no)} No",
+    "{mark(value == step.yes)} {unicode.pad_end(voice.yes(), 3)} {mark(value == step.no)} No",
     box_width,
   )
 

@@ -254,8 +254,17 @@ fn Translator.gather(
 fn Translator.multiply(edit self, at: Size, factors: [Operand], rounding: Rounding?) -> Operand {
   if factors.size == 1 { return factors[0] }
 
-  // Fixed numbers go first, so that they're multiplied here and not by the taxpayer.
-  ordered = factors.sorted_by(factor => factor is :earlier(_))
+  // Fixed numbers are multiplied here, and not by the taxpayer.
+  fixed = factors.filter(factor => factor is :fixed(_))
+  var ordered = factors.filter(factor => factor is :earlier(_))
+  if fixed.is_empty() or ordered.is_empty() {
+    ordered.append(fixed)
+  } else {
+    ordered.push(@multiply(at, fixed, none))
+  }
+
+  // Leaving the factor with the most decimals for last gives the fewest to copy on the way.
+  ordered.sort_by(factor => @places(factor))
   var product = ordered[0]
   for done in 1..ordered.size {
     pair = [product, ordered[done]]

@@ -33,7 +33,9 @@ test "a sum has one subtraction, and fixed numbers are worked out" {
 
 test "division comes last, and only the last step rounds" {
   expect steps_of("round((a / 30.4) * b, cents)") == ["multiply #0 #1 (4)", "divide #2 30.4 (2)"]
-  expect steps_of("round(2 * a * 8% * b, 3)") == ["multiply #0 0.16 (4)", "multiply #1 #2 (3)"]
+  expect steps_of("round(2 * a * 8% * b, 3)") == ["multiply #0 #1 (4)", "multiply #2 0.16 (3)"]
+  expect steps_of("round(0.1234567 * a * b, 2)")
+    == ["multiply #0 #1 (4)", "multiply #2 0.1234567 (2)"]
   expect steps_of("round(a + b, cents)") == ["add #0 #1 (2)"]
 }
 

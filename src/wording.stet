@@ -90,8 +90,8 @@ pub fn Voice.instruction(self, sheet: Sheet, at: Size) -> Text {
       which = (sheet.charts().find(chart) else panic("it's a line's chart")) + 1
       heading = @heading(chart, column)
       @say(
-        "En la tabla {which}, busque el renglón de {names[0]}. Anote su columna \"{heading}\".",
-        "In chart {which}, find the row for {names[0]}. Enter its \"{heading}\" column.",
+        "En la tabla {which}, busque el renglón donde cae {names[0]}. Anote el valor de la columna \"{heading}\".",
+        "In chart {which}, find the row for {names[0]}. Enter the value in its \"{heading}\" column.",
       )
     }
     :compare(comparison) => @compare(names[0], comparison, names[1])

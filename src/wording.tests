@@ -52,7 +52,7 @@ test "rounding is spelled out" {
   expect last_line(:english, "a * b") == "Multiply line 1 by line 2. Don't round."
   expect last_line(:english, "round_down(a + b, pesos)") == "Take line 3. Drop the decimals."
   expect last_line(:spanish, "round_up(a * b * 10%, 1)")
-    == "Multiplique la línea 2 por la línea 3. Redondee siempre hacia arriba a 1 decimal."
+    == "Multiplique la línea 1 por la línea 3. Redondee siempre hacia arriba a 1 decimal."
 }
 
 test "a division warns of zero unless the divisor can't be" {
