@@ -28,7 +28,7 @@ fn page(sheet: Sheet, written: [Number?]?) -> Text {
     )
   }
 
-  for index, chart in sheet.charts() {
+  for index, chart in sheet.charts {
     rows.push("")
     rows.append(wrap("{voice.say("Tabla", "Chart")} {index + 1}. {chart.title}", page_width))
     rows.append(chart_rows(voice, chart))
@@ -39,46 +39,39 @@ fn page(sheet: Sheet, written: [Number?]?) -> Text {
 
 // A row ends just where the next begins, so an amount with many decimals can't fall between two.
 fn chart_rows(voice: Voice, chart: Chart) -> List<Text> {
-  headings: List<Text> = [voice.say("Desde", "At least"), voice.say("Y menor que", "But less than")]
-  var cells: List<List<Text>> = [
-    headings + chart.columns().map(column => voice.heading(chart, column)),
+  edges = cells(chart, :start)[1..]
+  var columns: List<List<Text>> = [
+    align(voice.say("Desde", "At least"), [voice.say("sin mínimo", "no minimum")] + edges),
+    align(
+      voice.say("Y menor que", "But less than"),
+      edges + [voice.say("sin máximo", "no maximum")],
+    ),
   ]
-  for index in 0..chart.rows.size {
-    low = if index == 0 {
-      voice.say("sin mínimo", "no minimum")
-    } else {
-      cell(chart, index, :start)
-    }
 
-    is_last = index == chart.rows.size - 1
-    high = if is_last {
-      voice.say("sin máximo", "no maximum")
-    } else {
-      cell(chart, index + 1, :start)
-    }
-
-    range: List<Text> = [low, high]
-    cells.push(range + chart.columns().map(column => cell(chart, index, column)))
+  for column in chart.columns() {
+    columns.push(align(voice.heading(chart, column), cells(chart, column)))
   }
 
-  widths = List.filled_by(cells[0].size, column => {
-    cells.map(row => unicode.display_width(row[column])).max() else panic("there are headings")
-  })
+  rule = "+{columns.map(column => "-".repeat(unicode.display_width(column[0]) + 2)).join("+")}+"
+  var rows: List<Text> = [rule]
+  for row in 0..=chart.rows.size {
+    rows.push("| {columns.map(column => column[row]).join(" | ")} |")
+    if row == 0 or row == chart.rows.size { rows.push(rule) }
+  }
 
-  var rows = cells.map(row => {
-    "| {List.filled_by(row.size, column => unicode.pad_start(row[column], widths[column])).join(" | ")} |"
-  })
-
-  rule = "+{widths.map(width => "-".repeat(width + 2)).join("+")}+"
-  rows.insert(1, rule)
-  rows.insert(0, rule)
-  rows.push(rule)
   rows
 }
 
-fn cell(chart: Chart, row: Size, column: Column) -> Text {
+// The numbers of a column all have the same decimals, so that their points line up.
+fn cells(chart: Chart, column: Column) -> List<Text> {
   places = chart.places(column)
-  number.text(chart.rows[row].cell(column), if places == 1 { 2 } else { places })
+  chart.rows.map(row => number.text(row.cell(column), if places == 1 { 2 } else { places }))
+}
+
+fn align(heading: Text, below: [Text]) -> List<Text> {
+  column = [heading] + below
+  width = column.map(cell => unicode.display_width(cell)).max() else panic("there's a heading")
+  column.map(cell => unicode.pad_start(cell, width))
 }
 
 // A line has its number on the left, and again beside its box, which is level with its last words.

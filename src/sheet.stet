@@ -11,6 +11,7 @@ pub type Sheet {
   pub readonly formula: Formula,
   pub readonly lines: List<Line>,
   pub readonly results: List<Size>,
+  pub readonly charts: List<Chart>,
 }
   claim @lines.size > 0 and @lines[0].reached_if.is_empty()
   claim every at in 0..@lines.size {
@@ -36,7 +37,8 @@ pub fn Sheet.checked(
     if not check.check_line(formula, lines, at) { return none }
   }
 
-  Sheet { formula, lines, results }
+  charts = charts_in(lines)
+  Sheet { formula, lines, results, charts }
 }
 
 // Each result is on a line that everybody fills in.
@@ -47,9 +49,9 @@ fn has_results(formula: Formula, lines: [Line], results: [Size]) -> Bool {
 }
 
 // The charts that the lines use, in the order that they're first needed.
-pub fn Sheet.charts(self) -> List<Chart> {
+fn charts_in(lines: [Line]) -> List<Chart> {
   var charts = Set<Chart>()
-  for line in @lines {
+  for line in lines {
     if line.step.operation is :look_up(chart, _) { charts.add(chart) }
   }
 

@@ -87,7 +87,7 @@ pub fn Voice.instruction(self, sheet: Sheet, at: Size) -> Text {
     :smallest => @pick(operands, "menor", "smaller", "smallest")
     :largest => @pick(operands, "mayor", "larger", "largest")
     :look_up(chart, column) => {
-      which = (sheet.charts().find(chart) else panic("it's a line's chart")) + 1
+      which = (sheet.charts.find(chart) else panic("it's a line's chart")) + 1
       heading = @heading(chart, column)
       @say(
         "En la tabla {which}, busque el renglón donde cae {names[0]}. Anote el valor de la columna \"{heading}\".",
