@@ -1,5 +1,5 @@
 // These tests run the real main on a simulated machine.
-import server/scenarios { CommandResult, run_command, start_command }
+import server/scenarios { CommandResult, run_command, start_command, write_file }
 
 const bonus = """
   title "Year-end bonus"
@@ -127,5 +127,36 @@ test "other exit codes" with scenarios {
     process = start_command("blank f")
     process.close_output()
     expect process.wait_for_exit(1m) == 141
+  })
+}
+
+// The amounts on the result lines of a completed copy.
+fn results(formula: [u8], figures: Str) -> List<Text> {
+  write_file("f", formula)
+  page = run_command("fill f {figures}").stdout
+  blocks = page.split_text("\n\n").filter(block => block.contains("RESULT"))
+  blocks.map(block => copy (block.cut('[').1 else "").cut(']').0.trim())
+}
+
+const wages: [u8] = embed "../examples/sueldos.formula"
+const resico: [u8] = embed "../examples/resico.formula"
+const rent: [u8] = embed "../examples/rent.formula"
+
+test "the examples give what was worked out by hand" with scenarios {
+  with_formula("", () => {
+    // 1,640.18 + 21.36% of (19,105.80 - 15,487.72), less 1,000
+    expect results(wages, "sueldo=15,000 aguinaldo=7,500 retenido=1,000") == ["1,413.00", "0.00"]
+
+    // 371.83 + 10.88% of (8,000 - 6,332.06) is 553.30, less a subsidy of 474.64
+    expect results(wages, "sueldo=8,000 aguinaldo=0 retenido=100") == ["0.00", "21.34"]
+    expect results(wages, "sueldo=0 aguinaldo=0 retenido=0") == ["0.00", "0.00"]
+
+    // 1% of 10,050 is 100.50, which goes down. Late, it's 101.71 and a surcharge of 4.49.
+    expect results(resico, "ingresos=10,050 retenido=0 meses=0 inflacion=1") == ["100"]
+    expect results(resico, "ingresos=10,050 retenido=0 meses=3 inflacion=1.012") == ["106"]
+
+    // 10% of (11,700 - 5,000), and 1,500 + 21.36% of 5,000
+    expect results(rent, "rent=18,000 costs=0 flat=yes") == ["670.00"]
+    expect results(rent, "rent=30,000 costs=5,000 flat=no") == ["2,568.00"]
   })
 }
