@@ -8,8 +8,9 @@
   write a minus sign. Staff who want "enter 0" write `max(a - b, 0)`.
 - **What if a divisor is zero?** The formula has no result, so the sheet says to stop and ask for
   help, and no completed copy is printed.
-- **How many digits does the calculator show?** The sheet assumes that it shows every digit that
-  matters. An 8-digit one can lose cents on amounts of about 100,000 and more.
+- **How many digits does the calculator show?** The sheet assumes that it shows every digit of each
+  answer. 123,456.78 times 0.1088 has 11, so an 8-digit calculator can be off, most of all on a line
+  that says not to round. Nothing warns of that.
 - **Which language?** Sheets are in Spanish unless the formula's file asks for English. The formula
   language and the messages for staff are in English.
 
@@ -20,3 +21,20 @@
 4. Nothing is rounded unless the formula says so, and then it's rounded the way that it says.
 5. Each line asks me for one simple operation, and every amount falls in exactly one row of a chart.
 6. The completed copy is the blank sheet, filled in as I would fill it in.
+
+## Other rules
+- Inputs are never negative, and they're the sheet's first lines, in the order that they're declared.
+- A name that's never used is refused, since it's likely a forgotten part of the formula.
+- A chart's first row starts from 0 or 0.01, and also takes every amount below that. A bracket's rate
+  applies only to what's above its start, so a negative amount gets the first row's fixed amount.
+- Rates are printed as decimals, 0.16 for 16%, ready for the calculator.
+- Rounding ignores the sign: -2.5 rounds to -3, and rounds down to -2.
+- A comma with a digit right after it is part of a number, so `min(a, 100,200)` has two amounts.
+- Arithmetic on fixed numbers is done for the taxpayer, unless a number has a label.
+- Only `if` skips work. Both sides of `and` and `or` are always worked out, so they can't protect a
+  division.
+- A step that two branches need goes ahead of both, unless it may divide by zero. Then each repeats it.
+- A subtraction has no warning only if it's `a - min(a, …)` or `max(a, …) - a`, or if a comparison of
+  its two amounts leads to it. So a few that can't go below zero are warned of anyway.
+- An amount has at most 15 digits before the point, a sheet at most 10,000 lines, and nesting goes
+  about 200 deep. Anything more is refused with a message.
