@@ -30,11 +30,11 @@
 - Rates are printed as decimals, 0.16 for 16%, ready for the calculator.
 - Rounding ignores the sign: -2.5 rounds to -3, and rounds down to -2.
 - A comma with a digit right after it is part of a number, so `min(a, 100,200)` has two amounts.
-- Arithmetic on fixed numbers is done for the taxpayer, unless a number has a label.
+- A step on fixed numbers alone is done for the taxpayer, unless one has a label or it's negative.
 - Only `if` skips work. Both sides of `and` and `or` are always worked out, so they can't protect a
   division.
 - A step that two branches need goes ahead of both, unless it may divide by zero. Then each repeats it.
-- A subtraction has no warning only if it's `a - min(a, …)` or `max(a, …) - a`, or if a comparison of
+- A plain `a - b` has no warning only if it's `a - min(a, …)` or `max(b, …) - b`, or if a comparison of
   its two amounts leads to it. So a few that can't go below zero are warned of anyway.
 - An amount has at most 15 digits before the point, a sheet at most 10,000 lines, and nesting goes
   about 200 deep. Anything more is refused with a message.

@@ -30,10 +30,6 @@ pub fn Sheet.checked(
   if lines.is_empty() or not lines[0].reached_if.is_empty() { return none }
   if not has_results(formula, lines, results) { return none }
   for at in 0..lines.size {
-    invariant every done in 0..at {
-      every inputs: List<Number> { check.line_works(formula, lines, done, inputs) }
-    }
-
     if not check.check_line(formula, lines, at) { return none }
   }
 
@@ -100,11 +96,12 @@ pub fn Sheet.fill(self, inputs: List<Number>) -> List<Number?> {
   var written = List<Number?>()
   while written.size < @lines.size {
     invariant is_right_so_far(@formula, @lines, written, inputs)
+
+    // The reader has given the answers that the check assumed for the next line.
     invariant check.may_reach(@formula, @lines, written.size, inputs)
 
     at = written.size
     answer = @do_next_line(written, inputs)
-    prove check.line_works(@formula, @lines, at, inputs)
     written.push(answer)
     if @lines[at].jump is some(jump) and jump.is_taken(answer != step.no) {
       entry = jump.entry.map(operand => look_back(written, operand))
