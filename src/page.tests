@@ -17,12 +17,24 @@ fn is_same(a: Fraction?, b: Fraction?) -> Bool {
   if a is some(x) and b is some(y) { x.compare(y) == 0 } else { a is none and b is none }
 }
 
+// The sheet opens with the inputs, and each says just what the formula allows.
+fn check_inputs(sample: Sample, paper: reader.Page) {
+  for at, figure in sample.figures {
+    limits = figure.limits else continue
+    allowed = reader.allowed_by(paper.lines[at].sentences[0]) else panic("that's not an input")
+    expect allowed.places == limits.places
+    expect is_same(allowed.low, fraction.of(limits.low else "0"))
+    expect is_same(allowed.high, limits.high.map(high => fraction.of(high)))
+  }
+}
+
 fn try_by_hand(sample: Sample) {
   sheet = lower(translate(syntax.parse(sample.text)))
   printed = blank(sheet)
   expect printed.lines().all(row => row.char_count() <= page_width)
   paper = reader.read_page(printed)
   expect paper.lines.count(line => line.is_result) == sample.results.size
+  check_inputs(sample, paper)
 
   for taxpayer in 0..random_formula.taxpayers {
     given = sample.figures.map(figure => "{figure.name}={figure.written[taxpayer]}")

@@ -9,12 +9,24 @@ pub const taxpayers = 6
 // has the positions of the statements that the text names.
 pub data Term { text: Text, places: Int, values: List<Fraction?>, needs: Set<Size> = Set() }
 
-pub data Figure { name: Text, written: List<Text> }
+// What an input allows, as its formula declares it.
+pub data Limits { places: Int, low: Text? = none, high: Text? = none }
+
+// A yes-or-no input has no limits.
+pub data Figure { name: Text, limits: Limits?, written: List<Text> }
 pub data Sample { text: Text, figures: List<Figure>, results: List<Term> }
 
 // With so few, amounts often tie with each other and with a chart's edges.
 const numbers: List<Text> = ["0", "0", "0.01", "0.5", "1", "2.25", "3", "99.99", "100", "1,000.05"]
 const rates: List<Text> = ["0.16", "0.0192", "0.5", "1.125"]
+
+// These are in rising order. An input gets the ones that have no more decimals than it allows.
+const figure_choices: List<Text> = [
+  "0", "0", "0", "0.00000005", "0.005", "0.01", "0.1234567", "0.5", "1", "1.0172", "2.25",
+  "2.500001", "3", "12.99995", "99.99", "100", "1,000.05",
+]
+
+fn places_in(number: Str) -> Int { (number.cut('.').1 else "").size }
 
 const charts: List<Text> = [
   `chart steps "*" from 0: 0.01 from 1: 0.025 from 100: 7`,
@@ -42,10 +54,10 @@ type Maker { rng: random.Rng, statements: List<Text>, amounts: List<Term>, quest
 pub fn sample(seed: u64, language: Str) -> Sample {
   var maker = Maker { rng: random.new(seed), statements: charts, amounts: [], questions: [] }
   figures: List<Figure> = [
-    maker.input("money"),
-    maker.input("money"),
-    maker.input("money"),
-    maker.input("yes_no"),
+    maker.amount_input(2),
+    maker.amount_input(maker.rng.below(3)),
+    maker.amount_input(maker.rng.below(9)),
+    maker.input("yes_no", none, ["yes", "no"]),
   ]
 
   // Later terms are built from earlier ones, by name or written out again, so much is shared.
@@ -71,20 +83,44 @@ pub fn sample(seed: u64, language: Str) -> Sample {
   }
 }
 
-fn Maker.input(edit self, kind: Str) -> Figure {
+// The ends of a range are among the choices, so taxpayers often land on them.
+fn Maker.amount_input(edit self, places: Int) -> Figure {
+  var choices = figure_choices.filter(number => places_in(number) <= places)
+  var limits = Limits { places }
+  var kind: Text = match places {
+    0 => "whole"
+    2 => "money"
+    else => "decimals {places}"
+  }
+
+  if @rng.below(3) == 0 {
+    choices.remove_range(0, @rng.below(choices.size - 1))
+    limits.low = choices[0]
+    kind += " from {choices[0]}"
+  }
+
+  if @rng.below(4) == 0 {
+    choices.truncate(2 + @rng.below(choices.size - 1))
+    limits.high = choices[choices.size - 1]
+    kind += " to {choices[choices.size - 1]}"
+  }
+
+  @input(kind, limits, choices)
+}
+
+fn Maker.input(edit self, kind: Str, limits: Limits?, choices: [Text]) -> Figure {
   name = "n{@statements.size}"
-  choices: List<Text> = if kind == "money" { numbers } else { ["yes", "no"] }
   written = List.filled_by(taxpayers, _ => choices[@rng.below(choices.size)])
   term = Term {
     text: name,
-    places: 2,
+    places: limits?.places else 0,
     values: written.map(text => some(figure_value(text))),
     needs: Set.of([@statements.size]),
   }
 
-  if kind == "money" { @amounts.push(term) } else { @questions.push(term) }
+  if limits is none { @questions.push(term) } else { @amounts.push(term) }
   @statements.push("input {name} \"*\": {kind}")
-  Figure { name, written }
+  Figure { name, limits, written }
 }
 
 pub fn figure_value(text: Str) -> Fraction { fraction.parse(text) else truth(text == "yes") }
@@ -127,7 +163,7 @@ fn joined(
   Term { text, places, values, needs: a.needs.union(b.needs) }
 }
 
-// Its values stay small enough, and its decimals few enough, to be multiplied by another.
+// Its values stay small enough to be multiplied by another, and it has at most 8 decimals.
 fn Maker.amount(edit self, depth: Int) -> Term {
   if depth <= 0 {
     return if @rng.below(4) == 0 { @fixed(numbers, 2) } else { @pick(@amounts) }
@@ -135,7 +171,20 @@ fn Maker.amount(edit self, depth: Int) -> Term {
 
   term = @operation(@amount(depth - 1 - @rng.below(2)), @amount(depth - 1 - @rng.below(2)), depth)
   is_huge = term.values.any(value => value is some(x) and x.times(x).compare(whole(1 << 40)) > 0)
-  if is_huge { @amount(0) } else if term.places > 4 { @round(term, @rng.below(5)) } else { term }
+  if is_huge {
+    @amount(0)
+  } else {
+    @within(term, if @rng.below(2) == 0 { 4 } else { 8 })
+  }
+}
+
+// Rounds the term if it can have more decimals than this.
+fn Maker.within(edit self, term: Term, places: Size) -> Term {
+  if term.places > places { @round(term, @rng.below(places + 1)) } else { term }
+}
+
+fn times(a: Term, b: Term) -> Term {
+  joined("({a.text} * {b.text})", a.places + b.places, a, b, (x, y) => x.times(y))
 }
 
 fn Maker.operation(edit self, a: Term, b: Term, depth: Int) -> Term {
@@ -152,11 +201,8 @@ fn Maker.operation(edit self, a: Term, b: Term, depth: Int) -> Term {
     )
     3 => joined("min({a.text}, {b.text})", widest, a, b, (x, y) => x.smaller(y))
     4 => joined("max({a.text}, {b.text})", widest, a, b, (x, y) => x.larger(y))
-    5 => joined("({a.text} * {b.text})", a.places + b.places, a, b, (x, y) => x.times(y))
-    6 => {
-      rate = @fixed(rates, 4)
-      joined("({a.text} * {rate.text})", a.places + 4, a, rate, (x, y) => x.times(y))
-    }
+    5 => times(a, @within(b, 8 - a.places))
+    6 => times(@within(a, 4), @fixed(rates, 4))
     7 | 8 => {
       // A divisor that's always zero may be a fixed number, which the program refuses.
       if b.values.all(value => value is some(x) and not is_yes(x)) { return a }
@@ -165,7 +211,9 @@ fn Maker.operation(edit self, a: Term, b: Term, depth: Int) -> Term {
     9 => {
       chart = @rng.below(charts.size)
       name = charts[chart].words().list()[1]
-      term = joined("{name}({a.text})", max(a.places, 2) + 4, a, a, (x, _) => chart_value(chart, x))
+      base = @within(a, 4)
+      places = max(base.places, 2) + 4
+      term = joined("{name}({base.text})", places, base, base, (x, _) => chart_value(chart, x))
       Term { ..term, needs: term.needs.union(Set.of([Size(chart)])) }
     }
     10 => {

@@ -125,11 +125,27 @@ fn Reader.operands(self, sentence: Str) -> List<Fraction> {
   found
 }
 
+// What a line that asks for one of the taxpayer's own amounts allows.
+pub data Allowed { places: Int, low: Fraction, high: Fraction? }
+
+pub fn allowed_by(sentence: Str) -> Allowed? {
+  (what, range) = sentence.cut(',')
+  places = match what {
+    "Anote un número entero" | "Enter a whole number" => 0
+    "Anote la cantidad" | "Enter the amount" => 2
+    _ if says(what, "número con hasta", "number with up to") => numbers_in(what)[0]
+    else => return none
+  }
+
+  words = range else return Allowed { places, low: whole(0), high: none }
+  ends = words.words().filter_map(word => fraction.parse(word))
+  high: Fraction? = if says(words, "en adelante", "or more") { none } else { ends[1] }
+  Allowed { places, low: ends[0], high }
+}
+
 fn Reader.work_out(edit self, sentences: [Text]) -> Fraction? {
   first = sentences[0]
-  if says(first, "Anote un número", "Enter a whole")
-      or says(first, "Marque", "Mark Yes")
-      or first is "Anote la cantidad" | "Enter the amount" {
+  if allowed_by(first) is not none or says(first, "Marque", "Mark Yes") {
     return @figures.pop() else panic("I have no more figures")
   }
 
@@ -146,7 +162,9 @@ fn Reader.work_out(edit self, sentences: [Text]) -> Fraction? {
   if says(first, "Tome", "Take") { return round(a, sentences[1]) }
   if says(first, "Divida", "Divide") {
     if a.over(values[1]) is some(quotient) { return round(quotient, sentences[1]) }
-    if not says(sentences[2], "es cero, deténgase", "is zero, stop") {
+    warning = sentences.get(2) else panic("I can't divide by 0, and the sheet doesn't warn of it")
+    if not says(warning, "es cero, deténgase", "is zero, stop")
+        or @operands(warning)[0].compare(whole(0)) != 0 {
       panic("I can't divide by 0")
     }
 
