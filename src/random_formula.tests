@@ -2,6 +2,7 @@
 // README's words, in exact fractions, and call nothing of the program's.
 import random
 import ./fraction { Fraction, whole }
+import ./random_chart { Style, Table }
 
 pub const taxpayers = 6
 
@@ -28,31 +29,23 @@ const figure_choices: List<Text> = [
 
 fn places_in(number: Str) -> Int { (number.cut('.').1 else "").size }
 
-const charts: List<Text> = [
-  `chart steps "*" from 0: 0.01 from 1: 0.025 from 100: 7`,
-  `brackets rates "*" from 0: 0% from 1: 10% from 99.99: 21.36%`,
-  `brackets tariff "*" from 0.01: 0 + 1.92% from 3: 14.32 + 6.4% from 100: 20 + 35%`,
-]
-
-fn chart_value(chart: Int, x: Fraction) -> Fraction {
-  reaches = [x.compare(whole(1)) >= 0, x.compare(whole(3)) >= 0, x.compare(whole(100)) >= 0]
-  match chart {
-    0 => fraction.of(if reaches[2] { "7" } else if reaches[0] { "0.025" } else { "0.01" })
-    1 => tax(x.smaller(fraction.of("99.99")), "1", "0.1").plus(tax(x, "99.99", "0.2136"))
-    _ if reaches[2] => tax(x, "100", "0.35").plus(whole(20))
-    _ if reaches[1] => tax(x, "3", "0.064").plus(fraction.of("14.32"))
-    else => tax(x, "0.01", "0.0192")
-  }
+// The charts are the first statements.
+type Maker {
+  rng: random.Rng,
+  statements: List<Text> = [],
+  charts: List<Table> = [],
+  amounts: List<Term> = [],
+  questions: List<Term> = [],
 }
-
-fn tax(x: Fraction, above: Str, rate: Str) -> Fraction {
-  x.minus(fraction.of(above)).larger(whole(0)).times(fraction.of(rate))
-}
-
-type Maker { rng: random.Rng, statements: List<Text>, amounts: List<Term>, questions: List<Term> }
 
 pub fn sample(seed: u64, language: Str) -> Sample {
-  var maker = Maker { rng: random.new(seed), statements: charts, amounts: [], questions: [] }
+  var maker = Maker { rng: random.new(seed) }
+  for style in Style.all {
+    chart = random_chart.make(edit maker.rng, style)
+    maker.statements.push(chart.statement("n{maker.statements.size}", `"*"`))
+    maker.charts.push(chart)
+  }
+
   figures: List<Figure> = [
     maker.amount_input(2),
     maker.amount_input(maker.rng.below(3)),
@@ -208,14 +201,7 @@ fn Maker.operation(edit self, a: Term, b: Term, depth: Int) -> Term {
       if b.values.all(value => value is some(x) and not is_yes(x)) { return a }
       joined("({a.text} / {b.text} * 3)", 99, a, b, (x, y) => (try x.over(y)).times(whole(3)))
     }
-    9 => {
-      chart = @rng.below(charts.size)
-      name = charts[chart].words().list()[1]
-      base = @within(a, 4)
-      places = max(base.places, 2) + 4
-      term = joined("{name}({base.text})", places, base, base, (x, _) => chart_value(chart, x))
-      Term { ..term, needs: term.needs.union(Set.of([Size(chart)])) }
-    }
+    9 => @look_up(@within(a, 8 - random_chart.rate_places))
     10 => {
       difference = joined("{a.text} - {b.text}", widest, a, b, (x, y) => x.minus(y))
       choice(
@@ -226,6 +212,13 @@ fn Maker.operation(edit self, a: Term, b: Term, depth: Int) -> Term {
     }
     else => choice(@question(depth - 1), a, b)
   }
+}
+
+fn Maker.look_up(edit self, base: Term) -> Term {
+  at = @rng.below(@charts.size)
+  places = max(base.places, random_chart.start_places) + random_chart.rate_places
+  term = joined("n{at}({base.text})", places, base, base, (x, _) => @charts[at].value(x))
+  Term { ..term, needs: term.needs.union(Set.of([Size(at)])) }
 }
 
 fn choice(question: Term, a: Term, b: Term) -> Term {
