@@ -2,7 +2,7 @@
 import ./example
 import ./fraction { Fraction, whole }
 import ./lower { lower }
-import ./random_formula { Sample }
+import ./random_formula { Sample, label_of, statement_of }
 import ./reader
 import ./sheet { Stopped }
 import ./syntax
@@ -20,11 +20,37 @@ fn is_same(a: Fraction?, b: Fraction?) -> Bool {
 // The sheet opens with the inputs, and each says just what the formula allows.
 fn check_inputs(sample: Sample, paper: reader.Page) {
   for at, figure in sample.figures {
+    expect paper.lines[at].label == figure.name.replace("n", "*")
     limits = figure.limits else continue
     allowed = reader.allowed_by(paper.lines[at].sentences[0]) else panic("that's not an input")
     expect allowed.places == limits.places
     expect is_same(allowed.low, fraction.of(limits.low else "0"))
     expect is_same(allowed.high, limits.high.map(high => fraction.of(high)))
+  }
+}
+
+fn check_chart_labels(sample: Sample, paper: reader.Page) {
+  for grid in paper.charts {
+    edges = sample.charts[statement_of(grid.label else panic("a chart has no label"))].edges()
+    expect grid.rows.size == edges.size + 2
+    expect every row, edge in edges { is_same(fraction.parse(grid.rows[row + 2][0]), edge) }
+  }
+}
+
+// A label is only ever beside its own value, and the taxpayer fills in each one that they need.
+fn check_labels(sample: Sample, taxpayer: Size, paper: reader.Page, by_hand: [Fraction?]) {
+  var filled = Set<Text>()
+  for at, line in paper.lines {
+    label = line.label else continue
+    if by_hand[at] is none { continue }
+    expect is_same(by_hand[at], sample.labeled[statement_of(label)].values[taxpayer])
+    filled.add(label)
+  }
+
+  for result in sample.results {
+    for statement in result.meets[taxpayer] {
+      expect filled.has(label_of(statement)) == sample.labeled.has(statement)
+    }
   }
 }
 
@@ -35,6 +61,7 @@ fn try_by_hand(sample: Sample) {
   paper = reader.read_page(printed)
   expect paper.lines.count(line => line.is_result) == sample.results.size
   check_inputs(sample, paper)
+  check_chart_labels(sample, paper)
 
   for taxpayer in 0..random_formula.taxpayers {
     given = sample.figures.map(figure => "{figure.name}={figure.written[taxpayer]}")
@@ -54,6 +81,7 @@ fn try_by_hand(sample: Sample) {
         and is_same(by_hand[at], sample.results[index].values[taxpayer])
     }
 
+    check_labels(sample, taxpayer, paper, by_hand)
     for at, line in reader.read_page(completed(sheet, sheet.fill(inputs))).lines {
       expect is_same(in_box(line.box), by_hand[at])
     }

@@ -34,8 +34,11 @@ pub fn Table.statement(self, name: Str, label: Str) -> Text {
     :tariff => "from {row.start}: {row.amount} + {row.rate}"
   })
 
-  "{if @style is :steps { "chart" } else { "brackets" }} {name} {label} {rows.join(" ")}"
+  "{if @style is :steps { "chart" } else { "brackets" }} {name} \"{label}\" {rows.join(" ")}"
 }
+
+// The amounts at which one row ends and the next begins.
+pub fn Table.edges(self) -> List<Fraction> { @rows[1..].map(row => fraction.of(row.start)) }
 
 pub fn Table.value(self, x: Fraction) -> Fraction {
   row = @rows.last_where(above => x.compare(fraction.of(above.start)) >= 0) else @rows[0]

@@ -7,15 +7,38 @@ import ./random_chart { Style, Table }
 pub const taxpayers = 6
 
 // `values` has one for each taxpayer: none if it divides by zero, and 1 or 0 for yes or no. `needs`
-// has the positions of the statements that the text names.
-pub data Term { text: Text, places: Int, values: List<Fraction?>, needs: Set<Size> = Set() }
+// has the positions of the statements that the text names. `meets` has, for each taxpayer, the ones
+// that aren't only in a branch that they skip.
+pub data Term {
+  text: Text,
+  places: Int,
+  values: List<Fraction?>,
+  needs: Set<Size> = Set(),
+  meets: List<Set<Size>> = List.filled(taxpayers, Set<Size>()),
+}
 
 // What an input allows, as its formula declares it.
 pub data Limits { places: Int, low: Text? = none, high: Text? = none }
 
 // A yes-or-no input has no limits.
 pub data Figure { name: Text, limits: Limits?, written: List<Text> }
-pub data Sample { text: Text, figures: List<Figure>, results: List<Term> }
+
+// `labeled` has the values that have a label, and `charts` the charts, by their statements'
+// positions.
+pub data Sample {
+  text: Text,
+  figures: List<Figure>,
+  results: List<Term>,
+  labeled: Map<Size, Term>,
+  charts: List<Table>,
+}
+
+// Each statement has its own label. The * tells it from an instruction.
+pub fn label_of(statement: Size) -> Text { "*{statement}" }
+
+pub fn statement_of(label: Str) -> Size {
+  Size(label.trim_prefix("*").to_int() else panic("no statement has the label {label}"))
+}
 
 // With so few, amounts often tie with each other and with a chart's edges.
 const numbers: List<Text> = ["0", "0", "0.01", "0.5", "1", "2.25", "3", "99.99", "100", "1,000.05"]
@@ -33,6 +56,7 @@ fn places_in(number: Str) -> Int { (number.cut('.').1 else "").size }
 type Maker {
   rng: random.Rng,
   statements: List<Text> = [],
+  labeled: Map<Size, Term> = Map(),
   charts: List<Table> = [],
   amounts: List<Term> = [],
   questions: List<Term> = [],
@@ -42,7 +66,8 @@ pub fn sample(seed: u64, language: Str) -> Sample {
   var maker = Maker { rng: random.new(seed) }
   for style in Style.all {
     chart = random_chart.make(edit maker.rng, style)
-    maker.statements.push(chart.statement("n{maker.statements.size}", `"*"`))
+    at = maker.statements.size
+    maker.statements.push(chart.statement("n{at}", label_of(at)))
     maker.charts.push(chart)
   }
 
@@ -61,7 +86,7 @@ pub fn sample(seed: u64, language: Str) -> Sample {
 
   var results = List<Term>(), needs = Set<Size>()
   for _ in 0..=maker.rng.below(2) {
-    result = maker.name(maker.round(maker.amount(3), 2), "result", `"*"`)
+    result = maker.name(maker.round(maker.amount(3), 2), "result", has_label: true)
     needs.add_all(result.needs)
     results.push(result)
   }
@@ -73,6 +98,8 @@ pub fn sample(seed: u64, language: Str) -> Sample {
       figure => statements.any(text => text.starts_with("input {figure.name} "))
     ),
     results,
+    labeled: maker.labeled,
+    charts: maker.charts,
   }
 }
 
@@ -102,17 +129,19 @@ fn Maker.amount_input(edit self, places: Int) -> Figure {
 }
 
 fn Maker.input(edit self, kind: Str, limits: Limits?, choices: [Text]) -> Figure {
-  name = "n{@statements.size}"
+  at = @statements.size
+  name = "n{at}"
   written = List.filled_by(taxpayers, _ => choices[@rng.below(choices.size)])
   term = Term {
     text: name,
     places: limits?.places else 0,
     values: written.map(text => some(figure_value(text))),
-    needs: Set.of([@statements.size]),
+    needs: Set.of([at]),
   }
 
   if limits is none { @questions.push(term) } else { @amounts.push(term) }
-  @statements.push("input {name} \"*\": {kind}")
+  @statements.push("input {name} \"{label_of(at)}\": {kind}")
+  @labeled[at] = term
   Figure { name, limits, written }
 }
 
@@ -124,17 +153,21 @@ fn truth(is_true: Bool) -> Fraction {
 
 fn is_yes(value: Fraction) -> Bool { value.compare(whole(0)) != 0 }
 
-fn Maker.name(edit self, term: Term, keyword: Str, label: Str) -> Term {
+fn Maker.name(edit self, term: Term, keyword: Str, has_label: Bool) -> Term {
   at = @statements.size
+  label: Text = if has_label { "\"{label_of(at)}\"" } else { "" }
+  if has_label { @labeled[at] = term }
   @statements.push("{keyword} n{at} {label} = {term.text}")
-  Term { ..term, text: "n{at}", needs: term.needs.union(Set.of([at])) }
+  own = Set.of([Size(at)])
+  meets = term.meets.map(met => met.union(own))
+  Term { ..term, text: "n{at}", needs: term.needs.union(own), meets }
 }
 
 fn Maker.maybe_name(edit self, term: Term) -> Term {
   match @rng.below(3) {
     0 if term.text.size < 200 => term
-    1 => @name(term, "let", "")
-    else => @name(term, "let", `"*"`)
+    1 => @name(term, "let", has_label: false)
+    else => @name(term, "let", has_label: true)
   }
 }
 
@@ -153,7 +186,8 @@ fn joined(
   value: fn(Fraction, Fraction) -> Fraction?,
 ) -> Term {
   values = List.filled_by(taxpayers, at => value(try a.values[at], try b.values[at]))
-  Term { text, places, values, needs: a.needs.union(b.needs) }
+  meets = List.filled_by(taxpayers, at => a.meets[at].union(b.meets[at]))
+  Term { text, places, values, needs: a.needs.union(b.needs), meets }
 }
 
 // Its values stay small enough to be multiplied by another, and it has at most 8 decimals.
@@ -231,6 +265,10 @@ fn choice(question: Term, a: Term, b: Term) -> Term {
       b.values[at]
     }),
     needs: question.needs.union(a.needs).union(b.needs),
+    meets: List.filled_by(taxpayers, at => {
+      takes_a = question.values[at] is some(answer) and is_yes(answer)
+      question.meets[at].union(if takes_a { a.meets[at] } else { b.meets[at] })
+    }),
   }
 }
 

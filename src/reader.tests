@@ -3,8 +3,17 @@
 import ./fraction { Fraction, whole }
 
 // `box` is what's printed between the line's brackets.
-pub data Printed { is_result: Bool, sentences: List<Text>, directions: List<Text>, box: Text }
-pub data Page { lines: List<Printed>, charts: List<List<List<Text>>> }
+pub data Printed {
+  label: Text?,
+  is_result: Bool,
+  sentences: List<Text>,
+  directions: List<Text>,
+  box: Text,
+}
+
+// The first of the rows has the headings.
+pub data Grid { label: Text?, rows: List<List<Text>> }
+pub data Page { lines: List<Printed>, charts: List<Grid> }
 
 // The tests' labels start with *, which tells them from instructions.
 pub fn read_page(text: Str) -> Page {
@@ -12,9 +21,11 @@ pub fn read_page(text: Str) -> Page {
   for block in text.split_text("\n\n").list()[1..] {
     if block.starts_with("Chart") or block.starts_with("Tabla") {
       rows = block.lines().filter(row => row.starts_with("|"))
-      page.charts.push(
-        rows.map(row => row.trim_chars("|").split('|').map(cell => copy cell.trim()))
-      )
+      page.charts.push(Grid {
+        label: label_in(block),
+        rows: rows.map(row => row.trim_chars("|").split('|').map(cell => copy cell.trim())),
+      })
+
       continue
     }
 
@@ -24,6 +35,7 @@ pub fn read_page(text: Str) -> Page {
     (box, some(below)) = rest.cut(']') else panic("a box isn't closed: {block}")
     instruction = words.lines().filter(row => not row.has('*')).join(" ")
     page.lines.push(Printed {
+      label: label_in(words),
       is_result: words.contains("RESULT"),
       sentences: sentences_of(instruction),
       directions: below.split('>').map(part => part.words().list().join(" "))[1..],
@@ -32,6 +44,10 @@ pub fn read_page(text: Str) -> Page {
   }
 
   page
+}
+
+fn label_in(text: Str) -> Text? {
+  copy try text.words().first_where(word => word.starts_with("*"))
 }
 
 fn sentences_of(text: Str) -> List<Text> {
@@ -231,7 +247,7 @@ fn round(value: Fraction, sentence: Str) -> Fraction {
 
 fn Reader.look_up(self, find: Str, enter: Str) -> Fraction {
   (which, some(row_of)) = find.cut(',') else panic("look up what? {find}")
-  chart = @page.charts[numbers_in(which)[0] - 1]
+  chart = @page.charts[numbers_in(which)[0] - 1].rows
   value = @operands(row_of)[0]
   heading = enter.split('"').get(1) else panic("which column? {enter}")
   column = chart[0].find_where(cell => cell == heading) else panic("there's no column {heading}")
