@@ -18,6 +18,24 @@ test "each step that a result needs gets one line" {
   expect filled(formula, "1", "50") == "1 50 0 0 0"
 }
 
+test "every divisor divides, and every amount of a min or a max counts" {
+  expect filled(`result r "R" = round(a / 12 / b, cents)`, "6,000", "4").ends_with(" 125")
+  expect filled(`result r "R" = min(a, b * 1,000, 100)`, "6,000", "4").ends_with(" 100")
+  expect filled(`result r "R" = max(b - a, 0, 50)`, "6,000", "4").ends_with(" 50")
+}
+
+test "a marginal bracket includes the tax of all the brackets below it" {
+  formula =
+    `brackets t "T" from 0: 2% from 1,000: 10% from 5,000: 20% result r "R" = round(t(a + b), 2)`
+  expect filled(formula, "6,000", "0").ends_with(" 620")
+}
+
+test "an input with more decimals than a rounding keeps is rounded" {
+  text = `title "T" input f "F": decimals 4 result r "R" = round(f, cents)`
+  expect lower(translate(syntax.parse(text))).fill([number.read("1.0172")])[1]
+    == number.read("1.02")
+}
+
 test "a zero divisor stops the reader at its line" {
   expect filled(`result r "R" = round(a / b, 2)`, "1", "0") fails sheet.Stopped {
     line: 2,

@@ -5,6 +5,7 @@ import ./fraction { Fraction, whole }
 import ./random_chart { Style, Table }
 
 pub const taxpayers = 6
+const amount_inputs = 3
 
 // `values` has one for each taxpayer: none if it divides by zero, and 1 or 0 for yes or no. `needs`
 // has the positions of the statements that the text names. `meets` has, for each taxpayer, the ones
@@ -86,7 +87,7 @@ pub fn sample(seed: u64, language: Str) -> Sample {
 
   var results = List<Term>(), needs = Set<Size>()
   for _ in 0..=maker.rng.below(2) {
-    result = maker.name(maker.round(maker.amount(3), 2), "result", has_label: true)
+    result = maker.name(maker.result(), "result", has_label: true)
     needs.add_all(result.needs)
     results.push(result)
   }
@@ -171,6 +172,16 @@ fn Maker.maybe_name(edit self, term: Term) -> Term {
   }
 }
 
+// A result can only have fractions of a cent if it ends by rounding to them.
+fn Maker.result(edit self) -> Term {
+  match @rng.below(8) {
+    0 => @question(2)
+    1 => @round(@amount(3), @rng.below(9))
+    2 | 3 => @within(@amount(3), 2)
+    else => @round(@amount(3), 2)
+  }
+}
+
 fn Maker.pick(edit self, terms: [Term]) -> Term { terms[@rng.below(terms.size)] }
 
 fn Maker.fixed(edit self, choices: [Text], places: Int) -> Term {
@@ -210,42 +221,110 @@ fn Maker.within(edit self, term: Term, places: Size) -> Term {
   if term.places > places { @round(term, @rng.below(places + 1)) } else { term }
 }
 
+fn enclosed(term: Term) -> Term { Term { ..term, text: "({term.text})" } }
+
+fn plus(a: Term, b: Term) -> Term {
+  joined("{a.text} + {b.text}", max(a.places, b.places), a, b, (x, y) => x.plus(y))
+}
+
+fn minus(a: Term, b: Term) -> Term {
+  joined("{a.text} - {b.text}", max(a.places, b.places), a, b, (x, y) => x.minus(y))
+}
+
+// A quotient's decimals may never end.
+fn over(a: Term, b: Term) -> Term { joined("{a.text} / {b.text}", 99, a, b, (x, y) => x.over(y)) }
+
 fn times(a: Term, b: Term) -> Term {
   joined("({a.text} * {b.text})", a.places + b.places, a, b, (x, y) => x.times(y))
 }
 
 fn Maker.operation(edit self, a: Term, b: Term, depth: Int) -> Term {
-  widest = max(a.places, b.places)
-  match @rng.below(14) {
-    0 => joined("({a.text} + {b.text})", widest, a, b, (x, y) => x.plus(y))
-    1 => joined("({a.text} - {b.text})", widest, a, b, (x, y) => x.minus(y))
+  match @rng.below(18) {
+    0 => enclosed(plus(a, b))
+    1 => enclosed(minus(a, b))
     2 => joined(
       "max({a.text} - {b.text} - 1, 0)",
-      widest,
+      max(a.places, b.places),
       a,
       b,
       (x, y) => x.minus(y).minus(whole(1)).larger(whole(0)),
     )
-    3 => joined("min({a.text}, {b.text})", widest, a, b, (x, y) => x.smaller(y))
-    4 => joined("max({a.text}, {b.text})", widest, a, b, (x, y) => x.larger(y))
+    3 | 4 => @extreme(a, b)
     5 => times(a, @within(b, 8 - a.places))
     6 => times(@within(a, 4), @fixed(rates, 4))
-    7 | 8 => {
-      // A divisor that's always zero may be a fixed number, which the program refuses.
-      if b.values.all(value => value is some(x) and not is_yes(x)) { return a }
-      joined("({a.text} / {b.text} * 3)", 99, a, b, (x, y) => (try x.over(y)).times(whole(3)))
-    }
+    7 | 8 => @quotient(a, b)
     9 => @look_up(@within(a, 8 - random_chart.rate_places))
     10 => {
-      difference = joined("{a.text} - {b.text}", widest, a, b, (x, y) => x.minus(y))
       choice(
         if @rng.below(2) == 0 { @compare(a, b) } else { @compare(b, a) },
-        difference,
+        minus(a, b),
         @amount(0),
       )
     }
+    11 => @long_sum(a, b)
+
+    // A product can have more decimals than a line holds, as long as it's rounded at once.
+    12 => times(a, @amounts[@rng.below(amount_inputs)])
+
+    // So can a branch, if the whole choice is rounded.
+    13 => choice(@question(depth - 1), @operation(a, b, depth - 1), @amount(0))
+    14 => choice(@question(depth - 1), @amount(0), @operation(a, b, depth - 1))
     else => choice(@question(depth - 1), a, b)
   }
+}
+
+// A min or a max of up to four amounts, in any order. A difference and a zero are often among them.
+fn Maker.extreme(edit self, a: Term, b: Term) -> Term {
+  var parts: List<Term> = if @rng.below(2) == 0 { [a, b] } else { [minus(a, b), @fixed(["0"], 0)] }
+  for _ in 0..@rng.below(3) {
+    parts.push(if @rng.below(2) == 0 { @fixed(numbers, 2) } else { @amount(0) })
+  }
+
+  @rng.shuffle(edit parts)
+  is_min = @rng.below(2) == 0
+  var all = copy parts[0]
+  for part in parts[1..] {
+    all = joined(
+      "{all.text}, {part.text}",
+      max(all.places, part.places),
+      all,
+      part,
+      (x, y) => if is_min { x.smaller(y) } else { x.larger(y) },
+    )
+  }
+
+  Term { ..all, text: "{if is_min { "min" } else { "max" }}({all.text})" }
+}
+
+// Three amounts or more, with no parentheses between them.
+fn Maker.long_sum(edit self, a: Term, b: Term) -> Term {
+  var total = copy a
+  for part in [b] + List.filled_by(1 + @rng.below(3), _ => @amount(0)) {
+    total = if @rng.below(2) == 0 { plus(total, part) } else { minus(total, part) }
+  }
+
+  enclosed(total)
+}
+
+// One divisor or two, and perhaps another factor, grouped in several ways.
+fn Maker.quotient(edit self, a: Term, b: Term) -> Term {
+  c = @within(@amount(0), 8 - max(a.places, b.places))
+
+  // A divisor that's always zero may be a fixed number, which the program refuses.
+  if is_always_zero(b) or is_always_zero(c) { return a }
+  match @rng.below(7) {
+    0 => enclosed(over(a, b))
+    1 => times(over(a, b), @fixed(["3"], 0))
+    2 => times(c, enclosed(over(a, b)))
+    3 => enclosed(over(over(a, b), c))
+    4 => enclosed(over(enclosed(over(a, b)), c))
+    5 => enclosed(over(a, times(b, c)))
+    else => times(enclosed(over(a, b)), enclosed(over(@fixed(["3"], 0), c)))
+  }
+}
+
+fn is_always_zero(term: Term) -> Bool {
+  term.values.all(value => value is some(x) and not is_yes(x))
 }
 
 fn Maker.look_up(edit self, base: Term) -> Term {
@@ -280,7 +359,13 @@ fn Maker.round(edit self, term: Term, places: Size) -> Term {
     ("round_up", :up),
   ]
   (name, way) = ways[@rng.below(ways.size)]
-  joined("{name}({term.text}, {places})", places, term, term, (x, _) => x.rounded(places, way))
+  to: Text = match (places, @rng.below(2)) {
+    (0, 0) => "pesos"
+    (2, 0) => "cents"
+    else => "{places}"
+  }
+
+  joined("{name}({term.text}, {to})", places, term, term, (x, _) => x.rounded(places, way))
 }
 
 fn Maker.question(edit self, depth: Int) -> Term {
@@ -288,11 +373,27 @@ fn Maker.question(edit self, depth: Int) -> Term {
   if depth <= 0 or @rng.below(2) == 0 { return @compare(@amount(depth), @amount(0)) }
   a = @question(depth - 1)
   b = @question(depth - 1)
-  match @rng.below(3) {
-    0 => joined("({a.text} and {b.text})", 0, a, b, (x, y) => truth(is_yes(x) and is_yes(y)))
-    1 => joined("({a.text} or {b.text})", 0, a, b, (x, y) => truth(is_yes(x) or is_yes(y)))
-    else => joined("(not {a.text})", 0, a, a, (x, _) => truth(not is_yes(x)))
-  }
+  c = @question(0)
+  enclosed(match @rng.below(7) {
+    0 => both(a, b)
+    1 => either(a, b)
+    2 => both(both(a, b), c)
+    3 => either(either(a, b), c)
+    4 => either(a, both(opposite(b), c))
+    else => opposite(a)
+  })
+}
+
+fn both(a: Term, b: Term) -> Term {
+  joined("{a.text} and {b.text}", 0, a, b, (x, y) => truth(is_yes(x) and is_yes(y)))
+}
+
+fn either(a: Term, b: Term) -> Term {
+  joined("{a.text} or {b.text}", 0, a, b, (x, y) => truth(is_yes(x) or is_yes(y)))
+}
+
+fn opposite(a: Term) -> Term {
+  joined("not {a.text}", 0, a, a, (x, _) => truth(not is_yes(x)))
 }
 
 fn Maker.compare(edit self, a: Term, b: Term) -> Term {
