@@ -78,6 +78,16 @@ pub fn Sheet.warns_of_minus(self, at: Size) -> Bool {
 // The line at which the reader can't go on.
 pub data Stopped { line: Size, reason: Stop }
 
+// A reader with these figures can come to that line, and it really has no answer for that reason.
+pub spec fn Sheet.has_to_stop(self, stopped: Stopped, inputs: [Number]) -> Bool {
+  line = @lines.get(stopped.line) else return false
+  @formula.agrees(line.reached_if, inputs) and match stopped.reason {
+    :too_large => step.has_too_many_digits(@formula.value(line.node, inputs))
+    :zero_divisor => line.step.operation is :divide(_)
+      and @formula.value_of(check.source(@lines, line.step.operands[1]), inputs) == 0
+  }
+}
+
 // Follows the sheet as a person would, and returns what's written on each line. A skipped line has
 // none.
 pub fn Sheet.fill(self, inputs: List<Number>) -> List<Number?> {
@@ -92,6 +102,9 @@ pub fn Sheet.fill(self, inputs: List<Number>) -> List<Number?> {
 
   // So does every other line that's filled in, for its own part of the formula.
   claim if succeeds { is_right_so_far(@formula, @lines, result, inputs) }
+
+  // Nothing else keeps the reader from getting to the end.
+  claim if fails stopped { @has_to_stop(stopped, inputs) }
 
   var written = List<Number?>()
   while written.size < @lines.size {
@@ -118,6 +131,7 @@ fn Sheet.do_next_line(self, written: [Number?], inputs: List<Number>) -> Number 
   proved require check.may_reach(@formula, @lines, written.size, inputs)
   spec operation = @lines[written.size].step.operation
   claim if succeeds { result == @formula.value(@lines[written.size].node, inputs) }
+  claim if fails stopped { @has_to_stop(stopped, inputs) }
 
   // A subtraction only comes out below zero on a line that says to write a minus sign.
   claim if succeeds and operation is :subtract | :subtract_or_zero and result < 0 {

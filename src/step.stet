@@ -107,10 +107,17 @@ spec fn rounded_to(dividend: Int, divisor: Int, rounding: Rounding) -> Int {
 // The reasons why a step may have no answer.
 pub type Stop = zero_divisor | too_large
 
+// Whether an amount has more than 15 digits before the point. The limit is spelled out here, so
+// that it doesn't come from the code that it judges.
+pub spec fn has_too_many_digits(amount: Int) -> Bool {
+  max(amount, -amount) / number.one > 999_999_999_999_999
+}
+
 pub fn carry_out(operation: Operation, values: [Number], inputs: [Number]) -> Number {
   require operation.takes(values.size)
   claim if succeeds { result == outcome(operation, values, inputs) }
   claim (fails :zero_divisor) == (operation is :divide(_) and values[1] == 0)
+  claim (fails :too_large) == has_too_many_digits(outcome(operation, values, inputs))
 
   exact: i128 = match operation {
     :input(index) => inputs[index]
@@ -144,6 +151,9 @@ fn compare(a: Number, comparison: Comparison, b: Number) -> Bool {
 fn multiply(a: Number, b: Number, rounding: Rounding?) -> i128 {
   // A product is exact unless the formula rounds it.
   claim if succeeds and rounding is none { result * number.one == a * b }
+  claim if fails {
+    has_too_many_digits(outcome(:multiply(rounding), [a, b], []))
+  }
 
   product = a.checked_mul(b) else fail Stop.too_large
   if rounding is some(stated) { return round_to(product, number.one, stated) }

@@ -26,6 +26,15 @@ test "pesos are rounded as in article 20 of the federal tax code" {
   expect answer(:round(to_pesos), ["10.51"]) == "11"
 }
 
+test "the largest amounts on both sides of zero still have an answer" {
+  most = "999,999,999,999,999.99999999"
+  expect answer(:add, ["999,999,999,999,999", "0.99999999"]) == most
+  expect answer(:subtract, ["0", most]) == "-{most}"
+  expect answer(:multiply(none), [most, "1"]) == most
+  expect answer(:divide(to_cents), [most, most]) == "1"
+  expect answer(:round(to_cents), [most]) fails Stop.too_large
+}
+
 test "a step with no answer says why" {
   huge = "999,999,999,999,999"
   expect answer(:divide(to_cents), ["1", "0"]) fails Stop.zero_divisor
