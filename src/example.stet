@@ -1,6 +1,6 @@
 // Reads one taxpayer's figures, which are given as NAME=VALUE.
 import unicode
-import ./formula { Input }
+import ./formula { Input, allows, allows_all }
 import ./number { Number }
 import ./step
 import ./syntax { Entry, Range }
@@ -9,6 +9,8 @@ pub data Refusal { message: Text }
 
 // Returns a value for each input, in order.
 pub fn read(inputs: [Input], figures: [Text]) -> List<Number> {
+  claim if succeeds { allows_all(inputs, result) }
+
   var written = Map<Text, Text>()
   for figure in figures {
     (typed_name, some(value)) = figure.cut('=')
@@ -32,6 +34,8 @@ pub fn read(inputs: [Input], figures: [Text]) -> List<Number> {
 }
 
 fn read_value(entry: Entry, written: Str) -> Number {
+  claim if succeeds { allows(entry, result) }
+
   if entry is :amount(range) { return read_amount(range, written) }
   match unicode.name_key(written) {
     "yes" | "sí" | "si" => step.yes
@@ -41,7 +45,14 @@ fn read_value(entry: Entry, written: Str) -> Number {
 }
 
 fn read_amount(range: Range, written: Str) -> Number {
-  claim if succeeds { result >= range.low and result <= (range.high else result) }
+  claim if succeeds { allows(:amount(range), result) }
+
+  // No number that the input allows is refused or changed.
+  claim if not written.starts_with("-")
+      and number.read(written) returns value
+      and allows(:amount(range), value) {
+    succeeds and result == value
+  }
 
   if written.starts_with("-") { fail Refusal { message: "an input can't be negative" } }
   value = number.read(written) catch e { fail Refusal { message: e.message } }

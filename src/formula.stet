@@ -5,6 +5,19 @@ import ./syntax { Entry, Language }
 
 pub data Input { name: Text, entry: Entry }
 
+// Whether the taxpayer may write this on an input's line.
+pub spec fn allows(entry: Entry, figure: Int) -> Bool {
+  :amount(range) = entry else return figure == step.yes or figure == step.no
+  figure % number.unit(range.places) == 0
+    and figure >= range.low
+    and if range.high is some(high) { figure <= high } else { true }
+}
+
+pub spec fn allows_all(inputs: [Input], figures: [Number]) -> Bool {
+  figures.size == inputs.size
+    and every index, input in inputs { allows(input.entry, figures[index]) }
+}
+
 // An amount comes with the most decimals that it can have.
 pub type Kind = amount(Places) | question
 
@@ -85,14 +98,23 @@ pub proof fn value_is_outcome(formula: Formula, node: Size, inputs: [Number]) {
 
 // Whether dividing by this needs a warning. It's true if in doubt.
 pub fn Formula.can_be_zero(self, operand: Operand) -> Bool {
-  match operand {
-    :fixed(value) => value == 0
-    :earlier(node) => match @nodes[node].step {
-      Step { operation: :input(index), .. } =>
-        @inputs[index].entry is :amount(range) and range.low == 0
-      Step { operation: :repeat, operands: [:fixed(value)] } => value == 0
-      else => true
-    }
+  claim every inputs: List<Number> {
+    if not result and allows_all(@inputs, inputs) { @value_of(operand, inputs) != 0 }
+  }
+
+  :earlier(node) = operand else return operand == :fixed(0)
+  content = @nodes[node].step
+  prove every inputs: List<Number> {
+    @value(node, inputs) == @outcome(content.operation, content.operands, inputs)
+  } by {
+    value_is_outcome(self, node, inputs)
+  }
+
+  match content {
+    Step { operation: :input(index), .. } =>
+      not (@inputs[index].entry is :amount(range) and range.low > 0)
+    Step { operation: :repeat, operands: [:fixed(value)] } => value == 0
+    else => true
   }
 }
 

@@ -27,6 +27,7 @@ pub table unit(places: Places) -> Int {
 // The fewest decimal places that show the number in full.
 pub fn places_of(number: Number) -> Places {
   claim number % unit(result) == 0
+  claim every places: Places { (number % unit(places) == 0) == (places >= result) }
 
   for places in 0..max_places {
     if number % unit(places) == 0 { return places }

@@ -1,7 +1,7 @@
 // A worksheet that's known to match its formula, and what happens when someone follows it.
 import ./chart { Chart }
 import ./check
-import ./formula { Formula }
+import ./formula { Formula, allows_all }
 import ./line { Line }
 import ./number { Number }
 import ./step { Operand, Stop }
@@ -75,6 +75,23 @@ pub fn Sheet.warns_of_minus(self, at: Size) -> Bool {
   not @formula.is_at_least(a, b, line.reached_if)
 }
 
+// Whether the line is a division that tells the reader to stop if its divisor is zero.
+pub fn Sheet.warns_of_zero(self, at: Size) -> Bool {
+  require at < @lines.size
+
+  // Any other division never meets a zero, for any figures that the inputs allow.
+  claim every inputs: List<Number> {
+    spec content = @lines[at].step
+    if not result and content.operation is :divide(_) and allows_all(@formula.inputs, inputs) {
+      @formula.value_of(check.source(@lines, content.operands[1]), inputs) != 0
+    }
+  }
+
+  content = @lines[at].step
+  if content.operation is not :divide(_) { return false }
+  @formula.can_be_zero(check.in_formula(@lines, content.operands[1]))
+}
+
 // The line at which the reader can't go on.
 pub data Stopped { line: Size, reason: Stop }
 
@@ -105,6 +122,13 @@ pub fn Sheet.fill(self, inputs: List<Number>) -> List<Number?> {
 
   // Nothing else keeps the reader from getting to the end.
   claim if fails stopped { @has_to_stop(stopped, inputs) }
+
+  // The reader is never left to divide by zero without being told what to do.
+  claim if fails stopped
+      and stopped.reason is :zero_divisor
+      and allows_all(@formula.inputs, inputs) {
+    if @warns_of_zero(stopped.line) returns warns { warns }
+  }
 
   var written = List<Number?>()
   while written.size < @lines.size {

@@ -82,7 +82,7 @@ pub fn Voice.instruction(self, sheet: Sheet, at: Size) -> Text {
       "Divide {names[0]} by {names[1]}. ",
     )
       + @rounding(rounding)
-      + if can_be_zero(sheet, operands[1]) { @stop_if_zero(names[1]) } else { "" }
+      + if sheet.warns_of_zero(at) { @stop_if_zero(names[1]) } else { "" }
     :round(rounding) => @say("Tome {names[0]}. ", "Take {names[0]}. ") + @rounding(rounding)
     :smallest => @pick(operands, "menor", "smaller", "smallest")
     :largest => @pick(operands, "mayor", "larger", "largest")
@@ -225,11 +225,6 @@ fn Voice.decimals(self, count: Int) -> Text {
 
 fn Voice.stop_if_zero(self, name: Str) -> Text {
   @say(" Si {name} es cero, deténgase y pida ayuda.", " If {name} is zero, stop and ask for help.")
-}
-
-fn can_be_zero(sheet: Sheet, divisor: Operand) -> Bool {
-  :earlier(line) = divisor else return false
-  sheet.formula.can_be_zero(:earlier(sheet.lines[line].node))
 }
 
 fn Voice.operand(self, operand: Operand) -> Text {

@@ -62,6 +62,20 @@ test "a division warns of zero unless the divisor can't be" {
     .ends_with("If line 1 is zero, stop and ask for help.")
 }
 
+test "only a figure or a fixed number that's above zero goes without that warning" {
+  for (divisor, warns) in [
+    (`input d "D": money from 0.01`, false),
+    (`input d "D": money from 0 to 5`, true),
+    (`let d "D" = 30.4`, false),
+    (`let d "D" = 0`, true),
+    (`input c "C": whole from 1 let d = c - 1`, true),
+  ] {
+    text = `title "T" input a "A": money ` + divisor + ` result r "R" = round(a / d, 2)`
+    sheet = lower(translate(syntax.parse(text)))
+    expect Voice(:english).instruction(sheet, sheet.lines.size - 1).contains("is zero") == warns
+  }
+}
+
 test "an input gives its range" {
   expect Voice(:spanish).instruction(sheet_of("a + b"), 1) == "Anote un número entero, de 1 a 31."
 }
