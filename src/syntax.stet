@@ -14,8 +14,7 @@ pub type Content =
   | input(Entry)
   | definition(Expression)
   | result(Expression)
-  | chart(List<Tier>)
-  | brackets(List<Tier>)
+  | chart(List<Tier>)  // or brackets, whose tiers have rates
 
 // A row of a chart has an amount. A bracket has a rate, and may have an amount before it.
 pub data Tier { at: Size, start: Number, amount: Number?, rate: Number? }
@@ -74,7 +73,7 @@ fn parse_statement(edit input: Scanner) -> Statement {
   content: Content = match keyword {
     "input" => :input(parse_entry(edit input))
     "chart" => :chart(parse_tiers(edit input, has_rates: false))
-    "brackets" => :brackets(parse_tiers(edit input, has_rates: true))
+    "brackets" => :chart(parse_tiers(edit input, has_rates: true))
     "let" => :definition(parse_value(edit input))
     else => :result(parse_value(edit input))
   }
