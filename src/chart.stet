@@ -22,6 +22,8 @@ pub fn Chart.columns(self) -> List<Column> {
 
 // The most decimals that a cell of this column has.
 pub fn Chart.places(self, column: Column) -> Places {
+  claim every row in @rows { row.cell(column) % number.unit(result) == 0 }
+
   @rows.map(row => number.places_of(row.cell(column))).max() else panic("a chart has rows")
 }
 

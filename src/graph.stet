@@ -1,20 +1,83 @@
 // Builds a formula's nodes, one operation at a time. This is where repeated work is merged, fixed
 // numbers are worked out, and each node's decimals are counted.
 import ./chart { Chart }
-import ./formula { Input, Kind, Node }
+import ./formula { Formula, Input, Kind, Node, allows, value_is_outcome }
 import ./number { Number, Places, Rounding }
-import ./step { Operand, Operation, Step }
+import ./step { Operand, Operation, Step, adds_no_decimals, order_is_ignored }
 import ./syntax { Mistake }
+
+// A finished formula, and one taxpayer's figures. The claims here are about every case that a graph
+// could lead to, so what's proved of a node stays true as more are added.
+pub spec data Case { formula: Formula, figures: List<Number> }
+
+pub spec fn Case.value(self, operand: Operand) -> Int { @formula.value_of(operand, @figures) }
+
+pub spec fn Case.values(self, operands: [Operand]) -> [Int] {
+  operands.map(operand => @value(operand))
+}
+
+pub spec fn Case.outcome(self, operation: Operation, operands: [Operand]) -> Int {
+  step.outcome(operation, @values(operands), @figures)
+}
+
+// The formula starts with these nodes' steps, and these inputs allow the figures.
+pub spec fn Case.starts_with(self, inputs: [Input], nodes: [Node]) -> Bool {
+  opaque
+
+  inputs.size <= @figures.size
+    and nodes.size <= @formula.nodes.size
+    and (every index, input in inputs { allows(input.entry, @figures[index]) })
+    and every at, node in nodes { @formula.nodes[at].step == node.step }
+}
+
+proof fn follows_its_step(inputs: [Input], nodes: [Node], at: Size) {
+  require at < nodes.size
+  claim every case: Case {
+    if case.starts_with(inputs, nodes) {
+      case.value(:earlier(at)) == case.outcome(nodes[at].step.operation, nodes[at].step.operands)
+    }
+  } by {
+    value_is_outcome(case.formula, at, case.figures)
+  }
+}
+
+pub spec fn Graph.leads_to(self, case: Case) -> Bool { case.starts_with(@inputs, @nodes) }
+
+pub spec fn is_of_kind(value: Int, kind: Kind) -> Bool {
+  match kind {
+    :amount(places) => value % number.unit(places) == 0
+    :question => value == step.yes or value == step.no
+  }
+}
 
 pub type Graph {
   pub readonly inputs: List<Input> = [],
   pub readonly nodes: List<Node> = [],
   positions: Map<Step, Size> = Map(),
 }
+  claim every known, at in @positions { at < @nodes.size and @nodes[at].step == known }
+
+  // No node ever has more decimals than were counted for it.
+  claim every case: Case {
+    if case.starts_with(@inputs, @nodes) {
+      every at, node in @nodes { is_of_kind(case.value(:earlier(at)), node.kind) }
+    }
+  }
+
+  claim every method {
+    every case: Case {
+      if @leads_to(case) { (old self).leads_to(case) }
+    }
+  }
 
 pub fn Graph.new() -> Graph { Graph {} }
 
 pub fn Graph.add_input(edit self, take input: Input, label: Text?) -> Operand {
+  claim @inputs == old @inputs + [input]
+  claim every case: Case {
+    if @leads_to(case) { case.value(result) == case.figures[old @inputs.size] }
+  }
+
   @nodes.push(Node {
     step: Step { operation: :input(@inputs.size), operands: [] },
     kind: if input.entry is :amount(range) { :amount(range.places) } else { :question },
@@ -22,12 +85,17 @@ pub fn Graph.add_input(edit self, take input: Input, label: Text?) -> Operand {
   })
 
   @inputs.push(input)
+  proof follows_its_step(@inputs, @nodes, @nodes.size - 1)
   :earlier(@nodes.size - 1)
 }
 
 // Returns a node that has this value and this label. It's a new one unless the value's has no
 // label.
 pub fn Graph.label(edit self, operand: Operand, label: Str) -> Size {
+  claim every case: Case {
+    if @leads_to(case) { case.value(:earlier(result)) == case.value(operand) }
+  }
+
   if operand is :earlier(node) and @nodes[node].label is none {
     @nodes[node].label = label
     return node
@@ -39,6 +107,7 @@ pub fn Graph.label(edit self, operand: Operand, label: Str) -> Size {
     label,
   })
 
+  proof follows_its_step(@inputs, @nodes, @nodes.size - 1)
   @nodes.size - 1
 }
 
@@ -49,6 +118,12 @@ pub fn Graph.choose(
   if_yes: Operand,
   if_no: Operand,
 ) -> Operand {
+  claim every case: Case {
+    if succeeds and @leads_to(case) {
+      case.value(result) == case.outcome(:choose, [question, if_yes, if_no])
+    }
+  }
+
   if @unlabeled(question, :opposite) is some([inner]) {
     return @add_step(at, :choose, [inner, if_no, if_yes])
   }
@@ -58,8 +133,15 @@ pub fn Graph.choose(
 
 // The operands of a step that may be merged into another. One with a label keeps its own line.
 fn Graph.unlabeled(self, operand: Operand, operation: Operation) -> List<Operand>? {
+  claim every case: Case {
+    if result is some(operands) and @leads_to(case) {
+      case.value(operand) == case.outcome(operation, operands)
+    }
+  }
+
   :earlier(at) = operand else return none
   node = @nodes[at]
+  proof follows_its_step(@inputs, @nodes, at)
   if node.step.operation == operation and node.label is none { node.step.operands } else { none }
 }
 
@@ -136,6 +218,10 @@ pub fn Graph.round(edit self, at: Size, operand: Operand, rounding: Rounding?) -
 
 // max(a - b, 0) is one line: "Subtract. If the answer is below zero, enter 0."
 pub fn Graph.largest(edit self, at: Size, operands: [Operand]) -> Operand {
+  claim every case: Case {
+    if succeeds and @leads_to(case) { case.value(result) == case.outcome(:largest, operands) }
+  }
+
   if in_order(operands) is [first, :fixed(0)] and @unlabeled(first, :subtract) is some(pair) {
     return @add_step(at, :subtract_or_zero, pair)
   }
@@ -145,10 +231,35 @@ pub fn Graph.largest(edit self, at: Size, operands: [Operand]) -> Operand {
 
 // Adds a step whose operands can go in any order, so that a + b and b + a share a line.
 pub fn Graph.combine(edit self, at: Size, operation: Operation, operands: [Operand]) -> Operand {
-  if operands.size == 1 { operands[0] } else { @add_step(at, operation, in_order(operands)) }
+  proved require operation.is_symmetric()
+  claim every case: Case {
+    if succeeds and @leads_to(case) {
+      case.value(result)
+        == if operands.size == 1 {
+          case.value(operands[0])
+        } else {
+          case.outcome(operation, operands)
+        }
+    }
+  }
+
+  if operands.size == 1 { return operands[0] }
+  ordered = in_order(operands)
+  prove every case: Case {
+    if operation.takes(operands.size) {
+      case.outcome(operation, ordered) == case.outcome(operation, operands)
+    }
+  } by {
+    permutation_map(ordered, operands, operand => case.value(operand))
+    order_is_ignored(operation, case.values(ordered), case.values(operands), case.figures)
+  }
+
+  @add_step(at, operation, ordered)
 }
 
 fn in_order(operands: [Operand]) -> List<Operand> {
+  claim is_permutation(result, operands)
+
   operands.sorted_by(operand => match operand {
     :earlier(node) => (0, i128(node))
     :fixed(value) => (1, i128(value))
@@ -157,6 +268,17 @@ fn in_order(operands: [Operand]) -> List<Operand> {
 
 // Returns the step's value: a fixed number if it can be worked out now, and otherwise its one node.
 pub fn Graph.add_step(edit self, at: Size, operation: Operation, operands: [Operand]) -> Operand {
+  claim every case: Case {
+    if succeeds and @leads_to(case) { case.value(result) == case.outcome(operation, operands) }
+  }
+
+  // A product that isn't rounded loses no decimals.
+  claim every case: Case {
+    if succeeds and operation == :multiply(none) and @leads_to(case) {
+      case.value(result) * number.one == case.value(operands[0]) * case.value(operands[1])
+    }
+  }
+
   step = Step { operation, operands }
   kind = @kind_after(step) else fail Mistake {
     at,
@@ -164,14 +286,25 @@ pub fn Graph.add_step(edit self, at: Size, operation: Operation, operands: [Oper
   }
 
   if kind is :amount(_) and work_out(at, step) is some(value) { return :fixed(value) }
-  if @positions.get(step) is some(node) { return :earlier(node) }
+  if @positions.get(step) is some(node) {
+    proof follows_its_step(@inputs, @nodes, node)
+    return :earlier(node)
+  }
+
   @positions[step] = @nodes.size
   @nodes.push(Node { step, kind })
+  proof follows_its_step(@inputs, @nodes, @nodes.size - 1)
   :earlier(@nodes.size - 1)
 }
 
 // A negative number is left to the sheet, so that a subtraction always introduces the minus sign.
 fn work_out(at: Size, known: Step) -> Number? {
+  claim every case: Case {
+    if succeeds and result is some(answer) and known.operation is not :input(_) {
+      answer == case.outcome(known.operation, known.operands)
+    }
+  }
+
   var values = List<Number>()
   for operand in known.operands {
     :fixed(value) = operand else return none
@@ -189,6 +322,10 @@ fn work_out(at: Size, known: Step) -> Number? {
 }
 
 pub fn Graph.kind(self, operand: Operand) -> Kind {
+  claim every case: Case {
+    if @leads_to(case) { is_of_kind(case.value(operand), result) }
+  }
+
   match operand {
     :fixed(value) => :amount(number.places_of(value))
     :earlier(node) => @nodes[node].kind
@@ -196,17 +333,47 @@ pub fn Graph.kind(self, operand: Operand) -> Kind {
 }
 
 fn Graph.places(self, operand: Operand) -> Places {
+  claim every case: Case {
+    if @leads_to(case) { case.value(operand) % number.unit(result) == 0 }
+  }
+
   :amount(places) = @kind(operand) else panic("only an amount gets here")
   places
 }
 
 // Returns none if the answer can have more decimals than a line holds.
 fn Graph.kind_after(self, step: Step) -> Kind? {
+  claim step.operation is not :input(_)
+  claim every case: Case {
+    if result is some(kind) and @leads_to(case) {
+      is_of_kind(case.outcome(step.operation, step.operands), kind)
+    }
+  }
+
+  claim every case: Case {
+    if result is not none and step.operation == :multiply(none) and @leads_to(case) {
+      case.value(step.operands[0]) * case.value(step.operands[1]) % number.one == 0
+    }
+  }
+
   operands = step.operands
   match step.operation {
     :multiply(some(rounding)) | :divide(rounding) | :round(rounding) => :amount(rounding.places)
     :multiply(none) => :amount(try Places.of(@places(operands[0]) + @places(operands[1])))
-    :add | :subtract | :subtract_or_zero | :smallest | :largest => @widest(operands)
+    :add | :subtract | :subtract_or_zero | :smallest | :largest => {
+      kind = @widest(operands)
+      prove every case: Case {
+        if @leads_to(case) and kind is :amount(places) {
+          case.outcome(step.operation, operands) % number.unit(places) == 0
+        }
+      } by {
+        if kind is :amount(places) {
+          adds_no_decimals(step.operation, case.values(operands), case.figures, places)
+        }
+      }
+
+      kind
+    }
     :look_up(chart, column) => :amount(chart.places(column))
     :choose => @widest(operands[1..])
     :compare(_) | :all_yes | :any_yes | :opposite => :question
@@ -215,5 +382,12 @@ fn Graph.kind_after(self, step: Step) -> Kind? {
 }
 
 fn Graph.widest(self, amounts: [Operand]) -> Kind {
+  claim result is :amount(_)
+  claim every case: Case {
+    if @leads_to(case) {
+      every amount in amounts { is_of_kind(case.value(amount), result) }
+    }
+  }
+
   :amount(amounts.map(amount => @places(amount)).max() else panic("there are some amounts"))
 }

@@ -1,6 +1,6 @@
 // The simple operations. A formula and a sheet are both lists of steps, so they share this meaning.
 import ./chart { Chart, Column }
-import ./number { Number, Rounding }
+import ./number { Number, Places, Rounding }
 
 // `earlier` is a position in the same list: a node of the formula, or a line of the sheet.
 pub type Operand = fixed(Number) | earlier(Size)
@@ -79,6 +79,39 @@ pub spec fn outcome(operation: Operation, values: [Int], inputs: [Number]) -> In
     :opposite => answer_to(a == no)
     :choose => if a != no { b } else { values.get(2) else 0 }
   }
+}
+
+// Whether the operands can go in any order.
+pub spec fn Operation.is_symmetric(self) -> Bool {
+  self is :add | :multiply(_) | :smallest | :largest | :all_yes | :any_yes
+}
+
+pub proof fn order_is_ignored(operation: Operation, a: [Int], b: [Int], inputs: [Number]) {
+  require operation.is_symmetric(),
+    is_permutation(a, b),
+    operation is not :multiply(_) or a.size == 2
+  claim outcome(operation, a, inputs) == outcome(operation, b, inputs)
+}
+
+pub proof fn adds_no_decimals(
+  operation: Operation,
+  values: [Int],
+  inputs: [Number],
+  places: Places,
+) {
+  require operation is :add | :subtract | :subtract_or_zero | :smallest | :largest
+  require every value in values { value % number.unit(places) == 0 }
+  claim outcome(operation, values, inputs) % number.unit(places) == 0
+
+  sum_of_multiples(values, number.unit(places))
+  cases places
+}
+
+proof fn sum_of_multiples(values: [Int], unit: Int) {
+  require unit > 0, every value in values { value % unit == 0 }
+  claim values.sum() % unit == 0
+
+  if values.size > 0 { sum_of_multiples(values[1..], unit) }
 }
 
 spec fn answer_to(is_true: Bool) -> Int {
