@@ -1,8 +1,11 @@
 // Builds a formula's nodes, one operation at a time. This is where repeated work is merged, fixed
 // numbers are worked out, and each node's decimals are counted.
+part proofs/graph
+
 import ./chart { Chart }
 import ./formula { Formula, Input, Kind, Node, allows, value_is_outcome }
 import ./number { Number, Places, Rounding }
+import ./ratio { Ratio }
 import ./step { Operand, Operation, Step, adds_no_decimals, order_is_ignored }
 import ./syntax { Mistake }
 
@@ -20,6 +23,12 @@ pub spec fn Case.outcome(self, operation: Operation, operands: [Operand]) -> Int
   step.outcome(operation, @values(operands), @figures)
 }
 
+pub spec fn Case.exact(self, operand: Operand) -> Ratio { ratio.of(@value(operand)) }
+
+pub spec fn Case.product(self, factors: [Operand]) -> Ratio {
+  ratio.product(factors.map(factor => @exact(factor)))
+}
+
 // The formula starts with these nodes' steps, and these inputs allow the figures.
 pub spec fn Case.starts_with(self, inputs: [Input], nodes: [Node]) -> Bool {
   opaque
@@ -28,17 +37,6 @@ pub spec fn Case.starts_with(self, inputs: [Input], nodes: [Node]) -> Bool {
     and nodes.size <= @formula.nodes.size
     and (every index, input in inputs { allows(input.entry, @figures[index]) })
     and every at, node in nodes { @formula.nodes[at].step == node.step }
-}
-
-proof fn follows_its_step(inputs: [Input], nodes: [Node], at: Size) {
-  require at < nodes.size
-  claim every case: Case {
-    if case.starts_with(inputs, nodes) {
-      case.value(:earlier(at)) == case.outcome(nodes[at].step.operation, nodes[at].step.operands)
-    }
-  } by {
-    value_is_outcome(case.formula, at, case.figures)
-  }
 }
 
 pub spec fn Graph.leads_to(self, case: Case) -> Bool { case.starts_with(@inputs, @nodes) }
@@ -147,26 +145,101 @@ fn Graph.unlabeled(self, operand: Operand, operation: Operation) -> List<Operand
 
 // Only the last step rounds.
 pub fn Graph.multiply(edit self, at: Size, factors: [Operand], rounding: Rounding?) -> Operand {
+  claim every case: Case {
+    if succeeds and @leads_to(case) {
+      case.exact(result).is_same(case.product(factors).rounded(rounding))
+    }
+  }
+
   if factors.size == 1 { return @round(at, factors[0], rounding) }
+  ordered = @in_multiplying_order(at, factors)
+  last = ordered.size - 1
+  var product = ordered[0]
+  for done in 1..last {
+    invariant every case: Case {
+      if @leads_to(case) {
+        (old self).leads_to(case)
+          and case.product(ordered).is_same(case.product(factors))
+          and case.exact(product).is_same(case.product(ordered[..done]))
+      }
+    }
+
+    spec before = product
+    product = @times(at, product, ordered[done], none)
+    proof one_more_factor(ordered, done, before, product, none)
+  }
+
+  whole = @times(at, product, ordered[last], rounding)
+  proof one_more_factor(ordered, last, product, whole, rounding)
+  prove every case: Case {
+    if @leads_to(case) {
+      case.exact(whole).is_same(case.product(factors).rounded(rounding))
+    }
+  } by {
+    ratio.same_roundings(case.product(ordered), case.product(factors), rounding)
+    ratio.same_is_transitive(
+      case.exact(whole),
+      case.product(ordered).rounded(rounding),
+      case.product(factors).rounded(rounding),
+    )
+  }
+
+  whole
+}
+
+fn Graph.in_multiplying_order(edit self, at: Size, factors: [Operand]) -> List<Operand> {
+  claim if succeeds and factors.size >= 2 { result.size >= 2 }
+  claim every case: Case {
+    if succeeds and @leads_to(case) { case.product(result).is_same(case.product(factors)) }
+  }
 
   // Fixed numbers are multiplied here, and not by the taxpayer.
   fixed = factors.filter(factor => factor is :fixed(_))
   var ordered = factors.filter(factor => factor is :earlier(_))
+  spec others = ordered
+  proof order_keeps_product(others + fixed, factors)
   if fixed.is_empty() or ordered.is_empty() {
     ordered.append(fixed)
   } else {
-    ordered.push(@multiply(at, fixed, none))
+    constant = @multiply(at, fixed, none)
+    ordered.push(constant)
+    proof grouping_keeps_product(others, fixed, constant)
   }
 
   // Leaving the factor with the most decimals for last gives the fewest to copy on the way.
+  spec unsorted = ordered
   ordered.sort_by(factor => @places(factor))
-  var product = ordered[0]
-  for done in 1..ordered.size {
-    pair = [product, ordered[done]]
-    needs_rounding = done == ordered.size - 1
-      and rounding is some(stated)
-      and @places(pair[0]) + @places(pair[1]) > stated.places
-    product = @combine(at, :multiply(if needs_rounding { rounding } else { none }), pair)
+  proof order_keeps_product(ordered, unsorted)
+  ordered
+}
+
+// The line only says to round if the product can have more decimals than the rounding keeps.
+fn Graph.times(edit self, at: Size, a: Operand, b: Operand, rounding: Rounding?) -> Operand {
+  claim every case: Case {
+    if succeeds and @leads_to(case) {
+      case.exact(result).is_same(case.exact(a).times(case.exact(b)).rounded(rounding))
+    }
+  }
+
+  (a_places, b_places) = (@places(a), @places(b))
+  if rounding is some(stated) and a_places + b_places > stated.places {
+    prove every case: Case {
+      case.exact(a).times(case.exact(b)).rounded(stated)
+        == ratio.of(case.outcome(:multiply(stated), [a, b]))
+    } by {
+      ratio.multiply_is_exact(case.value(a), case.value(b), stated)
+    }
+
+    return @combine(at, :multiply(stated), [a, b])
+  }
+
+  product = @combine(at, :multiply(none), [a, b])
+  prove every case: Case {
+    if @leads_to(case) {
+      case.exact(product).is_same(case.exact(a).times(case.exact(b)).rounded(rounding))
+    }
+  } by {
+    ratio.short_product_is_exact(case.value(a), a_places, case.value(b), b_places, rounding)
   }
 
   product
@@ -180,9 +253,30 @@ pub fn Graph.divide(
   divisors: [Operand],
   rounding: Rounding,
 ) -> Operand {
+  claim every case: Case {
+    if succeeds and @leads_to(case) {
+      case.exact(result) == case.product(factors).over(case.product(divisors)).rounded(rounding)
+    }
+  }
+
   dividend = @multiply(at, factors, none)
   divisor = @multiply(at, divisors, none)
   if divisor == :fixed(0) { fail Mistake { at, message: "this divides by zero" } }
+  prove every case: Case {
+    if @leads_to(case) {
+      case.product(factors).over(case.product(divisors)).rounded(rounding)
+        == ratio.of(case.outcome(:divide(rounding), [dividend, divisor]))
+    }
+  } by {
+    ratio.divide_is_exact(
+      case.value(dividend),
+      case.product(factors),
+      case.value(divisor),
+      case.product(divisors),
+      rounding,
+    )
+  }
+
   @add_step(at, :divide(rounding), [dividend, divisor])
 }
 
@@ -211,8 +305,28 @@ pub fn Graph.look_up(
 }
 
 pub fn Graph.round(edit self, at: Size, operand: Operand, rounding: Rounding?) -> Operand {
+  claim every case: Case {
+    if succeeds and @leads_to(case) { case.exact(result) == case.exact(operand).rounded(rounding) }
+  }
+
   stated = rounding else return operand
-  if @places(operand) <= stated.places { return operand }
+  places = @places(operand)
+  if places <= stated.places {
+    prove every case: Case {
+      if @leads_to(case) { case.exact(operand).rounded(stated) == case.exact(operand) }
+    } by {
+      ratio.needs_no_rounding(case.value(operand), places, stated)
+    }
+
+    return operand
+  }
+
+  prove every case: Case {
+    case.exact(operand).rounded(stated) == ratio.of(case.outcome(:round(stated), [operand]))
+  } by {
+    ratio.round_is_exact(case.value(operand), stated)
+  }
+
   @add_step(at, :round(stated), [operand])
 }
 
@@ -359,7 +473,20 @@ fn Graph.kind_after(self, step: Step) -> Kind? {
   operands = step.operands
   match step.operation {
     :multiply(some(rounding)) | :divide(rounding) | :round(rounding) => :amount(rounding.places)
-    :multiply(none) => :amount(try Places.of(@places(operands[0]) + @places(operands[1])))
+    :multiply(none) => {
+      (a_places, b_places) = (@places(operands[0]), @places(operands[1]))
+      places = try Places.of(a_places + b_places)
+      prove every case: Case {
+        spec product = case.value(operands[0]) * case.value(operands[1])
+        if @leads_to(case) {
+          product % number.one == 0 and product / number.one % number.unit(places) == 0
+        }
+      } by {
+        number.decimals_add_up(case.value(operands[0]), a_places, case.value(operands[1]), b_places)
+      }
+
+      :amount(places)
+    }
     :add | :subtract | :subtract_or_zero | :smallest | :largest => {
       kind = @widest(operands)
       prove every case: Case {

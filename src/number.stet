@@ -36,6 +36,13 @@ pub fn places_of(number: Number) -> Places {
   max_places
 }
 
+pub proof fn decimals_add_up(a: Int, a_places: Places, b: Int, b_places: Places) {
+  require a % unit(a_places) == 0, b % unit(b_places) == 0, a_places + b_places <= max_places
+  claim a * b % one == 0 and a * b / one % unit(a_places + b_places) == 0
+
+  cases a_places, b_places
+}
+
 // Writes the number with commas between its thousands, and with at least this many decimals.
 pub fn text(number: Number, min_places: Places = 0) -> Text {
   sign = if number < 0 { "-" } else { "" }
@@ -106,6 +113,24 @@ spec fn rounded_size(dividend: Int, divisor: Int, way: Way) -> Int {
     :down => dividend / divisor
     :up => (dividend + divisor - 1) / divisor
   }
+}
+
+pub proof fn same_quotients_round_alike(a: Int, b: Int, c: Int, d: Int, way: Way) {
+  require (b == 0) == (d == 0), a * d == c * b
+  claim rounded(a, b, way) == rounded(c, d, way)
+
+  if b != 0 {
+    prove magnitude(a) * magnitude(d) == magnitude(c) * magnitude(b)
+    scaling_is_ignored(magnitude(a), magnitude(b), magnitude(d), way)
+    scaling_is_ignored(magnitude(c), magnitude(d), magnitude(b), way)
+  }
+}
+
+proof fn scaling_is_ignored(dividend: Int, divisor: Int, scale: Int, way: Way) {
+  require dividend >= 0, divisor > 0, scale > 0
+  claim rounded_size(dividend * scale, divisor * scale, way) == rounded_size(dividend, divisor, way)
+
+  cases way
 }
 
 pub fn divide(dividend: i128, divisor: i128, way: Way) -> i128 {

@@ -132,7 +132,7 @@ spec fn greatest(values: [Int]) -> Int {
   if values.size <= 1 { values.sum() } else { max(values[0], greatest(values[1..])) }
 }
 
-spec fn rounded_to(dividend: Int, divisor: Int, rounding: Rounding) -> Int {
+pub spec fn rounded_to(dividend: Int, divisor: Int, rounding: Rounding) -> Int {
   unit = number.unit(rounding.places)
   number.rounded(dividend, divisor * unit, rounding.way) * unit
 }

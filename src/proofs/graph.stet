@@ -1,0 +1,71 @@
+// The lemmas behind the claims in graph.stet.
+part of graph
+
+proof fn follows_its_step(inputs: [Input], nodes: [Node], at: Size) {
+  require at < nodes.size
+  claim every case: Case {
+    if case.starts_with(inputs, nodes) {
+      case.value(:earlier(at)) == case.outcome(nodes[at].step.operation, nodes[at].step.operands)
+    }
+  } by {
+    value_is_outcome(case.formula, at, case.figures)
+  }
+}
+
+proof fn order_keeps_product(a: [Operand], b: [Operand]) {
+  require is_permutation(a, b)
+  claim every case: Case { case.product(a) == case.product(b) } by {
+    permutation_map(a, b, factor => case.exact(factor))
+    ratio.product_ignores_order(
+      a.map(factor => case.exact(factor)),
+      b.map(factor => case.exact(factor)),
+    )
+  }
+}
+
+pub proof fn Case.product_of_both(self, a: [Operand], b: [Operand]) {
+  claim @product(a + b) == @product(a).times(@product(b))
+
+  ratio.product_of_both(a.map(factor => @exact(factor)), b.map(factor => @exact(factor)))
+}
+
+proof fn grouping_keeps_product(others: [Operand], group: [Operand], joined: Operand) {
+  claim every case: Case {
+    if case.exact(joined).is_same(case.product(group)) {
+      case.product(others + [joined]).is_same(case.product(others + group))
+    }
+  } by {
+    case.product_of_both(others, group)
+    ratio.same_products(
+      case.product(others),
+      case.product(others),
+      case.exact(joined),
+      case.product(group),
+    )
+  }
+}
+
+proof fn one_more_factor(
+  factors: [Operand],
+  done: Int,
+  before: Operand,
+  after: Operand,
+  rounding: Rounding?,
+) {
+  require 0 <= done < factors.size
+  claim every case: Case {
+    if case.exact(before).is_same(case.product(factors[..done]))
+        and case.exact(after)
+          .is_same(case.exact(before).times(case.exact(factors[done])).rounded(rounding)) {
+      case.exact(after).is_same(case.product(factors[..done + 1]).rounded(rounding))
+    }
+  } by {
+    factor = case.exact(factors[done])
+    found = case.exact(before).times(factor)
+    wanted = case.product(factors[..done + 1])
+    prove wanted == case.product(factors[..done]).times(factor)
+    ratio.same_products(case.exact(before), case.product(factors[..done]), factor, factor)
+    ratio.same_roundings(found, wanted, rounding)
+    ratio.same_is_transitive(case.exact(after), found.rounded(rounding), wanted.rounded(rounding))
+  }
+}

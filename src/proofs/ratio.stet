@@ -1,0 +1,150 @@
+// The algebra of fractions that the other proofs use.
+part of ratio
+
+pub proof fn same_is_transitive(a: Ratio, b: Ratio, c: Ratio) {
+  claim if a.is_same(b) and b.is_same(c) { a.is_same(c) }
+
+  if a.is_same(b) and b.is_same(c) and b.bottom != 0 {
+    prove (a.top * b.bottom) * c.bottom == (b.top * a.bottom) * c.bottom
+    prove (b.top * c.bottom) * a.bottom == (c.top * b.bottom) * a.bottom
+    cancel(a.top * c.bottom, c.top * a.bottom, b.bottom)
+  }
+}
+
+proof fn cancel(a: Int, b: Int, factor: Int) {
+  claim if factor != 0 and a * factor == b * factor { a == b }
+}
+
+pub proof fn same_products(a: Ratio, b: Ratio, c: Ratio, d: Ratio) {
+  claim if a.is_same(b) and c.is_same(d) { a.times(c).is_same(b.times(d)) }
+
+  if a.is_same(b) and c.is_same(d) {
+    prove (a.top * b.bottom) * (c.top * d.bottom) == (b.top * a.bottom) * (d.top * c.bottom)
+  }
+}
+
+pub proof fn same_quotients(a: Ratio, b: Ratio, c: Ratio, d: Ratio) {
+  claim if a.is_same(b) and c.is_same(d) and c.bottom != 0 { a.over(c).is_same(b.over(d)) }
+
+  same_products(
+    a,
+    b,
+    Ratio { top: c.bottom, bottom: c.top },
+    Ratio { top: d.bottom, bottom: d.top },
+  )
+}
+
+pub proof fn same_roundings(a: Ratio, b: Ratio, rounding: Rounding?) {
+  claim if a.is_same(b) { a.rounded(rounding).is_same(b.rounded(rounding)) }
+  claim if a.is_same(b) and rounding is not none { a.rounded(rounding) == b.rounded(rounding) }
+
+  if a.is_same(b) and rounding is some(stated) {
+    unit = number.unit(stated.places)
+    prove (a.top * b.bottom) * (number.one * unit) == (b.top * a.bottom) * (number.one * unit)
+    number.same_quotients_round_alike(
+      a.top * number.one,
+      a.bottom * unit,
+      b.top * number.one,
+      b.bottom * unit,
+      stated.way,
+    )
+  }
+}
+
+// A value that's already short enough is left as it is.
+pub proof fn needs_no_rounding(units: Int, places: Places, rounding: Rounding) {
+  claim if units % number.unit(places) == 0 and places <= rounding.places {
+    of(units).rounded(rounding) == of(units)
+  }
+
+  prove if units % number.unit(places) == 0 and places <= rounding.places {
+    units % number.unit(rounding.places) == 0
+  } by {
+    cases places, rounding.places
+  }
+
+  cases rounding.places
+}
+
+// Each of these four says that a step, which counts hundred-millionths, gives the exact answer.
+pub proof fn round_is_exact(units: Int, rounding: Rounding) {
+  claim of(units).rounded(rounding) == of(step.rounded_to(units, 1, rounding))
+
+  unit = number.unit(rounding.places)
+  number.same_quotients_round_alike(
+    units * number.one,
+    number.one * unit,
+    units,
+    unit,
+    rounding.way,
+  )
+}
+
+pub proof fn multiply_is_exact(a: Int, b: Int, rounding: Rounding) {
+  claim of(a).times(of(b)).rounded(rounding) == of(step.rounded_to(a * b, number.one, rounding))
+
+  unit = number.unit(rounding.places)
+  number.same_quotients_round_alike(
+    a * b * number.one,
+    number.one * number.one * unit,
+    a * b,
+    number.one * unit,
+    rounding.way,
+  )
+}
+
+pub proof fn short_product_is_exact(
+  a: Int,
+  a_places: Places,
+  b: Int,
+  b_places: Places,
+  rounding: Rounding?,
+) {
+  spec places = if rounding is some(stated) { stated.places } else { number.max_places }
+
+  require a % number.unit(a_places) == 0,
+    b % number.unit(b_places) == 0,
+    a_places + b_places <= places
+
+  claim of(a * b / number.one).is_same(of(a).times(of(b)).rounded(rounding))
+
+  number.decimals_add_up(a, a_places, b, b_places)
+  prove of(a * b / number.one).is_same(of(a).times(of(b)))
+  same_roundings(of(a * b / number.one), of(a).times(of(b)), rounding)
+  if rounding is some(stated) {
+    needs_no_rounding(a * b / number.one, a_places + b_places, stated)
+  }
+}
+
+pub proof fn divide_is_exact(a: Int, dividend: Ratio, b: Int, divisor: Ratio, rounding: Rounding) {
+  require of(a).is_same(dividend), of(b).is_same(divisor)
+  claim dividend.over(divisor).rounded(rounding) == of(step.rounded_to(a * number.one, b, rounding))
+
+  same_quotients(of(a), dividend, of(b), divisor)
+  prove of(a).over(of(b)).is_same(Ratio { top: a, bottom: b })
+  same_roundings(of(a).over(of(b)), dividend.over(divisor), rounding)
+  same_roundings(of(a).over(of(b)), Ratio { top: a, bottom: b }, rounding)
+}
+
+pub proof fn product_of_both(a: [Ratio], b: [Ratio]) {
+  claim product(a + b) == product(a).times(product(b))
+
+  if b.size > 0 { product_of_both(a, b[..b.size - 1]) }
+}
+
+proof fn product_without(factors: [Ratio], at: Int) {
+  require 0 <= at < factors.size
+  claim product(factors) == product(factors.without(at)).times(factors[at])
+
+  if at < factors.size - 1 { product_without(factors[..factors.size - 1], at) }
+}
+
+pub proof fn product_ignores_order(a: [Ratio], b: [Ratio]) {
+  require is_permutation(a, b)
+  claim product(a) == product(b)
+
+  if a.last() is some(last) and b.find_where(factor => factor == last) is some(at) {
+    product_without(b, at)
+    product_ignores_order(a[..a.size - 1], b.without(at))
+  }
+}

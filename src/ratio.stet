@@ -1,0 +1,39 @@
+// Exact fractions of any size, for claims alone. None of this is in the built program.
+part proofs/ratio
+
+import ./number { Places, Rounding }
+import ./step
+
+// It isn't kept in lowest terms. A bottom of zero comes from dividing by zero.
+pub spec data Ratio { top: Int, bottom: Int }
+
+// The number that has this many hundred-millionths, which is how a Number counts.
+pub spec fn of(units: Int) -> Ratio { Ratio { top: units, bottom: number.one } }
+
+pub spec fn Ratio.is_same(self, other: Ratio) -> Bool {
+  opaque
+
+  (@bottom == 0) == (other.bottom == 0) and @top * other.bottom == other.top * @bottom
+}
+
+pub spec fn Ratio.times(self, other: Ratio) -> Ratio {
+  opaque
+
+  Ratio { top: @top * other.top, bottom: @bottom * other.bottom }
+}
+
+pub spec fn Ratio.over(self, other: Ratio) -> Ratio {
+  @times(Ratio { top: other.bottom, bottom: other.top })
+}
+
+pub spec fn Ratio.rounded(self, rounding: Rounding?) -> Ratio {
+  opaque
+
+  stated = rounding else return self
+  of(step.rounded_to(@top * number.one, @bottom, stated))
+}
+
+pub spec fn product(factors: [Ratio]) -> Ratio {
+  last = factors.last() else return Ratio { top: 1, bottom: 1 }
+  product(factors[..factors.size - 1]).times(last)
+}
