@@ -1,7 +1,8 @@
 // A lookup chart. The first row also takes every amount below it, and the last has no end.
 import ./number { Number, Places }
+import ./ratio { Ratio }
 
-pub data Row { start: Number, amount: Number, rate: Number }
+pub data Row { start: Number, amount: Number, rate: Number } where amount >= 0 and rate >= 0
 pub type Column = start | rate | amount
 
 // Without rates, it only has the column of amounts.
@@ -37,9 +38,20 @@ pub spec fn Chart.covers(self, row: Int, value: Int) -> Bool {
 // The cell in the first row that covers the value, counting from row `from`.
 pub spec fn Chart.cell_for(self, value: Int, column: Column, from: Int) -> Int {
   decreases @rows.size - from
+  claim result == 0 or any row in @rows { result == row.cell(column) }
 
   if not 0 <= from < @rows.size { return 0 }
   if @covers(from, value) { @rows[from].cell(column) } else { @cell_for(value, column, from + 1) }
+}
+
+// What the chart gives: the row's amount, plus any rate on whatever is above the row's start.
+pub spec fn Chart.exact(self, value: Int) -> Ratio {
+  excess = max(value - @cell_for(value, :start, 0), 0)
+  rate = if @has_rates { @cell_for(value, :rate, 0) } else { 0 }
+  Ratio {
+    top: excess * rate + @cell_for(value, :amount, 0) * number.one,
+    bottom: number.one * number.one,
+  }
 }
 
 pub fn Chart.look_up(self, value: Number, column: Column) -> Number {

@@ -288,8 +288,23 @@ pub fn Graph.look_up(
   base: Operand,
   rounding: Rounding?,
 ) -> Operand {
+  claim every case: Case {
+    if succeeds and @leads_to(case) {
+      case.exact(result).is_same(chart.exact(case.value(base)).rounded(rounding))
+    }
+  }
+
   if not chart.has_rates {
-    return @round(at, @add_step(at, :look_up(chart, :amount), [base]), rounding)
+    cell = @add_step(at, :look_up(chart, :amount), [base])
+    prove every case: Case {
+      if @leads_to(case) {
+        case.exact(cell).rounded(rounding).is_same(chart.exact(case.value(base)).rounded(rounding))
+      }
+    } by {
+      ratio.same_roundings(case.exact(cell), chart.exact(case.value(base)), rounding)
+    }
+
+    return @round(at, cell, rounding)
   }
 
   start = @add_step(at, :look_up(chart, :start), [base])
@@ -298,10 +313,31 @@ pub fn Graph.look_up(
 
   // If the fixed amounts need no rounding, then rounding the product is the same as rounding the
   // sum, since neither part is negative. That saves a line, and the copying of many decimals.
-  rounds_early = rounding is some(stated) and chart.places(:amount) <= stated.places
-  tax = @multiply(at, [excess, rate], if rounds_early { rounding } else { none })
+  places = chart.places(:amount)
+  early = if rounding is some(stated) and places <= stated.places { rounding } else { none }
+  tax = @multiply(at, [excess, rate], early)
   amount = @add_step(at, :look_up(chart, :amount), [base])
-  @round(at, @combine(at, :add, [tax, amount]), rounding)
+  total = @combine(at, :add, [tax, amount])
+  prove every case: Case {
+    if @leads_to(case) {
+      case.exact(total).rounded(rounding).is_same(chart.exact(case.value(base)).rounded(rounding))
+    }
+  } by {
+    case.product_of_pair(excess, rate)
+    prove case.value(excess) == max(case.value(base) - case.value(start), 0)
+    prove case.value(total) == case.value(tax) + case.value(amount)
+    ratio.bracket_is_exact(
+      case.value(excess),
+      case.value(rate),
+      case.value(tax),
+      case.value(amount),
+      places,
+      early,
+      rounding,
+    )
+  }
+
+  @round(at, total, rounding)
 }
 
 pub fn Graph.round(edit self, at: Size, operand: Operand, rounding: Rounding?) -> Operand {

@@ -126,6 +126,13 @@ pub proof fn same_quotients_round_alike(a: Int, b: Int, c: Int, d: Int, way: Way
   }
 }
 
+pub proof fn whole_part_is_kept(dividend: Int, divisor: Int, whole: Int, way: Way) {
+  require dividend >= 0, divisor > 0, whole >= 0
+  claim rounded(dividend + whole * divisor, divisor, way) == rounded(dividend, divisor, way) + whole
+
+  cases way
+}
+
 proof fn scaling_is_ignored(dividend: Int, divisor: Int, scale: Int, way: Way) {
   require dividend >= 0, divisor > 0, scale > 0
   claim rounded_size(dividend * scale, divisor * scale, way) == rounded_size(dividend, divisor, way)

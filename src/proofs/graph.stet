@@ -29,6 +29,10 @@ pub proof fn Case.product_of_both(self, a: [Operand], b: [Operand]) {
   ratio.product_of_both(a.map(factor => @exact(factor)), b.map(factor => @exact(factor)))
 }
 
+proof fn Case.product_of_pair(self, a: Operand, b: Operand) {
+  claim @product([a, b]) == @exact(a).times(@exact(b))
+}
+
 proof fn grouping_keeps_product(others: [Operand], group: [Operand], joined: Operand) {
   claim every case: Case {
     if case.exact(joined).is_same(case.product(group)) {

@@ -126,6 +126,41 @@ pub proof fn divide_is_exact(a: Int, dividend: Ratio, b: Int, divisor: Ratio, ro
   same_roundings(of(a).over(of(b)), Ratio { top: a, bottom: b }, rounding)
 }
 
+// A bracket's tax is the same whether or not its product is rounded `early`.
+pub proof fn bracket_is_exact(
+  excess: Int,
+  rate: Int,
+  tax: Int,
+  amount: Int,
+  places: Places,
+  early: Rounding?,
+  rounding: Rounding?,
+) {
+  spec wanted = Ratio { top: excess * rate + amount * number.one, bottom: number.one * number.one }
+
+  require excess >= 0, rate >= 0, amount >= 0, amount % number.unit(places) == 0
+  require if early is some(stated) { early == rounding and places <= stated.places }
+  require of(tax).is_same(of(excess).times(of(rate)).rounded(early))
+
+  claim of(tax + amount).rounded(rounding).is_same(wanted.rounded(rounding))
+
+  if early is some(stated) {
+    unit = number.unit(stated.places)
+    prove amount % unit == 0 by { cases places, stated.places }
+    number.whole_part_is_kept(
+      excess * rate * number.one,
+      number.one * number.one * unit,
+      amount / unit,
+      stated.way,
+    )
+    prove wanted.rounded(rounding) == of(tax + amount) by { cases stated.places }
+    prove (tax + amount) % unit == 0 by { cases stated.places }
+    needs_no_rounding(tax + amount, stated.places, stated)
+  } else {
+    same_roundings(of(tax + amount), wanted, rounding)
+  }
+}
+
 pub proof fn product_of_both(a: [Ratio], b: [Ratio]) {
   claim product(a + b) == product(a).times(product(b))
 
