@@ -44,14 +44,19 @@ pub spec fn Chart.cell_for(self, value: Int, column: Column, from: Int) -> Int {
   if @covers(from, value) { @rows[from].cell(column) } else { @cell_for(value, column, from + 1) }
 }
 
+pub proof fn Chart.cell_is_in_its_row(self, value: Int, column: Column, row: Int, from: Int) {
+  require @covers(row, value), 0 <= from <= row
+  decreases row - from
+  claim @cell_for(value, column, from) == @rows[row].cell(column)
+
+  if from < row { @cell_is_in_its_row(value, column, row, from + 1) }
+}
+
 // What the chart gives: the row's amount, plus any rate on whatever is above the row's start.
 pub spec fn Chart.exact(self, value: Int) -> Ratio {
   excess = max(value - @cell_for(value, :start, 0), 0)
   rate = if @has_rates { @cell_for(value, :rate, 0) } else { 0 }
-  Ratio {
-    top: excess * rate + @cell_for(value, :amount, 0) * number.one,
-    bottom: number.one * number.one,
-  }
+  ratio.of_product(excess * rate + @cell_for(value, :amount, 0) * number.one)
 }
 
 pub fn Chart.look_up(self, value: Number, column: Column) -> Number {

@@ -10,10 +10,38 @@ pub spec data Ratio { top: Int, bottom: Int }
 // The number that has this many hundred-millionths, which is how a Number counts.
 pub spec fn of(units: Int) -> Ratio { Ratio { top: units, bottom: number.one } }
 
+// The same for a product of two Numbers, which has twice the decimals.
+pub spec fn of_product(units: Int) -> Ratio {
+  Ratio { top: units, bottom: number.one * number.one }
+}
+
 pub spec fn Ratio.is_same(self, other: Ratio) -> Bool {
   opaque
 
   (@bottom == 0) == (other.bottom == 0) and @top * other.bottom == other.top * @bottom
+}
+
+pub spec fn Ratio.plus(self, other: Ratio) -> Ratio {
+  opaque
+
+  Ratio { top: @top * other.bottom + other.top * @bottom, bottom: @bottom * other.bottom }
+}
+
+pub spec fn Ratio.minus(self, other: Ratio) -> Ratio { @plus(Ratio { ..other, top: -other.top }) }
+
+pub spec fn Ratio.is_below(self, other: Ratio) -> Bool {
+  opaque
+
+  difference = @minus(other)
+  difference.top * difference.bottom < 0
+}
+
+pub spec fn Ratio.smaller(self, other: Ratio) -> Ratio {
+  if @is_below(other) { self } else { other }
+}
+
+pub spec fn Ratio.larger(self, other: Ratio) -> Ratio {
+  if @is_below(other) { other } else { self }
 }
 
 pub spec fn Ratio.times(self, other: Ratio) -> Ratio {

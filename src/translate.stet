@@ -1,14 +1,18 @@
 // Turns a file's tree into a formula. This is where names are looked up, and a formula is refused
 // if it leaves its rounding unstated.
-import ./chart { Chart, Row }
+part proofs/translate
+
+import ./chart { Chart, Column, Row }
 import ./formula { Formula, Input }
-import ./graph { Graph }
+import ./graph { Case, Graph }
+import ./meaning
 import ./number { Number, Places, Rounding, Way }
+import ./ratio { Ratio }
 import ./step { Operand }
 import ./syntax { Expression, Mistake, Source, Statement, Tier }
 
-type Meaning = value(Operand) | chart(Chart)
-type Binding { at: Size, meaning: Meaning }
+type Named = value(Operand) | chart(Chart)
+type Binding { at: Size, named: Named }
 
 type Translator {
   graph: Graph = Graph(),
@@ -29,7 +33,7 @@ pub fn translate(source: Source) -> Formula {
   for statement in source.statements {
     match statement.content {
       :input(_) => {}
-      :chart(tiers) => translator.define_chart(statement, tiers)
+      :chart(tiers) => translator.bind(statement, :chart(translator.chart(statement, tiers)))
       :definition(expression) => translator.define(statement, expression)
       :result(expression) => results.push(translator.define_result(statement, expression))
     }
@@ -53,13 +57,13 @@ pub fn translate(source: Source) -> Formula {
   }
 }
 
-fn Translator.bind(edit self, statement: Statement, take meaning: Meaning) {
+fn Translator.bind(edit self, statement: Statement, take named: Named) {
   name = statement.name
   if @names.has(name) or is_built_in(name) {
     fail Mistake { at: statement.at, message: "the name `{name}` is already taken" }
   }
 
-  @names[name] = Binding { at: statement.at, meaning }
+  @names[name] = Binding { at: statement.at, named }
   if statement.content is :result(_) { @used.add(name) }
 }
 
@@ -87,14 +91,25 @@ fn Translator.define_result(edit self, statement: Statement, expression: Express
   node
 }
 
-fn Translator.define_chart(edit self, statement: Statement, tiers: [Tier]) {
+fn Translator.chart(edit self, statement: Statement, tiers: [Tier]) -> Chart {
+  claim every case: Case {
+    if succeeds and @graph.leads_to(case) {
+      (old @graph).leads_to(case) and is_made_from(result, tiers)
+    }
+  }
+
   // Official tariffs start at 0.01. Any later start would leave small amounts without a stated row.
   if tiers[0].start > number.unit(2) {
     fail Mistake { at: tiers[0].at, message: "the first row has to be from 0 or from 0.01" }
   }
 
   var rows = List<Row>()
-  for tier in tiers {
+  for done, tier in tiers {
+    invariant rows.size == done
+    invariant every case: Case {
+      if @graph.leads_to(case) { (old @graph).leads_to(case) and states_tiers(rows, tiers) }
+    }
+
     if rows.last() is some(above) and tier.start <= above.start {
       fail Mistake { at: tier.at, message: "each row has to start above the one before it" }
     }
@@ -108,12 +123,20 @@ fn Translator.define_chart(edit self, statement: Statement, tiers: [Tier]) {
   }
 
   title = statement.label else panic("the parser requires a chart's label")
-  has_rates = tiers.any(tier => tier.rate is not none)
-  @bind(statement, :chart(Chart { title, has_rates, rows }))
+  Chart { title, has_rates: tiers.any(tier => tier.rate is not none), rows }
 }
 
 // The fixed amount of a bracket that states only its rate: all the tax of the brackets below it.
 fn Translator.tax_below(edit self, tier: Tier, below: [Row]) -> Number {
+  proved require if below.last() is some(last) { last.start < tier.start }
+  claim every case: Case {
+    if succeeds and @graph.leads_to(case) {
+      (old @graph).leads_to(case)
+        and result * number.one
+          == if below.last() is some(last) { tax_in(last, tier.start) } else { 0 }
+    }
+  }
+
   last = below.last() else return 0
   width = @graph.add_step(tier.at, :subtract, [:fixed(tier.start), :fixed(last.start)])
   tax = @graph.add_step(tier.at, :multiply(none), [width, :fixed(last.rate)])
@@ -126,7 +149,7 @@ fn Translator.value(edit self, expression: Expression) -> Operand {
   at = expression.at
   match expression.form {
     :number(value) => :fixed(value)
-    :name(name) => match @meaning(at, name) {
+    :name(name) => match @named(at, name) {
       :value(operand) => operand
       :chart(_) => fail Mistake { at, message: "a chart needs an amount, as in {name}(income)" }
     }
@@ -166,10 +189,10 @@ fn Translator.amounts(edit self, expressions: [Expression]) -> List<Operand> {
   expressions.map(expression => @amount(expression))
 }
 
-fn Translator.meaning(edit self, at: Size, name: Str) -> Meaning {
+fn Translator.named(edit self, at: Size, name: Str) -> Named {
   binding = @names.get(name) else fail Mistake { at, message: "`{name}` isn't defined above" }
   @used.add(name)
-  binding.meaning
+  binding.named
 }
 
 // Adding up each side first leaves one subtraction, so that no line is negative only for a while.
@@ -241,7 +264,7 @@ fn Translator.look_up(
   arguments: [Expression],
   rounding: Rounding?,
 ) -> Operand {
-  :chart(chart) = @meaning(at, name) else fail Mistake { at, message: "`{name}` isn't a chart" }
+  :chart(chart) = @named(at, name) else fail Mistake { at, message: "`{name}` isn't a chart" }
   [argument] = arguments else fail Mistake { at, message: "`{name}` takes one amount" }
   base = @amount(argument)
   @graph.look_up(at, chart, base, rounding)

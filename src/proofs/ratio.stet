@@ -15,6 +15,32 @@ proof fn cancel(a: Int, b: Int, factor: Int) {
   claim if factor != 0 and a * factor == b * factor { a == b }
 }
 
+pub proof fn same_sums(a: Int, x: Ratio, b: Int, y: Ratio, bottom: Int) {
+  require bottom > 0, Ratio { top: a, bottom }.is_same(x), Ratio { top: b, bottom }.is_same(y)
+  claim Ratio { top: a + b, bottom }.is_same(x.plus(y))
+
+  prove (a * x.bottom) * y.bottom == (x.top * bottom) * y.bottom
+  prove (b * y.bottom) * x.bottom == (y.top * bottom) * x.bottom
+}
+
+pub proof fn same_differences(a: Int, x: Ratio, b: Int, y: Ratio) {
+  require of(a).is_same(x), of(b).is_same(y)
+  claim of(a - b).is_same(x.minus(y))
+
+  same_sums(a, x, -b, Ratio { ..y, top: -y.top }, number.one)
+}
+
+pub proof fn same_order(a: Int, x: Ratio, b: Int, y: Ratio) {
+  require of(a).is_same(x), of(b).is_same(y)
+  claim x.is_below(y) == (a < b)
+
+  same_differences(a, x, b, y)
+  difference = x.minus(y)
+  prove (difference.top * number.one) * difference.bottom
+    == (a - b) * (difference.bottom * difference.bottom)
+  prove difference.bottom * difference.bottom > 0
+}
+
 pub proof fn same_products(a: Ratio, b: Ratio, c: Ratio, d: Ratio) {
   claim if a.is_same(b) and c.is_same(d) { a.times(c).is_same(b.times(d)) }
 
@@ -136,7 +162,7 @@ pub proof fn bracket_is_exact(
   early: Rounding?,
   rounding: Rounding?,
 ) {
-  spec wanted = Ratio { top: excess * rate + amount * number.one, bottom: number.one * number.one }
+  spec wanted = of_product(excess * rate + amount * number.one)
 
   require excess >= 0, rate >= 0, amount >= 0, amount % number.unit(places) == 0
   require if early is some(stated) { early == rounding and places <= stated.places }
