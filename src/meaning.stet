@@ -1,7 +1,105 @@
 // What a formula's file means, in exact fractions and in the README's words. It knows nothing of
 // steps or lines, and it's only for claims. Keep it apart from the translator, which it judges.
+import ./number { Places, Rounding, Way }
 import ./ratio { Ratio }
-import ./syntax { Tier }
+import ./step { Comparison }
+import ./syntax { Expression, Tier }
+
+// The names that are defined so far, with the latest first.
+pub spec type Scope = empty | value(Text, Ratio, Scope) | chart(Text, List<Tier>, Scope)
+
+pub spec fn Scope.value_of(self, name: Text) -> Ratio {
+  match self {
+    :empty => ratio.of(0)
+    :value(defined, value, _) if defined == name => value
+    :value(_, _, rest) | :chart(_, _, rest) => rest.value_of(name)
+  }
+}
+
+pub spec fn Scope.tiers_of(self, name: Text) -> [Tier] {
+  match self {
+    :empty => []
+    :chart(defined, tiers, _) if defined == name => tiers
+    :value(_, _, rest) | :chart(_, _, rest) => rest.tiers_of(name)
+  }
+}
+
+// A yes is 1 and a no is 0. So is a rounded quotient whose divisor is zero, though a sheet stops at
+// one of those.
+pub spec fn value(expression: Expression, scope: Scope) -> Ratio {
+  match expression.form {
+    :number(units) => ratio.of(units)
+    :name(name) => scope.value_of(name)
+    :sum(added, subtracted) => total(added, scope).minus(total(subtracted, scope))
+    :product(factors, divisors) => product(factors, scope).over(product(divisors, scope))
+    :call(name, arguments) => call(name, arguments, values(arguments, scope), scope)
+    :compare(left, comparison, right) =>
+      answer(compare(value(left, scope), comparison, value(right, scope)))
+    :all_of(parts) => answer(values(parts, scope).all(part => is_yes(part)))
+    :any_of(parts) => answer(values(parts, scope).any(part => is_yes(part)))
+    :opposite(question) => answer(not is_yes(value(question, scope)))
+    :choice(question, if_yes, if_no) => if is_yes(value(question, scope)) {
+      value(if_yes, scope)
+    } else {
+      value(if_no, scope)
+    }
+  }
+}
+
+pub spec fn values(expressions: [Expression], scope: Scope) -> [Ratio] {
+  expressions.map(expression => value(expression, scope))
+}
+
+pub spec fn total(terms: [Expression], scope: Scope) -> Ratio { ratio.total(values(terms, scope)) }
+
+pub spec fn product(factors: [Expression], scope: Scope) -> Ratio {
+  ratio.product(values(factors, scope))
+}
+
+pub spec fn call(name: Text, written: [Expression], arguments: [Ratio], scope: Scope) -> Ratio {
+  first = arguments.first() else return ratio.of(0)
+  match name {
+    "min" => ratio.least(arguments)
+    "max" => ratio.greatest(arguments)
+    "round" => round(first, :half_up, written)
+    "round_half_down" => round(first, :half_down, written)
+    "round_down" => round(first, :down, written)
+    "round_up" => round(first, :up, written)
+    else => look_up(scope.tiers_of(name), first)
+  }
+}
+
+spec fn round(amount: Ratio, way: Way, written: [Expression]) -> Ratio {
+  count = match written.get(1)?.form {
+    some(:name("cents")) => 2
+    some(:name("pesos")) => 0
+    some(:number(units)) => units / number.one
+    else => -1
+  }
+
+  if 0 <= count <= number.max_places {
+    amount.rounded(Rounding { way, places: Places(count) })
+  } else {
+    amount
+  }
+}
+
+pub spec fn compare(a: Ratio, comparison: Comparison, b: Ratio) -> Bool {
+  match comparison {
+    :less => a.is_below(b)
+    :at_most => not b.is_below(a)
+    :equal => not a.is_below(b) and not b.is_below(a)
+    :unequal => a.is_below(b) or b.is_below(a)
+    :at_least => not a.is_below(b)
+    :more => b.is_below(a)
+  }
+}
+
+pub spec fn answer(is_true: Bool) -> Ratio {
+  ratio.of(if is_true { step.yes } else { step.no })
+}
+
+pub spec fn is_yes(value: Ratio) -> Bool { value.top != 0 }
 
 // What a chart or a set of brackets gives for an amount.
 pub spec fn look_up(tiers: [Tier], amount: Ratio) -> Ratio {

@@ -61,6 +61,21 @@ pub spec fn Ratio.rounded(self, rounding: Rounding?) -> Ratio {
   of(step.rounded_to(@top * number.one, @bottom, stated))
 }
 
+pub spec fn total(terms: [Ratio]) -> Ratio {
+  last = terms.last() else return of(0)
+  total(terms[..terms.size - 1]).plus(last)
+}
+
+pub spec fn least(amounts: [Ratio]) -> Ratio {
+  first = amounts.first() else return of(0)
+  if amounts.size == 1 { first } else { first.smaller(least(amounts[1..])) }
+}
+
+pub spec fn greatest(amounts: [Ratio]) -> Ratio {
+  first = amounts.first() else return of(0)
+  if amounts.size == 1 { first } else { first.larger(greatest(amounts[1..])) }
+}
+
 pub spec fn product(factors: [Ratio]) -> Ratio {
   last = factors.last() else return Ratio { top: 1, bottom: 1 }
   product(factors[..factors.size - 1]).times(last)

@@ -118,14 +118,14 @@ spec fn answer_to(is_true: Bool) -> Int {
   if is_true { yes } else { no }
 }
 
-spec fn least(values: [Int]) -> Int {
+pub spec fn least(values: [Int]) -> Int {
   claim every value in values { result <= value }
   claim values.size == 0 or any value in values { result == value }
 
   if values.size <= 1 { values.sum() } else { min(values[0], least(values[1..])) }
 }
 
-spec fn greatest(values: [Int]) -> Int {
+pub spec fn greatest(values: [Int]) -> Int {
   claim every value in values { result >= value }
   claim values.size == 0 or any value in values { result == value }
 

@@ -5,10 +5,10 @@ part proofs/translate
 import ./chart { Chart, Column, Row }
 import ./formula { Formula, Input }
 import ./graph { Case, Graph }
-import ./meaning
+import ./meaning { Scope }
 import ./number { Number, Places, Rounding, Way }
 import ./ratio { Ratio }
-import ./step { Operand }
+import ./step { Comparison, Operand, Operation }
 import ./syntax { Expression, Mistake, Source, Statement, Tier }
 
 type Named = value(Operand) | chart(Chart)
@@ -18,6 +18,16 @@ type Translator {
   graph: Graph = Graph(),
   names: Map<Text, Binding> = Map(),
   used: Set<Text> = Set(),
+}
+  claim every method {
+    every case: Case {
+      if @graph.leads_to(case) { (old @graph).leads_to(case) }
+    }
+  }
+
+// The graph can lead to this case, in which each name has the meaning that the scope gives it.
+spec fn Translator.is_in(self, case: Case, scope: Scope) -> Bool {
+  @graph.leads_to(case) and agree(@names, case, scope)
 }
 
 pub fn translate(source: Source) -> Formula {
@@ -93,9 +103,7 @@ fn Translator.define_result(edit self, statement: Statement, expression: Express
 
 fn Translator.chart(edit self, statement: Statement, tiers: [Tier]) -> Chart {
   claim every case: Case {
-    if succeeds and @graph.leads_to(case) {
-      (old @graph).leads_to(case) and is_made_from(result, tiers)
-    }
+    if succeeds and @graph.leads_to(case) { is_made_from(result, tiers) }
   }
 
   // Official tariffs start at 0.01. Any later start would leave small amounts without a stated row.
@@ -131,9 +139,7 @@ fn Translator.tax_below(edit self, tier: Tier, below: [Row]) -> Number {
   proved require if below.last() is some(last) { last.start < tier.start }
   claim every case: Case {
     if succeeds and @graph.leads_to(case) {
-      (old @graph).leads_to(case)
-        and result * number.one
-          == if below.last() is some(last) { tax_in(last, tier.start) } else { 0 }
+      result * number.one == if below.last() is some(last) { tax_in(last, tier.start) } else { 0 }
     }
   }
 
@@ -146,6 +152,12 @@ fn Translator.tax_below(edit self, tier: Tier, below: [Row]) -> Number {
 }
 
 fn Translator.value(edit self, expression: Expression) -> Operand {
+  claim every case: Case, scope: Scope {
+    if succeeds and @is_in(case, scope) {
+      case.exact(result).is_same(meaning.value(expression, scope))
+    }
+  }
+
   at = expression.at
   match expression.form {
     :number(value) => :fixed(value)
@@ -157,10 +169,13 @@ fn Translator.value(edit self, expression: Expression) -> Operand {
     :product(_, _) => @product(expression, none)
     :call(name, arguments) if is_built_in(name) => @call(at, name, arguments)
     :call(name, arguments) => @look_up(at, name, arguments, none)
-    :compare(left, comparison, right) =>
-      @graph.add_step(at, :compare(comparison), [@amount(left), @amount(right)])
-    :all_of(parts) => @graph.combine(at, :all_yes, parts.map(part => @question(part)))
-    :any_of(parts) => @graph.combine(at, :any_yes, parts.map(part => @question(part)))
+    :compare(left, comparison, right) => {
+      (a, b) = (@amount(left), @amount(right))
+      proof comparison_is_right(a, left, comparison, b, right)
+      @graph.add_step(at, :compare(comparison), [a, b])
+    }
+    :all_of(parts) => @join(at, :all_yes, parts)
+    :any_of(parts) => @join(at, :any_yes, parts)
     :opposite(question) => @graph.add_step(at, :opposite, [@question(question)])
     :choice(question, if_yes, if_no) =>
       @graph.choose(at, @question(question), @amount(if_yes), @amount(if_no))
@@ -168,6 +183,12 @@ fn Translator.value(edit self, expression: Expression) -> Operand {
 }
 
 fn Translator.amount(edit self, expression: Expression) -> Operand {
+  claim every case: Case, scope: Scope {
+    if succeeds and @is_in(case, scope) {
+      case.exact(result).is_same(meaning.value(expression, scope))
+    }
+  }
+
   operand = @value(expression)
   if @graph.kind(operand) is :question {
     fail Mistake { at: expression.at, message: "expected an amount, but this is a yes or a no" }
@@ -177,6 +198,18 @@ fn Translator.amount(edit self, expression: Expression) -> Operand {
 }
 
 fn Translator.question(edit self, expression: Expression) -> Operand {
+  claim every case: Case, scope: Scope {
+    if succeeds and @is_in(case, scope) {
+      case.exact(result) == meaning.answer(meaning.is_yes(meaning.value(expression, scope)))
+    }
+  }
+
+  claim every case: Case, scope: Scope {
+    if succeeds and @is_in(case, scope) {
+      case.exact(result).is_same(meaning.value(expression, scope))
+    }
+  }
+
   operand = @value(expression)
   if @graph.kind(operand) is not :question {
     fail Mistake { at: expression.at, message: "expected a yes or a no, but this is an amount" }
@@ -186,10 +219,71 @@ fn Translator.question(edit self, expression: Expression) -> Operand {
 }
 
 fn Translator.amounts(edit self, expressions: [Expression]) -> List<Operand> {
-  expressions.map(expression => @amount(expression))
+  claim if succeeds { result.size == expressions.size }
+  claim every case: Case, scope: Scope {
+    if succeeds and @is_in(case, scope) { mean(result, expressions, case, scope) }
+  }
+
+  var operands = List<Operand>()
+  for done, expression in expressions {
+    invariant operands.size == done
+    invariant every case: Case {
+      if @graph.leads_to(case) { (old @graph).leads_to(case) }
+    }
+
+    invariant every case: Case, scope: Scope {
+      if @is_in(case, scope) { mean(operands, expressions[..done], case, scope) }
+    }
+
+    operands.push(@amount(expression))
+  }
+
+  operands
+}
+
+// Joins some questions with `and`, or with `or`.
+fn Translator.join(edit self, at: Size, operation: Operation, parts: [Expression]) -> Operand {
+  proved require operation is :all_yes | :any_yes
+  claim every case: Case, scope: Scope {
+    spec answers = meaning.values(parts, scope)
+    if succeeds and @is_in(case, scope) {
+      case.exact(result) == meaning.answer(
+        if operation is :all_yes {
+          answers.all(part => meaning.is_yes(part))
+        } else {
+          answers.any(part => meaning.is_yes(part))
+        }
+      )
+    }
+  }
+
+  var operands = List<Operand>()
+  for done, part in parts {
+    invariant operands.size == done
+    invariant every case: Case {
+      if @graph.leads_to(case) { (old @graph).leads_to(case) }
+    }
+
+    invariant every case: Case, scope: Scope {
+      if @is_in(case, scope) {
+        every index in 0..done {
+          case.exact(operands[index])
+            == meaning.answer(meaning.is_yes(meaning.value(parts[index], scope)))
+        }
+      }
+    }
+
+    operands.push(@question(part))
+  }
+
+  @graph.combine(at, operation, operands)
 }
 
 fn Translator.named(edit self, at: Size, name: Str) -> Named {
+  claim every case: Case, scope: Scope {
+    if succeeds and @is_in(case, scope) { stands_for(result, name, case, scope) }
+  }
+
   binding = @names.get(name) else fail Mistake { at, message: "`{name}` isn't defined above" }
   @used.add(name)
   binding.named
@@ -197,16 +291,45 @@ fn Translator.named(edit self, at: Size, name: Str) -> Named {
 
 // Adding up each side first leaves one subtraction, so that no line is negative only for a while.
 fn Translator.sum(edit self, at: Size, added: [Expression], subtracted: [Expression]) -> Operand {
-  gains = @graph.combine(at, :add, @amounts(added))
-  if subtracted.is_empty() { return gains }
-  losses = @graph.combine(at, :add, @amounts(subtracted))
+  claim every case: Case, scope: Scope {
+    if succeeds and @is_in(case, scope) {
+      case.exact(result)
+        .is_same(meaning.total(added, scope).minus(meaning.total(subtracted, scope)))
+    }
+  }
+
+  gains = @total(at, added)
+  if subtracted.is_empty() {
+    proof difference_is_right(gains, added, :fixed(0), subtracted)
+    return gains
+  }
+
+  losses = @total(at, subtracted)
+  proof difference_is_right(gains, added, losses, subtracted)
   @graph.add_step(at, :subtract, [gains, losses])
 }
 
+fn Translator.total(edit self, at: Size, terms: [Expression]) -> Operand {
+  claim every case: Case, scope: Scope {
+    if succeeds and @is_in(case, scope) { case.exact(result).is_same(meaning.total(terms, scope)) }
+  }
+
+  operands = @amounts(terms)
+  proof lists_are_right(operands, terms)
+  @graph.combine(at, :add, operands)
+}
+
 fn Translator.product(edit self, expression: Expression, rounding: Rounding?) -> Operand {
+  claim every case: Case, scope: Scope {
+    if succeeds and @is_in(case, scope) {
+      case.exact(result).is_same(meaning.value(expression, scope).rounded(rounding))
+    }
+  }
+
   at = expression.at
   var factors = List<Operand>(), divisors = List<Operand>()
   @gather(expression, edit factors, edit divisors)
+  proof quotient_is_right(factors, divisors, expression, rounding)
   if divisors.is_empty() { return @graph.multiply(at, factors, rounding) }
 
   stated = rounding else fail Mistake {
@@ -224,9 +347,56 @@ fn Translator.gather(
   edit factors: List<Operand>,
   edit divisors: List<Operand>,
 ) {
-  :product(above, below) = expression.form else return factors.push(@amount(expression))
-  for factor in above { @gather(factor, edit factors, edit divisors) }
-  divisors.append(@amounts(below))
+  claim every case: Case, scope: Scope {
+    if succeeds and @is_in(case, scope) {
+      quotient(factors, divisors, case)
+        .is_same(quotient(old factors, old divisors, case).times(meaning.value(expression, scope)))
+    }
+  }
+
+  :product(above, below) = expression.form else {
+    operand = @amount(expression)
+    proof factor_is_gathered(factors, divisors, operand, expression)
+    return factors.push(operand)
+  }
+
+  for done, factor in above {
+    invariant every case: Case {
+      if @graph.leads_to(case) { (old @graph).leads_to(case) }
+    }
+
+    invariant every case: Case, scope: Scope {
+      if @is_in(case, scope) {
+        quotient(factors, divisors, case).is_same(
+          quotient(old factors, old divisors, case).times(meaning.product(above[..done], scope))
+        )
+      }
+    }
+
+    spec (factors_before, divisors_before) = (factors, divisors)
+    @gather(factor, edit factors, edit divisors)
+    prove every case: Case, scope: Scope {
+      if @is_in(case, scope) {
+        quotient(factors, divisors, case).is_same(
+          quotient(old factors, old divisors, case).times(meaning.product(above[..done + 1], scope))
+        )
+      }
+    } by {
+      prove meaning.product(above[..done + 1], scope)
+        == meaning.product(above[..done], scope).times(meaning.value(factor, scope))
+      ratio.same_in_turn(
+        quotient(old factors, old divisors, case),
+        meaning.product(above[..done], scope),
+        quotient(factors_before, divisors_before, case),
+        meaning.value(factor, scope),
+        quotient(factors, divisors, case),
+      )
+    }
+  }
+
+  operands = @amounts(below)
+  proof divisors_are_gathered(old factors, old divisors, factors, divisors, above, operands, below)
+  divisors.append(operands)
 }
 
 table rounding_way(name: Str) -> Way? {
@@ -240,6 +410,14 @@ table rounding_way(name: Str) -> Way? {
 fn is_built_in(name: Str) -> Bool { name is "min" | "max" or rounding_way(name) is not none }
 
 fn Translator.call(edit self, at: Size, name: Str, arguments: [Expression]) -> Operand {
+  proved require is_built_in(name)
+  claim every case: Case, scope: Scope {
+    if succeeds and @is_in(case, scope) {
+      case.exact(result)
+        .is_same(meaning.call(name, arguments, meaning.values(arguments, scope), scope))
+    }
+  }
+
   if rounding_way(name) is some(way) {
     [value, written] = arguments else fail Mistake {
       at,
@@ -254,6 +432,7 @@ fn Translator.call(edit self, at: Size, name: Str, arguments: [Expression]) -> O
   }
 
   operands = @amounts(arguments)
+  proof lists_are_right(operands, arguments)
   if name == "min" { @graph.combine(at, :smallest, operands) } else { @graph.largest(at, operands) }
 }
 
@@ -264,9 +443,19 @@ fn Translator.look_up(
   arguments: [Expression],
   rounding: Rounding?,
 ) -> Operand {
+  proved require not is_built_in(name)
+  claim every case: Case, scope: Scope {
+    if succeeds and @is_in(case, scope) {
+      case.exact(result).is_same(
+        meaning.call(name, arguments, meaning.values(arguments, scope), scope).rounded(rounding)
+      )
+    }
+  }
+
   :chart(chart) = @named(at, name) else fail Mistake { at, message: "`{name}` isn't a chart" }
   [argument] = arguments else fail Mistake { at, message: "`{name}` takes one amount" }
   base = @amount(argument)
+  proof look_up_is_right(chart, name, base, argument, rounding)
   @graph.look_up(at, chart, base, rounding)
 }
 
@@ -283,12 +472,22 @@ fn stated_places(written: Expression) -> Places {
 }
 
 fn Translator.round(edit self, expression: Expression, rounding: Rounding) -> Operand {
+  claim every case: Case, scope: Scope {
+    if succeeds and @is_in(case, scope) {
+      case.exact(result).is_same(meaning.value(expression, scope).rounded(rounding))
+    }
+  }
+
   at = expression.at
   match expression.form {
     :product(_, _) => @product(expression, rounding)
     :choice(question, if_yes, if_no) =>
       @graph.choose(at, @question(question), @round(if_yes, rounding), @round(if_no, rounding))
     :call(name, arguments) if not is_built_in(name) => @look_up(at, name, arguments, rounding)
-    else => @graph.round(at, @amount(expression), rounding)
+    else => {
+      operand = @amount(expression)
+      proof rounding_is_right(operand, expression, rounding)
+      @graph.round(at, operand, rounding)
+    }
   }
 }

@@ -49,6 +49,17 @@ pub proof fn same_products(a: Ratio, b: Ratio, c: Ratio, d: Ratio) {
   }
 }
 
+// Multiplying by two factors in turn is the same as multiplying by their product.
+pub proof fn same_in_turn(start: Ratio, first: Ratio, middle: Ratio, second: Ratio, end: Ratio) {
+  claim if middle.is_same(start.times(first)) and end.is_same(middle.times(second)) {
+    end.is_same(start.times(first.times(second)))
+  }
+
+  same_products(middle, start.times(first), second, second)
+  same_is_transitive(end, middle.times(second), start.times(first).times(second))
+  prove start.times(first).times(second) == start.times(first.times(second))
+}
+
 pub proof fn same_quotients(a: Ratio, b: Ratio, c: Ratio, d: Ratio) {
   claim if a.is_same(b) and c.is_same(d) and c.bottom != 0 { a.over(c).is_same(b.over(d)) }
 
@@ -75,6 +86,15 @@ pub proof fn same_roundings(a: Ratio, b: Ratio, rounding: Rounding?) {
       stated.way,
     )
   }
+}
+
+pub proof fn same_after_rounding(found: Ratio, a: Ratio, b: Ratio, rounding: Rounding?) {
+  claim if found.is_same(a.rounded(rounding)) and a.is_same(b) {
+    found.is_same(b.rounded(rounding))
+  }
+
+  same_roundings(a, b, rounding)
+  same_is_transitive(found, a.rounded(rounding), b.rounded(rounding))
 }
 
 // A value that's already short enough is left as it is.
@@ -184,6 +204,50 @@ pub proof fn bracket_is_exact(
     needs_no_rounding(tax + amount, stated.places, stated)
   } else {
     same_roundings(of(tax + amount), wanted, rounding)
+  }
+}
+
+pub spec fn are_same(units: [Int], exact: [Ratio]) -> Bool {
+  units.size == exact.size and every at in 0..units.size { of(units[at]).is_same(exact[at]) }
+}
+
+pub proof fn same_totals(units: [Int], exact: [Ratio]) {
+  require are_same(units, exact)
+  claim of(units.sum()).is_same(total(exact))
+
+  if units.size > 0 {
+    last = units.size - 1
+    same_totals(units[..last], exact[..last])
+    same_sums(units[..last].sum(), total(exact[..last]), units[last], exact[last], number.one)
+  }
+}
+
+pub proof fn same_extremes(units: [Int], exact: [Ratio]) {
+  require are_same(units, exact), units.size > 0
+  claim of(step.least(units)).is_same(least(exact))
+  claim of(step.greatest(units)).is_same(greatest(exact))
+
+  if units.size > 1 {
+    same_extremes(units[1..], exact[1..])
+    same_order(units[0], exact[0], step.least(units[1..]), least(exact[1..]))
+    same_order(units[0], exact[0], step.greatest(units[1..]), greatest(exact[1..]))
+  }
+}
+
+pub proof fn same_long_products(units: [Int], exact: [Ratio]) {
+  require are_same(units, exact)
+  claim product(units.map(factor => of(factor))).is_same(product(exact))
+  claim product(units.map(factor => of(factor))).bottom != 0
+
+  if units.size > 0 {
+    last = units.size - 1
+    same_long_products(units[..last], exact[..last])
+    same_products(
+      product(units[..last].map(factor => of(factor))),
+      product(exact[..last]),
+      of(units[last]),
+      exact[last],
+    )
   }
 }
 

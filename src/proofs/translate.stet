@@ -102,7 +102,7 @@ proof fn first_rows_mean_tiers(chart: Chart, tiers: [Tier], count: Int, units: I
 }
 
 // A chart gives what its tiers mean, for every amount.
-pub proof fn chart_means_tiers(chart: Chart, tiers: [Tier], units: Int, amount: Ratio) {
+proof fn chart_means_tiers(chart: Chart, tiers: [Tier], units: Int, amount: Ratio) {
   require is_made_from(chart, tiers), ratio.of(units).is_same(amount)
   claim chart.exact(units).is_same(meaning.look_up(tiers, amount))
 
@@ -116,4 +116,214 @@ pub proof fn chart_means_tiers(chart: Chart, tiers: [Tier], units: Int, amount: 
 
   prove chart.exact(units) == ratio.of_product(tax_in(chart.rows[row], units))
   prove tiers[..chart.rows.size] == tiers
+}
+
+spec fn stands_for(named: Named, name: Text, case: Case, scope: Scope) -> Bool {
+  match named {
+    :value(operand) => case.exact(operand).is_same(scope.value_of(name))
+    :chart(chart) => is_made_from(chart, scope.tiers_of(name))
+  }
+}
+
+spec fn agree(names: Map<Text, Binding>, case: Case, scope: Scope) -> Bool {
+  opaque
+
+  every name, binding in names { stands_for(binding.named, name, case, scope) }
+}
+
+spec fn means(operand: Operand, expression: Expression, case: Case, scope: Scope) -> Bool {
+  case.exact(operand).is_same(meaning.value(expression, scope))
+}
+
+spec fn mean(operands: [Operand], expressions: [Expression], case: Case, scope: Scope) -> Bool {
+  operands.size == expressions.size
+    and every at in 0..operands.size { means(operands[at], expressions[at], case, scope) }
+}
+
+proof fn comparison_is_right(
+  a: Operand,
+  left: Expression,
+  comparison: Comparison,
+  b: Operand,
+  right: Expression,
+) {
+  claim every case: Case, scope: Scope {
+    if means(a, left, case, scope) and means(b, right, case, scope) {
+      ratio.of(case.outcome(:compare(comparison), [a, b])) == meaning.answer(
+        meaning.compare(meaning.value(left, scope), comparison, meaning.value(right, scope))
+      )
+    }
+  } by {
+    ratio.same_order(
+      case.value(a),
+      meaning.value(left, scope),
+      case.value(b),
+      meaning.value(right, scope),
+    )
+    ratio.same_order(
+      case.value(b),
+      meaning.value(right, scope),
+      case.value(a),
+      meaning.value(left, scope),
+    )
+  }
+}
+
+proof fn difference_is_right(
+  gains: Operand,
+  added: [Expression],
+  losses: Operand,
+  subtracted: [Expression],
+) {
+  claim every case: Case, scope: Scope {
+    spec (a, b) = (meaning.total(added, scope), meaning.total(subtracted, scope))
+    if case.exact(gains).is_same(a) and case.exact(losses).is_same(b) {
+      ratio.of(case.value(gains) - case.value(losses)).is_same(a.minus(b))
+    }
+  } by {
+    ratio.same_differences(
+      case.value(gains),
+      meaning.total(added, scope),
+      case.value(losses),
+      meaning.total(subtracted, scope),
+    )
+  }
+}
+
+proof fn lists_are_right(operands: [Operand], expressions: [Expression]) {
+  claim every case: Case, scope: Scope {
+    spec (units, exact) = (case.values(operands), meaning.values(expressions, scope))
+    if mean(operands, expressions, case, scope) and operands.size > 0 {
+      ratio.of(units.sum()).is_same(ratio.total(exact))
+        and ratio.of(step.least(units)).is_same(ratio.least(exact))
+        and ratio.of(step.greatest(units)).is_same(ratio.greatest(exact))
+    }
+  } by {
+    ratio.same_totals(case.values(operands), meaning.values(expressions, scope))
+    ratio.same_extremes(case.values(operands), meaning.values(expressions, scope))
+  }
+}
+
+proof fn rounding_is_right(operand: Operand, expression: Expression, rounding: Rounding) {
+  claim every case: Case, scope: Scope {
+    if means(operand, expression, case, scope) {
+      case.exact(operand)
+        .rounded(rounding)
+        .is_same(meaning.value(expression, scope).rounded(rounding))
+    }
+  } by {
+    ratio.same_roundings(case.exact(operand), meaning.value(expression, scope), rounding)
+  }
+}
+
+proof fn look_up_is_right(
+  chart: Chart,
+  name: Text,
+  base: Operand,
+  argument: Expression,
+  rounding: Rounding?,
+) {
+  claim every case: Case, scope: Scope, found: Operand {
+    if is_made_from(chart, scope.tiers_of(name))
+        and means(base, argument, case, scope)
+        and case.exact(found).is_same(chart.exact(case.value(base)).rounded(rounding)) {
+      case.exact(found).is_same(
+        meaning.look_up(scope.tiers_of(name), meaning.value(argument, scope)).rounded(rounding)
+      )
+    }
+  } by {
+    chart_means_tiers(chart, scope.tiers_of(name), case.value(base), meaning.value(argument, scope))
+    ratio.same_after_rounding(
+      case.exact(found),
+      chart.exact(case.value(base)),
+      meaning.look_up(scope.tiers_of(name), meaning.value(argument, scope)),
+      rounding,
+    )
+  }
+}
+
+spec fn quotient(factors: [Operand], divisors: [Operand], case: Case) -> Ratio {
+  opaque
+
+  case.product(factors).over(case.product(divisors))
+}
+
+proof fn factor_is_gathered(
+  factors: [Operand],
+  divisors: [Operand],
+  operand: Operand,
+  expression: Expression,
+) {
+  claim every case: Case, scope: Scope {
+    if means(operand, expression, case, scope) {
+      quotient(factors + [operand], divisors, case)
+        .is_same(quotient(factors, divisors, case).times(meaning.value(expression, scope)))
+    }
+  } by {
+    before = quotient(factors, divisors, case)
+    prove case.product(factors + [operand]) == case.product(factors).times(case.exact(operand))
+    prove quotient(factors + [operand], divisors, case) == before.times(case.exact(operand))
+    ratio.same_products(before, before, case.exact(operand), meaning.value(expression, scope))
+  }
+}
+
+proof fn divisors_are_gathered(
+  first_factors: [Operand],
+  first_divisors: [Operand],
+  factors: [Operand],
+  divisors: [Operand],
+  above: [Expression],
+  operands: [Operand],
+  below: [Expression],
+) {
+  claim every case: Case, scope: Scope {
+    spec start = quotient(first_factors, first_divisors, case)
+    if quotient(factors, divisors, case).is_same(start.times(meaning.product(above, scope)))
+        and mean(operands, below, case, scope) {
+      quotient(factors, divisors + operands, case)
+        .is_same(start.times(meaning.product(above, scope).over(meaning.product(below, scope))))
+    }
+  } by {
+    first = quotient(first_factors, first_divisors, case)
+    middle = quotient(factors, divisors, case)
+    (top, bottom) = (meaning.product(above, scope), meaning.product(below, scope))
+    ratio.same_long_products(case.values(operands), meaning.values(below, scope))
+    prove case.values(operands).map(factor => ratio.of(factor))
+      == operands.map(factor => case.exact(factor))
+    case.product_of_both(divisors, operands)
+    prove quotient(factors, divisors + operands, case) == middle.over(case.product(operands))
+    ratio.same_quotients(middle, first.times(top), case.product(operands), bottom)
+    prove first.times(top).over(bottom) == first.times(top.over(bottom))
+  }
+}
+
+proof fn quotient_is_right(
+  factors: [Operand],
+  divisors: [Operand],
+  expression: Expression,
+  rounding: Rounding?,
+) {
+  claim every case: Case, scope: Scope, found: Operand {
+    spec whole = if divisors.is_empty() {
+      case.product(factors)
+    } else {
+      case.product(factors).over(case.product(divisors))
+    }
+
+    if quotient(factors, divisors, case)
+          .is_same(quotient([], [], case).times(meaning.value(expression, scope)))
+        and case.exact(found).is_same(whole.rounded(rounding)) {
+      case.exact(found).is_same(meaning.value(expression, scope).rounded(rounding))
+    }
+  } by {
+    prove quotient([], [], case).times(meaning.value(expression, scope))
+      == meaning.value(expression, scope)
+    prove if divisors.is_empty() { quotient(factors, divisors, case) == case.product(factors) }
+    ratio.same_after_rounding(
+      case.exact(found),
+      quotient(factors, divisors, case),
+      meaning.value(expression, scope),
+      rounding,
+    )
+  }
 }
