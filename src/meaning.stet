@@ -1,9 +1,10 @@
 // What a formula's file means, in exact fractions and in the README's words. It knows nothing of
 // steps or lines, and it's only for claims. Keep it apart from the translator, which it judges.
-import ./number { Places, Rounding, Way }
+import ./formula { Input }
+import ./number { Number, Places, Rounding, Way }
 import ./ratio { Ratio }
 import ./step { Comparison }
-import ./syntax { Expression, Tier }
+import ./syntax { Expression, Source, Statement, Tier }
 
 // The names that are defined so far, with the latest first.
 pub spec type Scope = empty | value(Text, Ratio, Scope) | chart(Text, List<Tier>, Scope)
@@ -112,4 +113,44 @@ pub spec fn look_up(tiers: [Tier], amount: Ratio) -> Ratio {
   fixed = last.amount else return look_up(below, amount.smaller(start)).plus(tax_above)
   if amount.is_below(start) and not below.is_empty() { return look_up(below, amount) }
   ratio.of(fixed).plus(tax_above)
+}
+
+pub spec fn inputs(statements: [Statement]) -> [Input] {
+  last = statements.last() else return []
+  before = inputs(statements[..statements.size - 1])
+  if last.content is :input(entry) { before + [Input { name: last.name, entry }] } else { before }
+}
+
+// The inputs take the taxpayer's figures in order. They can be used above where they're declared.
+pub spec fn input_scope(statements: [Statement], figures: [Number]) -> Scope {
+  last = statements.last() else return :empty
+  above = statements[..statements.size - 1]
+  scope = input_scope(above, figures)
+  if last.content is not :input(_) { return scope }
+  :value(last.name, ratio.of(figures.get(inputs(above).size) else 0), scope)
+}
+
+// The names that a statement can use, if this many come before it.
+pub spec fn scope_after(statements: [Statement], count: Int, figures: [Number]) -> Scope {
+  if not 0 < count <= statements.size { return input_scope(statements, figures) }
+  scope = scope_after(statements, count - 1, figures)
+  last = statements[count - 1]
+  match last.content {
+    :input(_) => scope
+    :chart(tiers) => :chart(last.name, tiers, scope)
+    :definition(expression) | :result(expression) =>
+      :value(last.name, value(expression, scope), scope)
+  }
+}
+
+pub spec fn first_results(statements: [Statement], count: Int, figures: [Number]) -> [Ratio] {
+  if not 0 < count <= statements.size { return [] }
+  before = first_results(statements, count - 1, figures)
+  :result(expression) = statements[count - 1].content else return before
+  before + [value(expression, scope_after(statements, count - 1, figures))]
+}
+
+// The file's results for one taxpayer, in order.
+pub spec fn results(source: Source, figures: [Number]) -> [Ratio] {
+  first_results(source.statements, source.statements.size, figures)
 }

@@ -21,6 +21,10 @@ pub spec fn Ratio.is_same(self, other: Ratio) -> Bool {
   (@bottom == 0) == (other.bottom == 0) and @top * other.bottom == other.top * @bottom
 }
 
+pub spec fn are_same(units: [Int], exact: [Ratio]) -> Bool {
+  units.size == exact.size and every at in 0..units.size { of(units[at]).is_same(exact[at]) }
+}
+
 pub spec fn Ratio.plus(self, other: Ratio) -> Ratio {
   opaque
 

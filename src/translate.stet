@@ -3,7 +3,7 @@
 part proofs/translate
 
 import ./chart { Chart, Column, Row }
-import ./formula { Formula, Input }
+import ./formula { Formula, Input, allows_all }
 import ./graph { Case, Graph }
 import ./meaning { Scope }
 import ./number { Number, Places, Rounding, Way }
@@ -31,24 +31,23 @@ spec fn Translator.is_in(self, case: Case, scope: Scope) -> Bool {
 }
 
 pub fn translate(source: Source) -> Formula {
-  var translator = Translator {}, results = List<Size>()
+  claim if succeeds { result.inputs == meaning.inputs(source.statements) }
 
-  // Every input gets its node first, so that the sheet opens with the taxpayer's own figures.
-  for statement in source.statements {
-    :input(entry) = statement.content else continue
-    operand = translator.graph.add_input(Input { name: statement.name, entry }, statement.label)
-    translator.bind(statement, :value(operand))
-  }
-
-  for statement in source.statements {
-    match statement.content {
-      :input(_) => {}
-      :chart(tiers) => translator.bind(statement, :chart(translator.chart(statement, tiers)))
-      :definition(expression) => translator.define(statement, expression)
-      :result(expression) => results.push(translator.define_result(statement, expression))
+  // The steps give each result exactly as it's written, for any figures that the inputs allow.
+  claim every figures: List<Number> {
+    if succeeds and allows_all(result.inputs, figures) {
+      ratio.are_same(
+        result.results.map(node => result.value(node, figures)),
+        meaning.results(source, figures),
+      )
     }
   }
 
+  var translator = Translator {}
+
+  // Every input gets its node first, so that the sheet opens with the taxpayer's own figures.
+  translator.declare_inputs(source.statements)
+  results = translator.define_all(source.statements)
   if results.is_empty() { fail Mistake { at: 0, message: "the formula has no result" } }
 
   // A deduction that was declared and then forgotten would make every sheet wrong.
@@ -58,16 +57,107 @@ pub fn translate(source: Source) -> Formula {
     }
   }
 
-  Formula {
+  spec graph = translator.graph
+  translated = Formula {
     title: source.title,
     language: source.language,
     inputs: translator.graph.inputs,
     nodes: translator.graph.nodes,
     results,
   }
+
+  prove every figures: List<Number> {
+    if allows_all(translated.inputs, figures) {
+      ratio.are_same(
+        translated.results.map(node => translated.value(node, figures)),
+        meaning.results(source, figures),
+      )
+    }
+  } by {
+    case = Case { formula: translated, figures }
+    prove graph.leads_to(case)
+    prove are_results(translated.results, meaning.results(source, figures), case)
+  }
+
+  translated
+}
+
+fn Translator.declare_inputs(edit self, statements: [Statement]) {
+  proved require @graph.inputs.is_empty() and @names.is_empty()
+  claim if succeeds { @graph.inputs == meaning.inputs(statements) }
+  claim every case: Case {
+    if succeeds and @graph.leads_to(case) {
+      agree(@names, case, meaning.input_scope(statements, case.figures))
+    }
+  }
+
+  for done, statement in statements {
+    invariant @graph.inputs == meaning.inputs(statements[..done])
+    invariant every case: Case {
+      if @graph.leads_to(case) {
+        (old @graph).leads_to(case)
+          and agree(@names, case, meaning.input_scope(statements[..done], case.figures))
+      }
+    }
+
+    prove statements[..done + 1][..done] == statements[..done]
+    :input(entry) = statement.content else continue
+    operand = @graph.add_input(Input { name: statement.name, entry }, statement.label)
+    @bind(statement, :value(operand))
+  }
+}
+
+// Returns the nodes of the results.
+fn Translator.define_all(edit self, statements: [Statement]) -> List<Size> {
+  claim @graph.inputs == (old @graph).inputs
+  claim every case: Case {
+    if succeeds
+        and @graph.leads_to(case)
+        and agree(old @names, case, meaning.input_scope(statements, case.figures)) {
+      are_results(result, meaning.first_results(statements, statements.size, case.figures), case)
+    }
+  }
+
+  var results = List<Size>()
+  for done, statement in statements {
+    invariant @graph.inputs == (old @graph).inputs
+    invariant every case: Case {
+      if @graph.leads_to(case) { (old @graph).leads_to(case) }
+    }
+
+    invariant every case: Case {
+      if @graph.leads_to(case)
+          and agree(old @names, case, meaning.input_scope(statements, case.figures)) {
+        agree(@names, case, meaning.scope_after(statements, done, case.figures))
+          and are_results(results, meaning.first_results(statements, done, case.figures), case)
+      }
+    }
+
+    match statement.content {
+      :input(_) => {}
+      :chart(tiers) => @bind(statement, :chart(@chart(statement, tiers)))
+      :definition(expression) => @bind(statement, :value(@definition(statement, expression)))
+      :result(expression) => {
+        node = @result_node(statement, expression)
+        @bind(statement, :value(:earlier(node)))
+        results.push(node)
+      }
+    }
+  }
+
+  results
 }
 
 fn Translator.bind(edit self, statement: Statement, take named: Named) {
+  claim every case: Case, scope: Scope {
+    if succeeds
+        and adds_name(scope, statement.name) is some(before)
+        and agree(old @names, case, before)
+        and stands_for(named, statement.name, case, scope) {
+      agree(@names, case, scope)
+    }
+  }
+
   name = statement.name
   if @names.has(name) or is_built_in(name) {
     fail Mistake { at: statement.at, message: "the name `{name}` is already taken" }
@@ -77,18 +167,20 @@ fn Translator.bind(edit self, statement: Statement, take named: Named) {
   if statement.content is :result(_) { @used.add(name) }
 }
 
-fn Translator.define(edit self, statement: Statement, expression: Expression) {
-  operand = @value(expression)
-  named: Operand = if statement.label is some(label) {
-    :earlier(@graph.label(operand, label))
-  } else {
-    operand
+fn Translator.definition(edit self, statement: Statement, expression: Expression) -> Operand {
+  claim every case: Case, scope: Scope {
+    if succeeds and @is_in(case, scope) { means(result, expression, case, scope) }
   }
 
-  @bind(statement, :value(named))
+  operand = @value(expression)
+  if statement.label is some(label) { :earlier(@graph.label(operand, label)) } else { operand }
 }
 
-fn Translator.define_result(edit self, statement: Statement, expression: Expression) -> Size {
+fn Translator.result_node(edit self, statement: Statement, expression: Expression) -> Size {
+  claim every case: Case, scope: Scope {
+    if succeeds and @is_in(case, scope) { means(:earlier(result), expression, case, scope) }
+  }
+
   operand = @value(expression)
   states_rounding = expression.form is :call(name, _) and rounding_way(name) is not none
   if @graph.kind(operand) is :amount(places) and places > 2 and not states_rounding {
@@ -96,9 +188,7 @@ fn Translator.define_result(edit self, statement: Statement, expression: Express
     fail Mistake { at: expression.at, message }
   }
 
-  node = @graph.label(operand, statement.label else panic("the parser requires a result's label"))
-  @bind(statement, :value(:earlier(node)))
-  node
+  @graph.label(operand, statement.label else panic("the parser requires a result's label"))
 }
 
 fn Translator.chart(edit self, statement: Statement, tiers: [Tier]) -> Chart {
@@ -153,9 +243,7 @@ fn Translator.tax_below(edit self, tier: Tier, below: [Row]) -> Number {
 
 fn Translator.value(edit self, expression: Expression) -> Operand {
   claim every case: Case, scope: Scope {
-    if succeeds and @is_in(case, scope) {
-      case.exact(result).is_same(meaning.value(expression, scope))
-    }
+    if succeeds and @is_in(case, scope) { means(result, expression, case, scope) }
   }
 
   at = expression.at
@@ -184,9 +272,7 @@ fn Translator.value(edit self, expression: Expression) -> Operand {
 
 fn Translator.amount(edit self, expression: Expression) -> Operand {
   claim every case: Case, scope: Scope {
-    if succeeds and @is_in(case, scope) {
-      case.exact(result).is_same(meaning.value(expression, scope))
-    }
+    if succeeds and @is_in(case, scope) { means(result, expression, case, scope) }
   }
 
   operand = @value(expression)
@@ -205,9 +291,7 @@ fn Translator.question(edit self, expression: Expression) -> Operand {
   }
 
   claim every case: Case, scope: Scope {
-    if succeeds and @is_in(case, scope) {
-      case.exact(result).is_same(meaning.value(expression, scope))
-    }
+    if succeeds and @is_in(case, scope) { means(result, expression, case, scope) }
   }
 
   operand = @value(expression)

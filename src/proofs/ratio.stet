@@ -207,10 +207,6 @@ pub proof fn bracket_is_exact(
   }
 }
 
-pub spec fn are_same(units: [Int], exact: [Ratio]) -> Bool {
-  units.size == exact.size and every at in 0..units.size { of(units[at]).is_same(exact[at]) }
-}
-
 pub proof fn same_totals(units: [Int], exact: [Ratio]) {
   require are_same(units, exact)
   claim of(units.sum()).is_same(total(exact))

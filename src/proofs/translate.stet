@@ -327,3 +327,17 @@ proof fn quotient_is_right(
     )
   }
 }
+
+// If the scope's latest name is this one, returns the scope before it.
+spec fn adds_name(scope: Scope, name: Text) -> Scope? {
+  if scope is :value(latest, _, before) | :chart(latest, _, before) and latest == name {
+    before
+  } else {
+    none
+  }
+}
+
+spec fn are_results(nodes: [Size], exact: [Ratio], case: Case) -> Bool {
+  nodes.size == exact.size
+    and every at, node in nodes { case.exact(:earlier(node)).is_same(exact[at]) }
+}
