@@ -24,6 +24,13 @@ pub table unit(places: Places) -> Int {
   else => 1
 }
 
+// The claims about rounding use that table too, so it's pinned down here.
+pub proof fn units_are_powers_of_ten(places: Places) {
+  claim unit(places) * 10.power(places) == one
+
+  cases places
+}
+
 // The fewest decimal places that show the number in full.
 pub fn places_of(number: Number) -> Places {
   claim number % unit(result) == 0
