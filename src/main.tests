@@ -110,6 +110,17 @@ test "figures that have no result name the line" with scenarios {
   })
 }
 
+test "15 digits are written in full, and more only stop a reader who comes to them" with scenarios {
+  formula = `title "T" input a "A": whole input q "Q": yes_no result r "R" = if q then a + 1 else a`
+  with_formula(formula, () => {
+    most = "999,999,999,999,999"
+    expect run_command("fill f a=999,999,999,999,998 q=yes").stdout.ends_with("[{most} ]\n")
+    expect run_command("fill f a={most} q=no").stdout.ends_with("[{most} ]\n")
+    expect run_command("fill f a={most} q=yes")
+      == refusal("with these figures, line 3 comes to more than 15 digits")
+  })
+}
+
 test "a mistake is placed by line and column, whichever editor saved the file" with scenarios {
   formula = "\u{feff}title \"T\"\r\ninput an\u{303}o \"A\": whole\r\nresult r \"R\" = año + mes\r\n"
   with_formula(formula, () => {

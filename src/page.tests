@@ -17,6 +17,10 @@ fn is_same(a: Fraction?, b: Fraction?) -> Bool {
   if a is some(x) and b is some(y) { x.compare(y) == 0 } else { a is none and b is none }
 }
 
+fn without_boxes(text: Str) -> List<Text> {
+  text.lines().map(row => row.cut('[').0 + (row.cut(']').1 else ""))
+}
+
 // The sheet opens with the inputs, and each says just what the formula allows.
 fn check_inputs(sample: Sample, paper: reader.Page) {
   for at, figure in sample.figures {
@@ -60,6 +64,7 @@ fn try_by_hand(sample: Sample) {
   expect printed.lines().all(row => row.char_count() <= page_width)
   paper = reader.read_page(printed)
   expect paper.lines.count(line => line.is_result) == sample.results.size
+  expect paper.lines.all(line => in_box(line.box) is none)
   check_inputs(sample, paper)
   check_chart_labels(sample, paper)
 
@@ -82,7 +87,9 @@ fn try_by_hand(sample: Sample) {
     }
 
     check_labels(sample, taxpayer, paper, by_hand)
-    for at, line in reader.read_page(completed(sheet, sheet.fill(inputs))).lines {
+    filled_in = completed(sheet, sheet.fill(inputs))
+    expect without_boxes(filled_in) == without_boxes(printed)
+    for at, line in reader.read_page(filled_in).lines {
       expect is_same(in_box(line.box), by_hand[at])
     }
   }
