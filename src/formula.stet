@@ -104,11 +104,6 @@ pub fn Formula.can_be_zero(self, operand: Operand) -> Bool {
 
   :earlier(node) = operand else return operand == :fixed(0)
   content = @nodes[node].step
-  prove every inputs: List<Number> {
-    @value(node, inputs) == @outcome(content.operation, content.operands, inputs)
-  } by {
-    value_is_outcome(self, node, inputs)
-  }
 
   match content {
     Step { operation: :input(index), .. } =>

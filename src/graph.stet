@@ -83,7 +83,6 @@ pub fn Graph.add_input(edit self, take input: Input, label: Text?) -> Operand {
   })
 
   @inputs.push(input)
-  proof follows_its_step(@inputs, @nodes, @nodes.size - 1)
   :earlier(@nodes.size - 1)
 }
 

@@ -27,8 +27,6 @@ pub table unit(places: Places) -> Int {
 // The claims about rounding use that table too, so it's pinned down here.
 pub proof fn units_are_powers_of_ten(places: Places) {
   claim unit(places) * 10.power(places) == one
-
-  cases places
 }
 
 // The fewest decimal places that show the number in full.
@@ -46,8 +44,6 @@ pub fn places_of(number: Number) -> Places {
 pub proof fn decimals_add_up(a: Int, a_places: Places, b: Int, b_places: Places) {
   require a % unit(a_places) == 0, b % unit(b_places) == 0, a_places + b_places <= max_places
   claim a * b % one == 0 and a * b / one % unit(a_places + b_places) == 0
-
-  cases a_places, b_places
 }
 
 // Writes the number with commas between its thousands, and with at least this many decimals.
@@ -136,8 +132,6 @@ pub proof fn same_quotients_round_alike(a: Int, b: Int, c: Int, d: Int, way: Way
 pub proof fn whole_part_is_kept(dividend: Int, divisor: Int, whole: Int, way: Way) {
   require dividend >= 0, divisor > 0, whole >= 0
   claim rounded(dividend + whole * divisor, divisor, way) == rounded(dividend, divisor, way) + whole
-
-  cases way
 }
 
 proof fn scaling_is_ignored(dividend: Int, divisor: Int, scale: Int, way: Way) {

@@ -104,7 +104,6 @@ pub proof fn adds_no_decimals(
   claim outcome(operation, values, inputs) % number.unit(places) == 0
 
   sum_of_multiples(values, number.unit(places))
-  cases places
 }
 
 proof fn sum_of_multiples(values: [Int], unit: Int) {

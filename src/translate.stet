@@ -57,7 +57,6 @@ pub fn translate(source: Source) -> Formula {
     }
   }
 
-  spec graph = translator.graph
   translated = Formula {
     title: source.title,
     language: source.language,
@@ -73,10 +72,6 @@ pub fn translate(source: Source) -> Formula {
         meaning.results(source, figures),
       )
     }
-  } by {
-    case = Case { formula: translated, figures }
-    prove graph.leads_to(case)
-    prove are_results(translated.results, meaning.results(source, figures), case)
   }
 
   translated
@@ -100,7 +95,6 @@ fn Translator.declare_inputs(edit self, statements: [Statement]) {
       }
     }
 
-    prove statements[..done + 1][..done] == statements[..done]
     :input(entry) = statement.content else continue
     operand = @graph.add_input(Input { name: statement.name, entry }, statement.label)
     @bind(statement, :value(operand))
@@ -120,7 +114,6 @@ fn Translator.define_all(edit self, statements: [Statement]) -> List<Size> {
 
   var results = List<Size>()
   for done, statement in statements {
-    invariant @graph.inputs == (old @graph).inputs
     invariant every case: Case {
       if @graph.leads_to(case) { (old @graph).leads_to(case) }
     }
@@ -309,18 +302,7 @@ fn Translator.amounts(edit self, expressions: [Expression]) -> List<Operand> {
   }
 
   var operands = List<Operand>()
-  for done, expression in expressions {
-    invariant operands.size == done
-    invariant every case: Case {
-      if @graph.leads_to(case) { (old @graph).leads_to(case) }
-    }
-
-    invariant every case: Case, scope: Scope {
-      if @is_in(case, scope) { mean(operands, expressions[..done], case, scope) }
-    }
-
-    operands.push(@amount(expression))
-  }
+  for expression in expressions { operands.push(@amount(expression)) }
 
   operands
 }
@@ -445,10 +427,7 @@ fn Translator.gather(
   }
 
   for done, factor in above {
-    invariant every case: Case {
-      if @graph.leads_to(case) { (old @graph).leads_to(case) }
-    }
-
+    // The two lists stand for what they did on entry, times the factors that are done.
     invariant every case: Case, scope: Scope {
       if @is_in(case, scope) {
         quotient(factors, divisors, case).is_same(

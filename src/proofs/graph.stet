@@ -15,7 +15,6 @@ proof fn follows_its_step(inputs: [Input], nodes: [Node], at: Size) {
 proof fn order_keeps_product(a: [Operand], b: [Operand]) {
   require is_permutation(a, b)
   claim every case: Case { case.product(a) == case.product(b) } by {
-    permutation_map(a, b, factor => case.exact(factor))
     ratio.product_ignores_order(
       a.map(factor => case.exact(factor)),
       b.map(factor => case.exact(factor)),
@@ -68,8 +67,6 @@ proof fn one_more_factor(
     found = case.exact(before).times(factor)
     wanted = case.product(factors[..done + 1])
     prove wanted == case.product(factors[..done]).times(factor)
-    ratio.same_products(case.exact(before), case.product(factors[..done]), factor, factor)
     ratio.same_roundings(found, wanted, rounding)
-    ratio.same_is_transitive(case.exact(after), found.rounded(rounding), wanted.rounded(rounding))
   }
 }

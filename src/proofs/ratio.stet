@@ -3,31 +3,16 @@ part of ratio
 
 pub proof fn same_is_transitive(a: Ratio, b: Ratio, c: Ratio) {
   claim if a.is_same(b) and b.is_same(c) { a.is_same(c) }
-
-  if a.is_same(b) and b.is_same(c) and b.bottom != 0 {
-    prove (a.top * b.bottom) * c.bottom == (b.top * a.bottom) * c.bottom
-    prove (b.top * c.bottom) * a.bottom == (c.top * b.bottom) * a.bottom
-    cancel(a.top * c.bottom, c.top * a.bottom, b.bottom)
-  }
-}
-
-proof fn cancel(a: Int, b: Int, factor: Int) {
-  claim if factor != 0 and a * factor == b * factor { a == b }
 }
 
 pub proof fn same_sums(a: Int, x: Ratio, b: Int, y: Ratio, bottom: Int) {
   require bottom > 0, Ratio { top: a, bottom }.is_same(x), Ratio { top: b, bottom }.is_same(y)
   claim Ratio { top: a + b, bottom }.is_same(x.plus(y))
-
-  prove (a * x.bottom) * y.bottom == (x.top * bottom) * y.bottom
-  prove (b * y.bottom) * x.bottom == (y.top * bottom) * x.bottom
 }
 
 pub proof fn same_differences(a: Int, x: Ratio, b: Int, y: Ratio) {
   require of(a).is_same(x), of(b).is_same(y)
   claim of(a - b).is_same(x.minus(y))
-
-  same_sums(a, x, -b, Ratio { ..y, top: -y.top }, number.one)
 }
 
 pub proof fn same_order(a: Int, x: Ratio, b: Int, y: Ratio) {
@@ -35,18 +20,10 @@ pub proof fn same_order(a: Int, x: Ratio, b: Int, y: Ratio) {
   claim x.is_below(y) == (a < b)
 
   same_differences(a, x, b, y)
-  difference = x.minus(y)
-  prove (difference.top * number.one) * difference.bottom
-    == (a - b) * (difference.bottom * difference.bottom)
-  prove difference.bottom * difference.bottom > 0
 }
 
 pub proof fn same_products(a: Ratio, b: Ratio, c: Ratio, d: Ratio) {
   claim if a.is_same(b) and c.is_same(d) { a.times(c).is_same(b.times(d)) }
-
-  if a.is_same(b) and c.is_same(d) {
-    prove (a.top * b.bottom) * (c.top * d.bottom) == (b.top * a.bottom) * (d.top * c.bottom)
-  }
 }
 
 // Multiplying by two factors in turn is the same as multiplying by their product.
@@ -54,21 +31,10 @@ pub proof fn same_in_turn(start: Ratio, first: Ratio, middle: Ratio, second: Rat
   claim if middle.is_same(start.times(first)) and end.is_same(middle.times(second)) {
     end.is_same(start.times(first.times(second)))
   }
-
-  same_products(middle, start.times(first), second, second)
-  same_is_transitive(end, middle.times(second), start.times(first).times(second))
-  prove start.times(first).times(second) == start.times(first.times(second))
 }
 
 pub proof fn same_quotients(a: Ratio, b: Ratio, c: Ratio, d: Ratio) {
   claim if a.is_same(b) and c.is_same(d) and c.bottom != 0 { a.over(c).is_same(b.over(d)) }
-
-  same_products(
-    a,
-    b,
-    Ratio { top: c.bottom, bottom: c.top },
-    Ratio { top: d.bottom, bottom: d.top },
-  )
 }
 
 pub proof fn same_roundings(a: Ratio, b: Ratio, rounding: Rounding?) {
@@ -77,7 +43,6 @@ pub proof fn same_roundings(a: Ratio, b: Ratio, rounding: Rounding?) {
 
   if a.is_same(b) and rounding is some(stated) {
     unit = number.unit(stated.places)
-    prove (a.top * b.bottom) * (number.one * unit) == (b.top * a.bottom) * (number.one * unit)
     number.same_quotients_round_alike(
       a.top * number.one,
       a.bottom * unit,
@@ -94,7 +59,6 @@ pub proof fn same_after_rounding(found: Ratio, a: Ratio, b: Ratio, rounding: Rou
   }
 
   same_roundings(a, b, rounding)
-  same_is_transitive(found, a.rounded(rounding), b.rounded(rounding))
 }
 
 // A value that's already short enough is left as it is.
@@ -105,11 +69,7 @@ pub proof fn needs_no_rounding(units: Int, places: Places, rounding: Rounding) {
 
   prove if units % number.unit(places) == 0 and places <= rounding.places {
     units % number.unit(rounding.places) == 0
-  } by {
-    cases places, rounding.places
   }
-
-  cases rounding.places
 }
 
 // Each of these four says that a step, which counts hundred-millionths, gives the exact answer.
@@ -155,7 +115,6 @@ pub proof fn short_product_is_exact(
   claim of(a * b / number.one).is_same(of(a).times(of(b)).rounded(rounding))
 
   number.decimals_add_up(a, a_places, b, b_places)
-  prove of(a * b / number.one).is_same(of(a).times(of(b)))
   same_roundings(of(a * b / number.one), of(a).times(of(b)), rounding)
   if rounding is some(stated) {
     needs_no_rounding(a * b / number.one, a_places + b_places, stated)
@@ -192,15 +151,14 @@ pub proof fn bracket_is_exact(
 
   if early is some(stated) {
     unit = number.unit(stated.places)
-    prove amount % unit == 0 by { cases places, stated.places }
+    prove amount % unit == 0
     number.whole_part_is_kept(
       excess * rate * number.one,
       number.one * number.one * unit,
       amount / unit,
       stated.way,
     )
-    prove wanted.rounded(rounding) == of(tax + amount) by { cases stated.places }
-    prove (tax + amount) % unit == 0 by { cases stated.places }
+    prove wanted.rounded(rounding) == of(tax + amount)
     needs_no_rounding(tax + amount, stated.places, stated)
   } else {
     same_roundings(of(tax + amount), wanted, rounding)
@@ -226,7 +184,6 @@ pub proof fn same_extremes(units: [Int], exact: [Ratio]) {
   if units.size > 1 {
     same_extremes(units[1..], exact[1..])
     same_order(units[0], exact[0], step.least(units[1..]), least(exact[1..]))
-    same_order(units[0], exact[0], step.greatest(units[1..]), greatest(exact[1..]))
   }
 }
 

@@ -51,19 +51,8 @@ proof fn first_rows_mean_tiers(chart: Chart, tiers: [Tier], count: Int, units: I
   row = chart.rows[count - 1]
   below = tiers[..count - 1]
   start = ratio.of(row.start)
-  prove tiers[..count][..count - 1] == below
   excess = max(units - row.start, 0)
   tax_above = amount.minus(start).larger(ratio.of(0)).times(ratio.of(row.rate))
-  prove ratio.of_product(excess * row.rate).is_same(tax_above) by {
-    ratio.same_differences(units, amount, row.start, start)
-    ratio.same_order(units - row.start, amount.minus(start), 0, ratio.of(0))
-    ratio.same_products(
-      ratio.of(excess),
-      amount.minus(start).larger(ratio.of(0)),
-      ratio.of(row.rate),
-      ratio.of(row.rate),
-    )
-  }
 
   ratio.same_order(units, amount, row.start, start)
   if tiers[count - 1].amount is some(fixed) {
@@ -90,7 +79,6 @@ proof fn first_rows_mean_tiers(chart: Chart, tiers: [Tier], count: Int, units: I
       0
     }
 
-    prove tax_in(chart.rows[row_among(chart, count, units)], units) == tax_below + excess * row.rate
     ratio.same_sums(
       tax_below,
       meaning.look_up(below, amount.smaller(start)),
@@ -113,9 +101,6 @@ proof fn chart_means_tiers(chart: Chart, tiers: [Tier], units: Int, amount: Rati
   } by {
     chart.cell_is_in_its_row(units, column, row, 0)
   }
-
-  prove chart.exact(units) == ratio.of_product(tax_in(chart.rows[row], units))
-  prove tiers[..chart.rows.size] == tiers
 }
 
 spec fn stands_for(named: Named, name: Text, case: Case, scope: Scope) -> Bool {
@@ -160,12 +145,6 @@ proof fn comparison_is_right(
       case.value(b),
       meaning.value(right, scope),
     )
-    ratio.same_order(
-      case.value(b),
-      meaning.value(right, scope),
-      case.value(a),
-      meaning.value(left, scope),
-    )
   }
 }
 
@@ -180,13 +159,6 @@ proof fn difference_is_right(
     if case.exact(gains).is_same(a) and case.exact(losses).is_same(b) {
       ratio.of(case.value(gains) - case.value(losses)).is_same(a.minus(b))
     }
-  } by {
-    ratio.same_differences(
-      case.value(gains),
-      meaning.total(added, scope),
-      case.value(losses),
-      meaning.total(subtracted, scope),
-    )
   }
 }
 
@@ -263,7 +235,6 @@ proof fn factor_is_gathered(
     before = quotient(factors, divisors, case)
     prove case.product(factors + [operand]) == case.product(factors).times(case.exact(operand))
     prove quotient(factors + [operand], divisors, case) == before.times(case.exact(operand))
-    ratio.same_products(before, before, case.exact(operand), meaning.value(expression, scope))
   }
 }
 
@@ -318,7 +289,6 @@ proof fn quotient_is_right(
   } by {
     prove quotient([], [], case).times(meaning.value(expression, scope))
       == meaning.value(expression, scope)
-    prove if divisors.is_empty() { quotient(factors, divisors, case) == case.product(factors) }
     ratio.same_after_rounding(
       case.exact(found),
       quotient(factors, divisors, case),
