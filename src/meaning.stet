@@ -25,8 +25,8 @@ pub spec fn Scope.tiers_of(self, name: Text) -> [Tier] {
   }
 }
 
-// A yes is 1 and a no is 0. So is a rounded quotient whose divisor is zero, though a sheet stops at
-// one of those.
+// A yes is 1 and a no is 0. A rounded quotient whose divisor is zero counts as 0, though a sheet
+// stops at one.
 pub spec fn value(expression: Expression, scope: Scope) -> Ratio {
   match expression.form {
     :number(units) => ratio.of(units)

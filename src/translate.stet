@@ -57,24 +57,13 @@ pub fn translate(source: Source) -> Formula {
     }
   }
 
-  translated = Formula {
+  Formula {
     title: source.title,
     language: source.language,
     inputs: translator.graph.inputs,
     nodes: translator.graph.nodes,
     results,
   }
-
-  prove every figures: List<Number> {
-    if allows_all(translated.inputs, figures) {
-      ratio.are_same(
-        translated.results.map(node => translated.value(node, figures)),
-        meaning.results(source, figures),
-      )
-    }
-  }
-
-  translated
 }
 
 fn Translator.declare_inputs(edit self, statements: [Statement]) {
@@ -301,10 +290,7 @@ fn Translator.amounts(edit self, expressions: [Expression]) -> List<Operand> {
     if succeeds and @is_in(case, scope) { mean(result, expressions, case, scope) }
   }
 
-  var operands = List<Operand>()
-  for expression in expressions { operands.push(@amount(expression)) }
-
-  operands
+  expressions.map(expression => @amount(expression))
 }
 
 // Joins some questions with `and`, or with `or`.
