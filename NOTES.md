@@ -21,9 +21,12 @@
 4. Nothing is rounded unless the formula says so, and then it's rounded the way that it says.
 5. Each line asks me for one simple operation, and every amount falls in exactly one row of a chart.
 6. The completed copy is the blank sheet, filled in as I would fill it in.
+7. Wherever a divisor could be zero, the sheet tells me what to do.
+8. A label is always on the line of its own value.
 
 ## Other rules
 - Inputs are never negative, and they're the sheet's first lines, in the order that they're declared.
+  So an input can be used above its declaration, and any other name only below.
 - A name that's never used is refused, since it's likely a forgotten part of the formula.
 - A chart's first row starts from 0 or 0.01, and also takes every amount below that. A bracket's rate
   applies only to what's above its start, so a negative amount gets the first row's fixed amount.
@@ -38,3 +41,6 @@
   its two amounts leads to it. So a few that can't go below zero are warned of anyway.
 - An amount has at most 15 digits before the point, a sheet at most 10,000 lines, and nesting goes
   about 200 deep. Anything more is refused with a message.
+- The 15 digits apply to each line that the reader comes to. So `a / b * c` is refused if `a * c` has
+  more, and so is a step that went ahead of two branches, even if the reader takes neither.
+- An amount that's too long for its box widens that row of the completed copy, and is never cut.

@@ -61,25 +61,38 @@ if a result could have fractions of a cent that you didn't ask for. NOTES.md has
 
 ## What's proved, and what's tested
 
-A formula is first broken into simple steps, which are then laid out as lines. **On every run, the
-lines are checked against the steps** before anything is printed. It's proved that lines which pass
-have these properties, whatever the taxpayer's figures:
+A formula is read into a tree, broken into simple steps, laid out as lines, and put into words. The
+proofs run from the tree to the lines, for every formula that's accepted and all the figures that its
+inputs allow. **On every run, the lines are checked against the steps** before anything is printed,
+and what's said of lines here is proved of any that pass.
 
-- Following them to the end gives exactly the value of the steps, for each result.
+Proved:
+
+- Following the lines to the end gives each result exactly as the formula states it, in exact
+  fractions that are rounded only where and how it says. That covers regrouped sums and products,
+  rounding that's moved into a branch or a bracket, and the fixed amounts of marginal brackets.
+  src/meaning.stet says what a formula means, and src/guarantee.stet has the claim.
+- Each way of rounding goes the right way and by the right amount. A product that isn't rounded loses
+  no decimals, and every amount falls in exactly one row of a chart.
 - The reader is never asked for a later line, or for one that they skipped.
-- A subtraction only comes out below zero on a line that's marked to get the minus-sign warning.
+- A subtraction only comes out below zero on a line that's marked to get the minus-sign warning, and
+  a division only meets a zero on a line that's marked to get the warning of zero.
+- Filling in a copy only stops at a line whose divisor is zero, or whose exact amount has more than
+  15 digits before the point.
+- `fill` only accepts figures that are within their inputs' ranges and decimals.
 
-It's also proved that each way of rounding goes the right way and by the right amount, and that every
-amount falls in exactly one row of a chart. That an unrounded product loses no decimals is checked
-on each multiplication.
+Only tested:
 
-These are only tested:
+- Reading the formula's text into a tree, reading numbers, and matching figures to inputs by name.
+- That a formula is refused only for a mistake or a stated limit, and that the layout always passes
+  the check. If it didn't, the command would stop with a panic and print no sheet.
+- That a sheet stops for a zero divisor just when the formula itself divides by zero. The proof of
+  the results counts such a quotient as 0, so it wouldn't notice a sheet that went on with that.
+- That each label is on its own value's line, and that repeated work is done once.
+- The printed words, boxes and charts, in both languages, and that a completed copy is the blank
+  sheet outside its boxes.
 
-- Reading the formula and breaking it into steps, which includes expanding its brackets.
-- That the layout always passes the check, and that a sheet only stops for a zero divisor where the
-  formula itself divides by zero.
-- The printed words, boxes and charts, in both languages.
-
-For those, a simulated taxpayer reads just the printed page of 1,000 made-up formulas, and follows it
-for six sets of figures. What they get is compared with an independent calculation in exact
-fractions, and with the completed copy.
+Most of that is tested by a simulated taxpayer, who reads just the printed page of 1,000 made-up
+formulas and follows it for six sets of figures. Each formula has its own charts, labels, and inputs
+with their decimals and ranges. What the taxpayer gets, for each result and each labeled line, is
+compared with an independent calculation in exact fractions, and with the completed copy.
