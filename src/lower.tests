@@ -71,6 +71,19 @@ test "but a division that they share stays behind each of them" {
   expect filled(formula, "6", "2") == "6 2 1 3 1 3 6"
 }
 
+test "a quotient that's needed whichever way the reader goes is worked out once" {
+  var formula = "let x0 = round(a / b, 2)"
+  for n in 1..=12 {
+    formula += " let x{n} = if a > {n} then max(x{n - 1} - 10, 0) else x{n - 1}"
+  }
+
+  formula += ` result r "R" = x12`
+
+  // There are two inputs and the quotient, and then a question and a subtraction for each relief.
+  expect sheet_of(formula).lines.size == 3 + 2 * 12
+  expect filled(formula, "3,000", "20").ends_with(" 30")
+}
+
 test "a branch doesn't ask its own question again" {
   formula = `result r "R" = if a > b then (if a > b then a * 2 else 5) else 0`
   expect filled(formula, "3", "1") == "3 1 1 6"
