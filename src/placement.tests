@@ -1,0 +1,84 @@
+// Repeating a step never changes an answer, so only these tests would notice one that's repeated
+// for no reason.
+import ./check
+import ./lower { lower }
+import ./random_formula
+import ./sheet { Sheet }
+import ./step { Step }
+import ./syntax
+import ./translate { translate }
+
+fn sheet_of(text: Str) -> Sheet { lower(translate(syntax.parse(text))) }
+
+// The nodes whose step is on more than one line. A question may be asked again to steer the reader.
+fn repeated_nodes(sheet: Sheet) -> List<Size> {
+  steps = sheet.lines.map(line => Step {
+    operation: line.step.operation,
+    operands: line.step.operands.map(operand => check.in_formula(sheet.lines, operand)),
+  })
+
+  var repeated = List<Size>()
+  for at, node in sheet.formula.nodes {
+    if node.kind is :amount(_) and node.step.operation is not :repeat {
+      if steps.count(found => found == node.step) > 1 { repeated.push(at) }
+    }
+  }
+
+  repeated
+}
+
+// Whether the results need this node's value, whichever way each choice goes.
+fn is_always_needed(formula: Formula, wanted: Size) -> Bool {
+  var needs_it = List<Bool>()
+  for at, node in formula.nodes {
+    through = node.step.operands.map(operand => operand is :earlier(source) and needs_it[source])
+    needs_it.push(
+      at == wanted or match (node.step.operation, through) {
+        (:choose, [question, if_yes, if_no]) => question or (if_yes and if_no)
+        else => through.has(true)
+      }
+    )
+  }
+
+  formula.results.any(node => needs_it[node])
+}
+
+test "a step that every reader needs is on just one line" {
+  set_time_limit(120s)
+  for seed in 0..1_000 {
+    sheet = sheet_of(random_formula.sample(u64(seed), "english").text)
+    expect repeated_nodes(sheet).filter(node => is_always_needed(sheet.formula, node)) == []
+  }
+}
+
+// Ways to go on from an amount X, which all need it whatever the answers to P and Q are.
+table Adjustment | text: Str {
+  plain          | "X + 1"
+  if_yes         | "if P then X * 2 else X"
+  if_no          | "if P then X else X + a"
+  either_way     | "if P then X + 2 else X - 3"
+  three_ways     | "if P then X + 4 else if Q then X * 3 else X"
+  four_ways      | "if P then (if Q then X + 5 else X) else (if Q then X + 6 else X + 7)"
+  shared_choice  | "if P then (if Q then X + 8 else X) else (if Q then X + 8 else X) * 4"
+  shared_step    | "if P then X + 9 else if Q then (X + 9) * 5 else X"
+  in_question    | "if P then X else if X > 10 then a else 0"
+}
+
+type Adjustments = List<Adjustment> where it.size <= 6
+
+test "a divisor that may be zero costs no lines if its quotient is always needed" (
+  adjustments: Adjustments,
+  is_in_branch: Bool,
+) {
+  var statements = "let x0 = round(a / b, cents)"
+  for n, adjustment in adjustments {
+    text = adjustment.text.replace("X", "x{n}").replace("P", "a > {n}").replace("Q", "b > {n}")
+    statements += " let x{n + 1} = {text}"
+  }
+
+  last = "x{adjustments.size}"
+  statements += ` result r "R" = `
+    + if is_in_branch { "if a != 1 then {last} else 0" } else { last }
+  opening = `title "T" input a "A": money input b "B": money `
+  expect sheet_of(opening + statements).lines == sheet_of(opening + "from 1 " + statements).lines
+}
