@@ -36,7 +36,8 @@
 - A step on fixed numbers alone is done for the taxpayer, unless one has a label or it's negative.
 - Only `if` skips work. Both sides of `and` and `or` are always worked out, so they can't protect a
   division.
-- A step that two branches need goes ahead of both, unless it may divide by zero. Then each repeats it.
+- A step that two branches need goes ahead of both, unless it may divide by zero and some way
+  through the conditions doesn't need it. Then each repeats it.
 - A plain `a - b` has no warning only if it's `a - min(a, …)` or `max(b, …) - b`, or if a comparison of
   its two amounts leads to it. So a few that can't go below zero are warned of anyway.
 - An amount has at most 15 digits before the point, a sheet at most 10,000 lines, and nesting goes

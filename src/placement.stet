@@ -2,7 +2,8 @@
 //
 // A step that only one branch needs stays in it. One that's needed in several places goes ahead of
 // them all, so that it's worked out once and is never on a skipped line. The exception is a step
-// that may divide by zero: its condition may be what protects it, so each branch repeats it.
+// that may divide by zero, and that some readers don't need: its condition may be what protects it,
+// so each branch repeats it.
 import ./formula { Formula }
 
 // Where a node is needed from.
@@ -11,16 +12,9 @@ type Need = here | in_branch(choice: Size, position: Size) | in_several
 // Returns the nodes to write now, in order, on the way to `goals`. `line_of` has the nodes that are
 // already on a line that can be used.
 pub fn nodes_to_write(formula: Formula, goals: [Size], line_of: Map<Size, Size>) -> List<Size> {
-  open = reach(formula, goals, line_of, enters_branches: true).keys().sorted()
-  certain = reach(formula, goals, line_of, enters_branches: false)
-
-  var risky = Set<Size>()
-  for node in open {
-    step = formula.nodes[node].step
-    may_stop = (step.operation is :divide(_) and formula.can_be_zero(step.operands[1]))
-      or step.operands.any(operand => operand is :earlier(source) and risky.has(source))
-    if may_stop and not certain.has(node) { risky.add(node) }
-  }
+  open = reach(formula, goals, line_of).keys().sorted()
+  doubtful = risky_nodes(formula, open, Set()).keys()
+  risky = risky_nodes(formula, doubtful, certain_nodes(formula, goals, doubtful))
 
   // A node comes after all that it uses, so going backward meets its users first.
   var needs = Map.of(goals, goal => (goal, Need.here))
@@ -42,20 +36,64 @@ fn merge(a: Need, b: Need) -> Need {
   if a is :here or b is :here { :here } else if a == b { a } else { :in_several }
 }
 
+// Which of these nodes, in order, could stop a reader who had no need of them. A certain one can't,
+// since every reader needs it.
+fn risky_nodes(formula: Formula, nodes: [Size], certain: Set<Size>) -> Set<Size> {
+  var risky = Set<Size>()
+  for node in nodes {
+    step = formula.nodes[node].step
+    may_stop = (step.operation is :divide(_) and formula.can_be_zero(step.operands[1]))
+      or step.operands.any(operand => operand is :earlier(source) and risky.has(source))
+    if may_stop and not certain.has(node) { risky.add(node) }
+  }
+
+  risky
+}
+
+// Which of these nodes, in order, the goals need whichever way each choice goes.
+fn certain_nodes(formula: Formula, goals: [Size], nodes: [Size]) -> Set<Size> {
+  // For each node, the places where a reader is sure to need it. Only a choice's are needed again.
+  var places = Map.of(nodes, node => (node, Set<Need>())), certain = Set<Size>()
+  for _, node in reverse nodes {
+    found = with_whole_choices(replace(edit places[node], Set()), places)
+    if goals.has(node) or found.has(:here) { certain.add(node) }
+    sure = if certain.has(node) { Set.of([Need.here]) } else { found }
+
+    step = formula.nodes[node].step
+    for position, operand in step.operands {
+      :earlier(source) = operand else continue
+      edit below = places.get(source) else continue
+      opens_branch = step.operation is :choose and position > 0
+      if opens_branch { below.add(:in_branch(node, position)) } else { below.add_all(sure) }
+    }
+
+    if step.operation is :choose { places[node] = sure }
+  }
+
+  certain
+}
+
+// What both branches of a choice need is needed wherever that choice is.
+fn with_whole_choices(found: Set<Need>, places: Map<Size, Set<Need>>) -> Set<Need> {
+  var all = Set<Need>(), waiting = found.keys()
+  while waiting.pop() is some(place) {
+    if not all.add(place) { continue }
+    :in_branch(choice, _) = place else continue
+    if all.has(:in_branch(choice, 1)) and all.has(:in_branch(choice, 2)) {
+      waiting.append(places[choice].keys())
+    }
+  }
+
+  all
+}
+
 // The unwritten nodes that the goals depend on, and the unwritten goals themselves.
-fn reach(
-  formula: Formula,
-  goals: [Size],
-  line_of: Map<Size, Size>,
-  enters_branches: Bool,
-) -> Set<Size> {
+fn reach(formula: Formula, goals: [Size], line_of: Map<Size, Size>) -> Set<Size> {
   var found = Set<Size>(), waiting = copy goals
   while waiting.pop() is some(node) {
     if line_of.has(node) or found.has(node) { continue }
     found.add(node)
-    step = formula.nodes[node].step
-    for position, operand in step.operands {
-      if step.operation is :choose and position > 0 and not enters_branches { break }
+    for operand in formula.nodes[node].step.operands {
       if operand is :earlier(source) { waiting.push(source) }
     }
   }
@@ -66,7 +104,7 @@ fn reach(
 // The questions that only one choice asks. Each can wait until just before that choice's branches.
 pub fn late_questions(formula: Formula) -> Set<Size> {
   var uses = Map<Size, Int>(), asked = Set<Size>()
-  for node in reach(formula, formula.results, Map(), enters_branches: true) {
+  for node in reach(formula, formula.results, Map()) {
     step = formula.nodes[node].step
     for position, operand in step.operands {
       :earlier(source) = operand else continue
