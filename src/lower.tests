@@ -71,6 +71,16 @@ test "but a division that they share stays behind each of them" {
   expect filled(formula, "6", "2") == "6 2 1 3 1 3 6"
 }
 
+test "a shared division that its own condition protects goes ahead, and is worked out once" {
+  formula = """
+    let share = if b > 0 then round(a / b, 2) else 0
+    result r "R" = (if a > 1 then share else 0) + (if a > 2 then share else 0)
+    """
+  expect sheet_of(formula).lines.count(line => line.step.operation is :divide(_)) == 1
+  expect filled(formula, "6", "2") == "6 2 1 3 1 3 1 3 6"
+  expect filled(formula, "6", "0") == "6 0 0 0 1 0 1 0 0"
+}
+
 test "a quotient that's needed whichever way the reader goes is worked out once" {
   var formula = "let x0 = round(a / b, 2)"
   for n in 1..=12 {
