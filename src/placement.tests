@@ -2,9 +2,10 @@
 // for no reason.
 import ./check
 import ./lower { lower }
+import ./number
 import ./random_formula
 import ./sheet { Sheet }
-import ./step { Step }
+import ./step { Comparison, Step }
 import ./syntax
 import ./translate { translate }
 
@@ -81,4 +82,26 @@ test "a divisor that may be zero costs no lines if its quotient is always needed
     + if is_in_branch { "if a != 1 then {last} else 0" } else { last }
   opening = `title "T" input a "A": money input b "B": money `
   expect sheet_of(opening + statements).lines == sheet_of(opening + "from 1 " + statements).lines
+}
+
+fn stops(sheet: Sheet, a: Str, b: Str) -> Bool {
+  _ = sheet.fill([number.read(a), number.read(b)]) catch _ { return true }
+  false
+}
+
+test "a division under a comparison is repeated just if it can still meet a zero" {
+  (symbol, limit) = (each(Comparison.all).symbol, each("0", "1"))
+  question =
+    each("b {symbol} {limit}", "{limit} {symbol} b", "not b {symbol} {limit}", "a {symbol} 1")
+  quotient = each("round(a / b, 2)", "round(a / b, 2) + round(1 / b, 2)")
+  branches = each("then {quotient} else 0", "then 0 else {quotient}")
+  opening = `title "T" input a "A": money input b "B": money let x = ` + "if {question} {branches}"
+
+  alone = sheet_of(opening + ` result r "R" = x + a`)
+  can_stop = ["0", "1", "2"].any(a => stops(alone, a, "0"))
+  sheet = sheet_of(opening + ` result r "R" = (if a > 8 then x else 0) + (if a > 9 then x else 0)`)
+  expect repeated_nodes(sheet).is_empty() == not can_stop
+
+  // A reader who takes neither branch is never stopped by it.
+  expect ["0", "1", "2"].all(a => not stops(sheet, a, "0"))
 }

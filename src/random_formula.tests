@@ -239,7 +239,7 @@ fn times(a: Term, b: Term) -> Term {
 }
 
 fn Maker.operation(edit self, a: Term, b: Term, depth: Int) -> Term {
-  match @rng.below(18) {
+  match @rng.below(20) {
     0 => enclosed(plus(a, b))
     1 => enclosed(minus(a, b))
     2 => joined(
@@ -269,7 +269,20 @@ fn Maker.operation(edit self, a: Term, b: Term, depth: Int) -> Term {
     // So can a branch, if the whole choice is rounded.
     13 => choice(@question(depth - 1), @operation(a, b, depth - 1), @amount(0))
     14 => choice(@question(depth - 1), @amount(0), @operation(a, b, depth - 1))
+    15 | 16 => @guarded_quotient(a, b)
     else => choice(@question(depth - 1), a, b)
+  }
+}
+
+// A division under a condition on its divisor, which may or may not keep a zero from it.
+fn Maker.guarded_quotient(edit self, a: Term, b: Term) -> Term {
+  limit = @fixed(["0", "0", "1"], 0)
+  question = if @rng.below(2) == 0 { @compare(b, limit) } else { @compare(limit, b) }
+  (quotient, other) = (@quotient(a, b), @amount(0))
+  if @rng.below(2) == 0 {
+    choice(question, quotient, other)
+  } else {
+    choice(question, other, quotient)
   }
 }
 
