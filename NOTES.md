@@ -38,6 +38,8 @@
   division.
 - A step that two branches need goes ahead of both, unless it may divide by zero and some way
   through the conditions doesn't need it. Then each repeats it.
+- A divisor may be zero unless it's a fixed number or an input whose range starts above 0. A choice
+  with one such divisor is safe to go ahead if it compares just that with a number, as in `days > 0`.
 - A plain `a - b` has no warning only if it's `a - min(a, …)` or `max(b, …) - b`, or if a comparison of
   its two amounts leads to it. So a few that can't go below zero are warned of anyway.
 - An amount has at most 15 digits before the point, a sheet at most 10,000 lines, and nesting goes

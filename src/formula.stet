@@ -142,6 +142,31 @@ pub fn Formula.decided(self, node: Size, facts: [Fact]) -> Operand? {
   if fact.is_yes { if_yes } else { if_no }
 }
 
+// Whether this answer plainly shows that the amount isn't zero. It's false if in doubt.
+pub fn Formula.rules_out_zero(self, fact: Fact, amount: Operand) -> Bool {
+  claim every inputs: List<Number> {
+    if result and fact.is_yes == (@value(fact.question, inputs) != step.no) {
+      @value_of(amount, inputs) != 0
+    }
+  }
+
+  content = @nodes[fact.question].step
+  prove every inputs: List<Number> {
+    @value(fact.question, inputs) == @outcome(content.operation, content.operands, inputs)
+  } by {
+    value_is_outcome(self, fact.question, inputs)
+  }
+
+  :compare(comparison) = content.operation else return false
+  answer_at_zero = match content.operands {
+    [left, :fixed(right)] if left == amount => step.compare(0, comparison, right)
+    [:fixed(left), right] if right == amount => step.compare(left, comparison, 0)
+    else => return false
+  }
+
+  answer_at_zero != fact.is_yes
+}
+
 // Whether a - b plainly can't be below zero, for a reader who has answered so. It's false if in
 // doubt.
 pub fn Formula.is_at_least(self, a: Operand, b: Operand, facts: [Fact]) -> Bool {

@@ -109,7 +109,7 @@ test "an amount on a row's edge belongs to that row, and one below them all to t
 test "a sheet that nobody could use is refused" {
   var doubling = "let x0 = round(a / b, 2)", nested = "let x0 = a + b"
   for n in 1..=300 {
-    doubling += " let x{n} = (if a > {n} then x{n - 1} else 0) + (if b > {n} then x{n - 1} else 0)"
+    doubling += " let x{n} = (if a > {n} then x{n - 1} else 0) + (if b < {n} then x{n - 1} else 0)"
     nested += " let x{n} = if a > {n} then x{n - 1} else 0"
     if n == 20 {
       expect sheet_of(doubling + ` result r "R" = x20`) fails TooBig.too_long

@@ -4,10 +4,14 @@
 // them all, so that it's worked out once and is never on a skipped line. The exception is a step
 // that may divide by zero, and that some readers don't need: its condition may be what protects it,
 // so each branch repeats it.
-import ./formula { Formula }
+import ./formula { Fact, Formula }
+import ./step { Operand, Step }
 
 // Where a node is needed from.
 type Need = here | in_branch(choice: Size, position: Size) | in_several
+
+// The divisors that could be zero when a node is worked out.
+type Risk = divisor(Operand) | several
 
 // Returns the nodes to write now, in order, on the way to `goals`. `line_of` has the nodes that are
 // already on a line that can be used.
@@ -39,15 +43,36 @@ fn merge(a: Need, b: Need) -> Need {
 // Which of these nodes, in order, could stop a reader who had no need of them. A certain one can't,
 // since every reader needs it.
 fn risky_nodes(formula: Formula, nodes: [Size], certain: Set<Size>) -> Set<Size> {
-  var risky = Set<Size>()
+  var risks = Map<Size, Risk>()
   for node in nodes {
-    step = formula.nodes[node].step
-    may_stop = (step.operation is :divide(_) and formula.can_be_zero(step.operands[1]))
-      or step.operands.any(operand => operand is :earlier(source) and risky.has(source))
-    if may_stop and not certain.has(node) { risky.add(node) }
+    if not certain.has(node) and risk_of(formula, formula.nodes[node].step, risks) is some(risk) {
+      risks[node] = risk
+    }
   }
 
-  risky
+  Set.of(risks.keys())
+}
+
+// A step has its own divisor's risk, and its operands' risks unless it's a choice that guards them.
+fn risk_of(formula: Formula, content: Step, risks: Map<Size, Risk>) -> Risk? {
+  var found = List<Risk>()
+  if content is Step { operation: :divide(_), operands: [_, divisor] }
+      and formula.can_be_zero(divisor) {
+    found.push(:divisor(divisor))
+  }
+
+  for position, operand in content.operands {
+    :earlier(source) = operand else continue
+    risk = risks.get(source) else continue
+    is_guarded = content is Step { operation: :choose, operands: [:earlier(question), ..] }
+      and position > 0
+      and risk is :divisor(divisor)
+      and formula.rules_out_zero(Fact { question, is_yes: position == 1 }, divisor)
+    if not is_guarded { found.push(risk) }
+  }
+
+  first = try found.first()
+  if found.all(risk => risk == first) { first } else { :several }
 }
 
 // Which of these nodes, in order, the goals need whichever way each choice goes.

@@ -174,7 +174,7 @@ pub fn carry_out(operation: Operation, values: [Number], inputs: [Number]) -> Nu
   Number.of(exact) else fail Stop.too_large
 }
 
-fn compare(a: Number, comparison: Comparison, b: Number) -> Bool {
+pub fn compare(a: Number, comparison: Comparison, b: Number) -> Bool {
   if a < b { return comparison is :less | :at_most | :unequal }
   if a > b { return comparison is :more | :at_least | :unequal }
   comparison is :equal | :at_most | :at_least
