@@ -121,6 +121,16 @@ test "15 digits are written in full, and more only stop a reader who comes to th
   })
 }
 
+test "a product that's far below zero is refused like any other that's too long" with scenarios {
+  inputs = `input a "A": decimals 8 input b "B": decimals 8`
+  with_formula(`title "T" ` + inputs + ` result r "R" = round((0 - a) * b, cents)`, () => {
+    // In hundred-millionths these are 2^63 and 2^64, so the product is the least that an i128
+    // holds.
+    expect run_command("fill f a=92,233,720,368.54775808 b=184,467,440,737.09551616")
+      == refusal("with these figures, line 4 comes to more than 15 digits")
+  })
+}
+
 test "a mistake is placed by line and column, whichever editor saved the file" with scenarios {
   formula = "\u{feff}title \"T\"\r\ninput an\u{303}o \"A\": whole\r\nresult r \"R\" = año + mes\r\n"
   with_formula(formula, () => {
