@@ -142,8 +142,9 @@ proof fn scaling_is_ignored(dividend: Int, divisor: Int, scale: Int, way: Way) {
 }
 
 pub fn divide(dividend: i128, divisor: i128, way: Way) -> i128 {
-  require divisor != 0
+  require divisor != 0, dividend > i128.min_value(), divisor > i128.min_value()
   claim result == rounded(dividend, divisor, way)
+  claim magnitude(result) * magnitude(divisor) < magnitude(dividend) + magnitude(divisor)
 
   size = divide_sizes(dividend.abs(), divisor.abs(), way)
   if (dividend < 0) == (divisor < 0) { size } else { -size }

@@ -193,10 +193,16 @@ fn multiply(a: Number, b: Number, rounding: Rounding?) -> i128 {
   product / number.one
 }
 
-fn round_to(dividend: i128, divisor: i128, rounding: Rounding) -> i128 {
-  require divisor != 0
+// This leaves room in an i128 to drop a dividend's sign, and to round it up.
+const max_dividend: i128 = 100_000_000_000_000_000_000_000_000_000_000_000_000
+
+fn round_to(dividend: i128, divisor: Number, rounding: Rounding) -> i128 {
+  proved require divisor != 0 and -max_dividend <= dividend <= max_dividend
   claim result == rounded_to(dividend, divisor, rounding)
+  claim never panics
 
   unit = number.unit(rounding.places)
-  number.divide(dividend, divisor * unit, rounding.way) * unit
+  units = number.divide(dividend, divisor * unit, rounding.way)
+  prove -max_dividend - unit <= units * unit <= max_dividend + unit by { cases rounding.places }
+  units * unit
 }
