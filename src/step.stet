@@ -188,6 +188,7 @@ fn multiply(a: Number, b: Number, rounding: Rounding?) -> i128 {
   }
 
   product = a.checked_mul(b) else fail Stop.too_large
+  if not -max_dividend <= product <= max_dividend { fail Stop.too_large }
   if rounding is some(stated) { return round_to(product, number.one, stated) }
   if product % number.one != 0 { panic("a product with too many decimals has to be rounded") }
   product / number.one
