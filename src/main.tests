@@ -138,6 +138,13 @@ test "a mistake is placed by line and column, whichever editor saved the file" w
   })
 }
 
+test "a comment ends with its line in a file whose lines end with CR alone" with scenarios {
+  formula = "title \"T\"\rinput a \"A\": money\rresult r \"R\" = a  # the pay\r  - 100\r"
+  with_formula(formula, () => {
+    expect run_command("fill f a=500").stdout.ends_with(" 400.00 ]\n")
+  })
+}
+
 test "other exit codes" with scenarios {
   with_formula(bonus, () => {
     expect run_command("blank x")
