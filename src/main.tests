@@ -188,3 +188,17 @@ test "the examples give what was worked out by hand" with scenarios {
     expect results(rent, "rent=30,000 costs=5,000 flat=no") == ["2,568.00"]
   })
 }
+
+test "a file gives the same sheet or mistake however its lines end" with scenarios {
+  ending = each("\r\n", "\r", "\u{2028}", "\u{2029}")
+  formula = each(wages, resico, rent).utf8_lossy().replace("\n", " # a comment\n")
+  with_formula("", () => {
+    for (text, exit_code) in [(formula, 0), (formula + "oops", 1)] {
+      write_file("f", text)
+      expected = run_command("blank f")
+      expect expected.exit_code == exit_code
+      write_file("f", text.replace("\n", ending))
+      expect run_command("blank f") == expected
+    }
+  })
+}
