@@ -25,11 +25,17 @@ Command is cli.Cli
 
 data Failure { exit_code: u8, message: Text }
 
+// Editors differ on the byte-order mark, on whether ñ is one character or two, and on how a line
+// ends. The parser only ends a comment at a line feed.
+fn standardize(contents: Str) -> Text {
+  var text = unicode.nfc(contents.trim_prefix("\u{feff}"))
+  for ending in ["\r\n", "\r", "\u{2028}", "\u{2029}"] { text = text.replace(ending, "\n") }
+  text
+}
+
 fn compile(file: cli.File) -> Sheet {
   contents = io.read_text(file.path()) catch e { fail Failure { exit_code: 2, message: "{e}" } }
-
-  // Editors differ on the byte-order mark, and on whether ñ is one character or two.
-  text = unicode.nfc(contents.trim_prefix("\u{feff}"))
+  text = standardize(contents)
   formula = translate(syntax.parse(text)) catch mistake {
     place = scan.position(text, mistake.at)
     message = "{file.text()}:{place.line}:{place.column}: {mistake.message}"
