@@ -10,7 +10,17 @@
   help, and no completed copy is printed.
 - **How many digits does the calculator show?** The sheet assumes that it shows every digit of each
   answer. 123,456.78 times 0.1088 has 11, so an 8-digit calculator can be off, most of all on a line
-  that says not to round. Nothing warns of that.
+  that says not to round. And `a / b * c` multiplies first, to stay exact, so two amounts of 10,000
+  already overflow such a calculator. Nothing warns of that. A setting for the digits could.
+- **Should a likely slip in a number be refused?** Each of these is taken as it's written, with no
+  warning. The bracket `6.40% + 14.32` has a fixed amount of 0.064 and a rate of 1,432%, and
+  `14.32 + 6.40` a rate of 640%. `min(a,100,200)` caps at 100,200. The figure `pay=50%` is 0.50.
+  Refusing them would also refuse a few formulas that mean it.
+- **Should `and` and `or` protect a division?** Both sides are always worked out, so with
+  `if b > 0 and round(a / b, 2) > 1`, a taxpayer whose b is 0 is told to stop and ask for help. Staff
+  have to nest two `if`s. The other way is to skip the right side, at the cost of more jumps.
+- **Is "la cantidad menor entre las líneas 1 y 4" clear to taxpayers?** It means those two lines, but
+  could be read as lines 1 to 4. "Entre la línea 1 y la línea 4" is longer, and a little plainer.
 - **Which language?** Sheets are in Spanish unless the formula's file asks for English. The formula
   language and the messages for staff are in English.
 
@@ -34,16 +44,18 @@
 - Rounding ignores the sign: -2.5 rounds to -3, and rounds down to -2.
 - A comma with a digit right after it is part of a number, so `min(a, 100,200)` has two amounts.
 - A step on fixed numbers alone is done for the taxpayer, unless one has a label or it's negative.
-- Only `if` skips work. Both sides of `and` and `or` are always worked out, so they can't protect a
-  division.
+- Only `if` skips work.
 - A step that two branches need goes ahead of both, unless it may divide by zero and some way
-  through the conditions doesn't need it. Then each repeats it.
-- A divisor may be zero unless it's a fixed number or an input whose range starts above 0. A choice
-  with one such divisor is safe to go ahead if it compares just that with a number, as in `days > 0`.
+  through the conditions doesn't need it. Then each repeats it, and a chain of such choices can
+  double the sheet at each link.
+- Any divisor but a fixed number, or an input whose range starts above 0, is taken as one that may be
+  zero, even `1 + rate`. A choice with just one of those can still go ahead, if its whole condition is
+  a comparison with a number that rules out zero, as in `if days > 0`.
 - A plain `a - b` has no warning only if it's `a - min(a, …)` or `max(b, …) - b`, or if a comparison of
   its two amounts leads to it. So a few that can't go below zero are warned of anyway.
 - An amount has at most 15 digits before the point, a sheet at most 10,000 lines, and nesting goes
   about 200 deep. Anything more is refused with a message.
 - The 15 digits apply to each line that the reader comes to. So `a / b * c` is refused if `a * c` has
   more, and so is a step that went ahead of two branches, even if the reader takes neither.
-- An amount that's too long for its box widens that row of the completed copy, and is never cut.
+- An amount that's too long for its box widens that row of the completed copy, and is never cut. A
+  very long word in a label, or a chart of very long numbers, goes past 78 columns too.

@@ -88,7 +88,10 @@ Only tested:
   the check. If it didn't, the command would stop with a panic and print no sheet.
 - That a sheet stops for a zero divisor just when the formula itself divides by zero. The proof of
   the results counts such a quotient as 0, so it wouldn't notice a sheet that went on with that.
-- That each label is on its own value's line, and that repeated work is done once.
+- That each label is on its own value's line, and that repeated work is done once. The exception is a
+  division that may meet a zero and that some readers don't need, which each branch repeats.
+- That the command doesn't crash. The proofs are about runs that don't, though rounding is proved
+  never to.
 - The printed words, boxes and charts, in both languages, and that a completed copy is the blank
   sheet outside its boxes.
 

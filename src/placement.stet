@@ -17,6 +17,8 @@ type Risk = divisor(Operand) | several
 // already on a line that can be used.
 pub fn nodes_to_write(formula: Formula, goals: [Size], line_of: Map<Size, Size>) -> List<Size> {
   open = reach(formula, goals, line_of).keys().sorted()
+
+  // Finding the certain nodes is the slow part, so it's only done for those where it matters.
   doubtful = risky_nodes(formula, open, Set()).keys()
   risky = risky_nodes(formula, doubtful, certain_nodes(formula, goals, doubtful))
 
