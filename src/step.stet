@@ -204,6 +204,6 @@ fn round_to(dividend: i128, divisor: Number, rounding: Rounding) -> i128 {
 
   unit = number.unit(rounding.places)
   units = number.divide(dividend, divisor * unit, rounding.way)
-  prove -max_dividend - unit <= units * unit <= max_dividend + unit by { cases rounding.places }
+  prove -max_dividend - unit <= units * unit <= max_dividend + unit
   units * unit
 }
