@@ -105,3 +105,13 @@ test "a division under a comparison is repeated just if it can still meet a zero
   // A reader who takes neither branch is never stopped by it.
   expect ["0", "1", "2"].all(a => not stops(sheet, a, "0"))
 }
+
+test "a condition on one divisor doesn't protect another" {
+  quotient = each("round(a / b, 2) + round(b / a, 2)", "round(round(1 / b, 2) / a, 2)")
+  sheet = sheet_of("""
+    title "T" input a "A": money input b "B": money
+    let x = if {each("a", "b")} > 0 then {quotient} else 0
+    result r "R" = (if a > 8 then x else 0) + (if a > 9 then x else 0)
+    """)
+  expect not stops(sheet, "0", "1") and not stops(sheet, "1", "0")
+}
