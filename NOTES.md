@@ -1,17 +1,6 @@
 # Notes
 
 ## Open questions about the spec
-- **May a line send the reader ahead?** "No line refers to a later line" is read as "no line uses
-  what's written on a later line". A skip has to say where to go, so it does name a later line, as
-  in "Enter 0 on line 9. Then go to line 10."
-- **What does a plain `a - b` mean when b is larger?** Here it's negative, and the sheet says to
-  write a minus sign. Staff who want "enter 0" write `max(a - b, 0)`.
-- **What if a divisor is zero?** The formula has no result, so the sheet says to stop and ask for
-  help, and no completed copy is printed.
-- **How many digits does the calculator show?** The sheet assumes that it shows every digit of each
-  answer. 123,456.78 times 0.1088 has 11, so an 8-digit calculator can be off, most of all on a line
-  that says not to round. And `a / b * c` multiplies first, to stay exact, so two amounts of 10,000
-  already overflow such a calculator. Nothing warns of that. A setting for the digits could.
 - **Should a likely slip in a number be refused?** Each of these is taken as it's written, with no
   warning. The bracket `6.40% + 14.32` has a fixed amount of 0.064 and a rate of 1,432%, and
   `14.32 + 6.40` a rate of 640%. `min(a,100,200)` caps at 100,200. The figure `pay=50%` is 0.50.
@@ -21,8 +10,6 @@
   have to nest two `if`s. The other way is to skip the right side, at the cost of more jumps.
 - **Is "la cantidad menor entre las líneas 1 y 4" clear to taxpayers?** It means those two lines, but
   could be read as lines 1 to 4. "Entre la línea 1 y la línea 4" is longer, and a little plainer.
-- **Which language?** Sheets are in Spanish unless the formula's file asks for English. The formula
-  language and the messages for staff are in English.
 
 ## Rules that must always hold
 1. If I follow the sheet, I get the formula's result to the cent.
@@ -35,6 +22,12 @@
 8. A label is always on the line of its own value.
 
 ## Other rules
+- A line never uses what's written on a later one, but a skip names the line to go to, as in "Enter 0
+  on line 9. Go to line 10."
+- A plain `a - b` may be negative, and the sheet then says to write a minus sign.
+- With a zero divisor the formula has no result, so the sheet says to stop and ask for help, and no
+  completed copy is printed.
+- The formula language and the messages for staff are in English, whatever the sheet's language is.
 - Inputs are never negative, and they're the sheet's first lines, in the order that they're declared.
   So an input can be used above its declaration, and any other name only below.
 - A name that's never used is refused, since it's likely a forgotten part of the formula.

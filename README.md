@@ -2,7 +2,10 @@
 
 Turns a tax formula into a numbered paper worksheet for someone with a pencil and a calculator. Each
 line asks for one simple operation, repeated work is done once, and rate brackets become lookup
-charts. Sheets are plain text, 78 columns wide, in Spanish or English.
+charts. Sheets are plain text, 78 columns wide, in Spanish unless the formula asks for English.
+
+A sheet assumes a calculator that shows every digit of each answer. 123,456.78 times 0.1088 has 11,
+so an 8-digit calculator can be off, and nothing warns of that.
 
 Build it with `stet build`, which writes tmp/main. Then print a blank sheet or a completed copy:
 
