@@ -202,3 +202,25 @@ test "a file gives the same sheet or mistake however its lines end" with scenari
     }
   })
 }
+
+test "a bracket whose % is missing or misplaced is refused" with scenarios {
+  formula = """
+    title "ISR"
+    input base "Base": money
+    brackets tarifa "Tarifa"
+      from 0.01: 0 + 1.92%
+      from 746.05: 14.32 + 6.40%
+    result isr "ISR" = round(tarifa(base), cents)
+    """
+  with_formula(formula, () => {
+    expect results(formula, "base=1,000") == ["30.57"]
+
+    write_file("f", formula.replace("6.40%", "6.40"))
+    expect run_command("fill f base=1,000")
+      == refusal("f:5:24: a bracket's rate needs a % after it, as in 6.40%")
+
+    write_file("f", formula.replace("0 + 1.92%", "1.92% + 0"))
+    expect run_command("blank f")
+      == refusal("f:4:14: the % belongs on the rate, after the fixed amount, as in 14.32 + 6.40%")
+  })
+}
