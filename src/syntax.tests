@@ -72,3 +72,26 @@ test "a mistake says what was expected, and where" {
   expect complaint("let x = min(1,5)").contains("put a space after the comma")
   expect complaint("let x = " + "(".repeat(5_000)).starts_with("this nests too deeply")
 }
+
+fn second_tier(keyword: Str, row: Str) -> Tier? {
+  source = parse(`title "T" ` + "{keyword} t \"T\" from 0: 0 from 9: {row}") catch _ { return none }
+  :chart(tiers) = source.statements[0].content else panic("that's a chart")
+  tiers[1]
+}
+
+test "however a bracket is written, it has the rate and the amount that staff read, or is refused" {
+  (rate, rate_sign) = (each("0", "0.00", "0.16", "1", "6.40", "150", "1,000"), each("", "%"))
+  amount = each("", "0", "0%", "14.32", "14.32%")
+  tier = second_tier("brackets", (if amount == "" { "" } else { "{amount} + " }) + rate + rate_sign)
+
+  is_clear = (rate_sign == "%" or rate is "0" | "0.00") and not amount.has('%')
+  expect (tier is not none) == is_clear
+  found = tier else return
+  expect found.rate == number.read("{rate}%")
+  expect if found.amount is some(fixed) { fixed == number.read(amount) } else { amount == "" }
+}
+
+test "a chart's value needs no %, and may have one" {
+  value = each("6.40", "6.40%")
+  expect second_tier("chart", value)?.amount == number.read(value)
+}
