@@ -2,8 +2,7 @@
 
 ## Open questions about the spec
 - **Should a likely slip in a number be refused?** Each of these is taken as it's written, with no
-  warning. The bracket `6.40% + 14.32` has a fixed amount of 0.064 and a rate of 1,432%, and
-  `14.32 + 6.40` a rate of 640%. `min(a,100,200)` caps at 100,200. The figure `pay=50%` is 0.50.
+  warning. `min(a,100,200)` caps at 100,200. The figure `pay=50%` is 0.50.
   Refusing them would also refuse a few formulas that mean it.
 - **Should `and` and `or` protect a division?** Both sides are always worked out, so with
   `if b > 0 and round(a / b, 2) > 1`, a taxpayer whose b is 0 is told to stop and ask for help. Staff
@@ -33,6 +32,7 @@
 - A name that's never used is refused, since it's likely a forgotten part of the formula.
 - A chart's first row starts from 0 or 0.01, and also takes every amount below that. A bracket's rate
   applies only to what's above its start, so a negative amount gets the first row's fixed amount.
+- A bracket's rate may be above 100%. A chart's value may have a `%` or not.
 - Rates are printed as decimals, 0.16 for 16%, ready for the calculator.
 - Rounding ignores the sign: -2.5 rounds to -3, and rounds down to -2.
 - A comma with a digit right after it is part of a number, so `min(a, 100,200)` has two amounts.

@@ -56,7 +56,8 @@ results.
 | An official tariff | `brackets`, with rows such as `from 746.05: 14.32 + 6.40%` |
 | One value for each range | `chart`, with rows such as `from 25,000.01: 1.1%` |
 
-Use brackets or a chart by name, as in `scale(income)`.
+Use brackets or a chart by name, as in `scale(income)`. A bracket's rate needs its `%` unless it's
+zero, and its fixed amount can't have one.
 
 Arithmetic is exact, and nothing is rounded unless you say so. So a formula is refused if a division
 isn't rounded at once, as in `round(a / b * c, cents)`, if a line could have more than 8 decimals, or

@@ -10,7 +10,7 @@ pub type Table { style: Style, rows: List<Row> }
 // Most of these starts are also figures that the taxpayers give.
 const starts: List<Text> = ["0.5", "1", "2.25", "3", "12.5", "99.99", "100", "1,000"]
 const amounts: List<Text> = ["0", "0.01", "0.025", "7", "14.32", "20"]
-const rates: List<Text> = ["0", "0.0192", "0.064", "0.1", "0.2136", "0.35"]
+const rates: List<Text> = ["0", "1.92", "6.4", "10", "21.36", "35"]  // in percent
 
 // No start or rate has more decimals than these.
 pub const start_places = 2
@@ -30,8 +30,8 @@ pub fn make(edit rng: random.Rng, style: Style) -> Table {
 pub fn Table.statement(self, name: Str, label: Str) -> Text {
   rows = @rows.map(row => match @style {
     :steps => "from {row.start}: {row.amount}"
-    :marginal => "from {row.start}: {row.rate}"
-    :tariff => "from {row.start}: {row.amount} + {row.rate}"
+    :marginal => "from {row.start}: {row.rate}%"
+    :tariff => "from {row.start}: {row.amount} + {row.rate}%"
   })
 
   "{if @style is :steps { "chart" } else { "brackets" }} {name} \"{label}\" {rows.join(" ")}"
@@ -59,5 +59,6 @@ pub fn Table.value(self, x: Fraction) -> Fraction {
 }
 
 fn Row.tax_on(self, x: Fraction) -> Fraction {
-  x.minus(fraction.of(@start)).larger(whole(0)).times(fraction.of(@rate))
+  rate = fraction.of(@rate).times(fraction.of("0.01"))
+  x.minus(fraction.of(@start)).larger(whole(0)).times(rate)
 }

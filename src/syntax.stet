@@ -117,19 +117,37 @@ fn parse_tiers(edit input: Scanner, has_rates: Bool) -> List<Tier> {
     at = next_offset(edit input)
     start = parse_number(edit input)
     expect_symbol(edit input, ":")
-    first = parse_number(edit input)
+    first = parse_numeral(edit input)
     tiers.push(
       if not has_rates {
-        Tier { at, start, amount: first, rate: none }
+        Tier { at, start, amount: first.value, rate: none }
       } else if input.eat_token("+") {
-        Tier { at, start, amount: first, rate: parse_number(edit input) }
+        Tier { at, start, amount: as_fixed_amount(first), rate: as_rate(parse_numeral(edit input)) }
       } else {
-        Tier { at, start, amount: none, rate: first }
+        Tier { at, start, amount: none, rate: as_rate(first) }
       }
     )
 
     if not eat_word(edit input, "from") { return tiers }
   }
+}
+
+// Official tariffs print 6.40 for 6.40%, so a rate with no % is likely a hundred times too large.
+fn as_rate(numeral: Numeral) -> Number {
+  if not numeral.is_percent and numeral.value != 0 {
+    fail Mistake { at: numeral.at, message: "a bracket's rate needs a % after it, as in 6.40%" }
+  }
+
+  numeral.value
+}
+
+fn as_fixed_amount(numeral: Numeral) -> Number {
+  if numeral.is_percent {
+    message = "the % belongs on the rate, after the fixed amount, as in 14.32 + 6.40%"
+    fail Mistake { at: numeral.at, message }
+  }
+
+  numeral.value
 }
 
 // Reads a number as a count of decimal places.
@@ -246,20 +264,27 @@ fn parse_atom(edit input: Scanner) -> Expression {
 
 const digits_and_point = ascii_set("0123456789.")
 
+// A number, and how it's written.
+data Numeral { at: Size, value: Number, is_percent: Bool }
+
+fn parse_number(edit input: Scanner) -> Number { parse_numeral(edit input).value }
+
 // A comma with a digit right after it belongs to the number, as in 1,000.
-fn parse_number(edit input: Scanner) -> Number {
+fn parse_numeral(edit input: Scanner) -> Numeral {
   at = next_offset(edit input)
   input.skip_while(digits_and_point)
   while input.rest.get(1) is some(next) and next.is_digit() and input.eat(",") {
     input.skip_while(digits_and_point)
   }
 
-  _ = input.eat("%")
+  is_percent = input.eat("%")
   written = input.text_since(at)
-  number.read(written) catch e {
+  value = number.read(written) catch e {
     hint = if written.has(',') { " (between two numbers, put a space after the comma)" } else { "" }
     fail Mistake { at, message: "{e.message}{hint}" }
   }
+
+  Numeral { at, value, is_percent }
 }
 
 fn parse_label(edit input: Scanner) -> Text {
