@@ -224,3 +224,18 @@ test "a bracket whose % is missing or misplaced is refused" with scenarios {
       == refusal("f:4:14: the % belongs on the rate, after the fixed amount, as in 14.32 + 6.40%")
   })
 }
+
+test "a call in which two numbers may have run together is refused" with scenarios {
+  formula = """
+    title "Cap"
+    language english
+    input a "Costs": money
+    result r "Deduction" = min(a,100,200)
+    """
+  with_formula(formula, () => {
+    expect run_command("blank f") == refusal(
+      "f:4:29: put a space after each comma between amounts, since a number here has a comma too"
+    )
+    expect results(formula.replace(",", ", "), "a=500") == ["100.00"]
+  })
+}
