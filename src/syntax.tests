@@ -95,3 +95,69 @@ test "a chart's value needs no %, and may have one" {
   value = each("6.40", "6.40%")
   expect second_tier("chart", value)?.amount == number.read(value)
 }
+
+// `has_comma` is for a number with a comma, outside any parentheses.
+table Argument | text: Str                | has_comma: Bool {
+  name         | "a"                      | false
+  numbered     | "x1"                     | false
+  plain        | "100"                    | false
+  grouped      | "500,000"                | true
+  in_sum       | "a + 1,000.50 * b"       | true
+  in_branch    | "if a then 1,000 else b" | true
+  after_call   | "max(a,b) + 1,000%"      | true
+  enclosed     | "(1,000 + a)"            | false
+  loose_call   | "max(a, (b), 1,000)"     | false
+  tight_call   | "max(a,b)"               | false
+  commented    | "a # 1,000 (b,c\n"       | false
+}
+
+table Comma | text: Str | is_tight: Bool {
+  tight     | ","       | true
+  set_off   | " ,"      | true
+  space     | ", "      | false
+  tab       | ",\t"     | false
+  new_line  | ",\n"     | false
+}
+
+type MoreArguments = List<(Comma, Argument)> where it.size <= 4
+
+test "a call has the arguments that its commas show, or is refused if they can mean two things" (
+  first: Argument,
+  more: MoreArguments,
+) {
+  var text: Text = first.text, shown: List<Text> = [first.text], last = first
+  var has_tight_comma = false, has_grouped_number = first.has_comma
+  for (comma, argument) in more {
+    text += comma.text + argument.text
+    if comma is :tight and last is :plain | :grouped and argument is :plain | :grouped {
+      shown[shown.size - 1] += ",{argument.text}"
+      has_grouped_number = true
+    } else {
+      shown.push(argument.text)
+      has_tight_comma = has_tight_comma or comma.is_tight
+      has_grouped_number = has_grouped_number or argument.has_comma
+    }
+
+    last = argument
+  }
+
+  // What's around the call doesn't count.
+  formula = "f(1,000, g({text}), 1,000)"
+  if shown.any(argument => argument[0].is_digit() and argument.count(",") > 4) {
+    expect complaint("let x = {formula}").contains("at most 15 digits")
+  } else if has_tight_comma and has_grouped_number {
+    expect complaint("let x = {formula}").starts_with("put a space after each comma")
+  } else {
+    expect parsed(formula) == "f(1,000 g({shown.map(part => parsed(part)).join(" ")}) 1,000)"
+  }
+}
+
+test "a comma in a number only clashes with a tight one in the same call" {
+  refused = each("min(a,5,000)", "min(5,000,a)", "round(a * 1,000,cents)", "f(g(a, b),1,000)")
+  expect complaint("let x = {refused}").starts_with("put a space after each comma")
+  expect parsed("max(a,b)") == "max(a b)"
+  expect parsed("min(a, 5,000)") == "min(a 5,000)"
+  expect parsed("min(a, 100,200)") == "min(a 100,200)"
+  expect parsed("min(x1,200)") == "min(x1 200)"
+  expect parsed("min(a,(5,000))") == "min(a 5,000)"
+}
