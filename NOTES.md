@@ -1,8 +1,8 @@
 # Notes
 
 ## Open questions about the spec
-- **Should a likely slip in a number be refused?** Each of these is taken as it's written, with no
-  warning. `min(a,100,200)` caps at 100,200. The figure `pay=50%` is 0.50.
+- **Should a likely slip in a number be refused?** This one is taken as it's written, with no
+  warning. The figure `pay=50%` is 0.50.
   Refusing them would also refuse a few formulas that mean it.
 - **Should `and` and `or` protect a division?** Both sides are always worked out, so with
   `if b > 0 and round(a / b, 2) > 1`, a taxpayer whose b is 0 is told to stop and ask for help. Staff
@@ -35,7 +35,7 @@
 - A bracket's rate may be above 100%. A chart's value may have a `%` or not.
 - Rates are printed as decimals, 0.16 for 16%, ready for the calculator.
 - Rounding ignores the sign: -2.5 rounds to -3, and rounds down to -2.
-- A comma with a digit right after it is part of a number, so `min(a, 100,200)` has two amounts.
+- A comma with a digit right after it is part of the number that it follows.
 - A step on fixed numbers alone is done for the taxpayer, unless one has a label or it's negative.
 - Only `if` skips work.
 - A step that two branches need goes ahead of both, unless it may divide by zero and some way

@@ -59,6 +59,10 @@ results.
 Use brackets or a chart by name, as in `scale(income)`. A bracket's rate needs its `%` unless it's
 zero, and its fixed amount can't have one.
 
+Put a space after each comma between amounts. A call is refused if it has both a comma with no space
+after it and a number with a comma, as `min(a,100,200)` and `min(a,5,000)` do. What's within inner
+parentheses doesn't count. That can't catch every slip: `min(a, 100,200)` still has two amounts.
+
 Arithmetic is exact, and nothing is rounded unless you say so. So a formula is refused if a division
 isn't rounded at once, as in `round(a / b * c, cents)`, if a line could have more than 8 decimals, or
 if a result could have fractions of a cent that you didn't ask for. NOTES.md has the smaller rules.

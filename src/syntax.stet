@@ -255,17 +255,51 @@ fn parse_atom(edit input: Scanner) -> Expression {
 
   name = parse_name(edit input, "a number or a name")
   if not input.eat_token("(") { return Expression { at, form: :name(name) } }
+  Expression { at, form: :call(name, parse_arguments(edit input)) }
+}
 
-  var arguments: List<Expression> = [parse_expression(edit input)]
-  while input.eat_token(",") { arguments.push(parse_expression(edit input)) }
+// Staff who leave out the space after one comma may have left it out after another, and then two
+// numbers have run together, as in min(a,100,200).
+fn parse_arguments(edit input: Scanner) -> List<Expression> {
+  opening = copy input
+  var arguments: List<Expression> = [parse_expression(edit input)], tight_comma: Size? = none
+  while input.eat_token(",") {
+    if tight_comma is none and input.peek() is some(next) and not next.is_space() {
+      tight_comma = input.offset() - 1
+    }
+
+    arguments.push(parse_expression(edit input))
+  }
+
   expect_symbol(edit input, ")")
-  Expression { at, form: :call(name, arguments) }
+  if tight_comma is some(at) and has_number_with_comma(opening) {
+    message = "put a space after each comma between amounts, since a number here has a comma too"
+    fail Mistake { at, message }
+  }
+
+  arguments
+}
+
+// Looks through the arguments that start here, but not within their own parentheses. It reads the
+// text again, since the tree keeps neither parentheses nor commas.
+fn has_number_with_comma(opening: Scanner) -> Bool {
+  var input = copy opening, depth = 0
+  while depth >= 0 and input.skip_to_token() is some(first) {
+    if first.is_digit() {
+      if parse_numeral(edit input).has_comma and depth == 0 { return true }
+    } else if next_word(edit input).is_empty() {
+      symbol = input.next()
+      if symbol == '(' { depth += 1 } else if symbol == ')' { depth -= 1 }
+    }
+  }
+
+  false
 }
 
 const digits_and_point = ascii_set("0123456789.")
 
 // A number, and how it's written.
-data Numeral { at: Size, value: Number, is_percent: Bool }
+data Numeral { at: Size, value: Number, is_percent: Bool, has_comma: Bool }
 
 fn parse_number(edit input: Scanner) -> Number { parse_numeral(edit input).value }
 
@@ -279,12 +313,13 @@ fn parse_numeral(edit input: Scanner) -> Numeral {
 
   is_percent = input.eat("%")
   written = input.text_since(at)
+  has_comma = written.has(',')
   value = number.read(written) catch e {
-    hint = if written.has(',') { " (between two numbers, put a space after the comma)" } else { "" }
+    hint = if has_comma { " (between two numbers, put a space after the comma)" } else { "" }
     fail Mistake { at, message: "{e.message}{hint}" }
   }
 
-  Numeral { at, value, is_percent }
+  Numeral { at, value, is_percent, has_comma }
 }
 
 fn parse_label(edit input: Scanner) -> Text {

@@ -143,10 +143,10 @@ test "a call has the arguments that its commas show, or is refused if they can m
 
   // What's around the call doesn't count.
   formula = "f(1,000, g({text}), 1,000)"
-  if shown.any(argument => argument[0].is_digit() and argument.count(",") > 4) {
-    expect complaint("let x = {formula}").contains("at most 15 digits")
-  } else if has_tight_comma and has_grouped_number {
-    expect complaint("let x = {formula}").starts_with("put a space after each comma")
+  is_too_long = shown.any(argument => argument[0].is_digit() and argument.count(",") > 4)
+  if is_too_long or (has_tight_comma and has_grouped_number) {
+    problem: Text = if is_too_long { "at most 15 digits" } else { "put a space after each comma" }
+    expect complaint("let x = {formula}").contains(problem)
   } else {
     expect parsed(formula) == "f(1,000 g({shown.map(part => parsed(part)).join(" ")}) 1,000)"
   }
