@@ -239,3 +239,18 @@ test "a call in which two numbers may have run together is refused" with scenari
     expect results(formula.replace(",", ", "), "a=500") == ["100.00"]
   })
 }
+
+const daily_pay = """
+  title "Daily pay"
+  language english
+  input pay "Pay": money
+  input days "Days": whole
+  result bonus "Bonus" = if days > 0 and round(pay / days, cents) > 500 then 100 else 0
+  """
+
+test "a percentage is refused for an amount" with scenarios {
+  with_formula(daily_pay, () => {
+    expect run_command("fill f pay=50% days=10") == refusal("pay: expected a number with no %")
+    expect run_command("fill f pay=50 days=1,000%") == refusal("days: expected a number with no %")
+  })
+}
