@@ -47,6 +47,9 @@ fn read_value(entry: Entry, written: Str) -> Number {
 fn read_amount(range: Range, written: Str) -> Number {
   claim if succeeds { allows(:amount(range), result) }
 
+  // A percentage is never taken for an amount.
+  claim if succeeds and written.ends_with("%") { range.takes_percent }
+
   // No number that the input allows is refused or changed.
   claim if not written.starts_with("-")
       and number.read(written) returns value

@@ -254,3 +254,19 @@ test "a percentage is refused for an amount" with scenarios {
     expect run_command("fill f pay=50 days=1,000%") == refusal("days: expected a number with no %")
   })
 }
+
+test "just the inputs that are declared with `decimals` take a percentage" with scenarios {
+  kind = each("money", "whole", "decimals 0", "decimals 2", "decimals 8")
+  formula =
+    `title "T" input x "X": ` + kind + each("", " from 1 to 5") + ` result r "R" = round(x, 0)`
+  with_formula(formula, () => {
+    plain = run_command("fill f x=2")
+    expect plain.exit_code == 0
+    expect run_command("fill f x=200%")
+      == if kind.starts_with("decimals") {
+        plain
+      } else {
+        refusal("x: expected a number with no %")
+      }
+  })
+}

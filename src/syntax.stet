@@ -21,7 +21,9 @@ pub data Tier { at: Size, start: Number, amount: Number?, rate: Number? }
 
 // What the taxpayer may write on an input's line.
 pub type Entry = amount(Range) | yes_or_no
-pub data Range { places: Places, low: Number = 0, high: Number? = none }
+
+// Only a `decimals` input can be a rate, and so take a percentage.
+pub data Range { places: Places, takes_percent: Bool, low: Number = 0, high: Number? = none }
 
 pub data Expression { at: Size, form: Form }
 
@@ -88,7 +90,8 @@ fn parse_entry(edit input: Scanner) -> Entry {
 
 fn parse_range(edit input: Scanner) -> Range {
   at = next_offset(edit input)
-  places: Places = match next_word(edit input) {
+  kind = next_word(edit input)
+  places: Places = match kind {
     "money" => 2
     "whole" => 0
     "decimals" => as_places(parse_number(edit input))
@@ -96,7 +99,7 @@ fn parse_range(edit input: Scanner) -> Range {
     else => fail Mistake { at, message: "expected money, whole, decimals or yes_no" }
   }
 
-  var range = Range { places }
+  var range = Range { places, takes_percent: kind == "decimals" }
   if eat_word(edit input, "from") { range.low = parse_number(edit input) }
   if eat_word(edit input, "to") { range.high = parse_number(edit input) }
   if range.high is some(high) and high < range.low {

@@ -52,8 +52,13 @@ test "a file has a title, a language and statements" {
     """)
   expect source.title == "Días" and source.language == :english
   expect source.statements.map(statement => statement.name) == ["days", "letters"]
-  expect source.statements[0].content
-    == :input(:amount(Range { places: 0, low: number.read("1"), high: number.read("31") }))
+  expect source.statements[0].content == :input(:amount(Range {
+    places: 0,
+    takes_percent: false,
+    low: number.read("1"),
+    high: number.read("31"),
+  }))
+
   expect parse(`title "T"`).language == :spanish
 }
 
