@@ -1,9 +1,6 @@
 # Notes
 
 ## Open questions about the spec
-- **Should a likely slip in a number be refused?** This one is taken as it's written, with no
-  warning. The figure `pay=50%` is 0.50.
-  Refusing them would also refuse a few formulas that mean it.
 - **Should `and` and `or` protect a division?** Both sides are always worked out, so with
   `if b > 0 and round(a / b, 2) > 1`, a taxpayer whose b is 0 is told to stop and ask for help. Staff
   have to nest two `if`s. The other way is to skip the right side, at the cost of more jumps.

@@ -59,6 +59,8 @@ results.
 Use brackets or a chart by name, as in `scale(income)`. A bracket's rate needs its `%` unless it's
 zero, and its fixed amount can't have one.
 
+In `fill`, only a `decimals` input takes a percentage, as in `rate=16%`. `money` and `whole` refuse one.
+
 Put a space after each comma between amounts. A call is refused if it has both a comma with no space
 after it and a number with a comma, as `min(a,100,200)` and `min(a,5,000)` do. What's within inner
 parentheses doesn't count. That can't catch every slip: `min(a, 100,200)` still has two amounts.
@@ -87,11 +89,13 @@ Proved:
   a division only meets a zero on a line that's marked to get the warning of zero.
 - Filling in a copy only stops at a line whose divisor is zero, or whose exact amount has more than
   15 digits before the point.
-- `fill` only accepts figures that are within their inputs' ranges and decimals.
+- `fill` only accepts figures that are within their inputs' ranges and decimals, and a percentage only
+  for an input that's marked as taking one.
 
 Only tested:
 
-- Reading the formula's text into a tree, reading numbers, and matching figures to inputs by name.
+- Reading the formula's text into a tree, which includes refusing likely slips and marking the inputs
+  that take a percentage. Reading numbers, and matching figures to inputs by name.
 - That a formula is refused only for a mistake or a stated limit, and that the layout always passes
   the check. If it didn't, the command would stop with a panic and print no sheet.
 - That a sheet stops for a zero divisor just when the formula itself divides by zero. The proof of

@@ -50,14 +50,19 @@ fn read_amount(range: Range, written: Str) -> Number {
   // A percentage is never taken for an amount.
   claim if succeeds and written.ends_with("%") { range.takes_percent }
 
-  // No number that the input allows is refused or changed.
+  // No other number that the input allows is refused or changed.
   claim if not written.starts_with("-")
+      and (range.takes_percent or not written.ends_with("%"))
       and number.read(written) returns value
       and allows(:amount(range), value) {
     succeeds and result == value
   }
 
   if written.starts_with("-") { fail Refusal { message: "an input can't be negative" } }
+  if written.ends_with("%") and not range.takes_percent {
+    fail Refusal { message: "expected a number with no %" }
+  }
+
   value = number.read(written) catch e { fail Refusal { message: e.message } }
   if number.places_of(value) > range.places {
     fail Refusal { message: "expected at most {range.places.with_noun("decimal", "decimals")}" }
