@@ -270,3 +270,33 @@ test "just the inputs that are declared with `decimals` take a percentage" with 
       }
   })
 }
+
+test "a Spanish sheet names the lines to compare, and then says which to enter" with scenarios {
+  formula = """
+    title "Deducción con tope"
+    input gastos "Gastos": money
+    input minimo "Deducción mínima": money
+    let topado = min(gastos, 5,000)
+    result deduccion "Deducción" = max(topado,minimo)
+    """
+  with_formula(formula, () => {
+    expect run_command("fill f gastos=7,200.50 minimo=1,200").stdout == """
+      Deducción con tope
+      ==============================================================================
+      Llene las líneas en orden. Redondee solo donde se indique.
+
+      1. Gastos
+         Anote la cantidad. . . . . . . . . . . . . . . . . .  1. [       7,200.50 ]
+
+      2. Deducción mínima
+         Anote la cantidad. . . . . . . . . . . . . . . . . .  2. [       1,200.00 ]
+
+      3. Compare la línea 1 y el número 5,000. Anote la
+         cantidad menor.  . . . . . . . . . . . . . . . . . .  3. [       5,000.00 ]
+
+      4. RESULTADO: Deducción
+         Compare las líneas 2 y 3. Anote la cantidad mayor. .  4. [       5,000.00 ]
+
+      """
+  })
+}
