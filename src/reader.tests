@@ -120,8 +120,18 @@ fn Reader.go_on(edit self, direction: Str) {
   }
 }
 
+fn reads_as_range(sentence: Str) -> Bool {
+  [(" entre ", " y "), (" between ", " and ")].any(
+    ((opening, link)) => sentence.cut_text(opening).1 is some(rest) and rest.contains(link)
+  )
+}
+
 // The amounts that a sentence names, in order.
 fn Reader.operands(self, sentence: Str) -> List<Fraction> {
+  if reads_as_range(sentence) {
+    panic("just those, or all that are between them? {sentence}")
+  }
+
   var found = List<Fraction>(), previous = ""
   for word in sentence.words() {
     bare = word.trim_chars(ascii_set(",?"))
@@ -190,13 +200,15 @@ fn Reader.work_out(edit self, sentences: [Text]) -> Fraction? {
   if first.contains("réstele") { return below_zero(a.minus(values[1]), sentences[1..]) }
   if first.starts_with("Subtract") { return below_zero(values[1].minus(a), sentences[1..]) }
 
+  // After "Compare", it's the next sentence that says which to enter.
+  wanted = if first.starts_with("Compare") { sentences[1] } else { first }
   var total = copy a
   for value in values[1..] {
     total = if says(first, "Sume", "Add") {
       total.plus(value)
-    } else if says(first, "cantidad menor", "the small") {
+    } else if says(wanted, "cantidad menor", "the small") {
       total.smaller(value)
-    } else if says(first, "cantidad mayor", "the large") {
+    } else if says(wanted, "cantidad mayor", "the large") {
       total.larger(value)
     } else {
       panic("I don't understand: {first}")
