@@ -4,8 +4,6 @@
 - **Should `and` and `or` protect a division?** Both sides are always worked out, so with
   `if b > 0 and round(a / b, 2) > 1`, a taxpayer whose b is 0 is told to stop and ask for help. Staff
   have to nest two `if`s. The other way is to skip the right side, at the cost of more jumps.
-- **Is "la cantidad menor entre las líneas 1 y 4" clear to taxpayers?** It means those two lines, but
-  could be read as lines 1 to 4. "Entre la línea 1 y la línea 4" is longer, and a little plainer.
 
 ## Rules that must always hold
 1. If I follow the sheet, I get the formula's result to the cent.
@@ -31,6 +29,8 @@
   applies only to what's above its start, so a negative amount gets the first row's fixed amount.
 - A bracket's rate may be above 100%. A chart's value may have a `%` or not.
 - Rates are printed as decimals, 0.16 for 16%, ready for the calculator.
+- A list of lines never reads as a range. So a Spanish `min` or `max` says "Compare las líneas 1 y 4.
+  Anote la cantidad menor."
 - Rounding ignores the sign: -2.5 rounds to -3, and rounds down to -2.
 - A comma with a digit right after it is part of the number that it follows.
 - A step on fixed numbers alone is done for the taxpayer, unless one has a label or it's negative.

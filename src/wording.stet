@@ -198,7 +198,7 @@ fn Voice.subtract(self, from: Str, taken: Str) -> Text {
 fn Voice.pick(self, operands: [Operand], spanish: Str, of_two: Str, of_more: Str) -> Text {
   english = if operands.size == 2 { of_two } else { of_more }
   choices = @list(operands)
-  @say("Anote la cantidad {spanish} entre {choices}.", "Enter the {english} of {choices}.")
+  @say("Compare {choices}. Anote la cantidad {spanish}.", "Enter the {english} of {choices}.")
 }
 
 fn Voice.rounding(self, rounding: Rounding) -> Text {

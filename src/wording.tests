@@ -15,6 +15,9 @@ test "a list tells lines from fixed numbers" {
   expect last_line(:english, "min(b, a)") == "Enter the smaller of lines 1 and 2."
   expect last_line(:english, "max(6, a, b)")
     == "Enter the largest of line 1, line 2 and the number 6."
+  expect last_line(:spanish, "min(b, a)") == "Compare las líneas 1 y 2. Anote la cantidad menor."
+  expect last_line(:spanish, "max(6, a, b)")
+    == "Compare la línea 1, la línea 2 y el número 6. Anote la cantidad mayor."
   expect last_line(:spanish, "a + b + a") == "Sume las líneas 1, 1 y 2."
 }
 
