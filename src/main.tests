@@ -300,3 +300,33 @@ test "a Spanish sheet names the lines to compare, and then says which to enter" 
       """
   })
 }
+
+test "taking VAT out of a price has no warning of zero" with scenarios {
+  formula = """
+    title "Price without VAT"
+    language english
+    input total "Total paid": money
+    input rate "VAT rate": decimals 4
+    result price "Price" = round(total / (1 + rate), cents)
+    """
+  with_formula(formula, () => {
+    expect run_command("fill f total=1,000 rate=16%").stdout == """
+      Price without VAT
+      ==============================================================================
+      Fill in the lines in order. Round only where a line says to.
+
+      1. Total paid
+         Enter the amount.  . . . . . . . . . . . . . . . . .  1. [       1,000.00 ]
+
+      2. VAT rate
+         Enter the number with up to 4 decimals.  . . . . . .  2. [           0.16 ]
+
+      3. Add line 2 and the number 1. . . . . . . . . . . . .  3. [           1.16 ]
+
+      4. RESULT: Price
+         Divide line 1 by line 3. Round to 2 decimals
+         (exactly half goes up).  . . . . . . . . . . . . . .  4. [         862.07 ]
+
+      """
+  })
+}
