@@ -115,3 +115,49 @@ test "a condition on one divisor doesn't protect another" {
     """)
   expect not stops(sheet, "0", "1") and not stops(sheet, "1", "0")
 }
+
+// What a divisor may be added up from, and whether that's above zero at its least.
+table Addend | text: Str | is_above_zero: Bool {
+  from_zero  | "b"       | false
+  from_cent  | "c"       | true
+  zero       | "0"       | false
+  rate       | "16%"     | true
+}
+
+table Naming  | opening: Str {
+  written_out | ""
+  named       | "let NAME = "
+  labeled     | `let NAME "L" = `
+}
+
+// An addend, how it's named, and how the sum up to it is.
+type Addends = List<(Addend, Naming, Naming)> where 1 <= it.size <= 5
+
+fn Naming.apply(self, value: Str, name: Str, edit statements: Text) -> Text {
+  if self is :written_out { return value }
+  statements += " {@opening.replace("NAME", name)}{value}"
+  name
+}
+
+test "a division by a sum is warned of, and repeated, just if the sum can be zero" (
+  addends: Addends,
+  subtracts: Bool,
+) {
+  var statements = "", sum = ""
+  for n, (addend, own, so_far) in addends {
+    term = own.apply(addend.text, "t{n}", edit statements)
+    sum = so_far.apply(if n == 0 { term } else { "{sum} + {term}" }, "s{n}", edit statements)
+  }
+
+  // The program refuses a divisor that's a fixed zero.
+  if addends.all(((addend, _, _)) => addend is :zero) { sum += " + b" }
+  sheet = sheet_of("""
+    title "T" input a "A": money input b "B": money input c "C": money from 0.01 {statements}
+    let x = round(a / ({sum}{if subtracts { " - b" } else { "" }}), cents)
+    result r "R" = (if b > 8 then x else 0) + (if c > 9 then x else 0)
+    """)
+
+  can_be_zero = subtracts or not addends.any(((addend, _, _)) => addend.is_above_zero)
+  expect (any at in 0..sheet.lines.size { sheet.warns_of_zero(at) }) == can_be_zero
+  expect repeated_nodes(sheet).is_empty() == not can_be_zero
+}
