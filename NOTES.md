@@ -38,9 +38,12 @@
 - A step that two branches need goes ahead of both, unless it may divide by zero and some way
   through the conditions doesn't need it. Then each repeats it, and a chain of such choices can
   double the sheet at each link.
-- Any divisor but a fixed number, or an input whose range starts above 0, is taken as one that may be
-  zero, even `1 + rate`. A choice with just one of those can still go ahead, if its whole condition is
-  a comparison with a number that rules out zero, as in `if days > 0`.
+- A divisor can't be zero if it's a number above 0, an input whose range starts above 0, or a sum of
+  inputs and fixed numbers that has one of those and subtracts nothing, as `1 + rate` does. Naming it
+  or its parts by `let` makes no difference. Any other is taken as one that may be zero, even
+  `1 + 2 * rate`.
+- A choice with just one divisor that may be zero can still go ahead, if its whole condition is a
+  comparison with a number that rules out zero, as in `if days > 0`.
 - A plain `a - b` has no warning only if it's `a - min(a, …)` or `max(b, …) - b`, or if a comparison of
   its two amounts leads to it. So a few that can't go below zero are warned of anyway.
 - An amount has at most 15 digits before the point, a sheet at most 10,000 lines, and nesting goes

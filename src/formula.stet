@@ -21,7 +21,34 @@ pub spec fn allows_all(inputs: [Input], figures: [Number]) -> Bool {
 // An amount comes with the most decimals that it can have.
 pub type Kind = amount(Places) | question
 
-pub data Node { step: Step, kind: Kind, label: Text? = none }
+// What's plain about a value, for any figures that the inputs allow.
+pub type Sign = above_zero | zero_or_more | unknown
+
+pub data Node { step: Step, kind: Kind, sign: Sign, label: Text? = none }
+
+// Only inputs, fixed numbers and their sums have a known sign.
+pub fn sign_after(inputs: [Input], nodes: [Node], content: Step) -> Sign {
+  match content.operation {
+    :input(index) if inputs.get(index)?.entry is some(:amount(range)) => sign_from(range.low)
+    :repeat | :add => {
+      if content.operands.any(part => sign_of(nodes, part) is :unknown) { return :unknown }
+      is_above_zero = content.operands.any(part => sign_of(nodes, part) is :above_zero)
+      if is_above_zero { :above_zero } else { :zero_or_more }
+    }
+    else => :unknown
+  }
+}
+
+fn sign_of(nodes: [Node], operand: Operand) -> Sign {
+  match operand {
+    :fixed(value) => sign_from(value)
+    :earlier(node) => nodes.get(node)?.sign else :unknown
+  }
+}
+
+fn sign_from(least: Number) -> Sign {
+  if least > 0 { :above_zero } else if least == 0 { :zero_or_more } else { :unknown }
+}
 
 // The first nodes are the inputs, in order. `results` are positions in `nodes`.
 pub data Formula {
@@ -35,7 +62,8 @@ pub data Formula {
     every operand in node.step.operands {
       if operand is :earlier(source) { source < at } else { true }
     }
-  }
+  },
+    every node in nodes { node.sign == sign_after(inputs, nodes, node.step) }
 
 // What the formula means: a node's exact value for one taxpayer's figures.
 pub spec fn Formula.value(self, node: Int, inputs: [Number]) -> Int {
@@ -102,14 +130,34 @@ pub fn Formula.can_be_zero(self, operand: Operand) -> Bool {
     if not result and allows_all(@inputs, inputs) { @value_of(operand, inputs) != 0 }
   }
 
-  :earlier(node) = operand else return operand == :fixed(0)
-  content = @nodes[node].step
+  prove every inputs: List<Number> {
+    if allows_all(@inputs, inputs) {
+      has_sign(@value_of(operand, inputs), sign_of(@nodes, operand))
+    }
+  } by {
+    signs_are_right(self, @nodes.size, inputs)
+  }
 
-  match content {
-    Step { operation: :input(index), .. } =>
-      not (@inputs[index].entry is :amount(range) and range.low > 0)
-    Step { operation: :repeat, operands: [:fixed(value)] } => value == 0
-    else => true
+  sign_of(@nodes, operand) is not :above_zero
+}
+
+spec fn has_sign(value: Int, sign: Sign) -> Bool {
+  match sign {
+    :above_zero => value > 0
+    :zero_or_more => value >= 0
+    :unknown => true
+  }
+}
+
+proof fn signs_are_right(formula: Formula, count: Int, inputs: [Number]) {
+  require 0 <= count <= formula.nodes.size, allows_all(formula.inputs, inputs)
+  claim every node in 0..count {
+    has_sign(formula.value(node, inputs), formula.nodes[node].sign)
+  }
+
+  if count > 0 {
+    signs_are_right(formula, count - 1, inputs)
+    value_is_outcome(formula, count - 1, inputs)
   }
 }
 

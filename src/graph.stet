@@ -3,7 +3,7 @@
 part proofs/graph
 
 import ./chart { Chart }
-import ./formula { Formula, Input, Kind, Node, allows, value_is_outcome }
+import ./formula { Formula, Input, Kind, Node, allows, sign_after, value_is_outcome }
 import ./number { Number, Places, Rounding }
 import ./ratio { Ratio }
 import ./step { Operand, Operation, Step, adds_no_decimals, order_is_ignored }
@@ -76,13 +76,10 @@ pub fn Graph.add_input(edit self, take input: Input, label: Text?) -> Operand {
     if @leads_to(case) { case.value(result) == case.figures[old @inputs.size] }
   }
 
-  @nodes.push(Node {
-    step: Step { operation: :input(@inputs.size), operands: [] },
-    kind: if input.entry is :amount(range) { :amount(range.places) } else { :question },
-    label,
-  })
-
+  step = Step { operation: :input(@inputs.size), operands: [] }
+  kind: Kind = if input.entry is :amount(range) { :amount(range.places) } else { :question }
   @inputs.push(input)
+  @nodes.push(Node { step, kind, sign: sign_after(@inputs, @nodes, step), label })
   :earlier(@nodes.size - 1)
 }
 
@@ -98,12 +95,8 @@ pub fn Graph.label(edit self, operand: Operand, label: Str) -> Size {
     return node
   }
 
-  @nodes.push(Node {
-    step: Step { operation: :repeat, operands: [operand] },
-    kind: @kind(operand),
-    label,
-  })
-
+  step = Step { operation: :repeat, operands: [operand] }
+  @nodes.push(Node { step, kind: @kind(operand), sign: sign_after(@inputs, @nodes, step), label })
   proof follows_its_step(@inputs, @nodes, @nodes.size - 1)
   @nodes.size - 1
 }
@@ -441,7 +434,7 @@ pub fn Graph.add_step(edit self, at: Size, operation: Operation, operands: [Oper
   }
 
   @positions[step] = @nodes.size
-  @nodes.push(Node { step, kind })
+  @nodes.push(Node { step, kind, sign: sign_after(@inputs, @nodes, step) })
   proof follows_its_step(@inputs, @nodes, @nodes.size - 1)
   :earlier(@nodes.size - 1)
 }

@@ -65,13 +65,19 @@ test "a division warns of zero unless the divisor can't be" {
     .ends_with("If line 1 is zero, stop and ask for help.")
 }
 
-test "only a figure or a fixed number that's above zero goes without that warning" {
+test "only a figure, a fixed number or a sum that's above zero goes without that warning" {
   for (divisor, warns) in [
     (`input d "D": money from 0.01`, false),
     (`input d "D": money from 0 to 5`, true),
     (`let d "D" = 30.4`, false),
     (`let d "D" = 0`, true),
     (`input c "C": whole from 1 let d = c - 1`, true),
+    (`input c "C": whole from 1 let d "D" = c`, false),
+    (`let d = 1 + a`, false),
+    (`let d = a + a + 0`, true),
+    (`let d = 1 + (0 - a)`, true),
+    (`let less "L" = 0 - a let d = 1 + less`, true),
+    (`let d = 1 + a * 2`, true),
   ] {
     text = `title "T" input a "A": money ` + divisor + ` result r "R" = round(a / d, 2)`
     sheet = lower(translate(syntax.parse(text)))
