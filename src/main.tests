@@ -330,3 +330,15 @@ test "taking VAT out of a price has no warning of zero" with scenarios {
       """
   })
 }
+
+test "a part of a condition protects a later division, and not an earlier one" with scenarios {
+  with_formula(daily_pay, () => {
+    expect results(daily_pay, "pay=1,000 days=0") == ["0"]
+    expect results(daily_pay, "pay=1,000 days=1") == ["100"]
+    expect results(daily_pay, "pay=1,000 days=2") == ["0"]
+
+    write_file("f", daily_pay.replace("days > 0 and ", "").replace(" then", " and days > 0 then"))
+    expect run_command("fill f pay=1,000 days=0")
+      == refusal("with these figures, line 3 divides by zero")
+  })
+}
