@@ -73,7 +73,7 @@ fn try_by_hand(sample: Sample) {
     inputs = example.read(sheet.formula.inputs, given)
     figures = sample.figures.map(figure => random_formula.figure_value(figure.written[taxpayer]))
 
-    // The sheet says to stop just when the formula itself divides by zero.
+    // The sheet says to stop just when the formula, read from left to right, divides by zero.
     outcome = reader.follow(paper, figures)
     expect (outcome is none) == sample.results.any(result => result.values[taxpayer] is none)
     by_hand = outcome else {

@@ -9,13 +9,14 @@ const amount_inputs = 3
 
 // `values` has one for each taxpayer: none if it divides by zero, and 1 or 0 for yes or no. `needs`
 // has the positions of the statements that the text names. `meets` has, for each taxpayer, the ones
-// that aren't only in a branch that they skip.
+// that aren't only in a branch, or a part of a condition, that they may skip.
 pub data Term {
   text: Text,
   places: Int,
   values: List<Fraction?>,
   needs: Set<Size> = Set(),
   meets: List<Set<Size>> = List.filled(taxpayers, Set<Size>()),
+  has_division: Bool = false,
 }
 
 // What an input allows, as its formula declares it.
@@ -198,7 +199,8 @@ fn joined(
 ) -> Term {
   values = List.filled_by(taxpayers, at => value(try a.values[at], try b.values[at]))
   meets = List.filled_by(taxpayers, at => a.meets[at].union(b.meets[at]))
-  Term { text, places, values, needs: a.needs.union(b.needs), meets }
+  has_division = a.has_division or b.has_division
+  Term { text, places, values, needs: a.needs.union(b.needs), meets, has_division }
 }
 
 // Its values stay small enough to be multiplied by another, and it has at most 8 decimals.
@@ -232,7 +234,9 @@ fn minus(a: Term, b: Term) -> Term {
 }
 
 // A quotient's decimals may never end.
-fn over(a: Term, b: Term) -> Term { joined("{a.text} / {b.text}", 99, a, b, (x, y) => x.over(y)) }
+fn over(a: Term, b: Term) -> Term {
+  Term { ..joined("{a.text} / {b.text}", 99, a, b, (x, y) => x.over(y)), has_division: true }
+}
 
 fn times(a: Term, b: Term) -> Term {
   joined("({a.text} * {b.text})", a.places + b.places, a, b, (x, y) => x.times(y))
@@ -361,6 +365,7 @@ fn choice(question: Term, a: Term, b: Term) -> Term {
       takes_a = question.values[at] is some(answer) and is_yes(answer)
       question.meets[at].union(if takes_a { a.meets[at] } else { b.meets[at] })
     }),
+    has_division: question.has_division or a.has_division or b.has_division,
   }
 }
 
@@ -383,6 +388,7 @@ fn Maker.round(edit self, term: Term, places: Size) -> Term {
 
 fn Maker.question(edit self, depth: Int) -> Term {
   if @rng.below(2) == 0 { return @pick(@questions) }
+  if depth > 0 and @rng.below(4) == 0 { return @question_with_quotients() }
   if depth <= 0 or @rng.below(2) == 0 { return @compare(@amount(depth), @amount(0)) }
   a = @question(depth - 1)
   b = @question(depth - 1)
@@ -397,12 +403,44 @@ fn Maker.question(edit self, depth: Int) -> Term {
   })
 }
 
-fn both(a: Term, b: Term) -> Term {
-  joined("{a.text} and {b.text}", 0, a, b, (x, y) => truth(is_yes(x) and is_yes(y)))
+// An `and` or an `or` of up to five parts, in any order. Some divide, and some test the divisor.
+fn Maker.question_with_quotients(edit self) -> Term {
+  divisor = @pick(@amounts)
+  parts = List.filled_by(2 + @rng.below(4), _ => {
+    part = @maybe_name(match @rng.below(5) {
+      0 | 1 => @compare(divisor, @fixed(["0", "0", "1"], 0))
+      2 | 3 => @compare(@maybe_name(@round(@quotient(@amount(0), divisor), 2)), @amount(0))
+      else => @pick(@questions)
+    })
+
+    if @rng.below(4) == 0 { opposite(part) } else { part }
+  })
+
+  is_and = @rng.below(2) == 0
+  var all = copy parts[0]
+  for part in parts[1..] {
+    all = if is_and { both(all, part) } else { either(all, part) }
+  }
+
+  enclosed(all)
 }
 
-fn either(a: Term, b: Term) -> Term {
-  joined("{a.text} or {b.text}", 0, a, b, (x, y) => truth(is_yes(x) or is_yes(y)))
+fn both(a: Term, b: Term) -> Term { in_turn(a, "and", b, settled_by: false) }
+
+fn either(a: Term, b: Term) -> Term { in_turn(a, "or", b, settled_by: true) }
+
+// Reads from left to right, and no further than the part that settles the answer. If nothing
+// divides, the taxpayer still fills in every part.
+fn in_turn(a: Term, word: Str, b: Term, settled_by: Bool) -> Term {
+  var term = joined("{a.text} {word} {b.text}", 0, a, b, (_, y) => copy y)
+  for at, value in a.values {
+    if value is some(answer) and is_yes(answer) == settled_by {
+      term.values[at] = answer
+      if term.has_division { term.meets[at] = a.meets[at] }
+    }
+  }
+
+  term
 }
 
 fn opposite(a: Term) -> Term {
