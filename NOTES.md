@@ -1,9 +1,7 @@
 # Notes
 
 ## Open questions about the spec
-- **Should `and` and `or` protect a division?** Both sides are always worked out, so with
-  `if b > 0 and round(a / b, 2) > 1`, a taxpayer whose b is 0 is told to stop and ask for help. Staff
-  have to nest two `if`s. The other way is to skip the right side, at the cost of more jumps.
+None.
 
 ## Rules that must always hold
 1. If I follow the sheet, I get the formula's result to the cent.
@@ -14,6 +12,7 @@
 6. The completed copy is the blank sheet, filled in as I would fill it in.
 7. Wherever a divisor could be zero, the sheet tells me what to do.
 8. A label is always on the line of its own value.
+9. The sheet tells me to stop just when the formula, read from left to right, divides by zero.
 
 ## Other rules
 - A line never uses what's written on a later one, but a skip names the line to go to, as in "Enter 0
@@ -34,7 +33,11 @@
 - Rounding ignores the sign: -2.5 rounds to -3, and rounds down to -2.
 - A comma with a digit right after it is part of the number that it follows.
 - A step on fixed numbers alone is done for the taxpayer, unless one has a label or it's negative.
-- Only `if` skips work.
+- An `if` skips the branch that isn't taken. An `and` or an `or` only skips work if a later part has a
+  division that may meet a zero: that part goes in a branch, and the sheet says where to mark Yes or
+  No when an earlier part has settled the answer. A division that an `if` of its own protects, as
+  below, doesn't count.
+- A division that's named by `let` only stops a reader who needs its value.
 - A step that two branches need goes ahead of both, unless it may divide by zero and some way
   through the conditions doesn't need it. Then each repeats it, and a chain of such choices can
   double the sheet at each link.

@@ -59,6 +59,10 @@ results.
 Use brackets or a chart by name, as in `scale(income)`. A bracket's rate needs its `%` unless it's
 zero, and its fixed amount can't have one.
 
+`and` and `or` are read from left to right, as far as the part that settles the answer. So
+`days > 0 and round(pay / days, cents) > 500` is No for someone with 0 days. With the parts in the
+other order, the sheet tells them to stop and ask for help.
+
 In `fill`, only a `decimals` input takes a percentage, as in `rate=16%`. `money` and `whole` refuse one.
 
 Put a space after each comma between amounts. A call is refused if it has both a comma with no space
@@ -98,8 +102,10 @@ Only tested:
   that take a percentage. Reading numbers, and matching figures to inputs by name.
 - That a formula is refused only for a mistake or a stated limit, and that the layout always passes
   the check. If it didn't, the command would stop with a panic and print no sheet.
-- That a sheet stops for a zero divisor just when the formula itself divides by zero. The proof of
-  the results counts such a quotient as 0, so it wouldn't notice a sheet that went on with that.
+- That a sheet stops for a zero divisor just when the formula, read from left to right, divides by
+  zero. The proof of the results counts such a quotient as 0, so it wouldn't notice a sheet that went
+  on with that, or one that stopped when it needn't.
+- That a divisor such as `1 + rate` gets no warning of zero.
 - That each label is on its own value's line, and that repeated work is done once. The exception is a
   division that may meet a zero and that some readers don't need, which each branch repeats.
 - That the command doesn't crash. The proofs are about runs that don't, though rounding is proved

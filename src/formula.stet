@@ -1,5 +1,6 @@
 // A formula as a graph of simple steps, in which no step appears twice.
 import ./number { Number, Places }
+import ./risk { Risk }
 import ./step { Operand, Operation, Step }
 import ./syntax { Entry, Language }
 
@@ -24,7 +25,7 @@ pub type Kind = amount(Places) | question
 // What's plain about a value, for any figures that the inputs allow.
 pub type Sign = above_zero | zero_or_more | unknown
 
-pub data Node { step: Step, kind: Kind, sign: Sign, label: Text? = none }
+pub data Node { step: Step, kind: Kind, sign: Sign, risk: Risk?, label: Text? }
 
 // Only inputs, fixed numbers and their sums have a known sign.
 pub fn sign_after(inputs: [Input], nodes: [Node], content: Step) -> Sign {
@@ -125,20 +126,16 @@ pub proof fn value_is_outcome(formula: Formula, node: Size, inputs: [Number]) {
 }
 
 // Whether dividing by this needs a warning. It's true if in doubt.
-pub fn Formula.can_be_zero(self, operand: Operand) -> Bool {
-  claim every inputs: List<Number> {
-    if not result and allows_all(@inputs, inputs) { @value_of(operand, inputs) != 0 }
-  }
-
-  prove every inputs: List<Number> {
-    if allows_all(@inputs, inputs) {
-      has_sign(@value_of(operand, inputs), sign_of(@nodes, operand))
+pub fn can_be_zero(nodes: [Node], operand: Operand) -> Bool {
+  claim every formula: Formula, inputs: List<Number> {
+    if not result and formula.nodes == nodes and allows_all(formula.inputs, inputs) {
+      formula.value_of(operand, inputs) != 0
     }
   } by {
-    signs_are_right(self, @nodes.size, inputs)
+    signs_are_right(formula, formula.nodes.size, inputs)
   }
 
-  sign_of(@nodes, operand) is not :above_zero
+  sign_of(nodes, operand) is not :above_zero
 }
 
 spec fn has_sign(value: Int, sign: Sign) -> Bool {
@@ -191,28 +188,22 @@ pub fn Formula.decided(self, node: Size, facts: [Fact]) -> Operand? {
 }
 
 // Whether this answer plainly shows that the amount isn't zero. It's false if in doubt.
-pub fn Formula.rules_out_zero(self, fact: Fact, amount: Operand) -> Bool {
-  claim every inputs: List<Number> {
-    if result and fact.is_yes == (@value(fact.question, inputs) != step.no) {
-      @value_of(amount, inputs) != 0
+pub fn rules_out_zero(question: Step, is_yes: Bool, amount: Operand) -> Bool {
+  claim every formula: Formula, inputs: List<Number> {
+    if result
+        and is_yes == (formula.outcome(question.operation, question.operands, inputs) != step.no) {
+      formula.value_of(amount, inputs) != 0
     }
   }
 
-  content = @nodes[fact.question].step
-  prove every inputs: List<Number> {
-    @value(fact.question, inputs) == @outcome(content.operation, content.operands, inputs)
-  } by {
-    value_is_outcome(self, fact.question, inputs)
-  }
-
-  :compare(comparison) = content.operation else return false
-  answer_at_zero = match content.operands {
+  :compare(comparison) = question.operation else return false
+  answer_at_zero = match question.operands {
     [left, :fixed(right)] if left == amount => step.compare(0, comparison, right)
     [:fixed(left), right] if right == amount => step.compare(left, comparison, 0)
     else => return false
   }
 
-  answer_at_zero != fact.is_yes
+  answer_at_zero != is_yes
 }
 
 // Whether a - b plainly can't be below zero, for a reader who has answered so. It's false if in

@@ -6,6 +6,7 @@ import ./chart { Chart }
 import ./formula { Formula, Input, Kind, Node, allows, sign_after, value_is_outcome }
 import ./number { Number, Places, Rounding }
 import ./ratio { Ratio }
+import ./risk { risk_of }
 import ./step { Operand, Operation, Step, adds_no_decimals, order_is_ignored }
 import ./syntax { Mistake }
 
@@ -21,6 +22,10 @@ pub spec fn Case.values(self, operands: [Operand]) -> [Int] {
 
 pub spec fn Case.outcome(self, operation: Operation, operands: [Operand]) -> Int {
   step.outcome(operation, @values(operands), @figures)
+}
+
+pub spec fn Case.has_answers(self, operands: [Operand]) -> Bool {
+  every operand in operands { is_of_kind(@value(operand), :question) }
 }
 
 pub spec fn Case.exact(self, operand: Operand) -> Ratio { ratio.of(@value(operand)) }
@@ -70,6 +75,13 @@ pub type Graph {
 
 pub fn Graph.new() -> Graph { Graph {} }
 
+fn next_node(inputs: [Input], nodes: [Node], step: Step, kind: Kind, label: Text?) -> Node {
+  claim result.step == step and result.kind == kind
+
+  risk = risk_of(nodes, step, source => nodes[source].risk)
+  Node { step, kind, sign: sign_after(inputs, nodes, step), risk, label }
+}
+
 pub fn Graph.add_input(edit self, take input: Input, label: Text?) -> Operand {
   claim @inputs == old @inputs + [input]
   claim every case: Case {
@@ -79,7 +91,7 @@ pub fn Graph.add_input(edit self, take input: Input, label: Text?) -> Operand {
   step = Step { operation: :input(@inputs.size), operands: [] }
   kind: Kind = if input.entry is :amount(range) { :amount(range.places) } else { :question }
   @inputs.push(input)
-  @nodes.push(Node { step, kind, sign: sign_after(@inputs, @nodes, step), label })
+  @nodes.push(next_node(@inputs, @nodes, step, kind, label))
   :earlier(@nodes.size - 1)
 }
 
@@ -96,7 +108,7 @@ pub fn Graph.label(edit self, operand: Operand, label: Str) -> Size {
   }
 
   step = Step { operation: :repeat, operands: [operand] }
-  @nodes.push(Node { step, kind: @kind(operand), sign: sign_after(@inputs, @nodes, step), label })
+  @nodes.push(next_node(@inputs, @nodes, step, @kind(operand), label))
   proof follows_its_step(@inputs, @nodes, @nodes.size - 1)
   @nodes.size - 1
 }
@@ -119,6 +131,32 @@ pub fn Graph.choose(
   }
 
   @add_step(at, :choose, [question, if_yes, if_no])
+}
+
+// Each part that's skipped to protect a division puts the rest one branch deeper. So a condition
+// with more parts than this is cut in half, to stay within the layout's limit on nesting.
+const max_nested_parts = 32
+
+// Joins some questions with `and`, or with `or`. A later part that may divide by zero goes in a
+// branch, so that the reader only comes to it if the parts before it haven't settled the answer.
+pub fn Graph.join(edit self, at: Size, operation: Operation, parts: [Operand]) -> Operand {
+  proved require operation is :all_yes | :any_yes
+  claim every case: Case {
+    if succeeds and @leads_to(case) and case.has_answers(parts) {
+      case.value(result) == case.outcome(operation, parts)
+    }
+  }
+
+  risky = parts[1..].find_where(part => part is :earlier(node) and @nodes[node].risk is not none)
+    else return @combine(at, operation, parts)
+  cut = if parts.size > max_nested_parts { parts.size / 2 } else { risky + 1 }
+  first = @join(at, operation, parts[..cut])
+  rest = @join(at, operation, parts[cut..])
+  if operation is :all_yes {
+    @choose(at, first, rest, :fixed(step.no))
+  } else {
+    @choose(at, first, :fixed(step.yes), rest)
+  }
 }
 
 // The operands of a step that may be merged into another. One with a label keeps its own line.
@@ -434,7 +472,7 @@ pub fn Graph.add_step(edit self, at: Size, operation: Operation, operands: [Oper
   }
 
   @positions[step] = @nodes.size
-  @nodes.push(Node { step, kind, sign: sign_after(@inputs, @nodes, step) })
+  @nodes.push(next_node(@inputs, @nodes, step, kind, none))
   proof follows_its_step(@inputs, @nodes, @nodes.size - 1)
   :earlier(@nodes.size - 1)
 }
@@ -530,10 +568,17 @@ fn Graph.kind_after(self, step: Step) -> Kind? {
       kind
     }
     :look_up(chart, column) => :amount(chart.places(column))
+    :choose if @are_answers(operands[1], operands[2]) or @are_answers(operands[2], operands[1]) =>
+      :question
     :choose => @widest(operands[1..])
     :compare(_) | :all_yes | :any_yes | :opposite => :question
     :input(_) | :repeat => panic("these are made with their kinds")
   }
+}
+
+// Whether one branch of a choice is a question, and the other a fixed yes or no.
+fn Graph.are_answers(self, asked: Operand, settled: Operand) -> Bool {
+  @kind(asked) is :question and (settled == :fixed(step.yes) or settled == :fixed(step.no))
 }
 
 fn Graph.widest(self, amounts: [Operand]) -> Kind {

@@ -84,7 +84,10 @@ fn Layout.fork(
   edit choice: Choice,
   is_last: Bool,
 ) {
-  if @line_of[question] != @lines.size - 1 or @lines[@lines.size - 1].jump is not none {
+  // A question that's itself a choice is asked again, since jumps may lead past its last line.
+  if @line_of[question] != @lines.size - 1
+      or @lines[@lines.size - 1].jump is not none
+      or @formula.nodes[question].step.operation is :choose {
     @push(Step { operation: :repeat, operands: [:earlier(question)] }, question)
   }
 

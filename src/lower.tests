@@ -1,4 +1,5 @@
 import ./number
+import ./step
 import ./syntax
 import ./translate { translate }
 
@@ -92,6 +93,38 @@ test "a quotient that's needed whichever way the reader goes is worked out once"
   // There are two inputs and the quotient, and then a question and a subtraction for each relief.
   expect sheet_of(formula).lines.size == 3 + 2 * 12
   expect filled(formula, "3,000", "20").ends_with(" 30")
+}
+
+test "the parts after the one that settles a condition are skipped if they may divide by zero" {
+  range = `let x = round(a / b, 2) result r "R" = b > 0 and x > 1 and x < 5`
+  expect filled(range, "6", "0") == "6 0 0 _ _ 0"
+  expect filled(range, "6", "2") == "6 2 1 3 1 1"
+
+  either = `let high = round(a / b, 2) > 1 result r "R" = if not (b = 0 or high) then a * 2 else 7`
+  expect filled(either, "6", "0") == "6 0 1 _ 1 1 7"
+  expect filled(either, "6", "6") == "6 6 0 1 0 0 12"
+}
+
+test "a condition whose later parts can't divide by zero is one line, and has no jump" {
+  (word, operation) = each(("and", step.Operation.all_yes), ("or", step.Operation.any_yes))
+  later = each("b * 2", "round(a / 12, 2)", "round(a / (1 + b), 2)", "guarded")
+  sheet = sheet_of("""
+    let guarded = if b > 0 then round(a / b, 2) else 0
+    result g "G" = guarded
+    result r "R" = round(b / a, 2) > 1 {word} a > 2 {word} {later} > 3
+    """)
+  expect sheet.lines.last()?.step.operation == operation
+  expect sheet.lines.count(line => line.jump is not none) == 1  // That one is `guarded`'s.
+}
+
+test "any one of many parts can settle a condition" {
+  (word, symbol, settled) = each(("and", "!=", "0"), ("or", "=", "1"))
+  parts = List.filled_by(300, n => "b {symbol} {n} {word} round(a / (b - {n}), 2) {symbol} 0")
+  sheet = sheet_of(`result r "R" = ` + parts.join(" {word} "))
+  for b in 0..300 {
+    written = sheet.fill([number.read("1,000"), number.read("{b}")])
+    expect written[sheet.results[0]] == number.read(settled)
+  }
 }
 
 test "a branch doesn't ask its own question again" {

@@ -4,14 +4,11 @@
 // them all, so that it's worked out once and is never on a skipped line. The exception is a step
 // that may divide by zero, and that some readers don't need: its condition may be what protects it,
 // so each branch repeats it.
-import ./formula { Fact, Formula }
-import ./step { Operand, Step }
+import ./formula { Formula }
+import ./risk { Risk, risk_of }
 
 // Where a node is needed from.
 type Need = here | in_branch(choice: Size, position: Size) | in_several
-
-// The divisors that could be zero when a node is worked out.
-type Risk = divisor(Operand) | several
 
 // Returns the nodes to write now, in order, on the way to `goals`. `line_of` has the nodes that are
 // already on a line that can be used.
@@ -47,34 +44,13 @@ fn merge(a: Need, b: Need) -> Need {
 fn risky_nodes(formula: Formula, nodes: [Size], certain: Set<Size>) -> Set<Size> {
   var risks = Map<Size, Risk>()
   for node in nodes {
-    if not certain.has(node) and risk_of(formula, formula.nodes[node].step, risks) is some(risk) {
+    if certain.has(node) { continue }
+    if risk_of(formula.nodes, formula.nodes[node].step, source => risks.get(source)) is some(risk) {
       risks[node] = risk
     }
   }
 
   Set.of(risks.keys())
-}
-
-// A step has its own divisor's risk, and its operands' risks unless it's a choice that guards them.
-fn risk_of(formula: Formula, content: Step, risks: Map<Size, Risk>) -> Risk? {
-  var found = List<Risk>()
-  if content is Step { operation: :divide(_), operands: [_, divisor] }
-      and formula.can_be_zero(divisor) {
-    found.push(:divisor(divisor))
-  }
-
-  for position, operand in content.operands {
-    :earlier(source) = operand else continue
-    risk = risks.get(source) else continue
-    is_guarded = content is Step { operation: :choose, operands: [:earlier(question), ..] }
-      and position > 0
-      and risk is :divisor(divisor)
-      and formula.rules_out_zero(Fact { question, is_yes: position == 1 }, divisor)
-    if not is_guarded { found.push(risk) }
-  }
-
-  first = try found.first()
-  if found.all(risk => risk == first) { first } else { :several }
 }
 
 // Which of these nodes, in order, the goals need whichever way each choice goes.
@@ -128,7 +104,8 @@ fn reach(formula: Formula, goals: [Size], line_of: Map<Size, Size>) -> Set<Size>
   found
 }
 
-// The questions that only one choice asks. Each can wait until just before that choice's branches.
+// The questions that only one choice asks. Each can wait until just before that choice's branches,
+// unless it has branches of its own.
 pub fn late_questions(formula: Formula) -> Set<Size> {
   var uses = Map<Size, Int>(), asked = Set<Size>()
   for node in reach(formula, formula.results, Map()) {
@@ -141,5 +118,6 @@ pub fn late_questions(formula: Formula) -> Set<Size> {
   }
 
   asked.retain(node => uses[node] == 1 and formula.nodes[node].label is none)
+  asked.retain(node => formula.nodes[node].step.operation is not :choose)
   asked
 }

@@ -99,7 +99,7 @@ fn mark(yes: Bool) -> Fraction {
 }
 
 fn Reader.go_on(edit self, direction: Str) {
-  for sentence in sentences_of(direction) {
+  for sentence in sentences_of(direction.cut(':').1 else direction) {
     if says(sentence, "Ya terminó", "You have finished") {
       if @written.size != @page.lines.size { panic("there are lines left") }
       continue
@@ -112,12 +112,20 @@ fn Reader.go_on(edit self, direction: Str) {
     } else if says(sentence, "esta cantidad", "this amount") {
       @written[@written.size - 1]
     } else {
-      @operands(sentence.cut_last(' ').0)[0]
+      @entry(sentence.cut_last(' ').0)
     }
 
     @written.grow_to(target - 1, none)
     if entry is not none { @written.push(entry) }
   }
+}
+
+// What some words say to mark, enter or copy.
+fn Reader.entry(self, words: Str) -> Fraction {
+  order = words.trim().lower_ascii()
+  if order.starts_with("marque sí") or order.starts_with("mark yes") { return mark(true) }
+  if order.starts_with("marque no") or order.starts_with("mark no") { return mark(false) }
+  @operands(words)[0]
 }
 
 fn reads_as_range(sentence: Str) -> Bool {
@@ -171,17 +179,18 @@ pub fn allowed_by(sentence: Str) -> Allowed? {
 
 fn Reader.work_out(edit self, sentences: [Text]) -> Fraction? {
   first = sentences[0]
-  if allowed_by(first) is not none or says(first, "Marque", "Mark Yes") {
+  if allowed_by(first) is not none or says(first, "Marque Sí o No", "Mark Yes or No") {
     return @figures.pop() else panic("I have no more figures")
   }
 
   if says(first, "En la tabla", "In chart") { return @look_up(first, sentences[1]) }
+  if first.starts_with("Marque") or first.starts_with("Mark") { return @entry(first) }
   values = @operands(first)
   a = values[0]
   if first.ends_with("?") { return mark(answer(first, values)) }
   if says(first, "Si marcó Sí", "If you marked Yes") {
-    otherwise = @operands(sentences[1])[0]
-    return if is_yes(a) { values[1] } else { otherwise }
+    orders = sentences.map(sentence => @entry(sentence.cut(',').1 else panic("then what?")))
+    return if is_yes(a) { orders[0] } else { orders[1] }
   }
 
   if says(first, "Multiplique", "Multiply") { return round(a.times(values[1]), sentences[1]) }

@@ -1,7 +1,7 @@
 // A worksheet that's known to match its formula, and what happens when someone follows it.
 import ./chart { Chart }
 import ./check
-import ./formula { Formula, allows_all }
+import ./formula { Formula, allows_all, can_be_zero }
 import ./line { Line }
 import ./number { Number }
 import ./step { Operand, Stop }
@@ -89,7 +89,7 @@ pub fn Sheet.warns_of_zero(self, at: Size) -> Bool {
 
   content = @lines[at].step
   if content.operation is not :divide(_) { return false }
-  @formula.can_be_zero(check.in_formula(@lines, content.operands[1]))
+  can_be_zero(@formula.nodes, check.in_formula(@lines, content.operands[1]))
 }
 
 // The line at which the reader can't go on.

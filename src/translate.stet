@@ -328,7 +328,7 @@ fn Translator.join(edit self, at: Size, operation: Operation, parts: [Expression
     operands.push(@question(part))
   }
 
-  @graph.combine(at, operation, operands)
+  @graph.join(at, operation, operands)
 }
 
 fn Translator.named(edit self, at: Size, name: Str) -> Named {

@@ -1,5 +1,6 @@
 // What each line says to the taxpayer, in Spanish or in English.
 import ./chart { Chart, Column }
+import ./formula { Kind }
 import ./line { Jump }
 import ./number { Number, Rounding }
 import ./sheet { Sheet }
@@ -53,13 +54,14 @@ pub fn Voice.instruction(self, sheet: Sheet, at: Size) -> Text {
   line = sheet.lines[at]
   operands = line.step.operands
   names = operands.map(operand => @operand(operand))
+  kind = sheet.formula.nodes[line.node].kind
   match line.step.operation {
     :input(index) => match sheet.formula.inputs[index].entry {
       :amount(range) => @entry(range)
       :yes_or_no => @say("Marque Sí o No.", "Mark Yes or No.")
     }
-    :repeat if sheet.formula.nodes[line.node].kind is :question => @answered(@yes(), names[0])
-    :repeat => "{@enter(operands[0])}."
+    :repeat if kind is :question and operands[0] is :earlier(_) => @answered(@yes(), names[0])
+    :repeat => "{@enter(operands[0], kind)}."
     :add => @say("Sume {@list(operands)}.", "Add {@list(operands)}.")
     :subtract if not sheet.warns_of_minus(at) => @subtract(names[0], names[1])
     :subtract => @subtract(names[0], names[1]) + @say(
@@ -98,14 +100,18 @@ pub fn Voice.instruction(self, sheet: Sheet, at: Size) -> Text {
     :all_yes => @answered(@yes(), @say("cada una de ", "each of ") + @list(operands))
     :any_yes => @answered(@yes(), @say("al menos una de ", "at least one of ") + @list(operands))
     :opposite => @answered("No", names[0])
-    :choose => @say(
-      "Si marcó Sí en {names[0]}, {@enter(operands[1]).lower_ascii()}. ",
-      "If you marked Yes on {names[0]}, {@enter(operands[1]).lower_ascii()}. ",
-    )
-      + @say("Si marcó No, ", "If you marked No, ")
-      + "{@enter(operands[2]).lower_ascii()}."
+    :choose => {
+      if_yes = in_sentence(@enter(operands[1], kind))
+      if_no = in_sentence(@enter(operands[2], kind))
+      @say(
+        "Si marcó Sí en {names[0]}, {if_yes}. Si marcó No, {if_no}.",
+        "If you marked Yes on {names[0]}, {if_yes}. If you marked No, {if_no}.",
+      )
+    }
   }
 }
+
+fn in_sentence(order: Str) -> Text { order[..1].lower_ascii() + order[1..] }
 
 // Where to go after a line that has a jump. A question has a sentence for each answer.
 pub fn Voice.directions(self, sheet: Sheet, at: Size, jump: Jump) -> List<Text> {
@@ -113,10 +119,11 @@ pub fn Voice.directions(self, sheet: Sheet, at: Size, jump: Jump) -> List<Text> 
   leap = match jump.entry {
     none => @go_to(target)
     some(entry) => {
-      what = if entry == :earlier(at) {
+      kind = sheet.formula.nodes[sheet.lines[jump.to].node].kind
+      what = if entry == :earlier(at) and kind is :amount(_) {
         @say("Copie esta cantidad", "Copy this amount")
       } else {
-        @enter(entry)
+        @enter(entry, kind)
       }
 
       onto = if entry is :fixed(_) { "on" } else { "onto" }
@@ -183,11 +190,14 @@ fn Voice.entry(self, range: Range) -> Text {
   }
 }
 
-fn Voice.enter(self, operand: Operand) -> Text {
+fn Voice.enter(self, operand: Operand, kind: Kind) -> Text {
   name = @operand(operand)
-  match operand {
-    :fixed(_) => @say("Anote {name}", "Enter {name}")
-    :earlier(_) => @say("Copie {name}", "Copy {name}")
+  match (kind, operand) {
+    (:amount(_), :fixed(_)) => @say("Anote {name}", "Enter {name}")
+    (:amount(_), :earlier(_)) => @say("Copie {name}", "Copy {name}")
+    (:question, :fixed(value)) if value == step.no => @say("Marque No", "Mark No")
+    (:question, :fixed(_)) => @say("Marque Sí", "Mark Yes")
+    (:question, :earlier(_)) => @say("Copie la respuesta de {name}", "Copy the answer from {name}")
   }
 }
 

@@ -96,20 +96,36 @@ test "a condition is a question, and then a choice" {
     == "If you marked Yes on line 3, copy line 1. If you marked No, enter 0."
 }
 
-test "a jump says what to write, and where to go on" {
-  sheet = sheet_of("if a > 9 then a * 2 else if b > 9 then a else a + b")
+fn all_directions(language: Language, expression: Str) -> List<Text> {
+  sheet = sheet_of(expression)
   var directions = List<Text>()
   for at, line in sheet.lines {
     if line.jump is some(jump) {
-      directions.append(Voice(:english).directions(sheet, at, jump))
+      directions.append(Voice(language).directions(sheet, at, jump))
     }
   }
 
-  expect directions == [
+  directions
+}
+
+test "a jump says what to write, and where to go on" {
+  expect all_directions(:english, "if a > 9 then a * 2 else if b > 9 then a else a + b") == [
     "Yes: Go to line 4.",
     "No: Go to line 5.",
     "Copy this amount onto line 6. You have finished.",
     "Yes: Copy line 1 onto line 6. You have finished.",
     "No: Go to line 6.",
   ]
+}
+
+test "a condition that's settled early is marked, and not entered as a number" {
+  expect all_directions(:english, "a > 0 and round(b / a, 2) > 1")
+    == ["Yes: Go to line 4.", "No: Mark No on line 5. You have finished."]
+  expect all_directions(:spanish, "if a = 0 or round(b / a, 2) > 1 then 5 else 0")
+    == ["Sí: Marque Sí en la línea 5. Pase a la línea 6.", "No: Pase a la línea 4."]
+
+  high = "round(b / a, 2) > 1"
+  expect last_line(:english, "{high} and {high}")
+    == "If you marked Yes on line 4, copy the answer from line 4. If you marked No, mark No."
+  expect last_line(:spanish, "b > 1 or (b > 1 and {high})") == "Marque Sí."
 }

@@ -25,3 +25,13 @@ formula 'min(max(x2499 + 1, 2), 9,999) + 1' > too_long
 if "$PROGRAM" blank too_long > out 2> err; then exit 1; fi
 grep -q 'more than 10,000 lines' err
 test ! -s out
+
+# A condition that has 2,000 divisions. With a=2, it's settled just before the one by zero.
+{
+  echo 'title "Parts" language english input a "A": money input b "B": whole result r "End" = a > 0'
+  awk 'BEGIN { for (n = 1; n <= 2000; n++) printf "and round(a / (b - %d), 4) != 2\n", n }'
+} > parts
+"$PROGRAM" fill parts a=2 b=2000 > out
+tail -n 1 out | grep -q '(X) No'
+if "$PROGRAM" fill parts a=3 b=2000 > out 2> err; then exit 1; fi
+grep -q 'divides by zero' err
