@@ -36,7 +36,10 @@ None.
 - An `if` skips the branch that isn't taken. An `and` or an `or` only skips work if a later part has a
   division that may meet a zero: that part goes in a branch, and the sheet says where to mark Yes or
   No when an earlier part has settled the answer. A division that an `if` of its own protects, as
-  below, doesn't count.
+  below, doesn't count. Such branches count toward the limit on nesting.
+- In `if days > 0 and daily > 500 then daily * 2 else 0`, the branch uses the quotient that the
+  condition worked out. It may be repeated if the condition has a label, if there are other divisors
+  that may be zero, or if the other branch divides too.
 - A division that's named by `let` only stops a reader who needs its value.
 - A step that two branches need goes ahead of both, unless it may divide by zero and some way
   through the conditions doesn't need it. Then each repeats it, and a chain of such choices can

@@ -6,7 +6,7 @@ import ./chart { Chart }
 import ./formula { Formula, Input, Kind, Node, allows, sign_after, value_is_outcome }
 import ./number { Number, Places, Rounding }
 import ./ratio { Ratio }
-import ./risk { risk_of }
+import ./risk { Risk, risk_of }
 import ./step { Operand, Operation, Step, adds_no_decimals, order_is_ignored }
 import ./syntax { Mistake }
 
@@ -127,10 +127,43 @@ pub fn Graph.choose(
   }
 
   if @unlabeled(question, :opposite) is some([inner]) {
-    return @add_step(at, :choose, [inner, if_no, if_yes])
+    return @choose_by_parts(at, inner, if_no, if_yes)
+  }
+
+  @choose_by_parts(at, question, if_yes, if_no)
+}
+
+// `if p and q then x else y` is `if p then (if q then x else y) else y`. If q and x divide by the
+// same amount, that puts them in one branch, where they can share the quotient. It's only done if y
+// can't stop the reader, since y would otherwise be repeated.
+fn Graph.choose_by_parts(
+  edit self,
+  at: Size,
+  question: Operand,
+  if_yes: Operand,
+  if_no: Operand,
+) -> Operand {
+  claim every case: Case {
+    if succeeds and @leads_to(case) {
+      case.value(result) == case.outcome(:choose, [question, if_yes, if_no])
+    }
+  }
+
+  if @unlabeled(question, :choose) is some([first, a, b])
+      and (a, b) is (rest, :fixed(settled)) | (:fixed(settled), rest) {
+    (early, late) = if settled == step.no { (if_no, if_yes) } else { (if_yes, if_no) }
+    if @risk(early) is none and @risk(late) is not none and @risk(late) == @risk(rest) {
+      inner = @add_step(at, :choose, [rest, if_yes, if_no])
+      (if_first, otherwise) = if b is :fixed(_) { (inner, early) } else { (early, inner) }
+      return @add_step(at, :choose, [first, if_first, otherwise])
+    }
   }
 
   @add_step(at, :choose, [question, if_yes, if_no])
+}
+
+fn Graph.risk(self, operand: Operand) -> Risk? {
+  if operand is :earlier(node) { @nodes[node].risk } else { none }
 }
 
 // Each part that's skipped to protect a division puts the rest one branch deeper. So a condition
@@ -147,7 +180,7 @@ pub fn Graph.join(edit self, at: Size, operation: Operation, parts: [Operand]) -
     }
   }
 
-  risky = parts[1..].find_where(part => part is :earlier(node) and @nodes[node].risk is not none)
+  risky = parts[1..].find_where(part => @risk(part) is not none)
     else return @combine(at, operation, parts)
   cut = if parts.size > max_nested_parts { parts.size / 2 } else { risky + 1 }
   first = @join(at, operation, parts[..cut])

@@ -161,3 +161,23 @@ test "a division by a sum is warned of, and repeated, just if the sum can be zer
   expect (any at in 0..sheet.lines.size { sheet.warns_of_zero(at) }) == can_be_zero
   expect repeated_nodes(sheet).is_empty() == not can_be_zero
 }
+
+test "a branch shares a quotient with the later part of its condition" {
+  choice = each(
+    "if b > 0 and X > N then X - 1 else 0",
+    "if not b = 0 and a > N and X > 1 and X < 900 then X - 1 else a * 2",
+    "if b = 0 or X <= N then 0 else X - 1",
+    "if not (b = 0 or X <= N) then X - 1 else 0",
+  )
+
+  // Each link that repeated the one before it would double the sheet.
+  var text = `title "T" input a "A": money input b "B": money let x0 = round(a / b, 2)`
+  for n in 1..=12 {
+    text += " let x{n} = " + choice.replace("X", "x{n - 1}").replace("N", "{n}")
+  }
+
+  sheet = sheet_of(text + ` result r "R" = x12`)
+  expect repeated_nodes(sheet) == []
+  expect sheet.fill([number.read("300"), number.read("2")])[sheet.results[0]] == number.read("138")
+  expect not stops(sheet, "300", "0")
+}

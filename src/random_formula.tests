@@ -278,11 +278,17 @@ fn Maker.operation(edit self, a: Term, b: Term, depth: Int) -> Term {
   }
 }
 
-// A division under a condition on its divisor, which may or may not keep a zero from it.
+// A division under a condition on its divisor, which may or may not keep a zero from it. The
+// condition may go on to ask about the quotient.
 fn Maker.guarded_quotient(edit self, a: Term, b: Term) -> Term {
   limit = @fixed(["0", "0", "1"], 0)
-  question = if @rng.below(2) == 0 { @compare(b, limit) } else { @compare(limit, b) }
+  var question = if @rng.below(2) == 0 { @compare(b, limit) } else { @compare(limit, b) }
   (quotient, other) = (@quotient(a, b), @amount(0))
+  if @rng.below(3) == 0 {
+    later = @compare(@round(quotient, 2), @amount(0))
+    question = if @rng.below(2) == 0 { both(question, later) } else { either(question, later) }
+  }
+
   if @rng.below(2) == 0 {
     choice(question, quotient, other)
   } else {
