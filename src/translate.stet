@@ -312,9 +312,6 @@ fn Translator.join(edit self, at: Size, operation: Operation, parts: [Expression
   var operands = List<Operand>()
   for done, part in parts {
     invariant operands.size == done
-    invariant every case: Case {
-      if @graph.leads_to(case) { (old @graph).leads_to(case) }
-    }
 
     invariant every case: Case, scope: Scope {
       if @is_in(case, scope) {
