@@ -12,7 +12,10 @@ None.
 6. The completed copy is the blank sheet, filled in as I would fill it in.
 7. Wherever a divisor could be zero, the sheet tells me what to do.
 8. A label is always on the line of its own value.
-9. The sheet tells me to stop just when the formula, read from left to right, divides by zero.
+9. The sheet tells me to stop just when the formula, read from left to right, divides by zero. Every
+   sum counts as read, for all of my items, even if only a branch that I don't take needs it.
+10. I'm never asked for a figure of an item that I don't have, and each that I do have counts exactly
+    once.
 
 ## Other rules
 - A line never uses what's written on a later one, but a skip names the line to go to, as in "Enter 0
@@ -21,8 +24,21 @@ None.
 - With a zero divisor the formula has no result, so the sheet says to stop and ask for help, and no
   completed copy is printed.
 - The formula language and the messages for staff are in English, whatever the sheet's language is.
-- Inputs are never negative, and they're the sheet's first lines, in the order that they're declared.
-  So an input can be used above its declaration, and any other name only below.
+- Inputs are never negative. Those outside groups are the sheet's first lines, and a group's are each
+  item's first lines, in the order that they're declared. So an input can be used above its
+  declaration, even as a count, and any other name only below.
+- Groups come right after the first inputs. Other work waits until after the last group, unless a
+  group needs it.
+- Work that's the same for every item comes just before the first item's inputs, so someone with no
+  items skips it. If it's needed outside the group too, it goes ahead as for two branches.
+- A labeled `let` in a group that uses none of the group's inputs is such work. It has one line, whose
+  label names no item.
+- A group's last lines are its sums, in the order that their names are declared. If the count's `to`
+  is 1, each is a copy of the item's amount. With several sums, the direction for No has a sentence
+  for each, as in "Copy line 5 onto line 20. Copy line 6 onto line 21. Go to line 22."
+- A count is declared as `whole`, so `decimals 0` is refused.
+- If a chart is named `sum`, then `sum(x)` looks x up in it, unless x is in a group that has ended.
+- In `fill`, an item's number has no leading zero, so `paid.01` is refused.
 - A name that's never used is refused, since it's likely a forgotten part of the formula.
 - A chart's first row starts from 0 or 0.01, and also takes every amount below that. A bracket's rate
   applies only to what's above its start, so a negative amount gets the first row's fixed amount.
