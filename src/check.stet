@@ -34,14 +34,13 @@ pub spec fn jump_works(
 ) -> Bool {
   0 <= at < jump.to < lines.size
     and (every skipped in at + 1..jump.to { not formula.agrees(lines[skipped].filled_if, inputs) })
-    and if jump.entry is some(entry) {
+    and jump.to + jump.entries.size <= lines.size
+    and (every offset, entry in jump.entries {
       is_filled(formula, lines, entry, at + 1, inputs)
         and formula.value_of(source(lines, entry), inputs)
-          == formula.value(lines[jump.to].node, inputs)
-        and may_reach(formula, lines, jump.to + 1, inputs)
-    } else {
-      may_reach(formula, lines, jump.to, inputs)
-    }
+          == formula.value(lines[jump.to + offset].node, inputs)
+    })
+    and may_reach(formula, lines, jump.to + jump.entries.size, inputs)
 }
 
 pub spec fn is_filled(
@@ -94,10 +93,15 @@ fn check_jump(formula: Formula, lines: [Line], at: Size, jump: Jump, facts: [Fac
     return false
   }
 
-  entry = jump.entry else return can_reach(lines, jump.to, facts)
-  if not can_use(lines, entry, at + 1, facts) { return false }
-  carried = Step { operation: :repeat, operands: [in_formula(lines, entry)] }
-  gives(formula, carried, lines[jump.to].node, facts) and can_reach(lines, jump.to + 1, facts)
+  next = jump.to + jump.entries.size
+  if next > lines.size { return false }
+  for offset, entry in jump.entries {
+    if not can_use(lines, entry, at + 1, facts) { return false }
+    carried = Step { operation: :repeat, operands: [in_formula(lines, entry)] }
+    if not gives(formula, carried, lines[jump.to + offset].node, facts) { return false }
+  }
+
+  can_reach(lines, next, facts)
 }
 
 // Whether a step on the formula's nodes has this node's value, for a reader who has answered so.

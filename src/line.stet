@@ -12,7 +12,8 @@ pub data Line {
 }
 
 // After doing a line, the reader skips ahead to line `to`: always, or `when` they've answered so.
-// With an `entry`, they write that on line `to` in place of doing it, and go on from the next.
-pub data Jump { when: Bool?, entry: Operand?, to: Size }
+// They write any `entries` on the lines from there on, in place of doing those, and go on from the
+// next.
+pub data Jump { when: Bool?, entries: List<Operand>, to: Size }
 
 pub fn Jump.is_taken(self, is_yes: Bool) -> Bool { @when is none or @when == is_yes }

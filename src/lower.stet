@@ -104,12 +104,12 @@ fn Layout.fork(
     value = @settle(short_value)
     _ = @facts.pop()
     if not @is_ready(value) { continue }
-    @lines[asked].jump = Jump { when: short.is_yes, entry: @on_sheet(value), to: 0 }
+    @lines[asked].jump = Jump { when: short.is_yes, entries: [@on_sheet(value)], to: 0 }
     choice.carriers.push(asked)
     return @write_branch_if(long, long_value, edit choice, is_last)
   }
 
-  @lines[asked].jump = Jump { when: false, entry: none, to: 0 }
+  @lines[asked].jump = Jump { when: false, entries: [], to: 0 }
   @write_branch_if(yes, if_yes, edit choice, is_last: false)
   @aim(asked, @lines.size)
   @write_branch_if(no, if_no, edit choice, is_last)
@@ -156,7 +156,7 @@ fn Layout.write_branch(edit self, written: Operand, edit choice: Choice, is_last
 
 fn Layout.carry_last_line(edit self, edit choice: Choice) {
   last = @lines.size - 1
-  @lines[last].jump = Jump { when: none, entry: :earlier(last), to: 0 }
+  @lines[last].jump = Jump { when: none, entries: [:earlier(last)], to: 0 }
   choice.carriers.push(last)
 }
 

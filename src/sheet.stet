@@ -141,9 +141,9 @@ pub fn Sheet.fill(self, inputs: List<Number>) -> List<Number?> {
     answer = @do_next_line(written, inputs)
     written.push(answer)
     if @lines[at].jump is some(jump) and jump.is_taken(answer != step.no) {
-      entry = jump.entry.map(operand => look_back(written, operand))
+      entries = jump.entries.map(operand => some(look_back(written, operand)))
       written.grow_to(jump.to, none)
-      if entry is some(value) { written.push(value) }
+      written.append(entries)
     }
   }
 

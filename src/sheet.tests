@@ -40,9 +40,19 @@ test "a line can't work out something else" {
 test "a jump can't be lost, reversed or sent elsewhere" {
   from = each(1, 3)
   expect not passes((edit lines) => lines[from].jump = none)
-  expect not passes((edit lines) => lines[1].jump = Jump { when: true, entry: none, to: 4 })
-  expect not passes((edit lines) => lines[1].jump = Jump { when: false, entry: none, to: 5 })
-  expect not passes((edit lines) => lines[3].jump = Jump { when: none, entry: :earlier(2), to: 4 })
+  expect not passes((edit lines) => lines[1].jump = Jump { when: true, entries: [], to: 4 })
+  expect not passes((edit lines) => lines[1].jump = Jump { when: false, entries: [], to: 5 })
+  expect not passes((edit lines) => lines[3].jump = Jump {
+    when: none,
+    entries: [:earlier(2)],
+    to: 4,
+  })
+}
+
+test "each of a jump's entries has to be right, and to have a line" {
+  entries = List.filled(each(1..=3), Operand.earlier(3))
+  expect passes((edit lines) => lines[3].jump = Jump { when: none, entries, to: 4 })
+    == (entries.size == 1)
 }
 
 test "a result can't be left off" { expect not passes((edit lines) => lines.truncate(5)) }

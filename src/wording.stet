@@ -115,26 +115,25 @@ fn in_sentence(order: Str) -> Text { order[..1].lower_ascii() + order[1..] }
 
 // Where to go after a line that has a jump. A question has a sentence for each answer.
 pub fn Voice.directions(self, sheet: Sheet, at: Size, jump: Jump) -> List<Text> {
-  target = jump.to + 1
-  leap = match jump.entry {
-    none => @go_to(target)
-    some(entry) => {
-      kind = sheet.formula.nodes[sheet.lines[jump.to].node].kind
-      what = if entry == :earlier(at) and kind is :amount(_) {
-        @say("Copie esta cantidad", "Copy this amount")
-      } else {
-        @enter(entry, kind)
-      }
-
-      onto = if entry is :fixed(_) { "on" } else { "onto" }
-      then = if target == sheet.lines.size {
-        @say("Ya terminó.", "You have finished.")
-      } else {
-        @go_to(target + 1)
-      }
-
-      @say("{what} en la línea {target}. {then}", "{what} {onto} line {target}. {then}")
+  var leap = ""
+  for offset, entry in jump.entries {
+    to = jump.to + offset
+    kind = sheet.formula.nodes[sheet.lines[to].node].kind
+    what = if entry == :earlier(at) and kind is :amount(_) {
+      @say("Copie esta cantidad", "Copy this amount")
+    } else {
+      @enter(entry, kind)
     }
+
+    onto = if entry is :fixed(_) { "on" } else { "onto" }
+    leap += @say("{what} en la línea {to + 1}. ", "{what} {onto} line {to + 1}. ")
+  }
+
+  next = jump.to + jump.entries.size
+  leap += if next == sheet.lines.size {
+    @say("Ya terminó.", "You have finished.")
+  } else {
+    @go_to(next + 1)
   }
 
   is_yes = jump.when else return [leap]
