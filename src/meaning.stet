@@ -136,7 +136,7 @@ pub spec fn scope_after(statements: [Statement], count: Int, figures: [Number]) 
   scope = scope_after(statements, count - 1, figures)
   last = statements[count - 1]
   match last.content {
-    :input(_) => scope
+    :input(_) | :group(_) => scope
     :chart(tiers) => :chart(last.name, tiers, scope)
     :definition(expression) | :result(expression) =>
       :value(last.name, value(expression, scope), scope)

@@ -14,7 +14,8 @@ pub type Content =
   | input(Entry)
   | definition(Expression)
   | result(Expression)
-  | chart(List<Tier>)  // or brackets, whose tiers have rates
+  | chart(List<Tier>)       // or brackets, whose tiers have rates
+  | group(List<Statement>)  // Its name is the count's, and its label is the word for an item.
 
 // A row of a chart has an amount. A bracket has a rate, and may have an amount before it.
 pub data Tier { at: Size, start: Number, amount: Number?, rate: Number? }
@@ -51,7 +52,11 @@ pub fn parse(text: Str) -> Source {
   language = if eat_word(edit input, "language") { parse_language(edit input) } else { :spanish }
 
   var statements = List<Statement>()
-  while input.skip_to_token() is not none { statements.push(parse_statement(edit input)) }
+  while input.skip_to_token() is not none {
+    is_group = peek_word(input) == "each"
+    statements.push(if is_group { parse_group(edit input) } else { parse_statement(edit input) })
+  }
+
   Source { title, language, statements }
 }
 
@@ -61,11 +66,34 @@ fn parse_language(edit input: Scanner) -> Language {
     else fail Mistake { at, message: "expected spanish or english" }
 }
 
+// `each` and `end` are only looked for where a statement can start, so they can be names too.
+fn parse_group(edit input: Scanner) -> Statement {
+  start = next_offset(edit input)
+  expect_word(edit input, "each")
+  at = next_offset(edit input)
+  name = parse_name(edit input, "the name of a count")
+  label = parse_label(edit input)
+
+  var body = List<Statement>()
+  while peek_word(input) is "input" | "let" { body.push(parse_statement(edit input)) }
+  if input.skip_to_token() is none {
+    fail Mistake { at: start, message: "this group has no `end`" }
+  }
+
+  if not eat_word(edit input, "end") {
+    fail mistake(edit input, "expected `end`, since a group holds only `input` and `let`")
+  }
+
+  if body.is_empty() { fail Mistake { at: start, message: "this group is empty" } }
+  Statement { at, name, label, content: :group(body) }
+}
+
 fn parse_statement(edit input: Scanner) -> Statement {
   start = next_offset(edit input)
   keyword = next_word(edit input)
   if keyword is not ("input" | "let" | "result" | "chart" | "brackets") {
-    fail Mistake { at: start, message: "expected input, let, result, chart or brackets" }
+    hint = if keyword == "end" { " (this `end` has no `each`)" } else { "" }
+    fail Mistake { at: start, message: "expected input, let, result, chart or brackets{hint}" }
   }
 
   at = next_offset(edit input)
@@ -357,6 +385,11 @@ fn parse_name(edit input: Scanner, expected: Str) -> Text {
 fn next_word(edit input: Scanner) -> Text {
   _ = input.skip_to_token()
   input.eat_chars_while(c => unicode.is_letter(c) or c is '0'..='9' | '_')
+}
+
+fn peek_word(input: Scanner) -> Text {
+  var ahead = copy input
+  next_word(edit ahead)
 }
 
 fn eat_word(edit input: Scanner, word: Str) -> Bool {

@@ -166,3 +166,27 @@ test "a comma in a number only clashes with a tight one in the same call" {
   expect parsed("min(x1,200)") == "min(x1 200)"
   expect parsed("min(a,(5,000))") == "min(a 5,000)"
 }
+
+test "a group has a count, a word for an item, and statements up to its `end`" {
+  source = parse(`title "T" each n "Child" input x "X": money let y = x end let z = sum(y)`)
+  expect source.statements.map(statement => statement.name) == ["n", "z"]
+  expect source.statements[0].label == "Child"
+  :group(body) = source.statements[0].content else panic("that's a group")
+  expect body.map(statement => statement.name) == ["x", "y"]
+}
+
+test "`each` and `end` can be names, even in a group" {
+  expect complaint(`each end "E" input each "E": whole let sum = each * end end`) == "no mistake"
+}
+
+test "a group holds some inputs and definitions, and nothing else" {
+  expect complaint(`each n "C" end`) == `this group is empty @each n "`
+  expect complaint(`each n "C" let x = 1`) == "this group has no `end` @each n \""
+  expect complaint(`each n let x = 1 end`) == "expected some words in double quotes @let x = "
+  expect complaint(`each 3 "C" let x = 1 end`) == `expected the name of a count @3 "C" le`
+  expect complaint("let x = 1 end").ends_with("(this `end` has no `each`) @end")
+
+  other = each(`result r "R" = 1`, `chart c "C" from 0: 1`, `brackets b`, `each m "M"`, "oops end")
+  expect complaint(`each n "C" let x = 1 ` + other + " end")
+    == "expected `end`, since a group holds only `input` and `let` @{other.first_bytes(8)}"
+}

@@ -117,6 +117,7 @@ fn Translator.define_all(edit self, statements: [Statement]) -> List<Size> {
 
     match statement.content {
       :input(_) => {}
+      :group(_) => fail Mistake { at: statement.at, message: "groups can't be laid out yet" }
       :chart(tiers) => @bind(statement, :chart(@chart(statement, tiers)))
       :definition(expression) => @bind(statement, :value(@definition(statement, expression)))
       :result(expression) => {
