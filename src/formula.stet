@@ -4,7 +4,14 @@ import ./risk { Risk }
 import ./step { Operand, Operation, Step }
 import ./syntax { Entry, Language }
 
-pub data Input { name: Text, entry: Entry }
+pub const max_items = 60
+pub type ItemNumber = Int where 1 <= it <= max_items
+
+// One employer, child or month of a group. `count` is the position of the input that counts them.
+pub data Item { count: Size, number: ItemNumber }
+
+// A group's input appears once for each item.
+pub data Input { name: Text, entry: Entry, item: Item? }
 
 // Whether the taxpayer may write this on an input's line.
 pub spec fn allows(entry: Entry, figure: Int) -> Bool {
@@ -51,12 +58,23 @@ fn sign_from(least: Number) -> Sign {
   if least > 0 { :above_zero } else if least == 0 { :zero_or_more } else { :unknown }
 }
 
-// The first nodes are the inputs, in order. `results` are positions in `nodes`.
+// How an item starts: it asks whether the taxpayer has it, unless all do, and then for its inputs.
+pub data Opening { question: Size?, inputs: List<Size> }
+
+// `amounts` has one for each item, and `totals[n]` adds up the first n of them. The last total is
+// a node that's made for this sum. `node` picks a total by the answers to the group's questions.
+pub data Sum { amounts: List<Operand>, totals: List<Operand>, node: Size }
+
+// There's a sum for each amount that the group names, whether or not the results use it.
+pub data Group { items: List<Opening>, sums: List<Sum> }
+
+// The first nodes are the inputs outside groups, in order. `results` are positions in `nodes`.
 pub data Formula {
   title: Text,
   language: Language,
   inputs: List<Input>,
   nodes: List<Node>,
+  groups: List<Group>,
   results: List<Size>,
 }
   where every at, node in nodes {

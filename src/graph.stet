@@ -3,7 +3,7 @@
 part proofs/graph
 
 import ./chart { Chart }
-import ./formula { Formula, Input, Kind, Node, allows, sign_after, value_is_outcome }
+import ./formula { Formula, Input, Item, Kind, Node, Sum, allows, sign_after, value_is_outcome }
 import ./number { Number, Places, Rounding }
 import ./ratio { Ratio }
 import ./risk { Risk, risk_of }
@@ -107,10 +107,72 @@ pub fn Graph.label(edit self, operand: Operand, label: Str) -> Size {
     return node
   }
 
-  step = Step { operation: :repeat, operands: [operand] }
-  @nodes.push(next_node(@inputs, @nodes, step, @kind(operand), label))
+  @add_unshared(Step { operation: :repeat, operands: [operand] }, label)
+}
+
+// Adds a node that no other work is merged with, so that it can have a line in a place of its own.
+fn Graph.add_unshared(edit self, step: Step, label: Text? = none) -> Size {
+  claim every case: Case {
+    if @leads_to(case) {
+      case.value(:earlier(result)) == case.outcome(step.operation, step.operands)
+    }
+  }
+
+  kind = if step.operation is :repeat {
+    @kind(step.operands[0])
+  } else {
+    @kind_after(step) else panic("only a product can have too many decimals")
+  }
+
+  @nodes.push(next_node(@inputs, @nodes, step, kind, label))
   proof follows_its_step(@inputs, @nodes, @nodes.size - 1)
   @nodes.size - 1
+}
+
+// Asks whether the taxpayer has this item. Returns none if the count's range makes that certain.
+pub fn Graph.ask_for(edit self, item: Item) -> Size? {
+  require @nodes[item.count].step.operation == :input(item.count)
+
+  before: Number = (item.number - 1) * number.one
+  if @inputs[item.count].entry is :amount(range) and range.low > before { return none }
+  @add_unshared(Step {
+    operation: :compare(:more),
+    operands: [:earlier(item.count), :fixed(before)],
+  })
+}
+
+// Adds up the items' amounts, as far as the first item whose question is answered No.
+pub fn Graph.add_up(edit self, questions: [Size?], amounts: [Operand]) -> Sum {
+  require questions.size == amounts.size and amounts.size > 0
+
+  var totals: List<Operand> = [:fixed(0), amounts[0]]
+  for done in 1..amounts.size { totals.push(@running_total(totals[done], amounts[done])) }
+
+  var node = if amounts.size > 1 and totals[amounts.size] is :earlier(addition) {
+    addition
+  } else {
+    @add_unshared(Step { operation: :repeat, operands: [totals[amounts.size]] })
+  }
+
+  totals[amounts.size] = :earlier(node)
+  for done, question in reverse questions {
+    asked = question else continue
+    operands: List<Operand> = [:earlier(asked), :earlier(node), totals[done]]
+    node = @add_unshared(Step { operation: :choose, operands })
+  }
+
+  // Every reader works a sum out, so no condition has to protect its divisions.
+  @nodes[node].risk = none
+  Sum { amounts, totals, node }
+}
+
+// A fixed total that's too large is left to the sheet, since few readers may come to it.
+fn Graph.running_total(edit self, before: Operand, amount: Operand) -> Operand {
+  if (before, amount) is (:fixed(a), :fixed(b)) and Number.of(a + b) is some(total) {
+    return :fixed(total)
+  }
+
+  :earlier(@add_unshared(Step { operation: :add, operands: [before, amount] }))
 }
 
 pub fn Graph.choose(

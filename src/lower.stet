@@ -1,8 +1,10 @@
 // Lays a formula's steps out as the lines of a sheet.
 //
 // A choice becomes a question and up to two runs of lines. Whichever way the reader goes, they put
-// its value on the choice's last line, so later lines never have to look inside a branch.
-import ./formula { Fact, Formula }
+// its value on the choice's last line, so later lines never have to look inside a branch. In
+// the same way, a group ends with a line for each sum, which is filled in wherever the reader
+// leaves it.
+import ./formula { Fact, Formula, Group, Sum }
 import ./line { Jump, Line }
 import ./placement
 import ./sheet { Sheet }
@@ -31,13 +33,55 @@ pub fn lower(formula: Formula) -> Sheet {
   claim if succeeds { result.formula == formula }
 
   var layout = Layout { formula, late_questions: placement.late_questions(formula) }
-  goals = List.filled_by(formula.inputs.size, input => Size(input)) + formula.results
-  layout.write_all(placement.nodes_to_write(formula, goals, layout.line_of)) catch TooDeep(_) {
-    fail TooBig.too_deep
-  }
+  layout.write_sheet() catch TooDeep(_) { fail TooBig.too_deep }
 
   results = formula.results.map(node => layout.line_of[node])
   Sheet.checked(formula, layout.lines, results) else panic("the lines don't match the formula")
+}
+
+fn Layout.write_sheet(edit self) {
+  for node in 0..@formula.inputs.count(input => input.item is none) { @write(node) }
+  for group in placement.groups_to_write(@formula) { @write_group(group) }
+  @write_all(placement.nodes_to_write(@formula, @formula.results, @line_of))
+}
+
+// Whoever comes to an item has done all those before it, and so can use their lines.
+fn Layout.write_group(edit self, group: Group) {
+  var exits = List<Size>()
+  for done, item in group.items {
+    if item.question is some(question) {
+      @write(question)
+      entries = group.sums.map(sum => @on_sheet(sum.totals[done]))
+      @lines[@lines.size - 1].jump = Jump { when: false, entries, to: 0 }
+      exits.push(@lines.size - 1)
+      @facts.push(Fact { question, is_yes: true })
+    }
+
+    @write_all(item.inputs)
+    amounts = step.positions(group.sums.map(sum => sum.amounts[done]))
+    @write_all(placement.nodes_to_write(@formula, amounts, @line_of))
+
+    // The first item needs no additions, and the last one's are the sums.
+    if 0 < done < group.items.size - 1 {
+      @write_all(step.positions(group.sums.map(sum => sum.totals[done + 1])))
+    }
+  }
+
+  first_sum = @lines.size
+  for sum in group.sums { @write_last_total(sum) }
+  for exit in exits { @aim(exit, first_sum) }
+
+  @facts.clear()
+  if exits.first() is some(start) { @forget_lines_from(start) }
+  for offset, sum in group.sums { @line_of[sum.node] = first_sum + offset }
+}
+
+fn Layout.write_last_total(edit self, sum: Sum) {
+  some(:earlier(total)) = sum.totals.last() else panic("a sum's last total is a node")
+  @push(@formula.nodes[total].step, sum.node)
+  edit last = @lines[@lines.size - 1]
+  last.label = @formula.nodes[sum.node].label
+  last.filled_if = []
 }
 
 fn Layout.write_all(edit self, nodes: [Size]) {
@@ -126,8 +170,11 @@ fn Layout.write_branch_if(
   @facts.push(fact)
   @write_branch(value, edit choice, is_last)
   _ = @facts.pop()
+  @forget_lines_from(start)
+}
 
-  // These lines may be skipped, so nothing after the branch can use them.
+// These lines may be skipped, so nothing after them can use them.
+fn Layout.forget_lines_from(edit self, start: Size) {
   for line in @lines[start..] {
     if @line_of.get(line.node) is some(at) and at >= start { _ = @line_of.swap_remove(line.node) }
   }

@@ -151,3 +151,50 @@ test "a sheet that nobody could use is refused" {
 
   expect sheet_of(nested + ` result r "R" = x300`) fails TooBig.too_deep
 }
+
+// What's written on each line, for a count n and then each item's figures.
+fn filled_with_items(range: Str, statements: Str, figures: Str) -> Text {
+  text = `title "T" input n "N": whole ` + range + ` each n "Item" ` + statements
+  written = lower(translate(syntax.parse(text))).fill(figures.words().map(x => number.read(x)))
+  written.map(line => if line is some(value) { number.text(value) } else { "_" }).join(" ")
+}
+
+test "each item has its inputs, its work and its additions, and a No fills in every sum" {
+  body = `let y = x * 2 input x "X": whole end result r "R" = sum(y) - sum(x)`
+  expect filled_with_items("to 3", body, "3 5 6 7") == "3 1 5 10 1 6 12 22 11 1 7 14 36 18 18"
+  expect filled_with_items("to 3", body, "2 5 6 7") == "2 1 5 10 1 6 12 22 11 0 _ _ 22 11 11"
+  expect filled_with_items("to 3", body, "1 5 6 7") == "1 1 5 10 0 _ _ _ _ _ _ _ 10 5 5"
+  expect filled_with_items("to 3", body, "0 5 6 7") == "0 0 _ _ _ _ _ _ _ _ _ _ 0 0 0"
+}
+
+test "no line asks for an item that everybody has" {
+  body = `input x "X": whole end result r "R" = sum(x)`
+  expect filled_with_items("from 2 to 3", body, "2 5 6 7") == "2 5 6 11 0 _ 11"
+  expect filled_with_items("from 3 to 3", body, "3 5 6 7") == "3 5 6 11 7 18"
+}
+
+test "the sum of one item at most has a line of its own" {
+  body = `input x "X": whole end result r "R" = sum(x)`
+  expect filled_with_items("to 1", body, "0 5") == "0 0 _ 0"
+  expect filled_with_items("to 1", body, "1 5") == "1 1 5 5"
+  expect filled_with_items("from 1 to 1", body, "1 5") == "1 5 5"
+}
+
+test "a fixed amount is added up for the taxpayer, as far as it fits" {
+  body = `let x = 400 end result r "R" = sum(x)`
+  expect filled_with_items("to 3", body, "2") == "2 1 1 0 800"
+  expect filled_with_items("to 3", body, "3") == "3 1 1 1 1,200"
+
+  huge = body.replace("400", "400,000,000,000,000")
+  expect filled_with_items("to 3", huge, "2") == "2 1 1 0 800,000,000,000,000"
+  expect filled_with_items("to 3", huge, "3") fails sheet.Stopped { line: 4, reason: :too_large }
+}
+
+test "a sum that only one branch needs is still worked out, for just the items that there are" {
+  body = `input x "X": whole let y = round(6 / x, 0) end result r "R" = if n > 5 then sum(y) else 7`
+  expect filled_with_items("to 2", body, "1 2 0") == "1 1 2 3 0 _ _ 3 0 7"
+  expect filled_with_items("to 2", body, "2 2 0") fails sheet.Stopped {
+    line: 6,
+    reason: :zero_divisor,
+  }
+}

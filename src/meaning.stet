@@ -118,7 +118,11 @@ pub spec fn look_up(tiers: [Tier], amount: Ratio) -> Ratio {
 pub spec fn inputs(statements: [Statement]) -> [Input] {
   last = statements.last() else return []
   before = inputs(statements[..statements.size - 1])
-  if last.content is :input(entry) { before + [Input { name: last.name, entry }] } else { before }
+  if last.content is :input(entry) {
+    before + [Input { name: last.name, entry, item: none }]
+  } else {
+    before
+  }
 }
 
 // The inputs take the taxpayer's figures in order. They can be used above where they're declared.

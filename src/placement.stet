@@ -4,7 +4,7 @@
 // them all, so that it's worked out once and is never on a skipped line. The exception is a step
 // that may divide by zero, and that some readers don't need: its condition may be what protects it,
 // so each branch repeats it.
-import ./formula { Formula }
+import ./formula { Formula, Group }
 import ./risk { Risk, risk_of }
 
 // Where a node is needed from.
@@ -102,6 +102,13 @@ fn reach(formula: Formula, goals: [Size], line_of: Map<Size, Size>) -> Set<Size>
   }
 
   found
+}
+
+// The formula's groups, with just the sums that its results use.
+pub fn groups_to_write(formula: Formula) -> List<Group> {
+  if formula.groups.is_empty() { return [] }
+  used = reach(formula, formula.results, Map())
+  formula.groups.map(group => Group { ..group, sums: group.sums.filter(sum => used.has(sum.node)) })
 }
 
 // The questions that only one choice asks. Each can wait until just before that choice's branches,

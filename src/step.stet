@@ -5,6 +5,11 @@ import ./number { Number, Places, Rounding }
 // `earlier` is a position in the same list: a node of the formula, or a line of the sheet.
 pub type Operand = fixed(Number) | earlier(Size)
 
+// The positions of the operands that aren't fixed numbers.
+pub fn positions(operands: [Operand]) -> List<Size> {
+  operands.filter_map(operand => if operand is :earlier(at) { at } else { none })
+}
+
 // The answer to a question is kept as a number.
 pub const yes = number.one
 pub const no = 0

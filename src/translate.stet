@@ -3,21 +3,27 @@
 part proofs/translate
 
 import ./chart { Chart, Column, Row }
-import ./formula { Formula, Input, allows_all }
+import ./formula { Formula, Group, Input, Item, ItemNumber, Opening, Sum, allows_all }
 import ./graph { Case, Graph }
 import ./meaning { Scope }
 import ./number { Number, Places, Rounding, Way }
 import ./ratio { Ratio }
 import ./step { Comparison, Operand, Operation }
-import ./syntax { Expression, Mistake, Source, Statement, Tier }
+import ./syntax { Expression, Mistake, Range, Source, Statement, Tier }
 
-type Named = value(Operand) | chart(Chart)
+type Named =
+  | value(Operand)
+  | chart(Chart)
+  | grouped(sum: Size?)  // a name in a group that has ended. A question has no sum.
+
 type Binding { at: Size, named: Named }
 
 type Translator {
   graph: Graph = Graph(),
   names: Map<Text, Binding> = Map(),
   used: Set<Text> = Set(),
+  groups: List<Group> = [],
+  in_later_groups: Set<Text>,
 }
   claim every method {
     every case: Case {
@@ -43,10 +49,10 @@ pub fn translate(source: Source) -> Formula {
     }
   }
 
-  var translator = Translator {}
+  var translator = Translator { in_later_groups: names_in_groups(source.statements) }
 
-  // Every input gets its node first, so that the sheet opens with the taxpayer's own figures.
-  translator.declare_inputs(source.statements)
+  // These inputs get their nodes first, so that the sheet opens with the taxpayer's own figures.
+  translator.declare_inputs(source.statements, item: none, prefix: "")
   results = translator.define_all(source.statements)
   if results.is_empty() { fail Mistake { at: 0, message: "the formula has no result" } }
 
@@ -62,12 +68,21 @@ pub fn translate(source: Source) -> Formula {
     language: source.language,
     inputs: translator.graph.inputs,
     nodes: translator.graph.nodes,
+    groups: translator.groups,
     results,
   }
 }
 
-fn Translator.declare_inputs(edit self, statements: [Statement]) {
-  proved require @graph.inputs.is_empty() and @names.is_empty()
+fn names_in_groups(statements: [Statement]) -> Set<Text> {
+  var names = Set<Text>()
+  for statement in statements {
+    if statement.content is :group(body) { names.extend(body.map(inner => inner.name)) }
+  }
+
+  names
+}
+
+fn Translator.declare_inputs(edit self, statements: [Statement], item: Item?, prefix: Str) {
   claim if succeeds { @graph.inputs == meaning.inputs(statements) }
   claim every case: Case {
     if succeeds and @graph.leads_to(case) {
@@ -85,7 +100,8 @@ fn Translator.declare_inputs(edit self, statements: [Statement]) {
     }
 
     :input(entry) = statement.content else continue
-    operand = @graph.add_input(Input { name: statement.name, entry }, statement.label)
+    label = statement.label.map(words => prefix + words)
+    operand = @graph.add_input(Input { name: statement.name, entry, item }, label)
     @bind(statement, :value(operand))
   }
 }
@@ -117,9 +133,9 @@ fn Translator.define_all(edit self, statements: [Statement]) -> List<Size> {
 
     match statement.content {
       :input(_) => {}
-      :group(_) => fail Mistake { at: statement.at, message: "groups can't be laid out yet" }
+      :group(body) => @group(statement, body)
       :chart(tiers) => @bind(statement, :chart(@chart(statement, tiers)))
-      :definition(expression) => @bind(statement, :value(@definition(statement, expression)))
+      :definition(expression) => @bind(statement, :value(@definition(statement, expression, "")))
       :result(expression) => {
         node = @result_node(statement, expression)
         @bind(statement, :value(:earlier(node)))
@@ -129,6 +145,89 @@ fn Translator.define_all(edit self, statements: [Statement]) -> List<Size> {
   }
 
   results
+}
+
+// Translates the body once for each item that a taxpayer can have, and then binds its names to
+// their sums.
+fn Translator.group(edit self, statement: Statement, body: [Statement]) {
+  (count, most) = find_count(@graph.inputs, statement)
+  @used.add(statement.name)
+  for inner in body { _ = @in_later_groups.swap_remove(inner.name) }
+
+  word = statement.label else panic("the parser requires a word for an item")
+  var questions = List<Size?>(), items = List<List<Operand>>()
+  for done in 0..most {
+    item = Item { count, number: done + 1 }
+    questions.push(@graph.ask_for(item))
+    items.push(@item(body, item, prefix: "{word} {item.number}: "))
+  }
+
+  sums = @bind_sums(body, questions, items)
+  openings = List.filled_by(most, at => Opening {
+    question: questions[at],
+    inputs: input_nodes(body, items[at]),
+  })
+
+  @groups.push(Group { items: openings, sums })
+}
+
+// Returns the position of a group's count among the inputs, and the most items that it allows.
+fn find_count(inputs: [Input], group: Statement) -> (Size, ItemNumber) {
+  if inputs.find_where(input => input.name == group.name) is some(count)
+      and inputs[count] is Input { entry: :amount(range), item: none, .. }
+      and range is Range { places: 0, takes_percent: false, high: some(high), .. }
+      and ItemNumber.of(Int(high / number.one)) is some(most) {
+    return (count, most)
+  }
+
+  message = "a count has to be a `whole` input outside any group, with a `to` from 1 to 60"
+  fail Mistake { at: group.at, message }
+}
+
+// Returns the value that each of the body's statements has for this item.
+fn Translator.item(edit self, body: [Statement], item: Item, prefix: Str) -> List<Operand> {
+  outside = copy @names
+  @declare_inputs(body, item, prefix)
+  for statement in body {
+    :definition(expression) = statement.content else continue
+    @bind(statement, :value(@definition(statement, expression, prefix)))
+  }
+
+  inside = replace(edit @names, outside)
+  body.map(statement => {
+    :value(operand) = inside[statement.name].named else panic("a group holds only values")
+    operand
+  })
+}
+
+fn input_nodes(body: [Statement], values: [Operand]) -> List<Size> {
+  var nodes = List<Size>()
+  for at, statement in body {
+    if statement.content is :input(_) and values[at] is :earlier(node) { nodes.push(node) }
+  }
+
+  nodes
+}
+
+fn Translator.bind_sums(
+  edit self,
+  body: [Statement],
+  questions: [Size?],
+  items: [List<Operand>],
+) -> List<Sum> {
+  var sums = List<Sum>()
+  for done, statement in body {
+    amounts = items.map(values => values[done])
+    if @graph.kind(amounts[0]) is :question {
+      @bind(statement, :grouped(none))
+    } else {
+      sum = @graph.add_up(questions, amounts)
+      @bind(statement, :grouped(sum.node))
+      sums.push(sum)
+    }
+  }
+
+  sums
 }
 
 fn Translator.bind(edit self, statement: Statement, take named: Named) {
@@ -150,13 +249,22 @@ fn Translator.bind(edit self, statement: Statement, take named: Named) {
   if statement.content is :result(_) { @used.add(name) }
 }
 
-fn Translator.definition(edit self, statement: Statement, expression: Expression) -> Operand {
+fn Translator.definition(
+  edit self,
+  statement: Statement,
+  expression: Expression,
+  prefix: Str,
+) -> Operand {
   claim every case: Case, scope: Scope {
     if succeeds and @is_in(case, scope) { means(result, expression, case, scope) }
   }
 
   operand = @value(expression)
-  if statement.label is some(label) { :earlier(@graph.label(operand, label)) } else { operand }
+  if statement.label is some(label) {
+    :earlier(@graph.label(operand, prefix + label))
+  } else {
+    operand
+  }
 }
 
 fn Translator.result_node(edit self, statement: Statement, expression: Expression) -> Size {
@@ -235,9 +343,11 @@ fn Translator.value(edit self, expression: Expression) -> Operand {
     :name(name) => match @named(at, name) {
       :value(operand) => operand
       :chart(_) => fail Mistake { at, message: "a chart needs an amount, as in {name}(income)" }
+      :grouped(_) => fail outside_its_group(at, name)
     }
     :sum(added, subtracted) => @sum(at, added, subtracted)
     :product(_, _) => @product(expression, none)
+    :call(name, arguments) if @is_sum(name, arguments) => @sum_of_items(at, arguments)
     :call(name, arguments) if is_built_in(name) => @call(at, name, arguments)
     :call(name, arguments) => @look_up(at, name, arguments, none)
     :compare(left, comparison, right) => {
@@ -334,9 +444,38 @@ fn Translator.named(edit self, at: Size, name: Str) -> Named {
     if succeeds and @is_in(case, scope) { stands_for(result, name, case, scope) }
   }
 
-  binding = @names.get(name) else fail Mistake { at, message: "`{name}` isn't defined above" }
+  binding = @names.get(name) else {
+    if @in_later_groups.has(name) { fail outside_its_group(at, name) }
+    fail Mistake { at, message: "`{name}` isn't defined above" }
+  }
+
   @used.add(name)
   binding.named
+}
+
+fn outside_its_group(at: Size, name: Str) -> Mistake {
+  Mistake {
+    at,
+    message: "outside its group, `{name}` can only be used below `end`, as sum({name})",
+  }
+}
+
+// A chart may be named `sum` too, and then it takes whatever isn't a group's name.
+fn Translator.is_sum(self, name: Str, arguments: [Expression]) -> Bool {
+  if name != "sum" { return false }
+  if @names.get(name)?.named is not some(:chart(_)) { return true }
+  arguments is [Expression { form: :name(summed), .. }]
+    and @names.get(summed)?.named is some(:grouped(_))
+}
+
+fn Translator.sum_of_items(edit self, at: Size, arguments: [Expression]) -> Operand {
+  if arguments is [Expression { form: :name(name), .. }]
+      and @names.get(name)?.named is some(:grouped(some(node))) {
+    @used.add(name)
+    return :earlier(node)
+  }
+
+  fail Mistake { at, message: "`sum` takes the name of an amount in a group that has ended" }
 }
 
 // Adding up each side first leaves one subtraction, so that no line is negative only for a while.
@@ -530,7 +669,8 @@ fn Translator.round(edit self, expression: Expression, rounding: Rounding) -> Op
     :product(_, _) => @product(expression, rounding)
     :choice(question, if_yes, if_no) =>
       @graph.choose(at, @question(question), @round(if_yes, rounding), @round(if_no, rounding))
-    :call(name, arguments) if not is_built_in(name) => @look_up(at, name, arguments, rounding)
+    :call(name, arguments) if not is_built_in(name) and not @is_sum(name, arguments) =>
+      @look_up(at, name, arguments, rounding)
     else => {
       operand = @amount(expression)
       proof rounding_is_right(operand, expression, rounding)

@@ -96,3 +96,47 @@ test "other mistakes" {
   expect complaint(`let x = round(a / (2 - 2), 2)`) == "this divides by zero"
   expect complaint(`let x = 999,999,999 * 999,999,999`) == "this comes to more than 15 digits"
 }
+
+const group = ` input n "N": whole to 3 each n "Item" input x "X": money let q = x > a end `
+
+test "a count is a whole input outside any group, whose `to` is from 1 to 60" {
+  rest = ` each c "C" input y "Y": money end result r "R" = a + b + sum(y)`
+  for range in ["to 1", "from 60 to 60", "to 300%"] {
+    expect complaint(`input c "C": whole ` + range + rest) == "no mistake"
+  }
+
+  expect complaint(rest + ` input c "Declared below": whole to 2`) == "no mistake"
+  for kind in ["whole", "whole to 0", "whole to 61", "money to 3", "decimals 0 to 3", "yes_no"] {
+    expect complaint(`input c "C": ` + kind + rest).starts_with("a count has to be")
+  }
+
+  other = each(
+    "",
+    "let c = 3",
+    `input n "N": whole to 3 let c = n`,
+    `chart c "C" from 0: 1`,
+    `input n "N": whole to 3 each n "N" input c "C": whole to 3 end`,
+  )
+  expect complaint(other + rest).starts_with("a count has to be")
+}
+
+test "`sum` only takes the name of an amount in a group that has ended" {
+  message = "`sum` takes the name of an amount in a group that has ended"
+  expect complaint(
+    group + "let s = sum({each("a", "n", "q", "z", "5", "x + 1", "x, x", "sum(x)")})"
+  ) == message
+  expect complaint("let s = sum(x)" + group) == message
+  expect complaint(group.replace("x > a", "round(sum(x), 0)")) == message
+}
+
+test "a group's name that's used bare outside it is refused, wherever that is" {
+  text = each(group + "let s = x", "let s = x" + group, group + `each n "Again" let s = x end`)
+  expect complaint(text) == "outside its group, `x` can only be used below `end`, as sum(x)"
+  expect complaint(group.replace("x > a", "q")) == "`q` isn't defined above"
+}
+
+test "a group's names are unique across the formula, and have to be used" {
+  other = each("let x = 1", `input x "X": money`, `each n "Again" let x = 1 end`)
+  expect complaint(each(group + other, other + group)) == "the name `x` is already taken"
+  expect complaint(group + `result r "R" = b + sum(x)`) == "`q` is never used"
+}

@@ -107,6 +107,7 @@ spec fn stands_for(named: Named, name: Text, case: Case, scope: Scope) -> Bool {
   match named {
     :value(operand) => case.exact(operand).is_same(scope.value_of(name))
     :chart(chart) => is_made_from(chart, scope.tiers_of(name))
+    :grouped(_) => true
   }
 }
 
