@@ -1,6 +1,6 @@
-// Reads one taxpayer's figures, which are given as NAME=VALUE.
+// Reads one taxpayer's figures, which are given as NAME=VALUE, or NAME.2=VALUE for a second item.
 import unicode
-import ./formula { Input, allows, allows_all }
+import ./formula { Input, allows, allows_all, is_asked }
 import ./number { Number }
 import ./step
 import ./syntax { Entry, Range }
@@ -11,26 +11,71 @@ pub data Refusal { message: Text }
 pub fn read(inputs: [Input], figures: [Text]) -> List<Number> {
   claim if succeeds { allows_all(inputs, result) }
 
+  names = Set.of(inputs.map(input => name_of(input)))
   var written = Map<Text, Text>()
   for figure in figures {
     (typed_name, some(value)) = figure.cut('=')
       else fail Refusal { message: "expected NAME=VALUE, but got `{figure}`" }
     name = unicode.nfc(typed_name)
-    if not inputs.any(input => input.name == name) {
-      fail Refusal { message: "the formula has no input called `{name}`" }
-    }
-
+    if not names.has(name) { fail Refusal { message: why_unknown(inputs, name) } }
     if written.put(name, value) is not none { fail Refusal { message: "`{name}` is given twice" } }
   }
 
-  missing = inputs.filter(input => not written.has(input.name)).map(input => input.name)
+  // The counts say which other figures are wanted, so the inputs outside groups are read first.
+  outside = inputs.count(input => input.item is none)
+  first = read_part(inputs[..outside], written, [])
+  first + read_part(inputs[outside..], written, first)
+}
+
+fn name_of(input: Input) -> Text {
+  if input.item is some(item) { "{input.name}.{item.number}" } else { input.name }
+}
+
+fn why_unknown(inputs: [Input], name: Str) -> Text {
+  stem = name.cut('.').0
+  last = inputs.last_where(input => input.name == stem)?.item
+    else return "the formula has no input called `{name}`"
+  "`{name}` needs an item's number from 1 to {last.number}, as in {stem}.1"
+}
+
+// `earlier` has the values of the inputs before these.
+fn read_part(inputs: [Input], written: Map<Text, Text>, earlier: [Number]) -> List<Number> {
+  claim if succeeds { allows_all(inputs, result) }
+
+  var missing = List<Text>()
+  for input in inputs {
+    name = name_of(input)
+    if is_wanted(input, earlier) {
+      if not written.has(name) { missing.push(name) }
+    } else if written.has(name) {
+      fail Refusal { message: "`{name}` is for an item beyond the count" }
+    }
+  }
+
   if not missing.is_empty() {
     fail Refusal { message: "no value for {missing.join(", ")}" }
   }
 
-  inputs.map(input => read_value(input.entry, written[input.name]) catch e {
-    fail Refusal { message: "{input.name}: {e.message}" }
+  inputs.map(input => {
+    value = written.get(name_of(input)) else return stand_in(input.entry)
+    read_value(input.entry, value) catch e {
+      fail Refusal { message: "{name_of(input)}: {e.message}" }
+    }
   })
+}
+
+fn is_wanted(input: Input, earlier: [Number]) -> Bool {
+  claim result == is_asked(input, earlier)
+
+  item = input.item else return true
+  item.number * number.one <= earlier[item.count]
+}
+
+// This holds the place of a figure for an item that the taxpayer doesn't have. No line reads it.
+fn stand_in(entry: Entry) -> Number {
+  claim allows(entry, result)
+
+  if entry is :amount(range) { range.low } else { step.no }
 }
 
 fn read_value(entry: Entry, written: Str) -> Number {

@@ -13,6 +13,12 @@ pub data Item { count: Size, number: ItemNumber }
 // A group's input appears once for each item.
 pub data Input { name: Text, entry: Entry, item: Item? }
 
+// Whether the input is outside any group, or is for an item that the taxpayer has.
+pub spec fn is_asked(input: Input, figures: [Number]) -> Bool {
+  item = input.item else return true
+  item.number <= (figures.get(item.count) else 0) / number.one
+}
+
 // Whether the taxpayer may write this on an input's line.
 pub spec fn allows(entry: Entry, figure: Int) -> Bool {
   :amount(range) = entry else return figure == step.yes or figure == step.no

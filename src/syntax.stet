@@ -24,7 +24,8 @@ pub data Tier { at: Size, start: Number, amount: Number?, rate: Number? }
 pub type Entry = amount(Range) | yes_or_no
 
 // Only a `decimals` input can be a rate, and so take a percentage.
-pub data Range { places: Places, takes_percent: Bool, low: Number = 0, high: Number? = none }
+pub data Range { places: Places, takes_percent: Bool, low: Number, high: Number? }
+  where low % number.unit(places) == 0 and low <= (high else low)
 
 pub data Expression { at: Size, form: Form }
 
@@ -127,18 +128,17 @@ fn parse_range(edit input: Scanner) -> Range {
     else => fail Mistake { at, message: "expected money, whole, decimals or yes_no" }
   }
 
-  var range = Range { places, takes_percent: kind == "decimals" }
-  if eat_word(edit input, "from") { range.low = parse_number(edit input) }
-  if eat_word(edit input, "to") { range.high = parse_number(edit input) }
-  if range.high is some(high) and high < range.low {
+  low: Number = if eat_word(edit input, "from") { parse_number(edit input) } else { 0 }
+  high: Number? = if eat_word(edit input, "to") { parse_number(edit input) } else { none }
+  if high is some(end) and end < low {
     fail Mistake { at, message: "this range ends before it starts" }
   }
 
-  if max(number.places_of(range.low), number.places_of(range.high else 0)) > places {
+  if max(number.places_of(low), number.places_of(high else 0)) > places {
     fail Mistake { at, message: "this range has more decimals than the input does" }
   }
 
-  range
+  Range { places, takes_percent: kind == "decimals", low, high }
 }
 
 fn parse_tiers(edit input: Scanner, has_rates: Bool) -> List<Tier> {

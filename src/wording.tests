@@ -129,3 +129,19 @@ test "a condition that's settled early is marked, and not entered as a number" {
     == "If you marked Yes on line 4, copy the answer from line 4. If you marked No, mark No."
   expect last_line(:spanish, "b > 1 or (b > 1 and {high})") == "Marque Sí."
 }
+
+test "one direction says what to write on each sum's line" {
+  sheet = lower(translate(syntax.parse("""
+    title "T" input n "N": whole to 2
+    each n "Item" input x "X": money input y "Y": money end
+    result r "R" = sum(x) + sum(y)
+    """)))
+  for (language, at, direction) in [
+    (Language.english, 1, "No: Enter 0 on line 8. Enter 0 on line 9. Go to line 10."),
+    (Language.english, 4, "No: Copy line 3 onto line 8. Copy line 4 onto line 9. Go to line 10."),
+    (Language.spanish, 1, "No: Anote 0 en la línea 8. Anote 0 en la línea 9. Pase a la línea 10."),
+  ] {
+    jump = sheet.lines[at].jump else panic("that's an item's question")
+    expect Voice(language).directions(sheet, at, jump)[1] == direction
+  }
+}
