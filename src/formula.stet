@@ -38,7 +38,14 @@ pub type Kind = amount(Places) | question
 // What's plain about a value, for any figures that the inputs allow.
 pub type Sign = above_zero | zero_or_more | unknown
 
-pub data Node { step: Step, kind: Kind, sign: Sign, risk: Risk?, label: Text? }
+pub data Node {
+  step: Step,
+  kind: Kind,
+  sign: Sign,
+  risk: Risk?,
+  is_per_item: Bool,  // whether it uses an item's inputs, other than through a sum
+  label: Text?,
+}
 
 // Only inputs, fixed numbers and their sums have a known sign.
 pub fn sign_after(inputs: [Input], nodes: [Node], content: Step) -> Sign {

@@ -79,7 +79,9 @@ fn next_node(inputs: [Input], nodes: [Node], step: Step, kind: Kind, label: Text
   claim result.step == step and result.kind == kind
 
   risk = risk_of(nodes, step, source => nodes[source].risk)
-  Node { step, kind, sign: sign_after(inputs, nodes, step), risk, label }
+  is_per_item = (step.operation is :input(index) and inputs[index].item is not none)
+    or step.operands.any(operand => operand is :earlier(source) and nodes[source].is_per_item)
+  Node { step, kind, sign: sign_after(inputs, nodes, step), risk, is_per_item, label }
 }
 
 pub fn Graph.add_input(edit self, take input: Input, label: Text?) -> Operand {
@@ -96,8 +98,8 @@ pub fn Graph.add_input(edit self, take input: Input, label: Text?) -> Operand {
 }
 
 // Returns a node that has this value and this label. It's a new one unless the value's has no
-// label.
-pub fn Graph.label(edit self, operand: Operand, label: Str) -> Size {
+// label, or `spare` is already a copy of it.
+pub fn Graph.label(edit self, operand: Operand, label: Str, spare: Size? = none) -> Size {
   claim every case: Case {
     if @leads_to(case) { case.value(:earlier(result)) == case.value(operand) }
   }
@@ -107,8 +109,17 @@ pub fn Graph.label(edit self, operand: Operand, label: Str) -> Size {
     return node
   }
 
-  @add_unshared(Step { operation: :repeat, operands: [operand] }, label)
+  step = Step { operation: :repeat, operands: [operand] }
+  if spare is some(node) and @nodes[node].step == step {
+    @nodes[node].label = label
+    proof follows_its_step(@inputs, @nodes, node)
+    return node
+  }
+
+  @add_unshared(step, label)
 }
+
+pub fn Graph.remove_label(edit self, node: Size) { @nodes[node].label = none }
 
 // Adds a node that no other work is merged with, so that it can have a line in a place of its own.
 fn Graph.add_unshared(edit self, step: Step, label: Text? = none) -> Size {
@@ -163,6 +174,7 @@ pub fn Graph.add_up(edit self, questions: [Size?], amounts: [Operand]) -> Sum {
 
   // Every reader works a sum out, so no condition has to protect its divisions.
   @nodes[node].risk = none
+  @nodes[node].is_per_item = false
   Sum { amounts, totals, node }
 }
 

@@ -41,7 +41,14 @@ pub fn lower(formula: Formula) -> Sheet {
 
 fn Layout.write_sheet(edit self) {
   for node in 0..@formula.inputs.count(input => input.item is none) { @write(node) }
-  for group in placement.groups_to_write(@formula) { @write_group(group) }
+
+  groups = placement.groups_to_write(@formula)
+  outside = placement.outside_groups(@formula, groups)
+  for group in groups {
+    @write_all(placement.ahead_of_group(@formula, group, outside, @line_of))
+    @write_group(group)
+  }
+
   @write_all(placement.nodes_to_write(@formula, @formula.results, @line_of))
 }
 
@@ -55,6 +62,10 @@ fn Layout.write_group(edit self, group: Group) {
       @lines[@lines.size - 1].jump = Jump { when: false, entries, to: 0 }
       exits.push(@lines.size - 1)
       @facts.push(Fact { question, is_yes: true })
+    }
+
+    if done == 0 {
+      @write_all(placement.for_all_items(@formula, group, @line_of))
     }
 
     @write_all(item.inputs)

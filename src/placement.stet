@@ -3,24 +3,69 @@
 // A step that only one branch needs stays in it. One that's needed in several places goes ahead of
 // them all, so that it's worked out once and is never on a skipped line. The exception is a step
 // that may divide by zero, and that some readers don't need: its condition may be what protects it,
-// so each branch repeats it.
+// so each branch repeats it. A group that some readers skip altogether counts as one branch.
 import ./formula { Formula, Group }
 import ./risk { Risk, risk_of }
+import ./step { positions }
 
 // Where a node is needed from.
-type Need = here | in_branch(choice: Size, position: Size) | in_several
+type Need = here | in_branch(choice: Size, position: Size) | in_group(Size) | in_several
 
 // Returns the nodes to write now, in order, on the way to `goals`. `line_of` has the nodes that are
 // already on a line that can be used.
 pub fn nodes_to_write(formula: Formula, goals: [Size], line_of: Map<Size, Size>) -> List<Size> {
-  open = reach(formula, goals, line_of).keys().sorted()
+  place(formula, Map.of(goals, goal => (goal, Need.here)), line_of)
+}
+
+// The nodes that every reader works out. A group that uses one has it written first.
+pub fn outside_groups(formula: Formula, groups: [Group]) -> Set<Size> {
+  if groups.is_empty() { return Set() }
+  var needs = Map.of(formula.results, goal => (goal, Need.here)), sums = Map<Size, Size>()
+  for index, group in groups {
+    for sum in group.sums {
+      sums[sum.node] = 0  // It counts as written, on whichever line, since its group writes it.
+      for done, amount in sum.amounts {
+        :earlier(node) = amount else continue
+        need: Need = if group.items[done].question is none { :here } else { :in_group(index) }
+        needs[node] = merge(needs.get(node) else need, need)
+      }
+    }
+  }
+
+  Set.of(without_item_work(formula, place(formula, needs, sums)))
+}
+
+// Which of the nodes that go `outside` groups have to be written ahead of this one, in order.
+pub fn ahead_of_group(
+  formula: Formula,
+  group: Group,
+  outside: Set<Size>,
+  line_of: Map<Size, Size>,
+) -> List<Size> {
+  reach(formula, amounts_of(group), line_of).keys().filter(node => outside.has(node)).sorted()
+}
+
+// The work that can be done once for all of a group's items, in order.
+pub fn for_all_items(formula: Formula, group: Group, line_of: Map<Size, Size>) -> List<Size> {
+  without_item_work(formula, nodes_to_write(formula, amounts_of(group), line_of))
+}
+
+fn amounts_of(group: Group) -> List<Size> { group.sums.flat_map(sum => positions(sum.amounts)) }
+
+fn without_item_work(formula: Formula, nodes: [Size]) -> List<Size> {
+  nodes.filter(node => not formula.nodes[node].is_per_item)
+}
+
+// Starts from where some nodes are needed, and returns all those that are needed here, in order.
+fn place(formula: Formula, take needs: Map<Size, Need>, line_of: Map<Size, Size>) -> List<Size> {
+  goals = needs.keys().filter(node => needs[node] is :here)
+  open = reach(formula, needs.keys(), line_of).keys().sorted()
 
   // Finding the certain nodes is the slow part, so it's only done for those where it matters.
   doubtful = risky_nodes(formula, open, Set()).keys()
   risky = risky_nodes(formula, doubtful, certain_nodes(formula, goals, doubtful))
 
   // A node comes after all that it uses, so going backward meets its users first.
-  var needs = Map.of(goals, goal => (goal, Need.here))
   for _, node in reverse open {
     if needs[node] is :in_several and not risky.has(node) { needs[node] = :here }
     step = formula.nodes[node].step

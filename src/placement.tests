@@ -181,3 +181,56 @@ test "a branch shares a quotient with the later part of its condition" {
   expect sheet.fill([number.read("300"), number.read("2")])[sheet.results[0]] == number.read("138")
   expect not stops(sheet, "300", "0")
 }
+
+// Each line after the inputs a and n, by its label or else its operation.
+fn outline(statements: Str) -> Text {
+  opening = `title "T" input a "A": whole input n "N": whole to 2 `
+  sheet_of(opening + statements).lines[2..]
+    .map(line => line.label else copy "{line.step.operation}".trim_prefix(":").cut('(').0)
+    .join(", ")
+}
+
+test "work that's the same for every item is done once, by those who need it" {
+  group = `each n "I" input x "X": whole let y "Y" = min(x, a * 2) end `
+  expect outline(group + `result r "R" = sum(y)`)
+    == "compare, multiply, I 1: X, I 1: Y, compare, I 2: X, I 2: Y, R"
+  expect outline(group + `result r "R" = sum(y) - a * 2`)
+    == "multiply, compare, I 1: X, I 1: Y, compare, I 2: X, I 2: Y, add, R"
+  expect outline(group + `each n "J" let z = a * 2 end result r "R" = sum(y) + sum(z)`)
+    == "multiply, compare, I 1: X, I 1: Y, compare, I 2: X, I 2: Y, add, compare, compare, add, R"
+}
+
+test "a label on such work is printed once, and names no item" {
+  statements = """
+    each n "I"
+      let over "Over" = max(a - n, 0)
+      let gap "Gap" = a - n
+      let cap "Cap" = 500
+      input x "X": whole
+      let y "Y" = min(x, over, gap * cap)
+    end
+    result r "R" = sum(y)
+    """
+  expect outline(statements)
+    == "compare, Gap, Over, Cap, multiply, I 1: X, I 1: Y, compare, I 2: X, I 2: Y, R"
+}
+
+test "a division that the items share only stops someone who has an item that needs it" {
+  text = """
+    title "T" input a "A": whole input n "N": whole to 2
+    each n "I" input x "X": whole let y = x + round(6 / a, 0) end
+    result r "R" = sum(y)
+    """
+  always = sheet_of(text)
+  sometimes = sheet_of(text.replace("x + ", "if x < 5 then 0 else "))
+  expect repeated_nodes(always) == []
+  for (sheet, figures, is_stopped) in [
+    (always, "0 0 9 9", false),
+    (always, "0 1 9 9", true),
+    (sometimes, "0 1 1 9", false),
+    (sometimes, "0 2 1 9", true),
+  ] {
+    written = sheet.fill(figures.words().map(figure => number.read(figure))) catch _ { [] }
+    expect written.is_empty() == is_stopped
+  }
+}

@@ -24,6 +24,7 @@ type Translator {
   used: Set<Text> = Set(),
   groups: List<Group> = [],
   in_later_groups: Set<Text>,
+  labeled_once: Map<Text, Size> = Map(),  // in a group, the labeled nodes that its items share
 }
   claim every method {
     every case: Case {
@@ -153,6 +154,7 @@ fn Translator.group(edit self, statement: Statement, body: [Statement]) {
   (count, most) = find_count(@graph.inputs, statement)
   @used.add(statement.name)
   for inner in body { _ = @in_later_groups.swap_remove(inner.name) }
+  @labeled_once.clear()
 
   word = statement.label else panic("the parser requires a word for an item")
   var questions = List<Size?>(), items = List<List<Operand>>()
@@ -186,6 +188,10 @@ fn find_count(inputs: [Input], group: Statement) -> (Size, ItemNumber) {
 
 // Returns the value that each of the body's statements has for this item.
 fn Translator.item(edit self, body: [Statement], item: Item, prefix: Str) -> List<Operand> {
+  // A label keeps a step from being merged into another. So each item starts with the labels that
+  // the first did, and its shared work then comes out as the same nodes.
+  for node in @labeled_once.values() { @graph.remove_label(node) }
+
   outside = copy @names
   @declare_inputs(body, item, prefix)
   for statement in body {
@@ -260,11 +266,14 @@ fn Translator.definition(
   }
 
   operand = @value(expression)
-  if statement.label is some(label) {
-    :earlier(@graph.label(operand, prefix + label))
-  } else {
-    operand
+  label = statement.label else return operand
+  if operand is :earlier(own) and @graph.nodes[own].is_per_item {
+    return :earlier(@graph.label(operand, prefix + label))
   }
+
+  node = @graph.label(operand, label, spare: @labeled_once.get(statement.name))
+  @labeled_once[statement.name] = node
+  :earlier(node)
 }
 
 fn Translator.result_node(edit self, statement: Statement, expression: Expression) -> Size {
