@@ -47,7 +47,8 @@ fn check_labels(sample: Sample, taxpayer: Size, paper: reader.Page, by_hand: [Fr
   for at, line in paper.lines {
     label = line.label else continue
     if by_hand[at] is none { continue }
-    expect is_same(by_hand[at], sample.labeled[statement_of(label)].values[taxpayer])
+    place = taxpayer + (line.item else 1) - 1
+    expect is_same(by_hand[at], sample.labeled[statement_of(label)].values[place])
     filled.add(label)
   }
 
@@ -68,14 +69,16 @@ fn try_by_hand(sample: Sample) {
   check_inputs(sample, paper)
   check_chart_labels(sample, paper)
 
-  for taxpayer in 0..random_formula.taxpayers {
-    given = sample.figures.map(figure => "{figure.name}={figure.written[taxpayer]}")
-    inputs = example.read(sheet.formula.inputs, given)
-    figures = sample.figures.map(figure => random_formula.figure_value(figure.written[taxpayer]))
+  for taxpayer in sample.taxpayers() {
+    given = sample.given_by(taxpayer)
+    inputs = example.read(sheet.formula.inputs, given.map(((name, value)) => "{name}={value}"))
+    figures = given.map(((_, value)) => random_formula.figure_value(value))
 
     // The sheet says to stop just when the formula, read from left to right, divides by zero.
+    // Every sum counts, wherever it's used.
     outcome = reader.follow(paper, figures)
-    expect (outcome is none) == sample.results.any(result => result.values[taxpayer] is none)
+    expect (outcome is none)
+      == (sample.results + sample.sums).any(term => term.values[taxpayer] is none)
     by_hand = outcome else {
       expect sheet.fill(inputs) fails Stopped { reason: :zero_divisor, .. }
       continue
@@ -102,12 +105,21 @@ test "following the printed sheet gives the formula's results, and the completed
   }
 }
 
+test "so does following a sheet with groups, which asks for just the items that there are" {
+  set_time_limit(120s)
+  for seed in 0..1_000 {
+    language = if seed % 2 == 0 { "spanish" } else { "english" }
+    try_by_hand(random_formula.sample(u64(seed), language, has_groups: true))
+  }
+}
+
 test "a damaged file is compiled or refused, and never panics" (
   seed: u64,
+  has_groups: Bool,
   position: u16,
   new_byte: u8?,
 ) {
-  var damaged = copy random_formula.sample(seed, "spanish").text.bytes
+  var damaged = copy random_formula.sample(seed, "spanish", has_groups).text.bytes
   at = Int(position) % damaged.size
   if new_byte is some(byte) { damaged[at] = byte } else { damaged.truncate(at) }
   _ = blank(lower(translate(syntax.parse(damaged.utf8_lossy())))) catch _ { "" }

@@ -234,3 +234,19 @@ test "a division that the items share only stops someone who has an item that ne
     expect written.is_empty() == is_stopped
   }
 }
+
+test "with groups, a step is only repeated if it may divide by zero" {
+  set_time_limit(120s)
+  for seed in 0..1_000 {
+    sheet = sheet_of(random_formula.sample(u64(seed), "english", has_groups: true).text)
+    nodes = sheet.formula.nodes
+
+    // Each sum has its own running total, even if another adds up the same amounts.
+    totals =
+      sheet.formula.groups.flat_map(group => group.sums.flat_map(sum => positions(sum.totals)))
+    for node in repeated_nodes(sheet) {
+      expect nodes[node].risk is not none
+        or totals.any(total => nodes[total].step == nodes[node].step)
+    }
+  }
+}

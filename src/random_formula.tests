@@ -7,6 +7,10 @@ import ./random_chart { Style, Table }
 pub const taxpayers = 6
 const amount_inputs = 3
 
+// In a formula with groups, each taxpayer takes this many of those places: one for each item. Their
+// values outside groups are the same in each.
+const most_items = 3
+
 // `values` has one for each taxpayer: none if it divides by zero, and 1 or 0 for yes or no. `needs`
 // has the positions of the statements that the text names. `meets` has, for each taxpayer, the ones
 // that aren't only in a branch, or a part of a condition, that they may skip.
@@ -25,6 +29,8 @@ pub data Limits { places: Int, low: Text? = none, high: Text? = none }
 // A yes-or-no input has no limits.
 pub data Figure { name: Text, limits: Limits?, written: List<Text> }
 
+pub data Group { count: Figure, figures: List<Figure> }
+
 // `labeled` has the values that have a label, and `charts` the charts, by their statements'
 // positions.
 pub data Sample {
@@ -33,6 +39,33 @@ pub data Sample {
   results: List<Term>,
   labeled: Map<Size, Term>,
   charts: List<Table>,
+  places_each: Int,
+  groups: List<Group>,
+  sums: List<Term>,
+}
+
+// The first place of each taxpayer.
+pub fn Sample.taxpayers(self) -> List<Size> {
+  List.filled_by(taxpayers / @places_each, at => Size(at * @places_each))
+}
+
+// A taxpayer's names and figures, in the order that the sheet should ask for them.
+pub fn Sample.given_by(self, taxpayer: Size) -> List<(Text, Text)> {
+  var given = List<(Text, Text)>()
+  for figure in @figures { given.push((figure.name, figure.written[taxpayer])) }
+  for group in @groups {
+    for item in 0..items_of(group.count, taxpayer) {
+      for figure in group.figures {
+        given.push(("{figure.name}.{item + 1}", figure.written[taxpayer + item]))
+      }
+    }
+  }
+
+  given
+}
+
+fn items_of(count: Figure, taxpayer: Int) -> Int {
+  count.written[taxpayer].to_int() else panic("a count is whole")
 }
 
 // Each statement has its own label. The * tells it from an instruction.
@@ -62,10 +95,13 @@ type Maker {
   charts: List<Table> = [],
   amounts: List<Term> = [],
   questions: List<Term> = [],
+  places_alike: Int,  // how many places in a row get the same figure
+  sums: Map<Size, Term> = Map(),
 }
 
-pub fn sample(seed: u64, language: Str) -> Sample {
-  var maker = Maker { rng: random.new(seed) }
+pub fn sample(seed: u64, language: Str, has_groups: Bool = false) -> Sample {
+  places_each = if has_groups { most_items } else { 1 }
+  var maker = Maker { rng: random.new(seed), places_alike: places_each }
   for style in Style.all {
     chart = random_chart.make(edit maker.rng, style)
     at = maker.statements.size
@@ -73,18 +109,16 @@ pub fn sample(seed: u64, language: Str) -> Sample {
     maker.charts.push(chart)
   }
 
-  figures: List<Figure> = [
+  var figures: List<Figure> = [
     maker.amount_input(2),
     maker.amount_input(maker.rng.below(3)),
     maker.amount_input(maker.rng.below(9)),
     maker.input("yes_no", none, ["yes", "no"]),
   ]
 
-  // Later terms are built from earlier ones, by name or written out again, so much is shared.
-  for _ in 0..maker.rng.below(7) {
-    maker.amounts.push(maker.maybe_name(maker.amount(2)))
-    maker.questions.push(maker.maybe_name(maker.question(1)))
-  }
+  groups = if has_groups { maker.groups() } else { List<Group>() }
+  for group in groups { _ = figures.push_unique(group.count) }
+  maker.add_terms(fewer_than: if has_groups { 3 } else { 7 })
 
   var results = List<Term>(), needs = Set<Size>()
   for _ in 0..=maker.rng.below(2) {
@@ -96,13 +130,110 @@ pub fn sample(seed: u64, language: Str) -> Sample {
   statements = needs.keys().sorted().map(at => maker.statements[at])
   Sample {
     text: "title \"*\" language {language}\n{statements.join("\n")}",
-    figures: figures.filter(
-      figure => statements.any(text => text.starts_with("input {figure.name} "))
-    ),
+    figures: declared(figures, statements),
     results,
     labeled: maker.labeled,
     charts: maker.charts,
+    places_each,
+    groups: groups.map(group => Group { ..group, figures: declared(group.figures, statements) }),
+    sums: needs.keys().filter_map(at => copy try maker.sums.get(at)),
   }
+}
+
+fn declared(figures: [Figure], statements: [Text]) -> List<Figure> {
+  figures.filter(figure => statements.any(text => text.starts_with("input {figure.name} ")))
+}
+
+// Later terms are built from earlier ones, by name or written out again, so much is shared.
+fn Maker.add_terms(edit self, fewer_than: Int) {
+  for _ in 0..@rng.below(fewer_than) {
+    @amounts.push(@maybe_name(@amount(2)))
+    @questions.push(@maybe_name(@question(1)))
+  }
+}
+
+// One or two counts, with one or two groups each.
+fn Maker.groups(edit self) -> List<Group> {
+  var groups = List<Group>()
+  for _ in 0..=@rng.below(2) {
+    high = min(1 + @rng.below(5), most_items)
+    low = if @rng.below(2) == 0 { 0 } else { @rng.below(high + 1) }
+    count = @input(
+      "whole from {low} to {high}",
+      Limits { places: 0, low: "{low}", high: "{high}" },
+      List.filled_by(high - low + 1, more => "{low + more}"),
+    )
+
+    needs = copy @amounts[@amounts.size - 1].needs
+    for _ in 0..=@rng.below(2) {
+      @add_terms(fewer_than: 3)
+      groups.push(@group(count, needs))
+    }
+  }
+
+  groups
+}
+
+// `needs` has the count's statement.
+fn Maker.group(edit self, count: Figure, take needs: Set<Size>) -> Group {
+  (amounts, questions) = (@amounts.size, @questions.size)
+  needs.add(@statements.size)
+  @statements.push("each {count.name} \"Item\"")
+
+  @places_alike = 1
+  figures: List<Figure> = [
+    @amount_input(2),
+    @amount_input(@rng.below(5)),
+    @input("yes_no", none, ["yes", "no"]),
+  ]
+  @places_alike = most_items
+
+  var named = copy @amounts[amounts..]
+  @favor(named)
+  @add_terms(fewer_than: 3)
+  for _ in 0..2 + @rng.below(3) {
+    term = @name(@amount(@rng.below(3)), "let", has_label: @rng.below(2) == 0)
+    @amounts.push(term)
+    named.push(term)
+  }
+
+  needs.add(@statements.size)
+  @statements.push("end")
+  @amounts.truncate(amounts)
+  @questions.truncate(questions)
+  @favor(named.map(term => @sum(term, count, needs)))
+  Group { count, figures }
+}
+
+// Makes these amounts likelier to be picked than those before them.
+fn Maker.favor(edit self, terms: [Term]) {
+  for _ in 0..3 { @amounts.extend(terms) }
+}
+
+// A sum gets an empty statement, which shows whether the results name it.
+fn Maker.sum(edit self, term: Term, count: Figure, group_needs: Set<Size>) -> Term {
+  var sum = Term {
+    text: "sum({term.text})",
+    places: term.places,
+    values: [],
+    needs: term.needs.union(group_needs),
+  }
+
+  for at in 0..taxpayers {
+    first = at - at % most_items
+    var total: Fraction? = whole(0)
+    for item in first..first + items_of(count, at) {
+      total = if total is some(x) and term.values[item] is some(y) { x.plus(y) } else { none }
+      sum.meets[at].add_all(term.meets[item])
+    }
+
+    sum.values.push(total)
+  }
+
+  sum.needs.add(@statements.size)
+  @sums[@statements.size] = sum
+  @statements.push("")
+  sum
 }
 
 // The ends of a range are among the choices, so taxpayers often land on them.
@@ -133,7 +264,8 @@ fn Maker.amount_input(edit self, places: Int) -> Figure {
 fn Maker.input(edit self, kind: Str, limits: Limits?, choices: [Text]) -> Figure {
   at = @statements.size
   name = "n{at}"
-  written = List.filled_by(taxpayers, _ => choices[@rng.below(choices.size)])
+  drawn = List.filled_by(taxpayers, _ => @rng.below(choices.size))
+  written = List.filled_by(taxpayers, place => choices[drawn[place - place % @places_alike]])
   term = Term {
     text: name,
     places: limits?.places else 0,

@@ -5,6 +5,7 @@ import ./fraction { Fraction, whole }
 // `box` is what's printed between the line's brackets.
 pub data Printed {
   label: Text?,
+  item: Size?,
   is_result: Bool,
   sentences: List<Text>,
   directions: List<Text>,
@@ -36,6 +37,7 @@ pub fn read_page(text: Str) -> Page {
     instruction = words.lines().filter(row => not row.has('*')).join(" ")
     page.lines.push(Printed {
       label: label_in(words),
+      item: words.cut_text("Item ").1.map(after => numbers_in(after.cut(':').0)[0]),
       is_result: words.contains("RESULT"),
       sentences: sentences_of(instruction),
       directions: below.split('>').map(part => part.words().list().join(" "))[1..],
@@ -89,6 +91,7 @@ pub fn follow(page: Page, figures: [Fraction]) -> List<Fraction?>? {
     }
   }
 
+  if not reader.figures.is_empty() { panic("I was never asked for some of my figures") }
   reader.written
 }
 
