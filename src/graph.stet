@@ -34,6 +34,21 @@ pub spec fn Case.product(self, factors: [Operand]) -> Ratio {
   ratio.product(factors.map(factor => @exact(factor)))
 }
 
+// The total of this many of the first amounts.
+pub spec fn Case.total(self, amounts: [Operand], count: Int) -> Int {
+  if 0 <= count <= amounts.size { @values(amounts)[..count].sum() } else { 0 }
+}
+
+// How many items the taxpayer has, by the input at this position.
+pub spec fn Case.items(self, count: Size) -> Int { (@figures.get(count) else 0) / number.one }
+
+// A group's questions are answered as by someone with this many items.
+pub spec fn Case.has_items(self, questions: [Size?], items: Int) -> Bool {
+  every done, question in questions {
+    (done < items) == if question is some(node) { @value(:earlier(node)) != step.no } else { true }
+  }
+}
+
 // The formula starts with these nodes' steps, and these inputs allow the figures.
 pub spec fn Case.starts_with(self, inputs: [Input], nodes: [Node]) -> Bool {
   opaque
@@ -143,7 +158,15 @@ fn Graph.add_unshared(edit self, step: Step, label: Text? = none) -> Size {
 // Asks whether the taxpayer has this item. Returns none if the count's range makes that certain.
 pub fn Graph.ask_for(edit self, item: Item) -> Size? {
   require @nodes[item.count].step.operation == :input(item.count)
+  require @inputs[item.count].entry is :amount(counted) and counted.places == 0
+  claim every case: Case {
+    if @leads_to(case) {
+      (item.number <= case.items(item.count))
+        == if result is some(node) { case.value(:earlier(node)) != step.no } else { true }
+    }
+  }
 
+  proof follows_its_step(@inputs, @nodes, item.count)
   before: Number = (item.number - 1) * number.one
   if @inputs[item.count].entry is :amount(range) and range.low > before { return none }
   @add_unshared(Step {
@@ -156,8 +179,24 @@ pub fn Graph.ask_for(edit self, item: Item) -> Size? {
 pub fn Graph.add_up(edit self, questions: [Size?], amounts: [Operand]) -> Sum {
   require questions.size == amounts.size and amounts.size > 0
 
+  // Each item that the taxpayer has counts exactly once, and no other counts at all.
+  claim every case: Case, items: Int {
+    if @leads_to(case) and 0 <= items <= amounts.size and case.has_items(questions, items) {
+      case.value(:earlier(result.node)) == case.total(amounts, items)
+    }
+  }
+
   var totals: List<Operand> = [:fixed(0), amounts[0]]
-  for done in 1..amounts.size { totals.push(@running_total(totals[done], amounts[done])) }
+  for done in 1..amounts.size {
+    invariant totals.size == done + 1
+    invariant every case: Case {
+      if @leads_to(case) {
+        (old self).leads_to(case) and case.has_totals(totals, amounts)
+      }
+    }
+
+    totals.push(@running_total(totals[done], amounts[done]))
+  }
 
   var node = if amounts.size > 1 and totals[amounts.size] is :earlier(addition) {
     addition
@@ -167,6 +206,18 @@ pub fn Graph.add_up(edit self, questions: [Size?], amounts: [Operand]) -> Sum {
 
   totals[amounts.size] = :earlier(node)
   for done, question in reverse questions {
+    invariant every case: Case {
+      if @leads_to(case) {
+        (old self).leads_to(case) and case.has_totals(totals, amounts)
+      }
+    }
+
+    invariant every case: Case, items: Int {
+      if @leads_to(case) and done <= items <= amounts.size and case.has_items(questions, items) {
+        case.value(:earlier(node)) == case.total(amounts, items)
+      }
+    }
+
     asked = question else continue
     operands: List<Operand> = [:earlier(asked), :earlier(node), totals[done]]
     node = @add_unshared(Step { operation: :choose, operands })
@@ -180,6 +231,12 @@ pub fn Graph.add_up(edit self, questions: [Size?], amounts: [Operand]) -> Sum {
 
 // A fixed total that's too large is left to the sheet, since few readers may come to it.
 fn Graph.running_total(edit self, before: Operand, amount: Operand) -> Operand {
+  claim every case: Case {
+    if @leads_to(case) {
+      case.value(result) == case.value(before) + case.value(amount)
+    }
+  }
+
   if (before, amount) is (:fixed(a), :fixed(b)) and Number.of(a + b) is some(total) {
     return :fixed(total)
   }

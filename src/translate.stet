@@ -38,7 +38,9 @@ spec fn Translator.is_in(self, case: Case, scope: Scope) -> Bool {
 }
 
 pub fn translate(source: Source) -> Formula {
-  claim if succeeds { result.inputs == meaning.inputs(source.statements) }
+  claim if succeeds {
+    result.inputs == meaning.inputs(source.statements, source.statements.size)
+  }
 
   // The steps give each result exactly as it's written, for any figures that the inputs allow.
   claim every figures: List<Number> {
@@ -84,19 +86,26 @@ fn names_in_groups(statements: [Statement]) -> Set<Text> {
 }
 
 fn Translator.declare_inputs(edit self, statements: [Statement], item: Item?, prefix: Str) {
-  claim if succeeds { @graph.inputs == meaning.inputs(statements) }
-  claim every case: Case {
-    if succeeds and @graph.leads_to(case) {
-      agree(@names, case, meaning.input_scope(statements, case.figures))
+  spec first = (old @graph).inputs.size
+  claim if succeeds {
+    @graph.inputs == (old @graph).inputs + meaning.declared(statements, item)
+  }
+
+  claim every case: Case, scope: Scope {
+    if succeeds and @graph.leads_to(case) and agree(old @names, case, scope) {
+      agree(@names, case, meaning.input_scope(statements, first, case.figures, scope))
     }
   }
 
   for done, statement in statements {
-    invariant @graph.inputs == meaning.inputs(statements[..done])
+    invariant @graph.inputs == (old @graph).inputs + meaning.declared(statements[..done], item)
     invariant every case: Case {
-      if @graph.leads_to(case) {
-        (old @graph).leads_to(case)
-          and agree(@names, case, meaning.input_scope(statements[..done], case.figures))
+      if @graph.leads_to(case) { (old @graph).leads_to(case) }
+    }
+
+    invariant every case: Case, scope: Scope {
+      if @graph.leads_to(case) and agree(old @names, case, scope) {
+        agree(@names, case, meaning.input_scope(statements[..done], first, case.figures, scope))
       }
     }
 
@@ -109,24 +118,26 @@ fn Translator.declare_inputs(edit self, statements: [Statement], item: Item?, pr
 
 // Returns the nodes of the results.
 fn Translator.define_all(edit self, statements: [Statement]) -> List<Size> {
-  claim @graph.inputs == (old @graph).inputs
+  proved require @graph.inputs == meaning.inputs(statements, 0)
+  claim if succeeds { @graph.inputs == meaning.inputs(statements, statements.size) }
   claim every case: Case {
     if succeeds
         and @graph.leads_to(case)
-        and agree(old @names, case, meaning.input_scope(statements, case.figures)) {
+        and agree(old @names, case, meaning.scope_after(statements, 0, case.figures)) {
       are_results(result, meaning.first_results(statements, statements.size, case.figures), case)
     }
   }
 
   var results = List<Size>()
   for done, statement in statements {
+    invariant @graph.inputs == meaning.inputs(statements, done)
     invariant every case: Case {
       if @graph.leads_to(case) { (old @graph).leads_to(case) }
     }
 
     invariant every case: Case {
       if @graph.leads_to(case)
-          and agree(old @names, case, meaning.input_scope(statements, case.figures)) {
+          and agree(old @names, case, meaning.scope_after(statements, 0, case.figures)) {
         agree(@names, case, meaning.scope_after(statements, done, case.figures))
           and are_results(results, meaning.first_results(statements, done, case.figures), case)
       }
@@ -151,6 +162,18 @@ fn Translator.define_all(edit self, statements: [Statement]) -> List<Size> {
 // Translates the body once for each item that a taxpayer can have, and then binds its names to
 // their sums.
 fn Translator.group(edit self, statement: Statement, body: [Statement]) {
+  spec group = meaning.group_of((old @graph).inputs, statement.name, body)
+  claim if succeeds { @graph.inputs == group.inputs(group.most_items()) }
+  claim every case: Case, scope: Scope {
+    if succeeds and @graph.leads_to(case) and agree(old @names, case, scope) {
+      agree(
+        @names,
+        case,
+        meaning.with_sums(body, body.size, group.items(case.figures, scope), scope),
+      )
+    }
+  }
+
   (count, most) = find_count(@graph.inputs, statement)
   @used.add(statement.name)
   for inner in body { _ = @in_later_groups.swap_remove(inner.name) }
@@ -159,6 +182,27 @@ fn Translator.group(edit self, statement: Statement, body: [Statement]) {
   word = statement.label else panic("the parser requires a word for an item")
   var questions = List<Size?>(), items = List<List<Operand>>()
   for done in 0..most {
+    invariant questions.size == done and items.size == done
+    invariant identical(@names, old @names) and @graph.inputs == group.inputs(done)
+    invariant every case: Case {
+      if @graph.leads_to(case) {
+        (old @graph).leads_to(case) and case.has_items(questions, case.items(count))
+      }
+    }
+
+    invariant every case: Case, scope: Scope {
+      if @is_in(case, scope) {
+        every at, values in items {
+          are_values(
+            values,
+            body,
+            case,
+            meaning.item_scope(body, body.size, group.inputs(at).size, case.figures, scope),
+          )
+        }
+      }
+    }
+
     item = Item { count, number: done + 1 }
     questions.push(@graph.ask_for(item))
     items.push(@item(body, item, prefix: "{word} {item.number}: "))
@@ -188,13 +232,40 @@ fn find_count(inputs: [Input], group: Statement) -> (Size, ItemNumber) {
 
 // Returns the value that each of the body's statements has for this item.
 fn Translator.item(edit self, body: [Statement], item: Item, prefix: Str) -> List<Operand> {
+  spec first = (old @graph).inputs.size
+  claim if succeeds { identical(@names, old @names) }
+  claim if succeeds {
+    @graph.inputs == (old @graph).inputs + meaning.declared(body, item)
+  }
+
+  claim every case: Case, scope: Scope {
+    if succeeds and @is_in(case, scope) {
+      are_values(
+        result,
+        body,
+        case,
+        meaning.item_scope(body, body.size, first, case.figures, scope),
+      )
+    }
+  }
+
   // A label keeps a step from being merged into another. So each item starts with the labels that
   // the first did, and its shared work then comes out as the same nodes.
   for node in @labeled_once.values() { @graph.remove_label(node) }
 
   outside = copy @names
   @declare_inputs(body, item, prefix)
-  for statement in body {
+  for done, statement in body {
+    invariant every case: Case {
+      if @graph.leads_to(case) { (old @graph).leads_to(case) }
+    }
+
+    invariant every case: Case, scope: Scope {
+      if @graph.leads_to(case) and agree(outside, case, scope) {
+        agree(@names, case, meaning.item_scope(body, done, first, case.figures, scope))
+      }
+    }
+
     :definition(expression) = statement.content else continue
     @bind(statement, :value(@definition(statement, expression, prefix)))
   }
@@ -221,13 +292,43 @@ fn Translator.bind_sums(
   questions: [Size?],
   items: [List<Operand>],
 ) -> List<Sum> {
+  claim @graph.inputs == (old @graph).inputs
+  claim every case: Case, scope: Scope, scopes: List<Scope> {
+    if succeeds
+        and @graph.leads_to(case)
+        and agree(old @names, case, scope)
+        and are_items(questions, items, body, case, scopes) {
+      agree(@names, case, meaning.with_sums(body, body.size, scopes, scope))
+    }
+  }
+
   var sums = List<Sum>()
   for done, statement in body {
+    invariant every case: Case {
+      if @graph.leads_to(case) { (old @graph).leads_to(case) }
+    }
+
+    invariant every case: Case, scope: Scope, scopes: List<Scope> {
+      if @graph.leads_to(case)
+          and agree(old @names, case, scope)
+          and are_items(questions, items, body, case, scopes) {
+        agree(@names, case, meaning.with_sums(body, done, scopes, scope))
+      }
+    }
+
     amounts = items.map(values => values[done])
     if @graph.kind(amounts[0]) is :question {
       @bind(statement, :grouped(none))
     } else {
       sum = @graph.add_up(questions, amounts)
+      prove every case: Case, scopes: List<Scope> {
+        if @graph.leads_to(case) and are_items(questions, items, body, case, scopes) {
+          case.exact(:earlier(sum.node)).is_same(meaning.sum_over(scopes, statement.name))
+        }
+      } by {
+        sum_is_right(amounts, statement.name, case, scopes)
+      }
+
       @bind(statement, :grouped(sum.node))
       sums.push(sum)
     }
@@ -342,6 +443,10 @@ fn Translator.tax_below(edit self, tier: Tier, below: [Row]) -> Number {
 }
 
 fn Translator.value(edit self, expression: Expression) -> Operand {
+  claim if succeeds and expression.form is :name(name) {
+    @names.get(name)?.named is some(:value(_))
+  }
+
   claim every case: Case, scope: Scope {
     if succeeds and @is_in(case, scope) { means(result, expression, case, scope) }
   }
@@ -373,6 +478,10 @@ fn Translator.value(edit self, expression: Expression) -> Operand {
 }
 
 fn Translator.amount(edit self, expression: Expression) -> Operand {
+  claim if succeeds and expression.form is :name(name) {
+    @names.get(name)?.named is some(:value(_))
+  }
+
   claim every case: Case, scope: Scope {
     if succeeds and @is_in(case, scope) { means(result, expression, case, scope) }
   }
@@ -478,6 +587,13 @@ fn Translator.is_sum(self, name: Str, arguments: [Expression]) -> Bool {
 }
 
 fn Translator.sum_of_items(edit self, at: Size, arguments: [Expression]) -> Operand {
+  claim every case: Case, scope: Scope {
+    if succeeds and @is_in(case, scope) {
+      case.exact(result)
+        .is_same(meaning.call("sum", arguments, meaning.values(arguments, scope), scope))
+    }
+  }
+
   if arguments is [Expression { form: :name(name), .. }]
       and @names.get(name)?.named is some(:grouped(some(node))) {
     @used.add(name)

@@ -70,3 +70,7 @@ proof fn one_more_factor(
     ratio.same_roundings(found, wanted, rounding)
   }
 }
+
+spec fn Case.has_totals(self, totals: [Operand], amounts: [Operand]) -> Bool {
+  every count, total in totals { @value(total) == @total(amounts, count) }
+}

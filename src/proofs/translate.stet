@@ -105,9 +105,12 @@ proof fn chart_means_tiers(chart: Chart, tiers: [Tier], units: Int, amount: Rati
 
 spec fn stands_for(named: Named, name: Text, case: Case, scope: Scope) -> Bool {
   match named {
-    :value(operand) => case.exact(operand).is_same(scope.value_of(name))
+    :value(operand) =>
+      case.exact(operand).is_same(scope.value_of(name)) and scope.sum_of(name) is none
     :chart(chart) => is_made_from(chart, scope.tiers_of(name))
-    :grouped(_) => true
+    :grouped(some(node)) =>
+      scope.sum_of(name) is some(sum) and case.exact(:earlier(node)).is_same(sum)
+    :grouped(none) => true
   }
 }
 
@@ -301,7 +304,8 @@ proof fn quotient_is_right(
 
 // If the scope's latest name is this one, returns the scope before it.
 spec fn adds_name(scope: Scope, name: Text) -> Scope? {
-  if scope is :value(latest, _, before) | :chart(latest, _, before) and latest == name {
+  if scope is :value(latest, _, before) | :chart(latest, _, before) | :sum(latest, _, before)
+      and latest == name {
     before
   } else {
     none
@@ -311,4 +315,35 @@ spec fn adds_name(scope: Scope, name: Text) -> Scope? {
 spec fn are_results(nodes: [Size], exact: [Ratio], case: Case) -> Bool {
   nodes.size == exact.size
     and every at, node in nodes { case.exact(:earlier(node)).is_same(exact[at]) }
+}
+
+// These are what a group's names stand for in one item.
+spec fn are_values(values: [Operand], body: [Statement], case: Case, scope: Scope) -> Bool {
+  opaque
+
+  values.size == body.size
+    and every at, operand in values { case.exact(operand).is_same(scope.value_of(body[at].name)) }
+}
+
+// The taxpayer has an item for each scope, and those are the first of `items`.
+spec fn are_items(
+  questions: [Size?],
+  items: [List<Operand>],
+  body: [Statement],
+  case: Case,
+  scopes: [Scope],
+) -> Bool {
+  opaque
+
+  scopes.size <= items.size
+    and case.has_items(questions, scopes.size)
+    and every at, scope in scopes { are_values(items[at], body, case, scope) }
+}
+
+proof fn sum_is_right(amounts: [Operand], name: Text, case: Case, scopes: [Scope]) {
+  require scopes.size <= amounts.size
+  require every at, scope in scopes { case.exact(amounts[at]).is_same(scope.value_of(name)) }
+  claim ratio.of(case.total(amounts, scopes.size)).is_same(meaning.sum_over(scopes, name))
+
+  ratio.same_totals(case.values(amounts)[..scopes.size], scopes.map(item => item.value_of(name)))
 }
