@@ -1,6 +1,6 @@
 // Checks a sheet's lines against its formula, for all figures at once. The layout can then be as
 // clever as it likes, since nothing that it gets wrong will be printed.
-import ./formula { Fact, Formula, value_is_outcome }
+import ./formula { Fact, Formula, allows_all, is_asked, value_is_outcome }
 import ./line { Jump, Line }
 import ./number { Number }
 import ./step { Operand, Step }
@@ -168,4 +168,57 @@ pub fn in_formula(lines: [Line], operand: Operand) -> Operand {
   claim result == source(lines, operand)
 
   if operand is :earlier(at) { :earlier(lines[at].node) } else { operand }
+}
+
+// Nobody who comes to this line is asked for a figure of an item that they don't have.
+pub spec fn asks_for_own_figure(formula: Formula, line: Line, inputs: [Number]) -> Bool {
+  opaque
+
+  :input(index) = line.step.operation else return true
+  if not allows_all(formula.inputs, inputs) or not formula.agrees(line.reached_if, inputs) {
+    return true
+  }
+
+  index < formula.inputs.size and is_asked(formula.inputs[index], inputs)
+}
+
+pub fn check_input(formula: Formula, line: Line) -> Bool {
+  claim every inputs: List<Number> {
+    if result { asks_for_own_figure(formula, line, inputs) }
+  }
+
+  :input(index) = line.step.operation else return true
+  item = formula.inputs[index].item else return true
+  :amount(range) = formula.inputs[item.count].entry else return false
+  if range.places != 0 or formula.nodes[item.count].step.operation != :input(item.count) {
+    return false
+  }
+
+  prove every inputs: List<Number> {
+    formula.value(item.count, inputs) == (inputs.get(item.count) else 0)
+  } by {
+    value_is_outcome(formula, item.count, inputs)
+  }
+
+  before: Number = (item.number - 1) * number.one
+  range.low > before or line.reached_if.any(fact => shows_more(formula, fact, item.count, before))
+}
+
+// Whether this answer says that the node's value is more than the limit.
+fn shows_more(formula: Formula, fact: Fact, node: Size, limit: Number) -> Bool {
+  claim every inputs: List<Number> {
+    if result and fact.is_yes == (formula.value(fact.question, inputs) != step.no) {
+      formula.value(node, inputs) > limit
+    }
+  }
+
+  asked = formula.nodes[fact.question].step
+  prove every inputs: List<Number> {
+    formula.value(fact.question, inputs) == formula.outcome(asked.operation, asked.operands, inputs)
+  } by {
+    value_is_outcome(formula, fact.question, inputs)
+  }
+
+  fact.is_yes
+    and asked == Step { operation: :compare(:more), operands: [:earlier(node), :fixed(limit)] }
 }

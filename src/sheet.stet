@@ -1,7 +1,7 @@
 // A worksheet that's known to match its formula, and what happens when someone follows it.
 import ./chart { Chart }
 import ./check
-import ./formula { Formula, allows_all, can_be_zero }
+import ./formula { Formula, allows_all, can_be_zero, is_asked }
 import ./line { Line }
 import ./number { Number }
 import ./step { Operand, Stop }
@@ -17,6 +17,9 @@ pub type Sheet {
   claim every at in 0..@lines.size {
     every inputs: List<Number> { check.line_works(@formula, @lines, at, inputs) }
   }
+  claim every at in 0..@lines.size {
+    every inputs: List<Number> { check.asks_for_own_figure(@formula, @lines[at], inputs) }
+  }
   claim has_results(@formula, @lines, @results)
 
 // Returns none unless the lines are right for every taxpayer.
@@ -31,6 +34,7 @@ pub fn Sheet.checked(
   if not has_results(formula, lines, results) { return none }
   for at in 0..lines.size {
     if not check.check_line(formula, lines, at) { return none }
+    if not check.check_input(formula, lines[at]) { return none }
   }
 
   charts = charts_in(lines)
@@ -160,6 +164,11 @@ fn Sheet.do_next_line(self, written: [Number?], inputs: List<Number>) -> Number 
   // A subtraction only comes out below zero on a line that says to write a minus sign.
   claim if succeeds and operation is :subtract | :subtract_or_zero and result < 0 {
     if @warns_of_minus(written.size) returns warns { warns }
+  }
+
+  // The reader is never asked for a figure of an item that they don't have.
+  proved require if operation is :input(index) and allows_all(@formula.inputs, inputs) {
+    index < @formula.inputs.size and is_asked(@formula.inputs[index], inputs)
   }
 
   at = written.size

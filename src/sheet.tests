@@ -56,3 +56,18 @@ test "each of a jump's entries has to be right, and to have a line" {
 }
 
 test "a result can't be left off" { expect not passes((edit lines) => lines.truncate(5)) }
+
+test "nobody can be asked for a figure of an item that they may not have" {
+  sheet = lower(translate(syntax.parse("""
+    title "T" input n "N": whole from 1 to 2
+    each n "Item" input x "X": money end
+    result r "R" = sum(x)
+    """)))
+
+  // One more line asks everybody for that item's figure.
+  item = each(1, 2)
+  asking =
+    sheet.lines.first_where(line => line.label == "Item {item}: X") else panic("it has a line")
+  lines = sheet.lines + [Line { ..asking, reached_if: [], filled_if: [] }]
+  expect (Sheet.checked(sheet.formula, lines, sheet.results) is not none) == (item == 1)
+}
