@@ -565,3 +565,18 @@ test "a chart that's named `sum` takes any amount but a name in a group that has
     """
   with_formula(formula, () => { expect results(formula, "n=2 x.1=1 x.2=3") == ["1,104"] })
 }
+
+const annual: [u8] = embed "../examples/anual.formula"
+
+test "the annual return gives what was worked out by hand" with scenarios {
+  first = "sueldo.1=180,000 exento.1=5,000 retenido.1=18,000"
+  second = "sueldo.2=60,000 exento.2=0 retenido.2=3,500"
+  children = "hijos=2 nivel.1=2 colegiatura.1=15,000 nivel.2=3 colegiatura.2=8,400.50"
+  with_formula("", () => {
+    // 14,194.54 + 17.92% of (175,000 - 155,229.81) is 17,737.36
+    expect results(annual, "patrones=1 {first} hijos=0") == ["0.00", "262.64"]
+
+    // 19,682.13 + 21.36% of (235,000 - 12,900 - 8,400.50 - 185,852.58), less 21,500
+    expect results(annual, "patrones=2 {first} {second} {children}") == ["4,130.23", "0.00"]
+  })
+}
