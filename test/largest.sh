@@ -35,3 +35,48 @@ test ! -s out
 tail -n 1 out | grep -q '(X) No'
 if "$PROGRAM" fill parts a=3 b=2000 > out 2> err; then exit 1; fi
 grep -q 'divides by zero' err
+
+# Sixty items with three sums. Item n has a pay of 100n, and n days unless n is a multiple of 10.
+cat > sixty <<'END'
+title "Sixty" language english
+input jobs "Jobs": whole to 60
+each jobs "Job"
+  input pay "Pay": money
+  input days "Days": whole
+  let daily = if days > 0 then round(pay / days, cents) else 0
+end
+result paid "All pay" = sum(pay)
+result worked "All days" = sum(days)
+result wage "All daily pay" = sum(daily)
+END
+
+for jobs in $(seq 0 60); do
+  figures=$(awk -v last="$jobs" 'BEGIN {
+    for (n = 1; n <= last; n++) printf "pay.%d=%d days.%d=%d ", n, 100 * n, n, n % 10 ? n : 0
+  }')
+  "$PROGRAM" fill sixty jobs="$jobs" $figures > out
+  all=$((jobs * (jobs + 1) / 2))
+  tens=$((jobs / 10))
+  found=$(grep -A 1 RESULT out | sed -n 's/.*\[//p' | tr -d ' ,\n')
+  test "$found" = "$((100 * all)).00]$((all - 5 * tens * (tens + 1)))]$((100 * (jobs - tens))).00]"
+done
+
+# The most sums that sixty items have room for, and one more.
+many_sums() {
+  awk -v last="$1" 'BEGIN {
+    print "title \"Many\" language english input n \"N\": whole to 60 each n \"Item\""
+    for (n = 1; n <= last; n++) printf "input x%d \"X\": whole\n", n
+    print "end result r \"End\" = 0"
+    for (n = 1; n <= last; n++) printf "+ sum(x%d)\n", n
+  }'
+}
+
+many_sums 83 > widest
+figures=$(awk 'BEGIN { for (x = 1; x <= 83; x++) for (n = 1; n <= 59; n++) printf "x%d.%d=1 ", x, n }')
+"$PROGRAM" fill widest n=59 $figures > out
+tail -n 1 out | grep -q '9939\. \[ *4,897 \]'
+
+many_sums 84 > too_wide
+if "$PROGRAM" blank too_wide > out 2> err; then exit 1; fi
+grep -q 'more than 10,000 lines' err
+test ! -s out
