@@ -31,7 +31,7 @@ None.
   group needs it.
 - Work that's the same for every item comes just before the first item's inputs, so someone with no
   items skips it. If it's needed outside the group too, it goes ahead as for two branches.
-- A labeled `let` in a group that uses none of the group's inputs is such work. It has one line, whose
+- A labeled `let` in a group that doesn't depend on its inputs is such work. It has one line, whose
   label names no item.
 - A group's last lines are its sums, in the order that their names are declared. If the count's `to`
   is 1, each is a copy of the item's amount. With several sums, the direction for No has a sentence

@@ -73,6 +73,37 @@ Arithmetic is exact, and nothing is rounded unless you say so. So a formula is r
 isn't rounded at once, as in `round(a / b * c, cents)`, if a line could have more than 8 decimals, or
 if a result could have fractions of a cent that you didn't ask for. NOTES.md has the smaller rules.
 
+## Repeating lines for each employer, child or month
+
+Write an item once, in a group:
+
+    input children "Children in school": whole to 3
+    each children "Child"
+      input paid "Tuition paid": money
+      let allowed "Deductible" = min(paid, 12,900)
+    end
+    result deduction "Deduction" = sum(allowed)
+
+`each` names the count, which is a `whole` input outside any group with a `to` from 1 to 60, and
+gives a word for an item. A group holds only `input` and `let`. It can use names from outside,
+including an earlier group's sums, and several groups can share a count. Below `end`, a group's names
+can only be used as `sum(name)`, which adds that amount over the taxpayer's items, and is 0 for none.
+`each`, `end` and `sum` can also be ordinary names.
+
+The sheet has lines for each item, with labels such as "Child 2: Tuition paid". Ahead of any item that
+the reader may not have, it asks about the count, and takes them past the rest of the group:
+
+     6. Is line 2 more than 1? . . . . . . . . . . . . . .   6. [ (X) Yes ( ) No ]
+        > Yes: Go to line 7.
+        > No: Copy line 5 onto line 13. Go to line 14.
+
+Every sum is worked out, even if only one branch needs it. So to protect a division in a group, put
+its condition in the group too.
+
+`fill` takes the figures of just the items that the count gives, in any order, as in
+`children=2 paid.1=15,000 paid.2=8,400.50`. examples/anual.formula is an annual return with employers
+and children.
+
 ## What's proved, and what's tested
 
 A formula is read into a tree, broken into simple steps, laid out as lines, and put into words. The
@@ -86,6 +117,8 @@ Proved:
   fractions that are rounded only where and how it says. That covers regrouped sums and products,
   rounding that's moved into a branch or a bracket, and the fixed amounts of marginal brackets.
   src/meaning.stet says what a formula means, and src/guarantee.stet has the claim.
+- That includes groups: a sum counts each item that the taxpayer has exactly once, and no other.
+- The reader never comes to a line that asks for a figure of an item that they don't have.
 - Each way of rounding goes the right way and by the right amount. A product that isn't rounded loses
   no decimals, and every amount falls in exactly one row of a chart.
 - The reader is never asked for a later line, or for one that they skipped.
@@ -99,15 +132,18 @@ Proved:
 Only tested:
 
 - Reading the formula's text into a tree, which includes refusing likely slips and marking the inputs
-  that take a percentage. Reading numbers, and matching figures to inputs by name.
+  that take a percentage. Reading numbers, and matching figures to inputs by name and by item number.
 - That a formula is refused only for a mistake or a stated limit, and that the layout always passes
   the check. If it didn't, the command would stop with a panic and print no sheet.
 - That a sheet stops for a zero divisor just when the formula, read from left to right, divides by
   zero. The proof of the results counts such a quotient as 0, so it wouldn't notice a sheet that went
-  on with that, or one that stopped when it needn't.
+  on with that, or one that stopped when it needn't. That an item which the taxpayer doesn't have
+  never stops them is part of this.
 - That a divisor such as `1 + rate` gets no warning of zero.
-- That each label is on its own value's line, and that repeated work is done once. The exception is a
-  division that may meet a zero and that some readers don't need, which each branch repeats.
+- That each label is on its own value's line, with its own item's number, and that repeated work is
+  done once. The exception is a division that may meet a zero and that some readers don't need, which
+  each branch repeats. Each group also asks its own questions, and each sum has its own running total.
+- The order of a group's lines, and that each of the taxpayer's figures is asked for just once.
 - That the command doesn't crash. The proofs are about runs that don't, though rounding is proved
   never to.
 - The printed words, boxes and charts, in both languages, and that a completed copy is the blank
@@ -116,4 +152,5 @@ Only tested:
 Most of that is tested by a simulated taxpayer, who reads just the printed page of 1,000 made-up
 formulas and follows it for six sets of figures. Each formula has its own charts, labels, and inputs
 with their decimals and ranges. What the taxpayer gets, for each result and each labeled line, is
-compared with an independent calculation in exact fractions, and with the completed copy.
+compared with an independent calculation in exact fractions, and with the completed copy. Another 1,000
+formulas have up to four groups of up to three items, and are followed for two sets of figures.
