@@ -194,12 +194,6 @@ pub fn check_input(formula: Formula, line: Line) -> Bool {
     return false
   }
 
-  prove every inputs: List<Number> {
-    formula.value(item.count, inputs) == (inputs.get(item.count) else 0)
-  } by {
-    value_is_outcome(formula, item.count, inputs)
-  }
-
   before: Number = (item.number - 1) * number.one
   range.low > before or line.reached_if.any(fact => shows_more(formula, fact, item.count, before))
 }

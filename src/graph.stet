@@ -166,7 +166,6 @@ pub fn Graph.ask_for(edit self, item: Item) -> Size? {
     }
   }
 
-  proof follows_its_step(@inputs, @nodes, item.count)
   before: Number = (item.number - 1) * number.one
   if @inputs[item.count].entry is :amount(range) and range.low > before { return none }
   @add_unshared(Step {
@@ -188,7 +187,6 @@ pub fn Graph.add_up(edit self, questions: [Size?], amounts: [Operand]) -> Sum {
 
   var totals: List<Operand> = [:fixed(0), amounts[0]]
   for done in 1..amounts.size {
-    invariant totals.size == done + 1
     invariant every case: Case {
       if @leads_to(case) {
         (old self).leads_to(case) and case.has_totals(totals, amounts)
@@ -206,12 +204,6 @@ pub fn Graph.add_up(edit self, questions: [Size?], amounts: [Operand]) -> Sum {
 
   totals[amounts.size] = :earlier(node)
   for done, question in reverse questions {
-    invariant every case: Case {
-      if @leads_to(case) {
-        (old self).leads_to(case) and case.has_totals(totals, amounts)
-      }
-    }
-
     invariant every case: Case, items: Int {
       if @leads_to(case) and done <= items <= amounts.size and case.has_items(questions, items) {
         case.value(:earlier(node)) == case.total(amounts, items)

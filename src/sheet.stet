@@ -136,6 +136,7 @@ pub fn Sheet.fill(self, inputs: List<Number>) -> List<Number?> {
 
   var written = List<Number?>()
   while written.size < @lines.size {
+    // Each line so far has its own value, or was rightly skipped.
     invariant is_right_so_far(@formula, @lines, written, inputs)
 
     // The reader has given the answers that the check assumed for the next line.
