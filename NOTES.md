@@ -1,11 +1,14 @@
 # Notes
 
 ## Open questions about the spec
-None.
+- Should a label be able to mention a later line, or one that its reader may have skipped? The ticket
+  on mentions lets it name any input, result or labeled `let`, but SPEC.md says that no line refers to
+  such a line. SPEC.md wins, so those mentions are refused.
 
 ## Rules that must always hold
 1. If I follow the sheet, I get the formula's result to the cent.
-2. No line asks me for a later line, or for one that I was told to skip.
+2. No line asks me for a later line, or for one that I was told to skip. Nor does its label mention
+   one.
 3. Wherever a subtraction could go below zero, the sheet tells me what to do.
 4. Nothing is rounded unless the formula says so, and then it's rounded the way that it says.
 5. Each line asks me for one simple operation, and every amount falls in exactly one row of a chart.
@@ -16,6 +19,9 @@ None.
    sum counts as read, for all of my items, even if only a branch that I don't take needs it.
 10. I'm never asked for a figure of an item that I don't have, and each that I do have counts exactly
     once.
+11. A mention always shows the number of that value's own line. In a group, that's the same item's.
+12. Mentions change nothing but their own numbers, so a formula with no braces in its labels prints as
+    it would if there were no such thing.
 
 ## Other rules
 - A line never uses what's written on a later one, but a skip names the line to go to, as in "Enter 0
@@ -40,6 +46,19 @@ None.
 - If a chart is named `sum`, then `sum(x)` looks x up in it, unless x is in a group that has ended.
 - In `fill`, an item's number has no leading zero, so `paid.01` is refused.
 - A name that's never used is refused, since it's likely a forgotten part of the formula.
+- A mention goes by the order of the sheet's lines, and not of the file. It never moves a line. A
+  label can mention its own line.
+- A line that a jump fills in counts as read. So the label of an `if` can't mention a line in one of
+  its branches.
+- A line that some readers skip can be mentioned from one that takes the same answers to the same
+  questions. Nothing more is inferred, so a line under `a > 9` can't mention one under `a > 5`.
+- If several branches repeat a labeled division, a mention shows the nearest of its lines that the
+  reader is sure to have filled in. If there's none, it's refused.
+- A labeled `let` that's the same for every item belongs to none of them, so it can't mention a name
+  that has a line for each.
+- A labeled `let` that no way through the conditions needs has no line, and can't be mentioned.
+- A mistake in a mention is placed at its opening brace. A name that's never used is reported ahead of
+  a mention of it that won't do.
 - A chart's first row starts from 0 or 0.01, and also takes every amount below that. A bracket's rate
   applies only to what's above its start, so a negative amount gets the first row's fixed amount.
 - A bracket's rate may be above 100%. A chart's value may have a `%` or not.
