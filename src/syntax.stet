@@ -8,7 +8,13 @@ pub data Mistake { at: Size, message: Text }
 
 pub type Language = spanish | english
 pub data Source { title: Text, language: Language, statements: List<Statement> }
-pub data Statement { at: Size, name: Text, label: Text?, content: Content }
+pub data Statement { at: Size, name: Text, label: Quoted?, content: Content }
+
+// The words between quotes, as they're written. Only a line's label has mentions.
+pub data Quoted { words: Text, mentions: List<Mention> = [] }
+
+// A name in braces. It takes up the bytes from `start` to `end` of its label's words.
+pub data Mention { at: Size, name: Text, start: Size, end: Size }
 
 pub type Content =
   | input(Entry)
@@ -49,7 +55,7 @@ const keywords: List<Text> = [
 pub fn parse(text: Str) -> Source {
   var input = scan.new(text, scan.Comments { line: "#" })
   expect_word(edit input, "title")
-  title = parse_label(edit input)
+  title = parse_words(edit input)
   language = if eat_word(edit input, "language") { parse_language(edit input) } else { :spanish }
 
   var statements = List<Statement>()
@@ -73,7 +79,7 @@ fn parse_group(edit input: Scanner) -> Statement {
   expect_word(edit input, "each")
   at = next_offset(edit input)
   name = parse_name(edit input, "the name of a count")
-  label = parse_label(edit input)
+  label = Quoted { words: parse_words(edit input) }
 
   var body = List<Statement>()
   while peek_word(input) is "input" | "let" { body.push(parse_statement(edit input)) }
@@ -99,8 +105,12 @@ fn parse_statement(edit input: Scanner) -> Statement {
 
   at = next_offset(edit input)
   name = parse_name(edit input, "a name")
-  has_label = keyword != "let" or input.skip_to_token() == '"'
-  label: Text? = if has_label { parse_label(edit input) } else { none }
+  label: Quoted? = match keyword {
+    "chart" | "brackets" => Quoted { words: parse_words(edit input) }
+    "let" if input.skip_to_token() != '"' => none
+    else => parse_label(edit input)
+  }
+
   content: Content = match keyword {
     "input" => :input(parse_entry(edit input))
     "chart" => :chart(parse_tiers(edit input, has_rates: false))
@@ -353,14 +363,44 @@ fn parse_numeral(edit input: Scanner) -> Numeral {
   Numeral { at, value, is_percent, has_comma }
 }
 
-fn parse_label(edit input: Scanner) -> Text {
+const braces = ascii_set(`{}`)
+
+fn parse_label(edit input: Scanner) -> Quoted {
+  opening = next_offset(edit input)
+  words = parse_words(edit input)
+  margin = input.text_since(opening).find_bytes(words) else panic("the words were just read")
+
+  var inside = scan.new(words), mentions = List<Mention>()
+  loop {
+    _ = inside.eat_until_one_of(braces)
+    if inside.is_at_end() { return Quoted { words, mentions } }
+    mentions.push(parse_mention(edit inside, opening + margin + inside.offset()))
+  }
+}
+
+// `inside` has a label's words, and has come to a brace, which is `at` this offset in the file.
+fn parse_mention(edit inside: Scanner, at: Size) -> Mention {
+  start = inside.offset()
+  is_opened = inside.eat(`{`)
+  name = inside.eat_chars_while(is_in_word)
+  if is_opened and not name.is_empty() and inside.eat(`}`) {
+    return Mention { at, name, start, end: inside.offset() }
+  }
+
+  _ = inside.eat_until('}')
+  _ = inside.eat(`}`)
+  message = "`{inside.text_since(start)}` isn't a mention, which is just a name between braces"
+  fail Mistake { at, message }
+}
+
+fn parse_words(edit input: Scanner) -> Text {
   at = next_offset(edit input)
   if not input.eat("\"") {
     fail Mistake { at, message: "expected some words in double quotes" }
   }
 
-  label = unicode.trim(input.eat_chars_while(c => c != '"' and not c.is_unsafe_to_print()))
-  if label.is_empty() {
+  words = unicode.trim(input.eat_chars_while(c => c != '"' and not c.is_unsafe_to_print()))
+  if words.is_empty() {
     fail Mistake { at, message: "expected some words between the quotes" }
   }
 
@@ -368,7 +408,7 @@ fn parse_label(edit input: Scanner) -> Text {
     fail Mistake { at: input.offset(), message: "expected a closing quote" }
   }
 
-  label
+  words
 }
 
 fn parse_name(edit input: Scanner, expected: Str) -> Text {
@@ -384,8 +424,10 @@ fn parse_name(edit input: Scanner, expected: Str) -> Text {
 
 fn next_word(edit input: Scanner) -> Text {
   _ = input.skip_to_token()
-  input.eat_chars_while(c => unicode.is_letter(c) or c is '0'..='9' | '_')
+  input.eat_chars_while(is_in_word)
 }
+
+fn is_in_word(c: Char) -> Bool { unicode.is_letter(c) or c is '0'..='9' | '_' }
 
 fn peek_word(input: Scanner) -> Text {
   var ahead = copy input

@@ -170,7 +170,7 @@ test "a comma in a number only clashes with a tight one in the same call" {
 test "a group has a count, a word for an item, and statements up to its `end`" {
   source = parse(`title "T" each n "Child" input x "X": money let y = x end let z = sum(y)`)
   expect source.statements.map(statement => statement.name) == ["n", "z"]
-  expect source.statements[0].label == "Child"
+  expect source.statements[0].label == Quoted { words: "Child" }
   :group(body) = source.statements[0].content else panic("that's a group")
   expect body.map(statement => statement.name) == ["x", "y"]
 }
@@ -189,4 +189,46 @@ test "a group holds some inputs and definitions, and nothing else" {
   other = each(`result r "R" = 1`, `chart c "C" from 0: 1`, `brackets b`, `each m "M"`, "oops end")
   expect complaint(`each n "C" let x = 1 ` + other + " end")
     == "expected `end`, since a group holds only `input` and `let` @{other.first_bytes(8)}"
+}
+
+test "a label's mentions are placed in its words and in the file" {
+  label = "\"\u{a0} " + `Línea {año_1} # y {b}{b} "`
+  text =
+    `title "T" ` + each("input x L: money", "let x L = 1", "result x L = 1").replace("L", label)
+  quoted = parse(text).statements[0].label else panic("it has a label")
+  expect quoted.mentions.map(mention => mention.name) == ["año_1", "b", "b"]
+  for mention in quoted.mentions {
+    expect quoted.words[mention.start..mention.end] == `{` + mention.name + `}`
+    expect text[mention.at..].starts_with(quoted.words[mention.start..])
+  }
+}
+
+test "a brace that isn't part of a mention is refused" {
+  for (words, shown) in [
+    (`{a`, `{a`),
+    (`{} b`, `{}`),
+    (`} b`, `}`),
+    (`{ a} b`, `{ a}`),
+    (`{a } b`, `{a }`),
+    (`{a.1} b`, `{a.1}`),
+    (`{sum(a)} b`, `{sum(a)}`),
+    (`{{a}}`, `{{a}`),
+    (`{a {b}`, `{a {b}`),
+  ] {
+    rest = "{words}\" = 1"
+    expect complaint(`let x "Line {c}` + rest)
+      == "`{shown}` isn't a mention, which is just a name between braces @{rest.first_bytes(8)}"
+  }
+}
+
+test "braces mean nothing in a title, or in the word for an item" {
+  words = each(`{a}`, `} {`)
+  source = parse(
+    `title W chart c W from 0: 1 brackets b W from 0: 0 each n W let x = 1 end`.replace(
+      "W",
+      "\"{words}\"",
+    )
+  )
+  expect source.title == words
+  expect source.statements.all(statement => statement.label == Quoted { words })
 }

@@ -110,7 +110,7 @@ fn Translator.declare_inputs(edit self, statements: [Statement], item: Item?, pr
     }
 
     :input(entry) = statement.content else continue
-    label = statement.label.map(words => prefix + words)
+    label = statement.label.map(quoted => prefix + quoted.words)
     operand = @graph.add_input(Input { name: statement.name, entry, item }, label)
     @bind(statement, :value(operand))
   }
@@ -179,7 +179,7 @@ fn Translator.group(edit self, statement: Statement, body: [Statement]) {
   for inner in body { _ = @in_later_groups.swap_remove(inner.name) }
   @labeled_once.clear()
 
-  word = statement.label else panic("the parser requires a word for an item")
+  word = statement.label?.words else panic("the parser requires a word for an item")
   var questions = List<Size?>(), items = List<List<Operand>>()
   for done in 0..most {
     invariant questions.size == done and items.size == done
@@ -367,7 +367,7 @@ fn Translator.definition(
   }
 
   operand = @value(expression)
-  label = statement.label else return operand
+  label = statement.label?.words else return operand
   if operand is :earlier(own) and @graph.nodes[own].is_per_item {
     return :earlier(@graph.label(operand, prefix + label))
   }
@@ -389,7 +389,7 @@ fn Translator.result_node(edit self, statement: Statement, expression: Expressio
     fail Mistake { at: expression.at, message }
   }
 
-  @graph.label(operand, statement.label else panic("the parser requires a result's label"))
+  @graph.label(operand, statement.label?.words else panic("the parser requires a result's label"))
 }
 
 fn Translator.chart(edit self, statement: Statement, tiers: [Tier]) -> Chart {
@@ -421,7 +421,7 @@ fn Translator.chart(edit self, statement: Statement, tiers: [Tier]) -> Chart {
     rows.push(Row { start: tier.start, amount, rate: tier.rate else 0 })
   }
 
-  title = statement.label else panic("the parser requires a chart's label")
+  title = statement.label?.words else panic("the parser requires a chart's label")
   Chart { title, has_rates: tiers.any(tier => tier.rate is not none), rows }
 }
 
