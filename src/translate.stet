@@ -6,6 +6,7 @@ import ./chart { Chart, Column, Row }
 import ./formula { Formula, Group, Input, Item, ItemNumber, Opening, Sum, allows_all }
 import ./graph { Case, Graph }
 import ./meaning { Scope }
+import ./mention
 import ./number { Number, Places, Rounding, Way }
 import ./ratio { Ratio }
 import ./step { Comparison, Operand, Operation }
@@ -66,6 +67,7 @@ pub fn translate(source: Source) -> Formula {
     }
   }
 
+  mention.check_names(source.statements)
   Formula {
     title: source.title,
     language: source.language,
