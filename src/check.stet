@@ -154,6 +154,17 @@ fn follows_from(needed: [Fact], known: [Fact]) -> Bool {
   needed.size <= known.size and every depth in 0..needed.size { needed[depth] == known[depth] }
 }
 
+// Whether anyone who has answered as `known` says has also answered as `needed` does. They may have
+// been asked in another order, or by another group with the same count.
+pub fn has_answered(formula: Formula, needed: [Fact], known: [Fact]) -> Bool {
+  follows_from(needed, known)
+    or needed.all(fact => known.any(other => is_same_answer(formula, fact, other)))
+}
+
+fn is_same_answer(formula: Formula, a: Fact, b: Fact) -> Bool {
+  a.is_yes == b.is_yes and formula.nodes[a.question].step == formula.nodes[b.question].step
+}
+
 fn contradicts(a: [Fact], b: [Fact]) -> Bool {
   claim every formula: Formula, inputs: List<Number> {
     not (result and formula.agrees(a, inputs) and formula.agrees(b, inputs))

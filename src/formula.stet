@@ -2,7 +2,7 @@
 import ./number { Number, Places }
 import ./risk { Risk }
 import ./step { Operand, Operation, Step }
-import ./syntax { Entry, Language }
+import ./syntax { Entry, Language, Quoted }
 
 pub const max_items = 60
 pub type ItemNumber = Int where 1 <= it <= max_items
@@ -38,13 +38,29 @@ pub type Kind = amount(Places) | question
 // What's plain about a value, for any figures that the inputs allow.
 pub type Sign = above_zero | zero_or_more | unknown
 
+// The label of the value that has this name. An item's has a prefix, such as "Child 2: ".
+pub data Label { name: Text, item: Item?, prefix: Text, quoted: Frozen<Quoted> }
+
+// The label as it's printed, given the line that each of its mentions stands for.
+pub fn Label.text(self, mentioned: [Size]) -> Text {
+  require mentioned.size == @quoted.mentions.size
+
+  var text = copy @prefix, done = 0
+  for index, mention in @quoted.mentions {
+    text.add("{@quoted.words[done..mention.start]}{mentioned[index] + 1}")
+    done = mention.end
+  }
+
+  text + @quoted.words[done..]
+}
+
 pub data Node {
   step: Step,
   kind: Kind,
   sign: Sign,
   risk: Risk?,
   is_per_item: Bool,  // whether it uses an item's inputs, other than through a sum
-  label: Text?,
+  label: Frozen<Label>?,
 }
 
 // Only inputs, fixed numbers and their sums have a known sign.

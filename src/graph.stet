@@ -3,7 +3,9 @@
 part proofs/graph
 
 import ./chart { Chart }
-import ./formula { Formula, Input, Item, Kind, Node, Sum, allows, sign_after, value_is_outcome }
+import ./formula {
+  Formula, Input, Item, Kind, Label, Node, Sum, allows, sign_after, value_is_outcome,
+}
 import ./number { Number, Places, Rounding }
 import ./ratio { Ratio }
 import ./risk { Risk, risk_of }
@@ -90,7 +92,13 @@ pub type Graph {
 
 pub fn Graph.new() -> Graph { Graph {} }
 
-fn next_node(inputs: [Input], nodes: [Node], step: Step, kind: Kind, label: Text?) -> Node {
+fn next_node(
+  inputs: [Input],
+  nodes: [Node],
+  step: Step,
+  kind: Kind,
+  label: Frozen<Label>?,
+) -> Node {
   claim result.step == step and result.kind == kind
 
   risk = risk_of(nodes, step, source => nodes[source].risk)
@@ -99,7 +107,7 @@ fn next_node(inputs: [Input], nodes: [Node], step: Step, kind: Kind, label: Text
   Node { step, kind, sign: sign_after(inputs, nodes, step), risk, is_per_item, label }
 }
 
-pub fn Graph.add_input(edit self, take input: Input, label: Text?) -> Operand {
+pub fn Graph.add_input(edit self, take input: Input, label: Frozen<Label>?) -> Operand {
   claim @inputs == old @inputs + [input]
   claim every case: Case {
     if @leads_to(case) { case.value(result) == case.figures[old @inputs.size] }
@@ -114,7 +122,7 @@ pub fn Graph.add_input(edit self, take input: Input, label: Text?) -> Operand {
 
 // Returns a node that has this value and this label. It's a new one unless the value's has no
 // label, or `spare` is already a copy of it.
-pub fn Graph.label(edit self, operand: Operand, label: Str, spare: Size? = none) -> Size {
+pub fn Graph.label(edit self, operand: Operand, label: Frozen<Label>, spare: Size? = none) -> Size {
   claim every case: Case {
     if @leads_to(case) { case.value(:earlier(result)) == case.value(operand) }
   }
@@ -137,7 +145,7 @@ pub fn Graph.label(edit self, operand: Operand, label: Str, spare: Size? = none)
 pub fn Graph.remove_label(edit self, node: Size) { @nodes[node].label = none }
 
 // Adds a node that no other work is merged with, so that it can have a line in a place of its own.
-fn Graph.add_unshared(edit self, step: Step, label: Text? = none) -> Size {
+fn Graph.add_unshared(edit self, step: Step, label: Frozen<Label>? = none) -> Size {
   claim every case: Case {
     if @leads_to(case) {
       case.value(:earlier(result)) == case.outcome(step.operation, step.operands)

@@ -6,6 +6,7 @@
 // leaves it.
 import ./formula { Fact, Formula, Group, Sum }
 import ./line { Jump, Line }
+import ./mention
 import ./placement
 import ./sheet { Sheet }
 import ./step { Operand, Step }
@@ -34,6 +35,7 @@ pub fn lower(formula: Formula) -> Sheet {
 
   var layout = Layout { formula, late_questions: placement.late_questions(formula) }
   layout.write_sheet() catch TooDeep(_) { fail TooBig.too_deep }
+  mention.find_lines(formula, edit layout.lines)
 
   results = formula.results.map(node => layout.line_of[node])
   Sheet.checked(formula, layout.lines, results) else panic("the lines don't match the formula")

@@ -9,10 +9,10 @@ import scan
 import system
 import unicode
 import ./example
-import ./lower { lower }
+import ./lower { TooBig, lower }
 import ./page
 import ./sheet { Sheet }
-import ./syntax
+import ./syntax { Mistake }
 import ./translate { translate }
 
 // Turns a tax formula into a worksheet for pencil and calculator.
@@ -36,14 +36,16 @@ fn standardize(contents: Str) -> Text {
 fn compile(file: cli.File) -> Sheet {
   contents = io.read_text(file.path()) catch e { fail Failure { exit_code: 2, message: "{e}" } }
   text = standardize(contents)
-  formula = translate(syntax.parse(text)) catch mistake {
-    place = scan.position(text, mistake.at)
-    message = "{file.text()}:{place.line}:{place.column}: {mistake.message}"
-    fail Failure { exit_code: 1, message }
-  }
+  lower(translate(syntax.parse(text))) catch e {
+    message = match e {
+      Mistake(mistake) => {
+        place = scan.position(text, mistake.at)
+        "{file.text()}:{place.line}:{place.column}: {mistake.message}"
+      }
+      TooBig(limit) => "{file.text()}: {limit.message}"
+    }
 
-  lower(formula) catch e {
-    fail Failure { exit_code: 1, message: "{file.text()}: {e.message}" }
+    fail Failure { exit_code: 1, message }
   }
 }
 

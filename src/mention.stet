@@ -1,5 +1,8 @@
-// Decides what a label may mention.
-import ./syntax { Mistake, Statement }
+// Decides what a label may mention, and which line each mention stands for.
+import ./check
+import ./formula { Formula, Label }
+import ./line { Line }
+import ./syntax { Mention, Mistake, Statement }
 
 // `group` is the position of the group that holds the statement.
 data Declared { statement: read Statement, group: Size? }
@@ -21,7 +24,7 @@ pub fn check_names(statements: [Statement]) {
     label = owner.statement.label else continue
     for mention in label.mentions {
       problem = problem_with(names.get(mention.name), owner.group) else continue
-      fail Mistake { at: mention.at, message: "can't mention `{mention.name}`, since {problem}" }
+      fail refusal(mention, problem)
     }
   }
 }
@@ -34,4 +37,40 @@ fn problem_with(found: read Declared?, from_group: Size?) -> Text? {
   }
 
   if named.statement.label is none { "it has no label" } else { none }
+}
+
+fn refusal(mention: Mention, problem: Str) -> Mistake {
+  Mistake { at: mention.at, message: "can't mention `{mention.name}`, since {problem}" }
+}
+
+// Gives each mention its line. It goes by labels, since other lines can hold the same node's value.
+pub fn find_lines(formula: Formula, edit lines: [Line]) {
+  var labeled = Map<Text, List<Size>>()
+  for at, line in lines {
+    if line.label is some(label) { labeled.get_or_insert(label.name, []).push(at) }
+  }
+
+  for at in 0..lines.size {
+    label = lines[at].label else continue
+    lines[at].mentioned = label.quoted.mentions.map(mention => {
+      named = labeled.get(mention.name) else fail refusal(mention, "no line works it out")
+      find_line(formula, lines, at, mention, named)
+    })
+  }
+}
+
+// The name has these lines: one for each item, or for each branch that repeats its division.
+fn find_line(formula: Formula, lines: [Line], at: Size, mention: Mention, named: [Size]) -> Size {
+  item = lines[at].label?.item
+  own = named.filter(line => lines[line].label?.item is none or lines[line].label?.item == item)
+  first = own.first()
+    else fail refusal(mention, "each item has its own, and this line is the same for all of them")
+  if first > at {
+    fail refusal(mention, "its line, {first + 1}, comes after this label's, {at + 1}")
+  }
+
+  // A reader meets a label wherever they write, even if a jump has them write there.
+  own.last_where(line => {
+    line <= at and check.has_answered(formula, lines[line].filled_if, lines[at].filled_if)
+  }) else fail refusal(mention, "someone who fills in line {at + 1} may have skipped its line")
 }

@@ -81,7 +81,7 @@ fn line_rows(sheet: Sheet, voice: Voice, at: Size, value: Number?) -> List<Text>
 
   line = sheet.lines[at]
   var words = List<Text>()
-  if line.label is some(label) {
+  if line.label_text() is some(label) {
     is_result = sheet.results.has(at)
     words.append(
       wrap(if is_result { voice.say("RESULTADO: ", "RESULT: ") + label } else { label }, width)

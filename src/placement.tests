@@ -186,7 +186,7 @@ test "a branch shares a quotient with the later part of its condition" {
 fn outline(statements: Str) -> Text {
   opening = `title "T" input a "A": whole input n "N": whole to 2 `
   sheet_of(opening + statements).lines[2..]
-    .map(line => line.label else copy "{line.step.operation}".trim_prefix(":").cut('(').0)
+    .map(line => line.label_text() else copy "{line.step.operation}".trim_prefix(":").cut('(').0)
     .join(", ")
 }
 

@@ -66,8 +66,8 @@ test "nobody can be asked for a figure of an item that they may not have" {
 
   // One more line asks everybody for that item's figure.
   item = each(1, 2)
-  asking =
-    sheet.lines.first_where(line => line.label == "Item {item}: X") else panic("it has a line")
+  asking = sheet.lines.first_where(line => line.label_text() == "Item {item}: X")
+    else panic("it has a line")
   lines = sheet.lines + [Line { ..asking, reached_if: [], filled_if: [] }]
   expect (Sheet.checked(sheet.formula, lines, sheet.results) is not none) == (item == 1)
 }

@@ -8,7 +8,7 @@ pub data Mistake { at: Size, message: Text }
 
 pub type Language = spanish | english
 pub data Source { title: Text, language: Language, statements: List<Statement> }
-pub data Statement { at: Size, name: Text, label: Quoted?, content: Content }
+pub data Statement { at: Size, name: Text, label: Frozen<Quoted>?, content: Content }
 
 // The words between quotes, as they're written. Only a line's label has mentions.
 pub data Quoted { words: Text, mentions: List<Mention> = [] }
@@ -79,7 +79,7 @@ fn parse_group(edit input: Scanner) -> Statement {
   expect_word(edit input, "each")
   at = next_offset(edit input)
   name = parse_name(edit input, "the name of a count")
-  label = Quoted { words: parse_words(edit input) }
+  label = Frozen.of(Quoted { words: parse_words(edit input) })
 
   var body = List<Statement>()
   while peek_word(input) is "input" | "let" { body.push(parse_statement(edit input)) }
@@ -119,7 +119,7 @@ fn parse_statement(edit input: Scanner) -> Statement {
     else => :result(parse_value(edit input))
   }
 
-  Statement { at, name, label, content }
+  Statement { at, name, label: label.map(quoted => Frozen.of(quoted)), content }
 }
 
 fn parse_entry(edit input: Scanner) -> Entry {

@@ -170,7 +170,7 @@ test "a comma in a number only clashes with a tight one in the same call" {
 test "a group has a count, a word for an item, and statements up to its `end`" {
   source = parse(`title "T" each n "Child" input x "X": money let y = x end let z = sum(y)`)
   expect source.statements.map(statement => statement.name) == ["n", "z"]
-  expect source.statements[0].label == Quoted { words: "Child" }
+  expect source.statements[0].label?.value == Quoted { words: "Child" }
   :group(body) = source.statements[0].content else panic("that's a group")
   expect body.map(statement => statement.name) == ["x", "y"]
 }
@@ -230,5 +230,5 @@ test "braces mean nothing in a title, or in the word for an item" {
     )
   )
   expect source.title == words
-  expect source.statements.all(statement => statement.label == Quoted { words })
+  expect source.statements.all(statement => statement.label?.value == Quoted { words })
 }

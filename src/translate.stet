@@ -3,7 +3,7 @@
 part proofs/translate
 
 import ./chart { Chart, Column, Row }
-import ./formula { Formula, Group, Input, Item, ItemNumber, Opening, Sum, allows_all }
+import ./formula { Formula, Group, Input, Item, ItemNumber, Label, Opening, Sum, allows_all }
 import ./graph { Case, Graph }
 import ./meaning { Scope }
 import ./mention
@@ -112,10 +112,14 @@ fn Translator.declare_inputs(edit self, statements: [Statement], item: Item?, pr
     }
 
     :input(entry) = statement.content else continue
-    label = statement.label.map(quoted => prefix + quoted.words)
+    label = label_of(statement, item, prefix)
     operand = @graph.add_input(Input { name: statement.name, entry, item }, label)
     @bind(statement, :value(operand))
   }
+}
+
+fn label_of(statement: Statement, item: Item? = none, prefix: Str = "") -> Frozen<Label>? {
+  Frozen.of(Label { name: statement.name, item, prefix, quoted: try statement.label })
 }
 
 // Returns the nodes of the results.
@@ -149,7 +153,7 @@ fn Translator.define_all(edit self, statements: [Statement]) -> List<Size> {
       :input(_) => {}
       :group(body) => @group(statement, body)
       :chart(tiers) => @bind(statement, :chart(@chart(statement, tiers)))
-      :definition(expression) => @bind(statement, :value(@definition(statement, expression, "")))
+      :definition(expression) => @bind(statement, :value(@definition(statement, expression)))
       :result(expression) => {
         node = @result_node(statement, expression)
         @bind(statement, :value(:earlier(node)))
@@ -269,7 +273,7 @@ fn Translator.item(edit self, body: [Statement], item: Item, prefix: Str) -> Lis
     }
 
     :definition(expression) = statement.content else continue
-    @bind(statement, :value(@definition(statement, expression, prefix)))
+    @bind(statement, :value(@definition(statement, expression, item, prefix)))
   }
 
   inside = replace(edit @names, outside)
@@ -362,19 +366,21 @@ fn Translator.definition(
   edit self,
   statement: Statement,
   expression: Expression,
-  prefix: Str,
+  item: Item? = none,
+  prefix: Str = "",
 ) -> Operand {
   claim every case: Case, scope: Scope {
     if succeeds and @is_in(case, scope) { means(result, expression, case, scope) }
   }
 
   operand = @value(expression)
-  label = statement.label?.words else return operand
+  label = label_of(statement, item, prefix) else return operand
   if operand is :earlier(own) and @graph.nodes[own].is_per_item {
-    return :earlier(@graph.label(operand, prefix + label))
+    return :earlier(@graph.label(operand, label))
   }
 
-  node = @graph.label(operand, label, spare: @labeled_once.get(statement.name))
+  common = Frozen.of(Label { ..label.value, item: none, prefix: "" })
+  node = @graph.label(operand, common, spare: @labeled_once.get(statement.name))
   @labeled_once[statement.name] = node
   :earlier(node)
 }
@@ -391,7 +397,7 @@ fn Translator.result_node(edit self, statement: Statement, expression: Expressio
     fail Mistake { at: expression.at, message }
   }
 
-  @graph.label(operand, statement.label?.words else panic("the parser requires a result's label"))
+  @graph.label(operand, label_of(statement) else panic("the parser requires a result's label"))
 }
 
 fn Translator.chart(edit self, statement: Statement, tiers: [Tier]) -> Chart {
