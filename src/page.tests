@@ -1,4 +1,5 @@
 // From a made-up formula to the printed page, and from there by hand to the result.
+import random
 import ./example
 import ./fraction { Fraction, whole }
 import ./lower { lower }
@@ -113,13 +114,103 @@ test "so does following a sheet with groups, which asks for just the items that 
   }
 }
 
+// Which of the formula's groups has this label, counting from 1.
+fn group_of(sample: Sample, label: Str) -> Int? {
+  above = sample.text.cut_text("\"{label}\"").0
+  groups = above.count("\neach ")
+  if groups > above.count("\nend") { groups } else { none }
+}
+
+fn can_stand_for(line: reader.Printed, label: Str, from: reader.Printed) -> Bool {
+  line.label == label and (line.item is none or line.item == from.item)
+}
+
+// Has the label `owner` mention the value that's labeled `named`. `plain` is the sheet without
+// that. Returns whether the mention is accepted.
+fn try_mention(sample: Sample, plain: Str, owner: Str, named: Str) -> Bool {
+  before = reader.read_page(plain)
+  owners =
+    List.filled_by(before.lines.size, at => Size(at)).filter(at => before.lines[at].label == owner)
+  is_in_reach =
+    group_of(sample, named) is none or group_of(sample, named) == group_of(sample, owner)
+
+  text = sample.text.replace("\"{owner}\"", "\"{owner} @\{n{statement_of(named)}}\"")
+  sheet = lower(translate(syntax.parse(text))) catch syntax.Mistake(mistake) {
+    // Nothing is refused if the arrows alone show that it's safe.
+    sure = reader.surely_filled(before)
+    expect text[mistake.at - 1] == '@'
+    expect not is_in_reach or owners.any(at => {
+      not sure[at].any(line => can_stand_for(before.lines[line], named, before.lines[at]))
+    })
+
+    return false
+  }
+
+  expect is_in_reach
+  printed = blank(sheet)
+  expect printed.lines().map(row => copy row.cut_text(" @").0) == plain.lines().map(row => copy row)
+
+  paper = reader.read_page(printed)
+  copies = sample.taxpayers().filter_map(
+    taxpayer => reader.follow(
+      paper,
+      sample.given_by(taxpayer).map(((_, value)) => random_formula.figure_value(value)),
+    )
+  )
+
+  for at in owners {
+    line = (paper.lines[at].mentioned else panic("the mention is missing")) - 1
+    expect line <= at and can_stand_for(paper.lines[line], named, paper.lines[at])
+    expect copies.all(by_hand => by_hand[at] is none or by_hand[line] is not none)
+  }
+
+  true
+}
+
+test "a mention shows its value's line, which whoever writes beside it has filled in" {
+  set_time_limit(120s)
+  has_groups = each(false, true)
+  var rng = random.new(1), accepted = 0, refused = 0
+  for seed in 0..300 {
+    language = if seed % 2 == 0 { "spanish" } else { "english" }
+    sample = random_formula.sample(u64(seed), language, has_groups)
+    plain = blank(lower(translate(syntax.parse(sample.text))))
+    labels = reader.read_page(plain).lines.filter_map(line => copy try line.label)
+    for _ in 0..6 {
+      // Most are of a line a little above, which may well be in a branch or an item.
+      owner = rng.below(labels.size)
+      named = if rng.below(4) == 0 { rng.below(labels.size) } else { max(owner - rng.below(5), 0) }
+      if try_mention(sample, plain, labels[owner], labels[named]) {
+        accepted += 1
+      } else {
+        refused += 1
+      }
+    }
+  }
+
+  expect accepted > 1_000 and refused > 200
+}
+
+// Each label mentions its own line.
+fn with_own_mentions(text: Str) -> Text {
+  text.lines()
+    .map(row => {
+      name = row.words().get(1) else ""
+      row.replace("\"*{name.trim_prefix("n")}\"", "\"*\{{name}}\"")
+    })
+    .join("\n")
+}
+
 test "a damaged file is compiled or refused, and never panics" (
   seed: u64,
   has_groups: Bool,
+  has_mentions: Bool,
   position: u16,
   new_byte: u8?,
 ) {
-  var damaged = copy random_formula.sample(seed, "spanish", has_groups).text.bytes
+  var text = random_formula.sample(seed, "spanish", has_groups).text
+  if has_mentions { text = with_own_mentions(text) }
+  var damaged = text.into_bytes()
   at = Int(position) % damaged.size
   if new_byte is some(byte) { damaged[at] = byte } else { damaged.truncate(at) }
   _ = blank(lower(translate(syntax.parse(damaged.utf8_lossy())))) catch _ { "" }

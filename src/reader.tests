@@ -6,6 +6,7 @@ import ./fraction { Fraction, whole }
 pub data Printed {
   label: Text?,
   item: Size?,
+  mentioned: Size?,  // the number in a label such as "*4 @12"
   is_result: Bool,
   sentences: List<Text>,
   directions: List<Text>,
@@ -38,6 +39,7 @@ pub fn read_page(text: Str) -> Page {
     page.lines.push(Printed {
       label: label_in(words),
       item: words.cut_text("Item ").1.map(after => numbers_in(after.cut(':').0)[0]),
+      mentioned: words.cut('@').1.map(after => numbers_in(after)[0]),
       is_result: words.contains("RESULT"),
       sentences: sentences_of(instruction),
       directions: below.split('>').map(part => part.words().list().join(" "))[1..],
@@ -93,6 +95,36 @@ pub fn follow(page: Page, figures: [Fraction]) -> List<Fraction?>? {
 
   if not reader.figures.is_empty() { panic("I was never asked for some of my figures") }
   reader.written
+}
+
+// For each line, the lines that whoever writes on it has filled in by then, whichever arrows they
+// took. That includes the line itself.
+pub fn surely_filled(page: Page) -> Map<Size, Set<Size>> {
+  var on_arrival = Map.of_pairs([(Size(0), Set<Size>())]), on_writing = Map<Size, Set<Size>>()
+  for at, line in page.lines {
+    var done = copy on_arrival[at]
+    done.add(at)
+    keep_common(edit on_writing, at, done)
+    if line.directions.is_empty() { keep_common(edit on_arrival, at + 1, done) }
+    for direction in line.directions {
+      var filled = copy done
+      for sentence in sentences_of(direction) {
+        target = numbers_in(sentence).last() else continue
+        if says(sentence, "Pase a", "Go to") {
+          keep_common(edit on_arrival, target - 1, filled)
+        } else {
+          filled.add(target - 1)
+          keep_common(edit on_writing, target - 1, filled)
+        }
+      }
+    }
+  }
+
+  on_writing
+}
+
+fn keep_common(edit sets: Map<Size, Set<Size>>, line: Size, filled: Set<Size>) {
+  sets[line] = if sets.get(line) is some(known) { known.intersection(filled) } else { filled }
 }
 
 fn is_yes(answer: Fraction) -> Bool { answer.compare(whole(1)) == 0 }
