@@ -12,7 +12,8 @@ pub spec fn line_works(formula: Formula, lines: [Line], at: Int, inputs: [Number
   line = lines[at]
   answer = formula.value(line.node, inputs)
   operands = line.step.operands
-  (every operand in operands { is_filled(formula, lines, operand, at, inputs) })
+  formula.agrees(line.filled_if, inputs)
+    and (every operand in operands { is_filled(formula, lines, operand, at, inputs) })
     and formula.outcome(
       line.step.operation,
       operands.map(operand => source(lines, operand)),
@@ -37,6 +38,7 @@ pub spec fn jump_works(
     and jump.to + jump.entries.size <= lines.size
     and (every offset, entry in jump.entries {
       is_filled(formula, lines, entry, at + 1, inputs)
+        and formula.agrees(lines[jump.to + offset].filled_if, inputs)
         and formula.value_of(source(lines, entry), inputs)
           == formula.value(lines[jump.to + offset].node, inputs)
     })
@@ -71,6 +73,7 @@ pub fn check_line(formula: Formula, lines: [Line], at: Size) -> Bool {
 
   line = lines[at]
   facts = line.reached_if
+  if not follows_from(line.filled_if, facts) { return false }
   if not line.step.operands.all(operand => can_use(lines, operand, at, facts)) { return false }
   operands = line.step.operands.map(operand => in_formula(lines, operand))
   if not gives(formula, Step { operation: line.step.operation, operands }, line.node, facts) {
@@ -97,6 +100,7 @@ fn check_jump(formula: Formula, lines: [Line], at: Size, jump: Jump, facts: [Fac
   if next > lines.size { return false }
   for offset, entry in jump.entries {
     if not can_use(lines, entry, at + 1, facts) { return false }
+    if not follows_from(lines[jump.to + offset].filled_if, facts) { return false }
     carried = Step { operation: :repeat, operands: [in_formula(lines, entry)] }
     if not gives(formula, carried, lines[jump.to + offset].node, facts) { return false }
   }
@@ -157,12 +161,33 @@ fn follows_from(needed: [Fact], known: [Fact]) -> Bool {
 // Whether anyone who has answered as `known` says has also answered as `needed` does. They may have
 // been asked in another order, or by another group with the same count.
 pub fn has_answered(formula: Formula, needed: [Fact], known: [Fact]) -> Bool {
+  claim every inputs: List<Number> {
+    if result and formula.agrees(known, inputs) { formula.agrees(needed, inputs) }
+  }
+
   follows_from(needed, known)
     or needed.all(fact => known.any(other => is_same_answer(formula, fact, other)))
 }
 
 fn is_same_answer(formula: Formula, a: Fact, b: Fact) -> Bool {
-  a.is_yes == b.is_yes and formula.nodes[a.question].step == formula.nodes[b.question].step
+  claim every inputs: List<Number> {
+    if result {
+      a.is_yes == b.is_yes
+        and formula.value(a.question, inputs) == formula.value(b.question, inputs)
+    }
+  }
+
+  is_same_question = formula.nodes[a.question].step == formula.nodes[b.question].step
+  prove every inputs: List<Number> {
+    if is_same_question {
+      formula.value(a.question, inputs) == formula.value(b.question, inputs)
+    }
+  } by {
+    value_is_outcome(formula, a.question, inputs)
+    value_is_outcome(formula, b.question, inputs)
+  }
+
+  a.is_yes == b.is_yes and is_same_question
 }
 
 fn contradicts(a: [Fact], b: [Fact]) -> Bool {
@@ -226,4 +251,58 @@ fn shows_more(formula: Formula, fact: Fact, node: Size, limit: Number) -> Bool {
 
   fact.is_yes
     and asked == Step { operation: :compare(:more), operands: [:earlier(node), :fixed(limit)] }
+}
+
+// Each of the line's mentions stands for a line that has the label of that name. If that label is
+// an item's, it's the same item's.
+pub spec fn mentions_own_lines(lines: [Line], line: Line) -> Bool {
+  opaque
+
+  label = line.label else return line.mentioned.is_empty()
+  line.mentioned.size == label.quoted.mentions.size and every index, target in line.mentioned {
+    target < lines.size
+      and lines[target].label is some(found)
+      and found.name == label.quoted.mentions[index].name
+      and if found.item is some(item) { label.item == item } else { true }
+  }
+}
+
+// The line mentions no later one, and none that's skipped by a reader who fills it in.
+pub spec fn mentions_filled_lines(
+  formula: Formula,
+  lines: [Line],
+  at: Size,
+  inputs: [Number],
+) -> Bool {
+  opaque
+
+  at < lines.size and every target in lines[at].mentioned {
+    target <= at
+      and if formula.agrees(lines[at].filled_if, inputs) {
+        formula.agrees(lines[target].filled_if, inputs)
+      } else {
+        true
+      }
+  }
+}
+
+pub fn check_mentions(formula: Formula, lines: [Line], at: Size) -> Bool {
+  require at < lines.size
+  claim if result { mentions_own_lines(lines, lines[at]) }
+  claim every inputs: List<Number> {
+    if result { mentions_filled_lines(formula, lines, at, inputs) }
+  }
+
+  line = lines[at]
+  label = line.label else return line.mentioned.is_empty()
+  if line.mentioned.size != label.quoted.mentions.size { return false }
+  for index, target in line.mentioned {
+    if target > at { return false }
+    found = lines[target].label else return false
+    if found.name != label.quoted.mentions[index].name { return false }
+    if found.item is not none and found.item != label.item { return false }
+    if not has_answered(formula, lines[target].filled_if, line.filled_if) { return false }
+  }
+
+  true
 }

@@ -20,6 +20,10 @@ pub type Sheet {
   claim every at in 0..@lines.size {
     every inputs: List<Number> { check.asks_for_own_figure(@formula, @lines[at], inputs) }
   }
+  claim every at in 0..@lines.size { check.mentions_own_lines(@lines, @lines[at]) }
+  claim every at in 0..@lines.size {
+    every inputs: List<Number> { check.mentions_filled_lines(@formula, @lines, at, inputs) }
+  }
   claim has_results(@formula, @lines, @results)
 
 // Returns none unless the lines are right for every taxpayer.
@@ -35,6 +39,7 @@ pub fn Sheet.checked(
   for at in 0..lines.size {
     if not check.check_line(formula, lines, at) { return none }
     if not check.check_input(formula, lines[at]) { return none }
+    if not check.check_mentions(formula, lines, at) { return none }
   }
 
   charts = charts_in(lines)
@@ -124,6 +129,15 @@ pub fn Sheet.fill(self, inputs: List<Number>) -> List<Number?> {
   // So does every other line that's filled in, for its own part of the formula.
   claim if succeeds { is_right_so_far(@formula, @lines, result, inputs) }
 
+  // No label that the reader writes beside mentions a later line, or one that they left blank.
+  claim if succeeds {
+    every at, line in @lines {
+      every target in line.mentioned {
+        target <= at and (result[at] is none or result[target] is not none)
+      }
+    }
+  }
+
   // Nothing else keeps the reader from getting to the end.
   claim if fails stopped { @has_to_stop(stopped, inputs) }
 
@@ -190,6 +204,7 @@ spec fn is_right_so_far(
   written.size <= lines.size and every at, content in written {
     match content {
       some(amount) => amount == formula.value(lines[at].node, inputs)
+        and formula.agrees(lines[at].filled_if, inputs)
       none => not formula.agrees(lines[at].filled_if, inputs)
     }
   }

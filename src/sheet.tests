@@ -71,3 +71,35 @@ test "nobody can be asked for a figure of an item that they may not have" {
   lines = sheet.lines + [Line { ..asking, reached_if: [], filled_if: [] }]
   expect (Sheet.checked(sheet.formula, lines, sheet.results) is not none) == (item == 1)
 }
+
+test "a mention can't stand for another name's line, another item's or none" {
+  sheet = lower(translate(syntax.parse("""
+    title "T" input n "N": whole from 2 to 2
+    each n "Item" input x "X": money let y "Y \{x}" = x + 1 end
+    result r "R" = sum(y)
+    """)))
+
+  // 0: n   1: x   2: y   3: x   4: y   5: r
+  mentioned: List<Size> = each([], [0], [1], [2], [3], [4], [5], [6], [3, 3])
+  var lines = copy sheet.lines
+  lines[4].mentioned = mentioned
+  expect (Sheet.checked(sheet.formula, lines, sheet.results) is not none) == (mentioned == [3])
+}
+
+test "a mention can't stand for the line of a branch that its reader may not take" {
+  sheet = lower(translate(syntax.parse("""
+    title "T" input a "A": money input p "P": yes_no input q "Q": yes_no
+    let d "D" = round(9 / a, 2) let y "Y \{d}" = d + 1
+    result r "R" = (if p then d + 2 else 0) + (if q then y else 0)
+    """)))
+
+  from = sheet.lines.find_where(line => not line.mentioned.is_empty()) else panic("y has a line")
+  other = sheet.lines.find_where(line => line.label_text() == "D") else panic("d has two")
+  var lines = copy sheet.lines
+  lines[from].mentioned = [other]
+  expect Sheet.checked(sheet.formula, lines, sheet.results) is none
+}
+
+test "a line can't be marked as skipped by someone who fills it in" {
+  expect not passes((edit lines) => lines[1].filled_if = lines[2].filled_if)
+}
