@@ -104,6 +104,31 @@ its condition in the group too.
 `children=2 paid.1=15,000 paid.2=8,400.50`. examples/anual.formula is an annual return with employers
 and children.
 
+## Mentioning another line in a label
+
+Write a name in braces in the label of an `input`, a `let` or a `result`, and the sheet shows the number
+of its line:
+
+    input rent "Rent received": money
+    input repairs "Part of line {rent} spent on repairs": money
+
+That prints "Part of line 1 spent on repairs". A label can have several mentions. Each names an input,
+a result or a `let` that has a label, with nothing else between the braces, not even a space. Any other
+brace in these labels is refused. In the sheet's title, a chart's title or the word for an item, braces
+print as they are.
+
+Within a group, one of the group's names means the same item's line, as in the exempt pay of
+examples/anual.formula. Outside the group, its names can't be mentioned. Nor can a `let` that's the
+same for every item mention one item's line.
+
+A mention isn't a use. It doesn't move a line, and a name that's only mentioned is refused as never
+used.
+
+No line may refer to a later line, or to one that its reader may have skipped, so such a mention is
+refused too. It's the order on the sheet that counts: the inputs, then the groups, and then the work
+that no group needs. A value that only one branch of an `if` needs can only be mentioned from a line
+that takes the same answer.
+
 ## What's proved, and what's tested
 
 A formula is read into a tree, broken into simple steps, laid out as lines, and put into words. The
@@ -122,6 +147,9 @@ Proved:
 - Each way of rounding goes the right way and by the right amount. A product that isn't rounded loses
   no decimals, and every amount falls in exactly one row of a chart.
 - The reader is never asked for a later line, or for one that they skipped.
+- A mention stands for a line that has the label of the name in its braces, and never for another
+  item's. That's never a later line, nor one that was skipped by a reader who fills in the line with
+  the mention.
 - A subtraction only comes out below zero on a line that's marked to get the minus-sign warning, and
   a division only meets a zero on a line that's marked to get the warning of zero.
 - Filling in a copy only stops at a line whose divisor is zero, or whose exact amount has more than
@@ -143,6 +171,9 @@ Only tested:
 - That each label is on its own value's line, with its own item's number, and that repeated work is
   done once. The exception is a division that may meet a zero and that some readers don't need, which
   each branch repeats. Each group also asks its own questions, and each sum has its own running total.
+- Finding the mentions in a label, refusing those of a group's names from outside it, and printing the
+  number in place of the braces. That a mention shows its own value's line also rests on each label
+  being on that line and having the right name and item.
 - The order of a group's lines, and that each of the taxpayer's figures is asked for just once.
 - That the command doesn't crash. The proofs are about runs that don't, though rounding is proved
   never to.
@@ -153,4 +184,6 @@ Most of that is tested by a simulated taxpayer, who reads just the printed page 
 formulas and follows it for six sets of figures. Each formula has its own charts, labels, and inputs
 with their decimals and ranges. What the taxpayer gets, for each result and each labeled line, is
 compared with an independent calculation in exact fractions, and with the completed copy. Another 1,000
-formulas have up to four groups of up to three items, and are followed for two sets of figures.
+formulas have up to four groups of up to three items, and are followed for two sets of figures. In 600
+of those formulas, six made-up mentions are tried, each of which has to show the right line, and may
+only be refused if the printed arrows leave some doubt or it's out of its group.

@@ -6,7 +6,7 @@ input hijos "Hijos por los que pagó colegiatura": whole to 4
 
 each patrones "Patrón"
   input sueldo "Sueldo del año": money
-  input exento "Parte exenta": money
+  input exento "Parte exenta de la línea {sueldo}": money
   input retenido "ISR que le retuvo": money
   let gravado "Sueldo gravado" = max(sueldo - exento, 0)
 end

@@ -770,3 +770,13 @@ test "a label is wrapped after its mentions are replaced" with scenarios {
     expect run_command("blank f") == typed_by_hand
   })
 }
+
+test "each employer's exempt pay mentions the line of that employer's pay" with scenarios {
+  with_formula(annual.utf8_lossy(), () => {
+    rows = run_command("blank f").stdout.lines().map(row => copy row.trim())
+    for (employer, line) in [(1, 3), (2, 8), (3, 15)] {
+      expect rows.has("{line}. Patrón {employer}: Sueldo del año")
+      expect rows.has("{line + 1}. Patrón {employer}: Parte exenta de la línea {line}")
+    }
+  })
+}

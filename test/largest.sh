@@ -80,3 +80,20 @@ many_sums 84 > too_wide
 if "$PROGRAM" blank too_wide > out 2> err; then exit 1; fi
 grep -q 'more than 10,000 lines' err
 test ! -s out
+
+# Sixty items of 164 labeled lines, each of which mentions itself and all of its item's above it.
+awk 'BEGIN {
+  print "title \"Mentions\" language english input n \"N\": whole to 60 each n \"Item\""
+  print "input x0 \"X\": whole"
+  mentions = "{x0}"
+  for (n = 1; n <= 163; n++) {
+    mentions = mentions " {x" n "}"
+    printf "let x%d \"%s\" = x%d + 1\n", n, mentions, n - 1
+  }
+  print "end result r \"End of {n}\" = sum(x163)"
+}' > mentions
+"$PROGRAM" fill mentions n=60 $(seq -f 'x0.%g=1' 60) > out
+grep -q '^9796\. Item 60: X$' out
+grep -q '^9797\. Item 60: 9796 9797$' out
+grep -q '^9960\. RESULT: End of 1$' out
+tail -n 1 out | grep -q '9960\. \[ *9,840 \]'
