@@ -184,7 +184,6 @@ fn is_same_answer(formula: Formula, a: Fact, b: Fact) -> Bool {
     }
   } by {
     value_is_outcome(formula, a.question, inputs)
-    value_is_outcome(formula, b.question, inputs)
   }
 
   a.is_yes == b.is_yes and is_same_question
