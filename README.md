@@ -131,10 +131,11 @@ that takes the same answer.
 
 ## What's proved, and what's tested
 
-A formula is read into a tree, broken into simple steps, laid out as lines, and put into words. The
-proofs run from the tree to the lines, for every formula that's accepted and all the figures that its
-inputs allow. **On every run, the lines are checked against the steps** before anything is printed,
-and what's said of lines here is proved of any that pass.
+The command reads a formula, breaks it into simple steps, lays those out as lines, and puts the lines
+into words. The proofs cover the steps and the lines, for every formula that's accepted and all the
+figures that its inputs allow. Reading the formula and printing the words are only tested.
+**On every run, the lines are checked against the steps** before anything is printed, and the rules
+below are proved of any lines that pass.
 
 Proved:
 
@@ -147,20 +148,21 @@ Proved:
 - Each way of rounding goes the right way and by the right amount. A product that isn't rounded loses
   no decimals, and every amount falls in exactly one row of a chart.
 - The reader is never asked for a later line, or for one that they skipped.
-- A mention stands for a line that has the label of the name in its braces, and never for another
-  item's. That's never a later line, nor one that was skipped by a reader who fills in the line with
-  the mention.
-- A subtraction only comes out below zero on a line that's marked to get the minus-sign warning, and
-  a division only meets a zero on a line that's marked to get the warning of zero.
+- A mention points to a line that carries the named value's label, and never to another item's line.
+  It never points to a later line, or to one that its reader skipped.
+- Every subtraction that can come out below zero is picked for a warning, and so is every division
+  that can meet a zero.
 - Filling in a copy only stops at a line whose divisor is zero, or whose exact amount has more than
   15 digits before the point.
-- `fill` only accepts figures that are within their inputs' ranges and decimals, and a percentage only
-  for an input that's marked as taking one.
+- `fill` only calculates with figures that are within their inputs' ranges and decimals. It refuses a
+  percentage for an input that doesn't take one.
 
 Only tested:
 
-- Reading the formula's text into a tree, which includes refusing likely slips and marking the inputs
-  that take a percentage. Reading numbers, and matching figures to inputs by name and by item number.
+- Reading the formula's text, which includes refusing likely slips and deciding which inputs take a
+  percentage. Reading numbers, and matching figures to inputs by name and by item number.
+- That `fill` refuses a figure that's out of range or has too many decimals, rather than changing it
+  to fit.
 - That a formula is refused only for a mistake or a stated limit, and that the layout always passes
   the check. If it didn't, the command would stop with a panic and print no sheet.
 - That a sheet stops for a zero divisor just when the formula, read from left to right, divides by
@@ -177,13 +179,14 @@ Only tested:
 - The order of a group's lines, and that each of the taxpayer's figures is asked for just once.
 - That the command doesn't crash. The proofs are about runs that don't, though rounding is proved
   never to.
-- The printed words, boxes and charts, in both languages, and that a completed copy is the blank
-  sheet outside its boxes.
+- The printed words, warnings, boxes and charts, in both languages, and that a completed copy is the
+  blank sheet outside its boxes.
 
 Most of that is tested by a simulated taxpayer, who reads just the printed page of 1,000 made-up
 formulas and follows it for six sets of figures. Each formula has its own charts, labels, and inputs
 with their decimals and ranges. What the taxpayer gets, for each result and each labeled line, is
 compared with an independent calculation in exact fractions, and with the completed copy. Another 1,000
-formulas have up to four groups of up to three items, and are followed for two sets of figures. In 600
-of those formulas, six made-up mentions are tried, each of which has to show the right line, and may
-only be refused if the printed arrows leave some doubt or it's out of its group.
+formulas have up to four groups of up to three items, and are followed for two sets of figures. Six
+made-up mentions are tried in each of 600 formulas. A mention has to show the right line. It may only
+be refused if it's outside its group, or if the printed sheet leaves some doubt that its reader has
+filled in that line.
