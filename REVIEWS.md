@@ -49,3 +49,67 @@ README.md or NOTES.md names the rule behind each of these, and I tried each.
 8. **A chain of choices over a division can be too long to print.** After `let x0 = round(a / b, 2)`,
    take links like `let x1 = if a > 1 then x0 + 1 else if a > 1.5 then x0 * 2 else 0`. Eight make 1,278
    lines, and twelve are refused.
+
+## 2027-01-09, a second look at the same code (9bdb92c)
+
+I found no wrong amount, crash or slow run, and three minor bugs. The bug and the gaps above are still
+open.
+
+### What I tried
+- About 19,500 made-up formulas as **Spanish** sheets, two thirds of them with charts or brackets. They
+  had all four roundings, halves, negative amounts, amounts on a row's edge, and groups. A reader of my
+  own followed each printed sheet for 8 sets of figures. Its results, labeled lines and stops matched
+  exact fractions, and two completed copies of each matched it box by box. No row passed 78 columns.
+- The same formulas in a build from before mentions (e083a2d). Sheets and messages were the same.
+- The command line: links, pipes, a sheet piped back in, odd file names, closed output, and odd figures.
+- Likely slips in a formula, signs pasted from a word processor, and a message's column after accents.
+- 198 `else if`s, a condition with 2,000 divisions, 9,990 inputs, charts or results, a label of 2 MB,
+  and a group 30 times too large to print. Each took less than a second.
+
+### Bugs
+Each input starts with `title "T" language english` and `input a "A": money`.
+
+1. **Minor: a rounded product with two fixed rates is refused, and the advice can cost a cent.**
+
+       let factor = 1.0423
+       result r "R" = round(a * factor * 1.125%, cents)
+
+   This should print, and give 11.74 for a=1,000.78. README.md refuses a formula if a line could have
+   more than 8 decimals, but taken as written, no line has more than 6. With a label on `factor`, it
+   does print. Instead, `blank` exits with 1: "this can have more than 8 decimals, so round it or a part
+   of it". It's rounded already, and staff who round `a * factor` to cents as well get 11.73.
+
+2. **Minor: two divisors that can't be zero are taken as ones that may be.**
+
+       input m "Months": whole from 1 to 12
+       input p "P": yes_no
+       input q "Q": yes_no
+       let d "Daily" = round(a / m / 30, cents)
+       result r "R" = if p then d * 2 else if q then d * 3 else 0
+
+   By NOTES.md, neither `m` nor 30 can be zero. So "Daily" should have one line and no warning, as it
+   does for `a / m`. But it's on lines 7 and 10, and both say "If line 5 is zero, stop and ask for help",
+   which can't happen. A mention of `{d}` in the result's label is refused too. The result is right.
+
+3. **Minor: a protected division is refused if its divisor is set to 0.**
+
+       let days = 0
+       result r "R" = if days > 0 then round(a / days, cents) else 0
+
+   The result should be 0, since the formula never comes to the division. With a label on `days`, it is.
+   Instead, `blank` exits with 1: "this divides by zero".
+
+### More gaps that could hurt a user, for the owner to decide
+Each follows the stated rules, and I tried each. The first four put an amount far off with no warning.
+1. **A percentage can be added to money.** `round(a - 10%, cents)` gives 999.90 for a=1,000. Staff who
+   are used to a calculator's % key mean 900.00. Likewise, `a + 16%` gives 1,000.16.
+2. **A stray space splits an amount.** `min(a, 12, 900)` caps at 12, and not at 12,900. Even
+   `min(a, 5, 000)` is accepted, which staff could write when `min(a,5,000)` is refused with "put a space
+   after each comma between amounts".
+3. **A slip in an official tariff goes unnoticed.** After `from 0.01: 0 + 1.92%`, the row
+   `from 746.05: 14.32 + 6.40%` taxes 1,000 at 30.57. With `1,432` for 14.32 that's 1,448.25, and with
+   `640%` it's 1,639.60. Both are accepted.
+4. **A point between thousands is read as a decimal point,** even for `money`, which has only two
+   decimals. `fill` takes `a=15.000` as 15.00, and `min(a, 12.900)` caps at 12.90.
+5. **A result that's rounded to 4 decimals is refused unless `round` is outermost.** For
+   `if a > 1 then round(a / 7, 4) else 0`, the message suggests cents, which would lose two decimals.
