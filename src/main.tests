@@ -780,3 +780,20 @@ test "each employer's exempt pay mentions the line of that employer's pay" with 
     }
   })
 }
+
+const monthly_rate = """
+  title "Pago mensual"
+  input ingresos "Ingresos": money
+  chart tasa "Tasa mensual"
+    from 0: 1%
+    from 25,000.01: 1.1%
+    from 50,000.01: 1.5%
+  result isr "ISR" = round(ingresos * tasa(ingresos), cents)
+  """
+
+test "a chart's row that has lost its % is refused" with scenarios {
+  with_formula(monthly_rate.replace("1.1%", "1.1"), () => {
+    expect run_command(each("blank f", "fill f ingresos=30,000"))
+      == refusal("f:5:19: the % is missing here, since another value in this chart has one")
+  })
+}
