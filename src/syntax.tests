@@ -101,6 +101,42 @@ test "a chart's value needs no %, and may have one" {
   expect second_tier("chart", value)?.amount == number.read(value)
 }
 
+table Cell     | text: Str | is_zero: Bool {
+  zero         | "0"       | true
+  zero_cents   | "0.00"    | true
+  zero_percent | "0%"      | true
+  tiny         | "0.0001"  | false
+  plain        | "1.1"     | false
+  large        | "12,900"  | false
+  percent      | "1.1%"    | false
+  high_percent | "150%"    | false
+}
+
+type MoreCells = List<Cell> where it.size <= 5
+
+test "a chart's values are all on one scale, or it's refused at the first that lacks its %" (
+  first: Cell,
+  more: MoreCells,
+) {
+  cells = [first] + more
+  var text = `title "T" chart other "O" from 0: 7 from 1: 8 chart c "C"`, bare = List<Size>()
+  for row, cell in cells {
+    text += " from {row}%: "
+    if not cell.is_zero and not cell.text.has('%') { bare.push(text.size) }
+    text += cell.text
+  }
+
+  is_mixed = not bare.is_empty() and cells.any(cell => cell.text.has('%'))
+  source = parse(text) catch e {
+    expect is_mixed and e.at == bare[0] and e.message.contains("% is missing")
+    return
+  }
+
+  expect not is_mixed
+  :chart(tiers) = source.statements[1].content else panic("that's a chart")
+  expect tiers.map(tier => tier.amount) == cells.map(cell => some(number.read(cell.text)))
+}
+
 // `has_comma` is for a number with a comma, outside any parentheses.
 table Argument | text: Str                | has_comma: Bool {
   name         | "a"                      | false
