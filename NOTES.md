@@ -61,7 +61,9 @@
   a mention of it that won't do.
 - A chart's first row starts from 0 or 0.01, and also takes every amount below that. A bracket's rate
   applies only to what's above its start, so a negative amount gets the first row's fixed amount.
-- A bracket's rate may be above 100%. A chart's value may have a `%` or not.
+- A bracket's rate may be above 100%.
+- A chart with `0%` in a row has a `%`, so its other values need one. It's refused at the first that
+  lacks it.
 - Rates are printed as decimals, 0.16 for 16%, ready for the calculator.
 - A list of lines never reads as a range. So a Spanish `min` or `max` says "Compare las líneas 1 y 4.
   Anote la cantidad menor."

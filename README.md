@@ -57,7 +57,8 @@ results.
 | One value for each range | `chart`, with rows such as `from 25,000.01: 1.1%` |
 
 Use brackets or a chart by name, as in `scale(income)`. A bracket's rate needs its `%` unless it's
-zero, and its fixed amount can't have one.
+zero, and its fixed amount can't have one. If any value in a `chart` has a `%`, every other needs one
+too, unless it's zero.
 
 `and` and `or` are read from left to right, as far as the part that settles the answer. So
 `days > 0 and round(pay / days, cents) > 500` is No for someone with 0 days. With the parts in the

@@ -797,3 +797,35 @@ test "a chart's row that has lost its % is refused" with scenarios {
       == refusal("f:5:19: the % is missing here, since another value in this chart has one")
   })
 }
+
+test "a chart's zero needs no %" with scenarios {
+  with_formula(monthly_rate.replace("0: 1%", "0: 0"), () => {
+    completed = run_command("fill f ingresos=30,000")
+    expect completed.exit_code == 0
+    expect completed.stdout == """
+      Pago mensual
+      ==============================================================================
+      Llene las líneas en orden. Redondee solo donde se indique.
+
+      1. Ingresos
+         Anote la cantidad. . . . . . . . . . . . . . . . . .  1. [      30,000.00 ]
+
+      2. En la tabla 1, busque el renglón donde cae la línea
+         1. Anote el valor de la columna "Valor". . . . . . .  2. [          0.011 ]
+
+      3. RESULTADO: ISR
+         Multiplique la línea 1 por la línea 2. Redondee a 2
+         decimales (justo a la mitad, hacia arriba).  . . . .  3. [         330.00 ]
+
+      Tabla 1. Tasa mensual
+      +------------+-------------+-------+
+      |      Desde | Y menor que | Valor |
+      +------------+-------------+-------+
+      | sin mínimo |   25,000.01 | 0.000 |
+      |  25,000.01 |   50,000.01 | 0.011 |
+      |  50,000.01 |  sin máximo | 0.015 |
+      +------------+-------------+-------+
+
+      """
+  })
+}

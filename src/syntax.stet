@@ -152,7 +152,7 @@ fn parse_range(edit input: Scanner) -> Range {
 }
 
 fn parse_tiers(edit input: Scanner, has_rates: Bool) -> List<Tier> {
-  var tiers = List<Tier>()
+  var tiers = List<Tier>(), values = List<Numeral>()
   expect_word(edit input, "from")
   loop {
     at = next_offset(edit input)
@@ -161,6 +161,7 @@ fn parse_tiers(edit input: Scanner, has_rates: Bool) -> List<Tier> {
     first = parse_numeral(edit input)
     tiers.push(
       if not has_rates {
+        values.push(first)
         Tier { at, start, amount: first.value, rate: none }
       } else if input.eat_token("+") {
         Tier { at, start, amount: as_fixed_amount(first), rate: as_rate(parse_numeral(edit input)) }
@@ -169,13 +170,23 @@ fn parse_tiers(edit input: Scanner, has_rates: Bool) -> List<Tier> {
       }
     )
 
-    if not eat_word(edit input, "from") { return tiers }
+    if not eat_word(edit input, "from") { break }
   }
+
+  if values.any(value => value.is_percent) and values.first_where(lacks_percent) is some(bare) {
+    message = "the % is missing here, since another value in this chart has one"
+    fail Mistake { at: bare.at, message }
+  }
+
+  tiers
 }
+
+// Zero is the same with a % or without.
+fn lacks_percent(numeral: Numeral) -> Bool { not numeral.is_percent and numeral.value != 0 }
 
 // Official tariffs print 6.40 for 6.40%, so a rate with no % is likely a hundred times too large.
 fn as_rate(numeral: Numeral) -> Number {
-  if not numeral.is_percent and numeral.value != 0 {
+  if lacks_percent(numeral) {
     fail Mistake { at: numeral.at, message: "a bracket's rate needs a % after it, as in 6.40%" }
   }
 
