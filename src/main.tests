@@ -829,3 +829,42 @@ test "a chart's zero needs no %" with scenarios {
       """
   })
 }
+
+test "an input that may be a rate says how to write a percentage" with scenarios {
+  formula = """
+    title "Tasas"
+    input tasa "Tasa": decimals 4 to 100%
+    input puntos "Puntos": decimals 2 to 100
+    input factor "Factor": decimals 4 from 1
+    input horas "Horas": decimals 1
+    result mayor "El mayor" = round(max(tasa, puntos, factor, horas), 4)
+    """
+  with_formula(formula, () => {
+    printed = run_command("blank f")
+    expect printed.exit_code == 0
+    expect printed.stdout == """
+      Tasas
+      ==============================================================================
+      Llene las líneas en orden. Redondee solo donde se indique.
+
+      1. Tasa
+         Anote el número con hasta 4 decimales, de 0 a 1. Si
+         es un porcentaje, anótelo como decimal: 16% es 0.16.  1. [________________]
+
+      2. Puntos
+         Anote el número con hasta 2 decimales, de 0 a 100. .  2. [________________]
+
+      3. Factor
+         Anote el número con hasta 4 decimales, de 1 en
+         adelante.  . . . . . . . . . . . . . . . . . . . . .  3. [________________]
+
+      4. Horas
+         Anote el número con hasta 1 decimal. . . . . . . . .  4. [________________]
+
+      5. RESULTADO: El mayor
+         Compare las líneas 1, 2, 3 y 4. Anote la cantidad
+         mayor. . . . . . . . . . . . . . . . . . . . . . . .  5. [________________]
+
+      """
+  })
+}
