@@ -89,6 +89,61 @@ test "an input gives its range" {
   expect Voice(:spanish).instruction(sheet_of("a + b"), 1) == "Anote un número entero, de 1 a 31."
 }
 
+// What an input's line says, whether it's outside a group or in one.
+fn asks_for(language: Language, entry: Str) -> Text {
+  sheet = lower(translate(syntax.parse("""
+    title "T" input x "X": {entry} input n "N": whole from 1 to 1
+    each n "Item" input y "Y": {entry} end
+    result r "R" = round(x + sum(y), 0)
+    """)))
+  instruction = Voice(language).instruction(sheet, 0)
+  expect Voice(language).instruction(sheet, 2) == instruction
+  instruction
+}
+
+test "just the inputs whose decimals and range suit a rate say how to write a percentage" {
+  (language, advice) = each(
+    (Language.english, ". If it's a percentage, write it as a decimal: 16% is 0.16."),
+    (Language.spanish, ". Si es un porcentaje, anótelo como decimal: 16% es 0.16."),
+  )
+
+  // Each range has the fewest decimals that it can be declared with.
+  for (range, fewest, suits_a_rate) in [
+    ("", 0, true),
+    ("from 0 to 1", 0, true),
+    ("to 100%", 0, true),
+    ("to 0.1", 1, true),
+    ("from 0.99", 2, true),
+    ("from 99.999999% to 1", 8, true),
+    ("from 1", 0, false),
+    ("from 100% to 1", 0, false),
+    ("from 2 to 3", 0, false),
+    ("to 100", 0, false),
+    ("from 0.5 to 1.01", 2, false),
+    ("to 1.00000001", 8, false),
+  ] {
+    for places in fewest..=8 {
+      instruction = asks_for(language, "decimals {places} {range}")
+      expect instruction.has('%') == (suits_a_rate and places >= 2)
+      expect instruction.ends_with(advice) == instruction.has('%')
+    }
+
+    if fewest <= 2 { expect not asks_for(language, "money {range}").has('%') }
+    if fewest == 0 { expect not asks_for(language, "whole {range}").has('%') }
+  }
+}
+
+test "only money is asked for as an amount" {
+  expect asks_for(:english, "money") == "Enter the amount."
+  expect asks_for(:spanish, "money") == "Anote la cantidad."
+  expect asks_for(:english, each("whole", "decimals 0")) == "Enter a whole number."
+  for places in 1..=8 {
+    entry = "decimals {places}"
+    expect asks_for(:english, entry).starts_with("Enter the number with up to {places} decimal")
+    expect asks_for(:spanish, entry).starts_with("Anote el número con hasta {places} decimal")
+  }
+}
+
 test "a condition is a question, and then a choice" {
   expect last_line(:english, "a + b >= 1,000") == "Is line 3 more than or equal to 1,000?"
   expect last_line(:spanish, "a > 1 or b < 2") == "¿Marcó Sí en al menos una de las líneas 3 y 4?"
