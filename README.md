@@ -66,6 +66,11 @@ other order, the sheet tells them to stop and ask for help.
 
 In `fill`, only a `decimals` input takes a percentage, as in `rate=16%`. `money` and `whole` refuse one.
 
+On the sheet, a `decimals` input's line ends with "If it's a percentage, write it as a decimal: 16% is
+0.16." That's left out if the input has fewer than 2 decimals, a `from` of 1 or more, or a `to` above 1.
+Only the range tells a rate from another number, so if you want the taxpayer to write 16 for 16%,
+declare it with `to 100`.
+
 Put a space after each comma between amounts. A call is refused if it has both a comma with no space
 after it and a number with a comma, as `min(a,100,200)` and `min(a,5,000)` do. What's within inner
 parentheses doesn't count. That can't catch every slip: `min(a, 100,200)` still has two amounts.

@@ -93,18 +93,18 @@ fn read_amount(range: Range, written: Str) -> Number {
   claim if succeeds { allows(:amount(range), result) }
 
   // A percentage is never taken for an amount.
-  claim if succeeds and written.ends_with("%") { range.takes_percent }
+  claim if succeeds and written.ends_with("%") { range.measure is :decimals }
 
   // No other number that the input allows is refused or changed.
   claim if not written.starts_with("-")
-      and (range.takes_percent or not written.ends_with("%"))
+      and (range.measure is :decimals or not written.ends_with("%"))
       and number.read(written) returns value
       and allows(:amount(range), value) {
     succeeds and result == value
   }
 
   if written.starts_with("-") { fail Refusal { message: "an input can't be negative" } }
-  if written.ends_with("%") and not range.takes_percent {
+  if written.ends_with("%") and range.measure is not :decimals {
     fail Refusal { message: "expected a number with no %" }
   }
 

@@ -319,7 +319,8 @@ test "taking VAT out of a price has no warning of zero" with scenarios {
          Enter the amount.  . . . . . . . . . . . . . . . . .  1. [       1,000.00 ]
 
       2. VAT rate
-         Enter the number with up to 4 decimals.  . . . . . .  2. [           0.16 ]
+         Enter the number with up to 4 decimals. If it's a
+         percentage, write it as a decimal: 16% is 0.16.  . .  2. [           0.16 ]
 
       3. Add line 2 and the number 1. . . . . . . . . . . . .  3. [           1.16 ]
 
@@ -437,7 +438,8 @@ test "a sheet can end with a group, whose first item everybody has" with scenari
       Las flechas (>) indican cómo seguir. Deje en blanco las líneas que salte.
 
       1. Tasa de retención
-         Anote el número con hasta 4 decimales. . . . . . . .  1. [           0.10 ]
+         Anote el número con hasta 4 decimales. Si es un
+         porcentaje, anótelo como decimal: 16% es 0.16. . . .  1. [           0.10 ]
 
       2. Recibos emitidos
          Anote un número entero, de 1 a 2.  . . . . . . . . .  2. [              1 ]

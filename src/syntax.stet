@@ -30,7 +30,9 @@ pub data Tier { at: Size, start: Number, amount: Number?, rate: Number? }
 pub type Entry = amount(Range) | yes_or_no
 
 // Only a `decimals` input can be a rate, and so take a percentage.
-pub data Range { places: Places, takes_percent: Bool, low: Number, high: Number? }
+pub type Measure = money | whole | decimals
+
+pub data Range { measure: Measure, places: Places, low: Number, high: Number? }
   where low % number.unit(places) == 0 and low <= (high else low)
 
 pub data Expression { at: Size, form: Form }
@@ -129,13 +131,13 @@ fn parse_entry(edit input: Scanner) -> Entry {
 
 fn parse_range(edit input: Scanner) -> Range {
   at = next_offset(edit input)
-  kind = next_word(edit input)
-  places: Places = match kind {
-    "money" => 2
-    "whole" => 0
-    "decimals" => as_places(parse_number(edit input))
+  measure = Measure.from_name(next_word(edit input))
+    else fail Mistake { at, message: "expected money, whole, decimals or yes_no" }
+  places: Places = match measure {
+    :money => 2
+    :whole => 0
+    :decimals => as_places(parse_number(edit input))
       else fail Mistake { at, message: "an input can have from 0 to 8 decimals" }
-    else => fail Mistake { at, message: "expected money, whole, decimals or yes_no" }
   }
 
   low: Number = if eat_word(edit input, "from") { parse_number(edit input) } else { 0 }
@@ -148,7 +150,7 @@ fn parse_range(edit input: Scanner) -> Range {
     fail Mistake { at, message: "this range has more decimals than the input does" }
   }
 
-  Range { places, takes_percent: kind == "decimals", low, high }
+  Range { measure, places, low, high }
 }
 
 fn parse_tiers(edit input: Scanner, has_rates: Bool) -> List<Tier> {

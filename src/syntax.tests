@@ -53,8 +53,8 @@ test "a file has a title, a language and statements" {
   expect source.title == "Días" and source.language == :english
   expect source.statements.map(statement => statement.name) == ["days", "letters"]
   expect source.statements[0].content == :input(:amount(Range {
+    measure: :whole,
     places: 0,
-    takes_percent: false,
     low: number.read("1"),
     high: number.read("31"),
   }))

@@ -227,7 +227,7 @@ fn Translator.group(edit self, statement: Statement, body: [Statement]) {
 fn find_count(inputs: [Input], group: Statement) -> (Size, ItemNumber) {
   if inputs.find_where(input => input.name == group.name) is some(count)
       and inputs[count] is Input { entry: :amount(range), item: none, .. }
-      and range is Range { places: 0, takes_percent: false, high: some(high), .. }
+      and range is Range { measure: :whole, places: 0, high: some(high), .. }
       and ItemNumber.of(Int(high / number.one)) is some(most) {
     return (count, most)
   }

@@ -57,6 +57,10 @@ pub fn Voice.instruction(self, sheet: Sheet, at: Size) -> Text {
   kind = sheet.formula.nodes[line.node].kind
   match line.step.operation {
     :input(index) => match sheet.formula.inputs[index].entry {
+      :amount(range) if may_be_rate(range) => @entry(range) + @say(
+        " Si es un porcentaje, anótelo como decimal: 16% es 0.16.",
+        " If it's a percentage, write it as a decimal: 16% is 0.16.",
+      )
       :amount(range) => @entry(range)
       :yes_or_no => @say("Marque Sí o No.", "Mark Yes or No.")
     }
@@ -171,12 +175,21 @@ fn Voice.compare(self, left: Str, comparison: Comparison, right: Str) -> Text {
   @say("¿Es {left} {relation} {right}?", "Is {left} {relation} {right}?")
 }
 
+// Nothing but its decimals and its range tells a rate from another number.
+fn may_be_rate(range: Range) -> Bool {
+  range.measure is :decimals
+    and range.places >= 2
+    and range.low < number.one
+    and if range.high is some(high) { high <= number.one } else { true }
+}
+
 fn Voice.entry(self, range: Range) -> Text {
-  what = match range.places {
-    0 => @say("Anote un número entero", "Enter a whole number")
-    2 => @say("Anote la cantidad", "Enter the amount")
-    else =>
-      @say("Anote el número con hasta ", "Enter the number with up to ") + @decimals(range.places)
+  what = if range.measure is :money {
+    @say("Anote la cantidad", "Enter the amount")
+  } else if range.places == 0 {
+    @say("Anote un número entero", "Enter a whole number")
+  } else {
+    @say("Anote el número con hasta ", "Enter the number with up to ") + @decimals(range.places)
   }
 
   low = amount(range.low)
