@@ -870,3 +870,29 @@ test "an input that may be a rate says how to write a percentage" with scenarios
       """
   })
 }
+
+test "a percentage that's added to money, or taken from it, is refused" with scenarios {
+  discount = """
+    title "Discount"
+    language english
+    input a "Price": money
+    result r "To pay" = round(a - 10%, cents)
+    """
+  vat = """
+    title "VAT"
+    language english
+    input price "Price": money
+    input refund "Refund": money
+    let vat "VAT rate" = 16%
+    let net = max(price - refund, 0)
+    result total "Total" = round(net + vat, cents)
+    """
+  message = "a percentage can't be added to money or taken from it, so multiply instead, "
+    + "as in a * (1 - 10%)"
+  with_formula(discount, () => {
+    expect run_command("fill f a=1,000") == refusal("f:4:31: {message}")
+
+    write_file("f", vat)
+    expect run_command("blank f") == refusal("f:7:36: {message}")
+  })
+}
