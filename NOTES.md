@@ -64,6 +64,10 @@
 - A bracket's rate may be above 100%.
 - A chart with `0%` in a row has a `%`, so its other values need one. It's refused at the first that
   lacks it.
+- A sum of money and a percentage is refused at its first percentage, even `0%`, and ahead of any
+  mistake in names or rounding. A result's name counts as a `let`'s does.
+- Whether a product is money is read from left to right. With three amounts of money, `a / b * c` is
+  money and `a * c / b` isn't.
 - Rates are printed as decimals, 0.16 for 16%, ready for the calculator.
 - A list of lines never reads as a range. So a Spanish `min` or `max` says "Compare las líneas 1 y 4.
   Anote la cantidad menor."

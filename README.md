@@ -71,6 +71,13 @@ On the sheet, a `decimals` input's line ends with "If it's a percentage, write i
 Only the range tells a rate from another number, so if you want the taxpayer to write 16 for 16%,
 declare it with `to 100`.
 
+A percentage is just a number, so `a - 10%` would take off ten cents. A sum or a difference is refused
+if it has both money and a number with `%` among its terms, even if either goes by a name. Multiply
+instead, as in `a * (1 - 10%)` or `a + a * 16%`. Money is a `money` input, or what's made from money by
+`+`, `-`, `*`, `min`, `max`, `sum`, rounding, `brackets`, a branch of `if`, or dividing by something that
+isn't money. Nothing else is caught: `a - 0.10`, `1,000 - 10%`, `a - (10% + 5%)`, and money less a rate
+from an input, a `chart` or an `if` are all taken as written.
+
 Put a space after each comma between amounts. A call is refused if it has both a comma with no space
 after it and a number with a comma, as `min(a,100,200)` and `min(a,5,000)` do. What's within inner
 parentheses doesn't count. That can't catch every slip: `min(a, 100,200)` still has two amounts.

@@ -42,7 +42,7 @@ pub spec fn Scope.sum_of(self, name: Text) -> Ratio? {
 // stops at one.
 pub spec fn value(expression: Expression, scope: Scope) -> Ratio {
   match expression.form {
-    :number(units) => ratio.of(units)
+    :number(units, _) => ratio.of(units)
     :name(name) => scope.value_of(name)
     :sum(added, subtracted) => total(added, scope).minus(total(subtracted, scope))
     :product(factors, divisors) => product(factors, scope).over(product(divisors, scope))
@@ -89,7 +89,7 @@ spec fn round(amount: Ratio, way: Way, written: [Expression]) -> Ratio {
   count = match written.get(1)?.form {
     some(:name("cents")) => 2
     some(:name("pesos")) => 0
-    some(:number(units)) => units / number.one
+    some(:number(units, _)) => units / number.one
     else => -1
   }
 

@@ -145,3 +145,35 @@ test "a sum is refused just if it has both money and a percentage, wherever it s
 
   expect refused > 300 and accepted > 1_000
 }
+
+fn complaint(statements: Str) -> Text {
+  _ = translate(syntax.parse(opening + statements + closing)) catch e { return e.message }
+  "no mistake"
+}
+
+test "other ways to use a percentage are taken as written" {
+  value = each(
+    "a * (1 - 10%)",
+    "a + a * 16%",
+    "d + 2%",
+    "a - 0.10",
+    "1,000 - 10%",
+    "a - (10% + 5%)",
+    "a - d",
+    "a - steps(a)",
+    "a - (if q then 10% else 5%)",
+    "round(a * a / cents, 2) - 10%",
+  )
+  expect complaint("result r \"R\" = round({value}, 2)") == "no mistake"
+}
+
+test "a chart that's named `sum` only makes money if it's brackets, and doesn't hide a group's" {
+  (keyword, is_money) = each(("chart", false), ("brackets", true))
+  group = keyword + ` sum "S" from 0: 1% each n "Item" input x "X": money let y = sum(x) `
+  expect complaint(group + "let z = y - 1% end").contains("multiply instead") == is_money
+  expect complaint(group + "end let z = sum(x) - 1%").contains("multiply instead")
+}
+
+test "staff aren't told to round a sum that's refused anyway" {
+  expect complaint(`result r "R" = a - 1.5%`).contains("multiply instead")
+}

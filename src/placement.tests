@@ -121,7 +121,7 @@ table Addend | text: Str | is_above_zero: Bool {
   from_zero  | "b"       | false
   from_cent  | "c"       | true
   zero       | "0"       | false
-  rate       | "16%"     | true
+  rate       | "0.16"    | true
 }
 
 table Naming  | opening: Str {

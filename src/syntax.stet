@@ -1,7 +1,7 @@
 // Reads a formula's file into a tree. Each `at` is a byte offset in the file, for messages.
 import scan { Scanner }
 import unicode
-import ./number { Number, Places }
+import ./number { Number, Places, Way }
 import ./step { Comparison }
 
 pub data Mistake { at: Size, message: Text }
@@ -38,7 +38,7 @@ pub data Range { measure: Measure, places: Places, low: Number, high: Number? }
 pub data Expression { at: Size, form: Form }
 
 pub type Form =
-  | number(Number)
+  | number(Number, is_percent: Bool)
   | name(Text)
   | sum(added: List<Expression>, subtracted: List<Expression>)
   | product(factors: List<Expression>, divisors: List<Expression>)
@@ -53,6 +53,14 @@ const keywords: List<Text> = [
   "title", "language", "input", "let", "result", "chart", "brackets", "from", "to", "if", "then",
   "else", "and", "or", "not",
 ]
+
+pub table rounding_way(name: Str) -> Way? {
+  "round"           => :half_up
+  "round_half_down" => :half_down
+  "round_down"      => :down
+  "round_up"        => :up
+  else              => none
+}
 
 pub fn parse(text: Str) -> Source {
   var input = scan.new(text, scan.Comments { line: "#" })
@@ -304,7 +312,8 @@ fn parse_atom(edit input: Scanner) -> Expression {
   }
 
   if input.peek_byte() is some(first) and first.is_digit() {
-    return Expression { at, form: :number(parse_number(edit input)) }
+    numeral = parse_numeral(edit input)
+    return Expression { at, form: :number(numeral.value, numeral.is_percent) }
   }
 
   name = parse_name(edit input, "a number or a name")

@@ -1,7 +1,7 @@
 // Writes a tree with its grouping made plain.
 fn shape(expression: Expression) -> Text {
   match expression.form {
-    :number(value) => number.text(value)
+    :number(value, _) => number.text(value)
     :name(name) => name
     :sum(added, subtracted) => "sum({shapes(added)}; {shapes(subtracted)})"
     :product(factors, divisors) => "product({shapes(factors)}; {shapes(divisors)})"

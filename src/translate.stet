@@ -7,10 +7,11 @@ import ./formula { Formula, Group, Input, Item, ItemNumber, Label, Opening, Sum,
 import ./graph { Case, Graph }
 import ./meaning { Scope }
 import ./mention
-import ./number { Number, Places, Rounding, Way }
+import ./money
+import ./number { Number, Places, Rounding }
 import ./ratio { Ratio }
 import ./step { Comparison, Operand, Operation }
-import ./syntax { Expression, Mistake, Range, Source, Statement, Tier }
+import ./syntax { Expression, Mistake, Range, Source, Statement, Tier, rounding_way }
 
 type Named =
   | value(Operand)
@@ -52,6 +53,9 @@ pub fn translate(source: Source) -> Formula {
       )
     }
   }
+
+  // This comes first, or staff would be told to round a - 1.5% before they're told not to write it.
+  money.check_sums(source.statements)
 
   var translator = Translator { in_later_groups: names_in_groups(source.statements) }
 
@@ -461,7 +465,7 @@ fn Translator.value(edit self, expression: Expression) -> Operand {
 
   at = expression.at
   match expression.form {
-    :number(value) => :fixed(value)
+    :number(value, _) => :fixed(value)
     :name(name) => match @named(at, name) {
       :value(operand) => operand
       :chart(_) => fail Mistake { at, message: "a chart needs an amount, as in {name}(income)" }
@@ -718,14 +722,6 @@ fn Translator.gather(
   divisors.append(operands)
 }
 
-table rounding_way(name: Str) -> Way? {
-  "round"           => :half_up
-  "round_half_down" => :half_down
-  "round_down"      => :down
-  "round_up"        => :up
-  else              => none
-}
-
 fn is_built_in(name: Str) -> Bool { name is "min" | "max" or rounding_way(name) is not none }
 
 fn Translator.call(edit self, at: Size, name: Str, arguments: [Expression]) -> Operand {
@@ -782,7 +778,7 @@ fn stated_places(written: Expression) -> Places {
   places: Places? = match written.form {
     :name("cents") => 2
     :name("pesos") => 0
-    :number(count) => syntax.as_places(count)
+    :number(count, _) => syntax.as_places(count)
     else => none
   }
 
