@@ -896,3 +896,39 @@ test "a percentage that's added to money, or taken from it, is refused" with sce
     expect run_command("blank f") == refusal("f:7:36: {message}")
   })
 }
+
+test "a sheet that multiplies asks for a calculator with enough digits" with scenarios {
+  formula = """
+    title "Surcharge"
+    language english
+    input a "Tax owed": money
+    input rate "Yearly rate": decimals 2
+    result r "Surcharge" = round(a * (1 - 10%) * (rate + 2%), cents)
+    """
+  with_formula(formula, () => {
+    completed = run_command("fill f a=1,000 rate=16%")
+    expect completed.exit_code == 0
+    expect completed.stdout == """
+      Surcharge
+      ==============================================================================
+      Fill in the lines in order. Round only where a line says to.
+      Use a calculator that shows at least 12 digits.
+
+      1. Tax owed
+         Enter the amount.  . . . . . . . . . . . . . . . . .  1. [       1,000.00 ]
+
+      2. Yearly rate
+         Enter the number with up to 2 decimals. If it's a
+         percentage, write it as a decimal: 16% is 0.16.  . .  2. [           0.16 ]
+
+      3. Add line 2 and the number 0.02.  . . . . . . . . . .  3. [           0.18 ]
+
+      4. Multiply line 1 by 0.90. Don't round.  . . . . . . .  4. [         900.00 ]
+
+      5. RESULT: Surcharge
+         Multiply line 3 by line 4. Round to 2 decimals
+         (exactly half goes up).  . . . . . . . . . . . . . .  5. [         162.00 ]
+
+      """
+  })
+}
