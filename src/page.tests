@@ -42,6 +42,20 @@ fn check_chart_labels(sample: Sample, paper: reader.Page) {
   }
 }
 
+// The sheet asks for a good calculator, just below its first advice, if any line needs one.
+fn check_calculator(printed: Str, paper: reader.Page) {
+  verbs: List<Text> = ["Multiply", "Multiplique", "Divide", "Divida"]
+  needs_one = paper.lines.any(line => verbs.any(verb => line.sentences[0].starts_with(verb)))
+  advice: Text = if printed.contains("Fill in the lines") {
+    "Use a calculator that shows at least 12 digits."
+  } else {
+    "Use una calculadora que muestre al menos 12 dígitos."
+  }
+
+  expect (printed.lines()[3] == advice) == needs_one
+  expect printed.contains(advice) == needs_one
+}
+
 // A label is only ever beside its own value, and the taxpayer fills in each one that they need.
 fn check_labels(sample: Sample, taxpayer: Size, paper: reader.Page, by_hand: [Fraction?]) {
   var filled = Set<Text>()
@@ -69,6 +83,7 @@ fn try_by_hand(sample: Sample) {
   expect paper.lines.all(line => in_box(line.box) is none)
   check_inputs(sample, paper)
   check_chart_labels(sample, paper)
+  check_calculator(printed, paper)
 
   for taxpayer in sample.taxpayers() {
     given = sample.given_by(taxpayer)
