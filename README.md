@@ -4,8 +4,9 @@ Turns a tax formula into a numbered paper worksheet for someone with a pencil an
 line asks for one simple operation, repeated work is done once, and rate brackets become lookup
 charts. Sheets are plain text, 78 columns wide, in Spanish unless the formula asks for English.
 
-A sheet assumes a calculator that shows every digit of each answer. 123,456.78 times 0.1088 has 11,
-so an 8-digit calculator can be off, and nothing warns of that.
+A sheet assumes a calculator that shows every digit of each answer. If any line multiplies or divides,
+it asks for one that shows at least 12, since an 8-digit one is a cent off for 919,200.05 times 0.1088.
+Very long amounts can need more than 12, and nothing warns of that.
 
 Build it with `stet build`, which writes tmp/main. Then print a blank sheet or a completed copy:
 

@@ -24,6 +24,7 @@ test "a completed copy" with scenarios {
       Year-end bonus
       ==============================================================================
       Fill in the lines in order. Round only where a line says to.
+      Use a calculator that shows at least 12 digits.
 
       1. Bonus received
          Enter the amount.  . . . . . . . . . . . . . . . . .  1. [       9,000.00 ]
@@ -314,6 +315,7 @@ test "taking VAT out of a price has no warning of zero" with scenarios {
       Price without VAT
       ==============================================================================
       Fill in the lines in order. Round only where a line says to.
+      Use a calculator that shows at least 12 digits.
 
       1. Total paid
          Enter the amount.  . . . . . . . . . . . . . . . . .  1. [       1,000.00 ]
@@ -435,6 +437,7 @@ test "a sheet can end with a group, whose first item everybody has" with scenari
       Retenciones
       ==============================================================================
       Llene las líneas en orden. Redondee solo donde se indique.
+      Use una calculadora que muestre al menos 12 dígitos.
       Las flechas (>) indican cómo seguir. Deje en blanco las líneas que salte.
 
       1. Tasa de retención
@@ -542,6 +545,7 @@ test "`each`, `end` and `sum` can be names" with scenarios {
       Old names
       ==============================================================================
       Fill in the lines in order. Round only where a line says to.
+      Use a calculator that shows at least 12 digits.
 
       1. Price of each
          Enter the amount.  . . . . . . . . . . . . . . . . .  1. [           2.50 ]
@@ -599,6 +603,7 @@ test "a mention is printed as its line's number" with scenarios {
       Rent
       ==============================================================================
       Fill in the lines in order. Round only where a line says to.
+      Use a calculator that shows at least 12 digits.
 
       1. Rent received
          Enter the amount.  . . . . . . . . . . . . . . . . .  1. [________________]
@@ -689,6 +694,7 @@ test "a label can have several mentions, and the title has none" with scenarios 
       Pago \{anual}
       ==============================================================================
       Llene las líneas en orden. Redondee solo donde se indique.
+      Use una calculadora que muestre al menos 12 dígitos.
 
       1. Impuesto del año
          Anote la cantidad. . . . . . . . . . . . . . . . . .  1. [       1,000.01 ]
@@ -808,6 +814,7 @@ test "a chart's zero needs no %" with scenarios {
       Pago mensual
       ==============================================================================
       Llene las líneas en orden. Redondee solo donde se indique.
+      Use una calculadora que muestre al menos 12 dígitos.
 
       1. Ingresos
          Anote la cantidad. . . . . . . . . . . . . . . . . .  1. [      30,000.00 ]

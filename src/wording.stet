@@ -27,6 +27,15 @@ pub fn Voice.advice(self, sheet: Sheet) -> List<Text> {
     ),
   ]
 
+  if sheet.lines.any(line => line.step.operation is :multiply(_) | :divide(_)) {
+    advice.push(
+      @say(
+        "Use una calculadora que muestre al menos 12 dígitos.",
+        "Use a calculator that shows at least 12 digits.",
+      )
+    )
+  }
+
   if sheet.lines.any(line => line.jump is not none) {
     advice.push(
       @say(
