@@ -939,3 +939,42 @@ test "a sheet that multiplies asks for a calculator with enough digits" with sce
       """
   })
 }
+
+const late_payment = """
+  title "Late payment"
+  language english
+  input a "Tax owed": money
+  let factor = 1.0423
+  result r "Surcharge" = round(a * factor * 1.125%, cents)
+  """
+
+test "fixed numbers whose product is too long for a line are multiplied in turn" with scenarios {
+  with_formula(late_payment, () => {
+    completed = run_command("fill f a=1,000.78")
+    expect completed.exit_code == 0
+    expect completed.stdout == """
+      Late payment
+      ==============================================================================
+      Fill in the lines in order. Round only where a line says to.
+      Use a calculator that shows at least 12 digits.
+
+      1. Tax owed
+         Enter the amount.  . . . . . . . . . . . . . . . . .  1. [       1,000.78 ]
+
+      2. Multiply line 1 by 1.0423. Don't round.  . . . . . .  2. [   1,043.112994 ]
+
+      3. RESULT: Surcharge
+         Multiply line 2 by 0.01125. Round to 2 decimals
+         (exactly half goes up).  . . . . . . . . . . . . . .  3. [          11.74 ]
+
+      """
+  })
+}
+
+test "a product is still refused if it has to be written in full to be divided" with scenarios {
+  formula = late_payment.replace("1.125%", "1.125% / m")
+  with_formula(formula + "\ninput m \"Months\": whole from 1 to 12", () => {
+    expect run_command("blank f")
+      == refusal("f:5:30: this can have more than 8 decimals, so round it or a part of it")
+  })
+}
