@@ -74,6 +74,11 @@
 - Rounding ignores the sign: -2.5 rounds to -3, and rounds down to -2.
 - A comma with a digit right after it is part of the number that it follows.
 - A step on fixed numbers alone is done for the taxpayer, unless one has a label or it's negative.
+- A product's fixed numbers are multiplied together for the taxpayer, and the factor with the most
+  decimals comes last. If that needs more than 8 decimals, the sheet takes the factors in the order
+  written, and if that does too, it multiplies each part in parentheses by itself.
+- A line that multiplies counts as having the decimals of both its amounts. Fixed numbers at the start
+  of a product count as their own product, so `1.0424 * 1.125%` has 6, and `1.0423 * 1.125%` is refused.
 - An `if` skips the branch that isn't taken. An `and` or an `or` only skips work if a later part has a
   division that may meet a zero: that part goes in a branch, and the sheet says where to mark Yes or
   No when an earlier part has settled the answer. A division that an `if` of its own protects, as

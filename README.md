@@ -87,6 +87,10 @@ Arithmetic is exact, and nothing is rounded unless you say so. So a formula is r
 isn't rounded at once, as in `round(a / b * c, cents)`, if a line could have more than 8 decimals, or
 if a result could have fractions of a cent that you didn't ask for. NOTES.md has the smaller rules.
 
+A product is only refused for its decimals if, multiplied as written from left to right, it would need
+a line with more than 8. So `round(a * 1.0423 * 1.125%, cents)` multiplies by 1.0423 without rounding,
+and then by 0.01125. Dividing that by `m` is refused, since the whole product then needs a line.
+
 ## Repeating lines for each employer, child or month
 
 Write an item once, in a group:

@@ -337,54 +337,80 @@ fn Graph.unlabeled(self, operand: Operand, operation: Operation) -> List<Operand
   if node.step.operation == operation and node.label is none { node.step.operands } else { none }
 }
 
-// Only the last step rounds.
-pub fn Graph.multiply(edit self, at: Size, factors: [Operand], rounding: Rounding?) -> Operand {
+pub fn too_many_decimals(at: Size) -> Mistake {
+  Mistake { at, message: "this can have more than 8 decimals, so round it or a part of it" }
+}
+
+// Multiplies in the order that's the least work, or if that needs too many decimals, in the order
+// given. Returns none if that does too.
+pub fn Graph.multiply(edit self, at: Size, factors: [Operand], rounding: Rounding?) -> Operand? {
   claim every case: Case {
-    if succeeds and @leads_to(case) {
-      case.exact(result).is_same(case.product(factors).rounded(rounding))
+    if succeeds and result is some(product) and @leads_to(case) {
+      case.exact(product).is_same(case.product(factors).rounded(rounding))
+    }
+  }
+
+  if factors.size > 1
+      and @in_multiplying_order(at, factors) is some(ordered)
+      and @multiply_in_turn(at, ordered, rounding) is some(whole) {
+    prove every case: Case {
+      if @leads_to(case) {
+        case.exact(whole).is_same(case.product(factors).rounded(rounding))
+      }
+    } by {
+      ratio.same_after_rounding(
+        case.exact(whole),
+        case.product(ordered),
+        case.product(factors),
+        rounding,
+      )
+    }
+
+    return whole
+  }
+
+  @multiply_in_turn(at, factors, rounding)
+}
+
+// Only the last step rounds. Returns none if a step can have more decimals than a line holds.
+pub fn Graph.multiply_in_turn(
+  edit self,
+  at: Size,
+  factors: [Operand],
+  rounding: Rounding?,
+) -> Operand? {
+  claim every case: Case {
+    if succeeds and result is some(whole) and @leads_to(case) {
+      case.exact(whole).is_same(case.product(factors).rounded(rounding))
     }
   }
 
   if factors.size == 1 { return @round(at, factors[0], rounding) }
-  ordered = @in_multiplying_order(at, factors)
-  last = ordered.size - 1
-  var product = ordered[0]
+  last = factors.size - 1
+  var product = factors[0]
   for done in 1..last {
     invariant every case: Case {
       if @leads_to(case) {
-        (old self).leads_to(case)
-          and case.product(ordered).is_same(case.product(factors))
-          and case.exact(product).is_same(case.product(ordered[..done]))
+        (old self).leads_to(case) and case.exact(product).is_same(case.product(factors[..done]))
       }
     }
 
     spec before = product
-    product = @times(at, product, ordered[done], none)
-    proof one_more_factor(ordered, done, before, product, none)
+    product = try @times(at, product, factors[done], none)
+    proof one_more_factor(factors, done, before, product, none)
   }
 
-  whole = @times(at, product, ordered[last], rounding)
-  proof one_more_factor(ordered, last, product, whole, rounding)
-  prove every case: Case {
-    if @leads_to(case) {
-      case.exact(whole).is_same(case.product(factors).rounded(rounding))
-    }
-  } by {
-    ratio.same_roundings(case.product(ordered), case.product(factors), rounding)
-    ratio.same_is_transitive(
-      case.exact(whole),
-      case.product(ordered).rounded(rounding),
-      case.product(factors).rounded(rounding),
-    )
-  }
-
+  whole = try @times(at, product, factors[last], rounding)
+  proof one_more_factor(factors, last, product, whole, rounding)
   whole
 }
 
-fn Graph.in_multiplying_order(edit self, at: Size, factors: [Operand]) -> List<Operand> {
-  claim if succeeds and factors.size >= 2 { result.size >= 2 }
+// Returns none if the product of the fixed numbers has too many decimals.
+fn Graph.in_multiplying_order(edit self, at: Size, factors: [Operand]) -> List<Operand>? {
   claim every case: Case {
-    if succeeds and @leads_to(case) { case.product(result).is_same(case.product(factors)) }
+    if succeeds and result is some(ordered) and @leads_to(case) {
+      case.product(ordered).is_same(case.product(factors))
+    }
   }
 
   // Fixed numbers are multiplied here, and not by the taxpayer.
@@ -395,7 +421,7 @@ fn Graph.in_multiplying_order(edit self, at: Size, factors: [Operand]) -> List<O
   if fixed.is_empty() or ordered.is_empty() {
     ordered.append(fixed)
   } else {
-    constant = @multiply(at, fixed, none)
+    constant = try @multiply(at, fixed, none)
     ordered.push(constant)
     proof grouping_keeps_product(others, fixed, constant)
   }
@@ -408,10 +434,10 @@ fn Graph.in_multiplying_order(edit self, at: Size, factors: [Operand]) -> List<O
 }
 
 // The line only says to round if the product can have more decimals than the rounding keeps.
-fn Graph.times(edit self, at: Size, a: Operand, b: Operand, rounding: Rounding?) -> Operand {
+fn Graph.times(edit self, at: Size, a: Operand, b: Operand, rounding: Rounding?) -> Operand? {
   claim every case: Case {
-    if succeeds and @leads_to(case) {
-      case.exact(result).is_same(case.exact(a).times(case.exact(b)).rounded(rounding))
+    if succeeds and result is some(product) and @leads_to(case) {
+      case.exact(product).is_same(case.exact(a).times(case.exact(b)).rounded(rounding))
     }
   }
 
@@ -427,6 +453,7 @@ fn Graph.times(edit self, at: Size, a: Operand, b: Operand, rounding: Rounding?)
     return @combine(at, :multiply(stated), [a, b])
   }
 
+  if a_places + b_places > number.max_places { return none }
   product = @combine(at, :multiply(none), [a, b])
   prove every case: Case {
     if @leads_to(case) {
@@ -443,28 +470,27 @@ fn Graph.times(edit self, at: Size, a: Operand, b: Operand, rounding: Rounding?)
 pub fn Graph.divide(
   edit self,
   at: Size,
-  factors: [Operand],
+  dividend: Operand,
   divisors: [Operand],
   rounding: Rounding,
 ) -> Operand {
-  claim every case: Case {
-    if succeeds and @leads_to(case) {
-      case.exact(result) == case.product(factors).over(case.product(divisors)).rounded(rounding)
+  claim every case: Case, whole: Ratio {
+    if succeeds and @leads_to(case) and case.exact(dividend).is_same(whole) {
+      case.exact(result) == whole.over(case.product(divisors)).rounded(rounding)
     }
   }
 
-  dividend = @multiply(at, factors, none)
-  divisor = @multiply(at, divisors, none)
+  divisor = @multiply(at, divisors, none) else fail too_many_decimals(at)
   if divisor == :fixed(0) { fail Mistake { at, message: "this divides by zero" } }
-  prove every case: Case {
-    if @leads_to(case) {
-      case.product(factors).over(case.product(divisors)).rounded(rounding)
+  prove every case: Case, whole: Ratio {
+    if @leads_to(case) and case.exact(dividend).is_same(whole) {
+      whole.over(case.product(divisors)).rounded(rounding)
         == ratio.of(case.outcome(:divide(rounding), [dividend, divisor]))
     }
   } by {
     ratio.divide_is_exact(
       case.value(dividend),
-      case.product(factors),
+      whole,
       case.value(divisor),
       case.product(divisors),
       rounding,
@@ -509,7 +535,7 @@ pub fn Graph.look_up(
   // sum, since neither part is negative. That saves a line, and the copying of many decimals.
   places = chart.places(:amount)
   early = if rounding is some(stated) and places <= stated.places { rounding } else { none }
-  tax = @multiply(at, [excess, rate], early)
+  tax = @multiply(at, [excess, rate], early) else fail too_many_decimals(at)
   amount = @add_step(at, :look_up(chart, :amount), [base])
   total = @combine(at, :add, [tax, amount])
   prove every case: Case {
@@ -624,11 +650,7 @@ pub fn Graph.add_step(edit self, at: Size, operation: Operation, operands: [Oper
   }
 
   step = Step { operation, operands }
-  kind = @kind_after(step) else fail Mistake {
-    at,
-    message: "this can have more than 8 decimals, so round it or a part of it",
-  }
-
+  kind = @kind_after(step) else fail too_many_decimals(at)
   if kind is :amount(_) and work_out(at, step) is some(value) { return :fixed(value) }
   if @positions.get(step) is some(node) {
     proof follows_its_step(@inputs, @nodes, node)

@@ -46,6 +46,14 @@ pub proof fn decimals_add_up(a: Int, a_places: Places, b: Int, b_places: Places)
   claim a * b % one == 0 and a * b / one % unit(a_places + b_places) == 0
 }
 
+// Returns none if the product has more digits than a Number holds, on either side of the point.
+pub fn exact_product(a: Number, b: Number) -> Number? {
+  claim if result is some(product) { product * one == a * b }
+
+  units = try a.checked_mul(b)
+  if units % one == 0 { Number.of(units / one) } else { none }
+}
+
 // Writes the number with commas between its thousands, and with at least this many decimals.
 pub fn text(number: Number, min_places: Places = 0) -> Text {
   sign = if number < 0 { "-" } else { "" }

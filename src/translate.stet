@@ -656,14 +656,100 @@ fn Translator.product(edit self, expression: Expression, rounding: Rounding?) ->
   var factors = List<Operand>(), divisors = List<Operand>()
   @gather(expression, edit factors, edit divisors)
   proof quotient_is_right(factors, divisors, expression, rounding)
-  if divisors.is_empty() { return @graph.multiply(at, factors, rounding) }
+  if divisors.is_empty() { return @multiply(expression, factors, rounding) }
 
   stated = rounding else fail Mistake {
     at,
     message: "a division has to be rounded at once, as in round(a / b, cents)",
   }
 
-  @graph.divide(at, factors, divisors, stated)
+  @graph.divide(at, @multiply(expression, factors, none), divisors, stated)
+}
+
+// `factors` are those that were gathered from the `written` product.
+fn Translator.multiply(
+  edit self,
+  written: Expression,
+  factors: [Operand],
+  rounding: Rounding?,
+) -> Operand {
+  claim every case: Case {
+    if succeeds and @graph.leads_to(case) {
+      case.exact(result).is_same(case.product(factors).rounded(rounding))
+    }
+  }
+
+  @graph.multiply(written.at, factors, rounding)
+    else @multiply_as_written(written, factors, rounding)
+    else fail graph.too_many_decimals(written.at)
+}
+
+// Keeps the parentheses, since (a * b) * (c * d) may fit on the lines when a * b * c doesn't.
+fn Translator.multiply_as_written(
+  edit self,
+  written: Expression,
+  factors: [Operand],
+  rounding: Rounding?,
+) -> Operand? {
+  claim every case: Case {
+    if succeeds and result is some(whole) and @graph.leads_to(case) {
+      case.exact(whole).is_same(case.product(factors).rounded(rounding))
+    }
+  }
+
+  :product(above, _) = written.form else panic("only a product has several factors")
+  var parts = List<Operand>(), done: Size = 0
+  for part in above {
+    invariant done <= factors.size
+    invariant every case: Case {
+      if @graph.leads_to(case) {
+        (old @graph).leads_to(case) and case.product(parts).is_same(case.product(factors[..done]))
+      }
+    }
+
+    own = factors[done..done + count_factors(part)]
+    operand = if own.size == 1 { own[0] } else { try @multiply_as_written(part, own, none) }
+    proof part_is_multiplied(parts, operand, factors, done, own.size)
+    parts = with_factor(parts, operand)
+    done += own.size
+  }
+
+  if done != factors.size { panic("each factor was gathered from some part") }
+  whole = try @graph.multiply_in_turn(written.at, parts, rounding)
+  prove every case: Case {
+    if @graph.leads_to(case) {
+      case.exact(whole).is_same(case.product(factors).rounded(rounding))
+    }
+  } by {
+    ratio.same_after_rounding(
+      case.exact(whole),
+      case.product(parts),
+      case.product(factors),
+      rounding,
+    )
+  }
+
+  whole
+}
+
+// Fixed numbers at the start need no line, so all that has to fit is their product's own digits.
+fn with_factor(take factors: List<Operand>, next: Operand) -> List<Operand> {
+  claim every case: Case {
+    case.product(result).is_same(case.product(old factors + [next]))
+  }
+
+  if factors is [:fixed(a)] and next is :fixed(b) and number.exact_product(a, b) is some(both) {
+    return [:fixed(both)]
+  }
+
+  factors.push(next)
+  factors
+}
+
+// How many factors are gathered from the expression.
+fn count_factors(expression: Expression) -> Size {
+  :product(above, _) = expression.form else return 1
+  above.sum(count_factors)
 }
 
 // Looks through parentheses, so that (a / b) * c is the same as a / b * c.

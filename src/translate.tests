@@ -39,6 +39,24 @@ test "division comes last, and only the last step rounds" {
   expect steps_of("round(a + b, cents)") == ["add #0 #1 (2)"]
 }
 
+test "a product is only multiplied in the order written if regrouping needs too many decimals" {
+  expect steps_of("round(a * 1.042 * 1.125%, 2) + b")[0] == "multiply #0 0.0117225 (2)"
+  in_turn = each("a * 1.0423 * 1.125%", "1.0423 * a * 1.125%", "a * (1.0423 * 1.125%)")
+  expect steps_of("round({in_turn}, 2) + b")[..2]
+    == ["multiply #0 1.0423 (6)", "multiply #2 0.01125 (2)"]
+}
+
+test "a product's parentheses are kept if nothing else fits" {
+  expect steps_of("round(a * 1.04235 * (b * 1.125%), 2)")
+    == ["multiply #0 1.04235 (7)", "multiply #1 0.01125 (7)", "multiply #2 #3 (2)"]
+  expect complaint(`let x = round(a * 1.0423 * b * 1.0423 * 1.125%, 2)`).contains("8 decimals")
+}
+
+test "fixed numbers at the start of a product need just their own product's decimals" {
+  expect steps_of("round(1.0424 * 1.125% * a, 2) + b")[0] == "multiply #0 0.011727 (2)"
+  expect complaint(`let x = round(1.0423 * 1.125% * a, 2)`).contains("8 decimals")
+}
+
 test "a second label for a value gets a line of its own" {
   expect steps(`let s "S" = a + b result r "R" = s`) == ["add #0 #1 (2)", "repeat #2 (2)"]
 }

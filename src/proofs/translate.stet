@@ -302,6 +302,40 @@ proof fn quotient_is_right(
   }
 }
 
+// `part` stands for `count` more of the factors.
+proof fn part_is_multiplied(
+  parts: [Operand],
+  part: Operand,
+  factors: [Operand],
+  done: Int,
+  count: Int,
+) {
+  require 0 <= done <= done + count <= factors.size
+  claim every case: Case, after: List<Operand> {
+    if case.product(parts).is_same(case.product(factors[..done]))
+        and case.exact(part).is_same(case.product(factors[done..done + count]))
+        and case.product(after).is_same(case.product(parts + [part])) {
+      case.product(after).is_same(case.product(factors[..done + count]))
+    }
+  } by {
+    (before, own) = (factors[..done], factors[done..done + count])
+    prove factors[..done + count] == before + own
+    case.product_of_both(before, own)
+    prove case.product(parts + [part]) == case.product(parts).times(case.exact(part))
+    ratio.same_products(
+      case.product(parts),
+      case.product(before),
+      case.exact(part),
+      case.product(own),
+    )
+    ratio.same_is_transitive(
+      case.product(after),
+      case.product(parts + [part]),
+      case.product(before + own),
+    )
+  }
+}
+
 // If the scope's latest name is this one, returns the scope before it.
 spec fn adds_name(scope: Scope, name: Text) -> Scope? {
   if scope is :value(latest, _, before) | :chart(latest, _, before) | :sum(latest, _, before)
