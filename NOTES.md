@@ -1,9 +1,7 @@
 # Notes
 
 ## Open questions about the spec
-- Should a label be able to mention a later line, or one that its reader may have skipped? The ticket
-  on mentions lets it name any input, result or labeled `let`, but SPEC.md says that no line refers to
-  such a line. SPEC.md wins, so those mentions are refused.
+None.
 
 ## Rules that must always hold
 1. If I follow the sheet, I get the formula's result to the cent.
@@ -60,7 +58,8 @@
 - A mistake in a mention is placed at its opening brace. A name that's never used is reported ahead of
   a mention of it that won't do.
 - A chart's first row starts from 0 or 0.01, and also takes every amount below that. A bracket's rate
-  applies only to what's above its start, so a negative amount gets the first row's fixed amount.
+  applies only to what's above its start, so 0 or a loss gets the first row's fixed amount: 50 for
+  `from 0.01: 50 + 2%`.
 - A bracket's rate may be above 100%.
 - A chart with `0%` in a row has a `%`, so its other values need one. It's refused at the first that
   lacks it.
@@ -73,7 +72,10 @@
   Anote la cantidad menor."
 - Rounding ignores the sign: -2.5 rounds to -3, and rounds down to -2.
 - A comma with a digit right after it is part of the number that it follows.
-- A step on fixed numbers alone is done for the taxpayer, unless one has a label or it's negative.
+- Arithmetic on fixed numbers alone is done for the taxpayer, unless one has a label or it's negative.
+  A comparison isn't: after `let year = 2026`, `if year >= 2025` is asked, and both branches are printed.
+- Dividing by a fixed 0 that has no label is refused, even if nobody would come to it, as in
+  `if days > 0 then round(a / days, cents) else 0` after `let days = 0`.
 - A product's fixed numbers are multiplied together for the taxpayer, and the factor with the most
   decimals comes last. If that needs more than 8 decimals, the sheet takes the factors in the order
   written, and if that does too, it multiplies each part in parentheses by itself.
@@ -89,11 +91,14 @@
 - A division that's named by `let` only stops a reader who needs its value.
 - A step that two branches need goes ahead of both, unless it may divide by zero and some way
   through the conditions doesn't need it. Then each repeats it, and a chain of such choices can
-  double the sheet at each link.
-- A divisor can't be zero if it's a number above 0, an input whose range starts above 0, or a sum of
+  double the sheet at each link. A dozen links can make it too long, and it's then refused.
+- A single divisor can't be zero if it's a number above 0, an input whose range starts above 0, or a sum of
   inputs and fixed numbers that has one of those and subtracts nothing, as `1 + rate` does. Naming it
   or its parts by `let` makes no difference. Any other is taken as one that may be zero, even
   `1 + 2 * rate`.
+- Several divisors are multiplied into one, which is taken as one that may be zero unless they're all
+  fixed numbers with no label. So `round(a / m / 30, cents)` warns of zero even if `m` is from 1. Branches
+  may repeat it, and then a line below them can't mention it.
 - A choice with just one divisor that may be zero can still go ahead, if its whole condition is a
   comparison with a number that rules out zero, as in `if days > 0`.
 - A plain `a - b` has no warning only if it's `a - min(a, …)` or `max(b, …) - b`, or if a comparison of

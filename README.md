@@ -1,8 +1,8 @@
 # worksheet
 
 Turns a tax formula into a numbered paper worksheet for someone with a pencil and a calculator. Each
-line asks for one simple operation, repeated work is done once, and rate brackets become lookup
-charts. Sheets are plain text, 78 columns wide, in Spanish unless the formula asks for English.
+line asks for one simple operation, earlier lines are reused, and rate brackets become lookup charts.
+Sheets are plain text, 78 columns wide, in Spanish unless the formula asks for English.
 
 A sheet assumes a calculator that shows every digit of each answer. If any line multiplies or divides,
 it asks for one that shows at least 12, since an 8-digit one is a cent off for 919,200.05 times 0.1088.
@@ -70,7 +70,7 @@ In `fill`, only a `decimals` input takes a percentage, as in `rate=16%`. `money`
 On the sheet, a `decimals` input's line ends with "If it's a percentage, write it as a decimal: 16% is
 0.16." That's left out if the input has fewer than 2 decimals, a `from` of 1 or more, or a `to` above 1.
 Only the range tells a rate from another number, so if you want the taxpayer to write 16 for 16%,
-declare it with `to 100`.
+declare it with `to 100`, and divide by 100 in the formula.
 
 A percentage is just a number, so `a - 10%` would take off ten cents. A sum or a difference is refused
 if it has both money and a number with `%` among its terms, even if either goes by a name. Multiply
@@ -81,15 +81,31 @@ from an input, a `chart` or an `if` are all taken as written.
 
 Put a space after each comma between amounts. A call is refused if it has both a comma with no space
 after it and a number with a comma, as `min(a,100,200)` and `min(a,5,000)` do. What's within inner
-parentheses doesn't count. That can't catch every slip: `min(a, 100,200)` still has two amounts.
+parentheses doesn't count.
 
 Arithmetic is exact, and nothing is rounded unless you say so. So a formula is refused if a division
 isn't rounded at once, as in `round(a / b * c, cents)`, if a line could have more than 8 decimals, or
-if a result could have fractions of a cent that you didn't ask for. NOTES.md has the smaller rules.
+if a result could have fractions of a cent and its outermost step isn't a rounding. So for a result with
+4 decimals, write `round(if a > 1 then a / 7 else 0, 4)`. Rounding just the branch is refused, and the
+message suggests cents.
 
 A product is only refused for its decimals if, multiplied as written from left to right, it would need
 a line with more than 8. So `round(a * 1.0423 * 1.125%, cents)` multiplies by 1.0423 without rounding,
 and then by 0.01125. Dividing that by `m` is refused, since the whole product then needs a line.
+
+NOTES.md has the smaller rules.
+
+## Slips that aren't caught
+
+These are taken as written, with no warning, so check a completed copy against a case that you know.
+
+- A missing space joins two amounts. `min(a, 100,200)` caps at 100,200, and `min(a*2,500, 9000)`
+  multiplies by 2,500.
+- A stray space splits one. `min(a, 12, 900)` caps at 12, and `min(a, 5, 000)` at 0.
+- A point is always a decimal point, even in money. `min(a, 12.900)` caps at 12.90, and `fill` takes
+  `a=15.000` as 15.00.
+- An official tariff's rows aren't checked against each other, so `1,432` for 14.32 or `640%` for 6.40%
+  is accepted. So is a `chart` in which every value has lost its `%`.
 
 ## Repeating lines for each employer, child or month
 
@@ -115,8 +131,8 @@ the reader may not have, it asks about the count, and takes them past the rest o
         > Yes: Go to line 7.
         > No: Copy line 5 onto line 13. Go to line 14.
 
-Every sum is worked out, even if only one branch needs it. So to protect a division in a group, put
-its condition in the group too.
+Every sum is worked out, even if only one branch needs it, so a zero divisor in an item stops even a
+reader who takes the other branch. To protect a division in a group, put its condition in the group too.
 
 `fill` takes the figures of just the items that the count gives, in any order, as in
 `children=2 paid.1=15,000 paid.2=8,400.50`. examples/anual.formula is an annual return with employers
@@ -145,7 +161,8 @@ used.
 No line may refer to a later line, or to one that its reader may have skipped, so such a mention is
 refused too. It's the order on the sheet that counts: the inputs, then the groups, and then the work
 that no group needs. A value that only one branch of an `if` needs can only be mentioned from a line
-that takes the same answer.
+that takes the same answer. So `result r "Net of line {d}" = if q then a - d else a` is refused if `d` is
+a `let` that nothing else uses. So is a group's mention of a `let` above it that no group uses.
 
 ## What's proved, and what's tested
 
@@ -177,19 +194,21 @@ Proved:
 
 Only tested:
 
-- Reading the formula's text, which includes refusing likely slips and deciding which inputs take a
-  percentage. Reading numbers, and matching figures to inputs by name and by item number.
+- Reading the formula's text, which includes refusing likely slips, such as a chart's missing `%` or a
+  percentage that's added to money, and deciding which inputs take a percentage. Reading numbers, and
+  matching figures to inputs by name and by item number.
 - That `fill` refuses a figure that's out of range or has too many decimals, rather than changing it
   to fit.
-- That a formula is refused only for a mistake or a stated limit, and that the layout always passes
-  the check. If it didn't, the command would stop with a panic and print no sheet.
+- That a formula is refused only for a mistake or a stated limit, such as a product's decimals, and that
+  the layout always passes the check. If it didn't, the command would stop with a panic and print no
+  sheet.
 - That a sheet stops for a zero divisor just when the formula, read from left to right, divides by
   zero. The proof of the results counts such a quotient as 0, so it wouldn't notice a sheet that went
   on with that, or one that stopped when it needn't. That an item which the taxpayer doesn't have
   never stops them is part of this.
 - That a divisor such as `1 + rate` gets no warning of zero.
 - That each label is on its own value's line, with its own item's number, and that repeated work is
-  done once. The exception is a division that may meet a zero and that some readers don't need, which
+  done once. The exception is a division that's warned of zero and that some readers don't need, which
   each branch repeats. Each group also asks its own questions, and each sum has its own running total.
 - Finding the mentions in a label, refusing those of a group's names from outside it, and printing the
   number in place of the braces. That a mention shows its own value's line also rests on each label
@@ -198,7 +217,7 @@ Only tested:
 - That the command doesn't crash. The proofs are about runs that don't, though rounding is proved
   never to.
 - The printed words, warnings, boxes and charts, in both languages, and that a completed copy is the
-  blank sheet outside its boxes.
+  blank sheet outside its boxes. That includes the advice on rates and on the calculator.
 
 Most of that is tested by a simulated taxpayer, who reads just the printed page of 1,000 made-up
 formulas and follows it for six sets of figures. Each formula has its own charts, labels, and inputs
@@ -207,4 +226,4 @@ compared with an independent calculation in exact fractions, and with the comple
 formulas have up to four groups of up to three items, and are followed for two sets of figures. Six
 made-up mentions are tried in each of 600 formulas. A mention has to show the right line. It may only
 be refused if it's outside its group, or if the printed sheet leaves some doubt that its reader has
-filled in that line.
+filled in that line. The refusals are tried on 3,000 made-up sums and 6,000 made-up products.
