@@ -319,7 +319,6 @@ proof fn part_is_multiplied(
     }
   } by {
     (before, own) = (factors[..done], factors[done..done + count])
-    prove factors[..done + count] == before + own
     case.product_of_both(before, own)
     prove case.product(parts + [part]) == case.product(parts).times(case.exact(part))
     ratio.same_products(
