@@ -97,3 +97,12 @@ grep -q '^9796\. Item 60: X$' out
 grep -q '^9797\. Item 60: 9796 9797$' out
 grep -q '^9960\. RESULT: End of 1$' out
 tail -n 1 out | grep -q '9960\. \[ *9,840 \]'
+
+# A product that has to be multiplied as it's written, with a line for each of 9,999 factors.
+awk 'BEGIN {
+  print "title \"Product\" language english input a \"A\": money result r \"End\" = round(a"
+  for (n = 1; n <= 9997; n++) print "* 1"
+  print "* 1.0423 * 1.125%, cents)"
+}' > product
+"$PROGRAM" fill product a=1,000.78 > out
+tail -n 1 out | grep -q '10000\. \[ *11\.74 \]'
