@@ -1,13 +1,8 @@
-import ./lower { lower }
-import ./translate { translate }
+import ./helpers { Template }
 
-const opening = `title "T" input a "A": money input n "N": whole to 2 `
-
-// The message, and the mention that it points to.
-fn complaint(statements: Str) -> Text {
-  text = opening + statements
-  _ = translate(syntax.parse(text)) catch e { return "{e.message} @{text[e.at..].cut('}').0}" }
-  "no mistake"
+const file = Template {
+  opening: `title "T" input a "A": money input n "N": whole to 2 `,
+  excerpt: :up_to_brace,
 }
 
 fn refused(name: Str, reason: Str) -> Text { "can't mention `{name}`, since {reason} @\{{name}" }
@@ -36,30 +31,27 @@ test "a mention has to name an input, a result or a `let` that has a label" {
     ("b", "it's a chart"),
     ("bare", "it has no label"),
   ] {
-    expect complaint(with_mention(every_kind, owner, name)) == refused(name, reason)
+    expect file.complaint(with_mention(every_kind, owner, name)) == refused(name, reason)
   }
 
-  expect complaint(with_mention(every_kind, owner, each("a", "n"))) == "no mistake"
+  expect file.complaint(with_mention(every_kind, owner, each("a", "n"))) == "no mistake"
 }
 
 test "a group's names can only be mentioned within it" {
   name = each("x", "common", "y")
-  expect complaint(with_mention(every_kind, "Y", name)) == "no mistake"
-  expect complaint(with_mention(every_kind, each("Z", "S", "R"), name))
+  expect file.complaint(with_mention(every_kind, "Y", name)) == "no mistake"
+  expect file.complaint(with_mention(every_kind, each("Z", "S", "R"), name))
     == refused(name, "this label is outside its group")
 }
 
 test "a mention isn't a use" {
   unused = each(`input u "U": money`, `let u "U" = a + 1`, `let u = 1`, `chart u "U" from 0: 1`)
-  expect complaint(unused + ` result r "R {u}" = a + n`).starts_with("`u` is never used")
+  expect file.complaint(unused + ` result r "R {u}" = a + n`).starts_with("`u` is never used")
 }
 
 // The labels that come after the inputs a and n, with their lines' numbers, or else the mistake.
 fn labels(statements: Str) -> Text {
-  text = opening + statements
-  sheet = lower(translate(syntax.parse(text))) catch Mistake(e) {
-    return "{e.message} @{text[e.at..].cut('}').0}"
-  }
+  sheet = file.sheet(statements) catch Mistake(e) { return file.describe(statements, e) }
 
   var found = List<Text>()
   for at, line in sheet.lines {

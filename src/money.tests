@@ -1,7 +1,6 @@
 // Makes up sums, and says from the README's words which of their terms are money or percentages.
 import random
-import ./syntax
-import ./translate { translate }
+import ./helpers { Template, formula_of }
 
 // No term has more than two decimals, so there's nothing else to refuse.
 data Term { text: Text, is_money: Bool = false, is_percent: Bool = false }
@@ -133,7 +132,7 @@ test "a sum is refused just if it has both money and a percentage, wherever it s
       text += term.text
     }
 
-    _ = translate(syntax.parse(text + after + closing)) catch e {
+    _ = formula_of(text + after + closing) catch e {
       expect is_slip(terms) and e.at == percentages[0] and e.message.contains("multiply instead")
       refused += 1
       continue
@@ -146,10 +145,7 @@ test "a sum is refused just if it has both money and a percentage, wherever it s
   expect refused > 300 and accepted > 1_000
 }
 
-fn complaint(statements: Str) -> Text {
-  _ = translate(syntax.parse(opening + statements + closing)) catch e { return e.message }
-  "no mistake"
-}
+const file = Template { opening, closing }
 
 test "other ways to use a percentage are taken as written" {
   value = each(
@@ -164,16 +160,16 @@ test "other ways to use a percentage are taken as written" {
     "a - (if q then 10% else 5%)",
     "round(a * a / cents, 2) - 10%",
   )
-  expect complaint("result r \"R\" = round({value}, 2)") == "no mistake"
+  expect file.complaint("result r \"R\" = round({value}, 2)") == "no mistake"
 }
 
 test "a chart that's named `sum` only makes money if it's brackets, and doesn't hide a group's" {
   (keyword, is_money) = each(("chart", false), ("brackets", true))
   group = keyword + ` sum "S" from 0: 1% each n "Item" input x "X": money let y = sum(x) `
-  expect complaint(group + "let z = y - 1% end").contains("multiply instead") == is_money
-  expect complaint(group + "end let z = sum(x) - 1%").contains("multiply instead")
+  expect file.complaint(group + "let z = y - 1% end").contains("multiply instead") == is_money
+  expect file.complaint(group + "end let z = sum(x) - 1%").contains("multiply instead")
 }
 
 test "staff aren't told to round a sum that's refused anyway" {
-  expect complaint(`result r "R" = a - 1.5%`).contains("multiply instead")
+  expect file.complaint(`result r "R" = a - 1.5%`).contains("multiply instead")
 }

@@ -2,12 +2,11 @@
 import random
 import ./example
 import ./fraction { Fraction, whole }
-import ./lower { lower }
+import ./helpers { sheet_of }
 import ./random_formula { Sample, label_of, statement_of }
 import ./reader
 import ./sheet { Stopped }
 import ./syntax
-import ./translate { translate }
 
 fn in_box(box: Str) -> Fraction? {
   if box.starts_with("(X)") { return whole(1) }
@@ -75,7 +74,7 @@ fn check_labels(sample: Sample, taxpayer: Size, paper: reader.Page, by_hand: [Fr
 }
 
 fn try_by_hand(sample: Sample) {
-  sheet = lower(translate(syntax.parse(sample.text)))
+  sheet = sheet_of(sample.text)
   printed = blank(sheet)
   expect printed.lines().all(row => row.char_count() <= page_width)
   paper = reader.read_page(printed)
@@ -150,7 +149,7 @@ fn try_mention(sample: Sample, plain: Str, owner: Str, named: Str) -> Bool {
     group_of(sample, named) is none or group_of(sample, named) == group_of(sample, owner)
 
   text = sample.text.replace("\"{owner}\"", "\"{owner} @\{n{statement_of(named)}}\"")
-  sheet = lower(translate(syntax.parse(text))) catch syntax.Mistake(mistake) {
+  sheet = sheet_of(text) catch syntax.Mistake(mistake) {
     // Nothing is refused if the arrows alone show that it's safe.
     sure = reader.surely_filled(before)
     expect text[mistake.at - 1] == '@'
@@ -189,7 +188,7 @@ test "a mention shows its value's line, which whoever writes beside it has fille
   for seed in 0..300 {
     language = if seed % 2 == 0 { "spanish" } else { "english" }
     sample = random_formula.sample(u64(seed), language, has_groups)
-    plain = blank(lower(translate(syntax.parse(sample.text))))
+    plain = blank(sheet_of(sample.text))
     labels = reader.read_page(plain).lines.filter_map(line => copy try line.label)
     for _ in 0..6 {
       // Most are of a line a little above, which may well be in a branch or an item.
@@ -228,5 +227,5 @@ test "a damaged file is compiled or refused, and never panics" (
   var damaged = text.into_bytes()
   at = Int(position) % damaged.size
   if new_byte is some(byte) { damaged[at] = byte } else { damaged.truncate(at) }
-  _ = blank(lower(translate(syntax.parse(damaged.utf8_lossy())))) catch _ { "" }
+  _ = blank(sheet_of(damaged.utf8_lossy())) catch _ { "" }
 }

@@ -1,15 +1,11 @@
 // Repeating a step never changes an answer, so only these tests would notice one that's repeated
 // for no reason.
 import ./check
-import ./lower { lower }
+import ./helpers { follow, sheet_of }
 import ./number
 import ./random_formula
 import ./sheet { Sheet }
 import ./step { Comparison, Step }
-import ./syntax
-import ./translate { translate }
-
-fn sheet_of(text: Str) -> Sheet { lower(translate(syntax.parse(text))) }
 
 // The nodes whose step is on more than one line. A question may be asked again to steer the reader.
 fn repeated_nodes(sheet: Sheet) -> List<Size> {
@@ -85,7 +81,7 @@ test "a divisor that may be zero costs no lines if its quotient is always needed
 }
 
 fn stops(sheet: Sheet, a: Str, b: Str) -> Bool {
-  _ = sheet.fill([number.read(a), number.read(b)]) catch _ { return true }
+  _ = follow(sheet, "{a} {b}") catch _ { return true }
   false
 }
 
@@ -178,7 +174,7 @@ test "a branch shares a quotient with the later part of its condition" {
 
   sheet = sheet_of(text + ` result r "R" = x12`)
   expect repeated_nodes(sheet) == []
-  expect sheet.fill([number.read("300"), number.read("2")])[sheet.results[0]] == number.read("138")
+  expect follow(sheet, "300 2")[sheet.results[0]] == number.read("138")
   expect not stops(sheet, "300", "0")
 }
 
@@ -230,7 +226,7 @@ test "a division that the items share only stops someone who has an item that ne
     (sometimes, "0 1 1 9", false),
     (sometimes, "0 2 1 9", true),
   ] {
-    written = sheet.fill(figures.words().map(figure => number.read(figure))) catch _ { [] }
+    written = follow(sheet, figures) catch _ { [] }
     expect written.is_empty() == is_stopped
   }
 }

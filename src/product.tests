@@ -1,11 +1,10 @@
 // Makes up products, and counts the decimals that each needs when it's multiplied as it's written.
 import random
 import ./fraction { Fraction }
+import ./helpers { formula_of }
 import ./lower { lower }
 import ./page
 import ./reader
-import ./syntax
-import ./translate { translate }
 
 // `places` is the most decimals of the product itself, and `widest` the most of any on the way.
 data Product { text: Text, value: Fraction, is_fixed: Bool, places: Int, widest: Int = 0 }
@@ -83,8 +82,7 @@ test "a product is only refused if it needs more than 8 decimals as it's written
     }
 
     fits = product.widest <= 8 and (is_rounded_at_once or product.places <= 8)
-    source = syntax.parse(opening + "result p \"*\" = round({value}, 8)")
-    formula = translate(source) catch e {
+    formula = formula_of(opening + "result p \"*\" = round({value}, 8)") catch e {
       expect not fits and e.message.contains("more than 8 decimals")
       refused += 1
       continue

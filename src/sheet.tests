@@ -1,17 +1,15 @@
 // The check is proved to refuse every wrong sheet. These show what that means, on ways in which a
 // layout could slip.
+import ./helpers { sheet_of }
 import ./line { Jump }
-import ./lower { lower }
 import ./step { Step }
-import ./syntax
-import ./translate { translate }
 
 // 0: a   1: a > 9?   2: a * 2   3: + 1, carried to 4   4: a * 3   5: + a
 fn right_sheet() -> Sheet {
-  lower(translate(syntax.parse("""
+  sheet_of("""
     title "T" input a "A": money
     result r "R" = (if a > 9 then a * 2 + 1 else a * 3) + a
-    """)))
+    """)
 }
 
 fn passes(change: fn(edit List<Line>)) -> Bool {
@@ -58,11 +56,11 @@ test "each of a jump's entries has to be right, and to have a line" {
 test "a result can't be left off" { expect not passes((edit lines) => lines.truncate(5)) }
 
 test "nobody can be asked for a figure of an item that they may not have" {
-  sheet = lower(translate(syntax.parse("""
+  sheet = sheet_of("""
     title "T" input n "N": whole from 1 to 2
     each n "Item" input x "X": money end
     result r "R" = sum(x)
-    """)))
+    """)
 
   // One more line asks everybody for that item's figure.
   item = each(1, 2)
@@ -73,11 +71,11 @@ test "nobody can be asked for a figure of an item that they may not have" {
 }
 
 test "a mention can't stand for another name's line, another item's or none" {
-  sheet = lower(translate(syntax.parse("""
+  sheet = sheet_of("""
     title "T" input n "N": whole from 2 to 2
     each n "Item" input x "X": money let y "Y \{x}" = x + 1 end
     result r "R" = sum(y)
-    """)))
+    """)
 
   // 0: n   1: x   2: y   3: x   4: y   5: r
   mentioned: List<Size> = each([], [0], [1], [2], [3], [4], [5], [6], [3, 3])
@@ -87,11 +85,11 @@ test "a mention can't stand for another name's line, another item's or none" {
 }
 
 test "a mention can't stand for the line of a branch that its reader may not take" {
-  sheet = lower(translate(syntax.parse("""
+  sheet = sheet_of("""
     title "T" input a "A": money input p "P": yes_no input q "Q": yes_no
     let d "D" = round(9 / a, 2) let y "Y \{d}" = d + 1
     result r "R" = (if p then d + 2 else 0) + (if q then y else 0)
-    """)))
+    """)
 
   from = sheet.lines.find_where(line => not line.mentioned.is_empty()) else panic("y has a line")
   other = sheet.lines.find_where(line => line.label_text() == "D") else panic("d has two")

@@ -1,3 +1,5 @@
+import ./helpers { Template }
+
 // Writes a tree with its grouping made plain.
 fn shape(expression: Expression) -> Text {
   match expression.form {
@@ -24,12 +26,7 @@ fn parsed(expression: Str) -> Text {
   shape(tree)
 }
 
-// The message, and the text that it points to.
-fn complaint(statements: Str) -> Text {
-  text = `title "T" ` + statements
-  _ = parse(text) catch e { return "{e.message} @{text[e.at..].first_bytes(8)}" }
-  "no mistake"
-}
+const file = Template { opening: `title "T" `, excerpt: :eight_bytes }
 
 test "operators group as in arithmetic" {
   expect parsed("a - b * 2 + c") == "sum(a c; product(b 2; ))"
@@ -40,7 +37,7 @@ test "operators group as in arithmetic" {
 test "conditions group as in speech" {
   expect parsed("a or not b <= 1 and c") == "any(a all(not((b <= 1)) c))"
   expect parsed("if a then 1 else if ifs then 2 else 3 + 4") == "if(a 1 if(ifs 2 sum(3 4; )))"
-  expect complaint("let x = if a then 1") == "expected `else` @"
+  expect file.complaint("let x = if a then 1") == "expected `else` @"
 }
 
 test "a file has a title, a language and statements" {
@@ -63,19 +60,21 @@ test "a file has a title, a language and statements" {
 }
 
 test "a mistake says what was expected, and where" {
-  expect complaint("language french") == "expected spanish or english @french"
-  expect complaint("let x = 1 2") == "expected input, let, result, chart or brackets @2"
-  expect complaint("let x = (1 + 2") == "expected `)` @"
-  expect complaint("let x = 1 + let y")
+  expect file.complaint("language french") == "expected spanish or english @french"
+  expect file.complaint("let x = 1 2") == "expected input, let, result, chart or brackets @2"
+  expect file.complaint("let x = (1 + 2") == "expected `)` @"
+  expect file.complaint("let x = 1 + let y")
     == "expected a number or a name, but `let` is a keyword @let y"
-  expect complaint("result x = 1") == "expected some words in double quotes @= 1"
-  expect complaint("let x \"A\n\" = 1") == "expected a closing quote @\n\" = 1"
-  expect complaint(`let x " " = 1`) == `expected some words between the quotes @" " = 1`
-  expect complaint(`input x "X": decimals 9`) == "an input can have from 0 to 8 decimals @decimals"
-  expect complaint(`input x "X": whole from 2 to 1`) == "this range ends before it starts @whole fr"
-  expect complaint(`input x "X": whole to 1.5`).starts_with("this range has more decimals")
-  expect complaint("let x = min(1,5)").contains("put a space after the comma")
-  expect complaint("let x = " + "(".repeat(5_000)).starts_with("this nests too deeply")
+  expect file.complaint("result x = 1") == "expected some words in double quotes @= 1"
+  expect file.complaint("let x \"A\n\" = 1") == "expected a closing quote @\n\" = 1"
+  expect file.complaint(`let x " " = 1`) == `expected some words between the quotes @" " = 1`
+  expect file.complaint(`input x "X": decimals 9`)
+    == "an input can have from 0 to 8 decimals @decimals"
+  expect file.complaint(`input x "X": whole from 2 to 1`)
+    == "this range ends before it starts @whole fr"
+  expect file.complaint(`input x "X": whole to 1.5`).starts_with("this range has more decimals")
+  expect file.complaint("let x = min(1,5)").contains("put a space after the comma")
+  expect file.complaint("let x = " + "(".repeat(5_000)).starts_with("this nests too deeply")
 }
 
 fn second_tier(keyword: Str, row: Str) -> Tier? {
@@ -187,7 +186,7 @@ test "a call has the arguments that its commas show, or is refused if they can m
   is_too_long = shown.any(argument => argument[0].is_digit() and argument.count(",") > 4)
   if is_too_long or (has_tight_comma and has_grouped_number) {
     problem: Text = if is_too_long { "at most 15 digits" } else { "put a space after each comma" }
-    expect complaint("let x = {formula}").contains(problem)
+    expect file.complaint("let x = {formula}").contains(problem)
   } else {
     expect parsed(formula) == "f(1,000 g({shown.map(part => parsed(part)).join(" ")}) 1,000)"
   }
@@ -195,7 +194,7 @@ test "a call has the arguments that its commas show, or is refused if they can m
 
 test "a comma in a number only clashes with a tight one in the same call" {
   refused = each("min(a,5,000)", "min(5,000,a)", "round(a * 1,000,cents)", "f(g(a, b),1,000)")
-  expect complaint("let x = {refused}").starts_with("put a space after each comma")
+  expect file.complaint("let x = {refused}").starts_with("put a space after each comma")
   expect parsed("max(a,b)") == "max(a b)"
   expect parsed("min(a, 5,000)") == "min(a 5,000)"
   expect parsed("min(a, 100,200)") == "min(a 100,200)"
@@ -212,18 +211,18 @@ test "a group has a count, a word for an item, and statements up to its `end`" {
 }
 
 test "`each` and `end` can be names, even in a group" {
-  expect complaint(`each end "E" input each "E": whole let sum = each * end end`) == "no mistake"
+  expect parse(file.text(`each end "E" input each "E": whole let sum = each * end end`)) succeeds
 }
 
 test "a group holds some inputs and definitions, and nothing else" {
-  expect complaint(`each n "C" end`) == `this group is empty @each n "`
-  expect complaint(`each n "C" let x = 1`) == "this group has no `end` @each n \""
-  expect complaint(`each n let x = 1 end`) == "expected some words in double quotes @let x = "
-  expect complaint(`each 3 "C" let x = 1 end`) == `expected the name of a count @3 "C" le`
-  expect complaint("let x = 1 end").ends_with("(this `end` has no `each`) @end")
+  expect file.complaint(`each n "C" end`) == `this group is empty @each n "`
+  expect file.complaint(`each n "C" let x = 1`) == "this group has no `end` @each n \""
+  expect file.complaint(`each n let x = 1 end`) == "expected some words in double quotes @let x = "
+  expect file.complaint(`each 3 "C" let x = 1 end`) == `expected the name of a count @3 "C" le`
+  expect file.complaint("let x = 1 end").ends_with("(this `end` has no `each`) @end")
 
   other = each(`result r "R" = 1`, `chart c "C" from 0: 1`, `brackets b`, `each m "M"`, "oops end")
-  expect complaint(`each n "C" let x = 1 ` + other + " end")
+  expect file.complaint(`each n "C" let x = 1 ` + other + " end")
     == "expected `end`, since a group holds only `input` and `let` @{other.first_bytes(8)}"
 }
 
@@ -252,7 +251,7 @@ test "a brace that isn't part of a mention is refused" {
     (`{a {b}`, `{a {b}`),
   ] {
     rest = "{words}\" = 1"
-    expect complaint(`let x "Line {c}` + rest)
+    expect file.complaint(`let x "Line {c}` + rest)
       == "`{shown}` isn't a mention, which is just a name between braces @{rest.first_bytes(8)}"
   }
 }

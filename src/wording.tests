@@ -1,13 +1,11 @@
-import ./lower { lower }
-import ./translate { translate }
+import ./helpers { Template, sheet_of }
 
-fn sheet_of(expression: Str) -> Sheet {
-  opening = `title "T" input a "A": money input b "B": whole from 1 to 31 result r "R" = `
-  lower(translate(syntax.parse(opening + expression)))
+const ab = Template {
+  opening: `title "T" input a "A": money input b "B": whole from 1 to 31 result r "R" = `,
 }
 
 fn last_line(language: Language, expression: Str) -> Text {
-  sheet = sheet_of(expression)
+  sheet = ab.sheet(expression)
   Voice(language).instruction(sheet, sheet.lines.size - 1)
 }
 
@@ -26,8 +24,8 @@ test "a subtraction says what to do below zero" {
     == "Subtract line 2 from line 1. If the answer is below zero, write it with a minus sign (-)."
   expect last_line(:spanish, "max(a - b, 0)")
     == "A la línea 1 réstele la línea 2. Si da menos de cero, anote 0."
-  expect Voice(:english).advice(sheet_of("a - b"))[1].contains("+/- key")
-  expect Voice(:english).advice(sheet_of("a + b")).size == 1
+  expect Voice(:english).advice(ab.sheet("a - b"))[1].contains("+/- key")
+  expect Voice(:english).advice(ab.sheet("a + b")).size == 1
 }
 
 test "a subtraction that plainly can't go below zero has no warning" {
@@ -38,7 +36,7 @@ test "a subtraction that plainly can't go below zero has no warning" {
     "if a >= b then 0 else b - a",
   )
   expect not last_line(:english, safe).contains("below zero")
-  expect Voice(:english).advice(sheet_of(safe)).all(advice => not advice.contains("minus"))
+  expect Voice(:english).advice(ab.sheet(safe)).all(advice => not advice.contains("minus"))
 }
 
 test "one that only looks safe keeps its warning" {
@@ -80,22 +78,22 @@ test "only a figure, a fixed number or a sum that's above zero goes without that
     (`let d = 1 + a * 2`, true),
   ] {
     text = `title "T" input a "A": money ` + divisor + ` result r "R" = round(a / d, 2)`
-    sheet = lower(translate(syntax.parse(text)))
+    sheet = sheet_of(text)
     expect Voice(:english).instruction(sheet, sheet.lines.size - 1).contains("is zero") == warns
   }
 }
 
 test "an input gives its range" {
-  expect Voice(:spanish).instruction(sheet_of("a + b"), 1) == "Anote un número entero, de 1 a 31."
+  expect Voice(:spanish).instruction(ab.sheet("a + b"), 1) == "Anote un número entero, de 1 a 31."
 }
 
 // What an input's line says, whether it's outside a group or in one.
 fn asks_for(language: Language, entry: Str) -> Text {
-  sheet = lower(translate(syntax.parse("""
+  sheet = sheet_of("""
     title "T" input x "X": {entry} input n "N": whole from 1 to 1
     each n "Item" input y "Y": {entry} end
     result r "R" = round(x + sum(y), 0)
-    """)))
+    """)
   instruction = Voice(language).instruction(sheet, 0)
   expect Voice(language).instruction(sheet, 2) == instruction
   instruction
@@ -152,7 +150,7 @@ test "a condition is a question, and then a choice" {
 }
 
 fn all_directions(language: Language, expression: Str) -> List<Text> {
-  sheet = sheet_of(expression)
+  sheet = ab.sheet(expression)
   var directions = List<Text>()
   for at, line in sheet.lines {
     if line.jump is some(jump) {
@@ -186,11 +184,11 @@ test "a condition that's settled early is marked, and not entered as a number" {
 }
 
 test "one direction says what to write on each sum's line" {
-  sheet = lower(translate(syntax.parse("""
+  sheet = sheet_of("""
     title "T" input n "N": whole to 2
     each n "Item" input x "X": money input y "Y": money end
     result r "R" = sum(x) + sum(y)
-    """)))
+    """)
   for (language, at, direction) in [
     (Language.english, 1, "No: Enter 0 on line 8. Enter 0 on line 9. Go to line 10."),
     (Language.english, 4, "No: Copy line 3 onto line 8. Copy line 4 onto line 9. Go to line 10."),
