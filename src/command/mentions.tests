@@ -91,6 +91,126 @@ test "in a group, a mention is of the same item's line" with scenarios {
     """
 }
 
+test "each item can mention the one line that they all share" with scenarios {
+  formula = """
+    title "Allowances"
+    language english
+    input unit "Daily unit": money
+    input jobs "Jobs": whole to 2
+    each jobs "Job"
+      let cap "Cap" = unit * 30
+      input bonus "Bonus (exempt up to line \{cap})": money
+      let exempt = min(bonus, cap)
+    end
+    result total "Exempt in all" = sum(exempt)
+    """
+  completed = run_on(formula, "fill f unit=113.14 jobs=2 bonus.1=5,000 bonus.2=1,200.50")
+  expect completed.exit_code == 0
+  expect completed.stdout == """
+    Allowances
+    ==============================================================================
+    Fill in the lines in order. Round only where a line says to.
+    Use a calculator that shows at least 12 digits.
+    The arrows (>) say how to go on. Leave the lines that you skip blank.
+
+     1. Daily unit
+        Enter the amount.  . . . . . . . . . . . . . . . .   1. [         113.14 ]
+
+     2. Jobs
+        Enter a whole number, from 0 to 2. . . . . . . . .   2. [              2 ]
+
+     3. Is line 2 more than 0? . . . . . . . . . . . . . .   3. [ (X) Yes ( ) No ]
+        > Yes: Go to line 4.
+        > No: Enter 0 on line 10. You have finished.
+
+     4. Cap
+        Multiply line 1 by 30. Don't round.  . . . . . . .   4. [       3,394.20 ]
+
+     5. Job 1: Bonus (exempt up to line 4)
+        Enter the amount.  . . . . . . . . . . . . . . . .   5. [       5,000.00 ]
+
+     6. Enter the smaller of lines 4 and 5.  . . . . . . .   6. [       3,394.20 ]
+
+     7. Is line 2 more than 1? . . . . . . . . . . . . . .   7. [ (X) Yes ( ) No ]
+        > Yes: Go to line 8.
+        > No: Copy line 6 onto line 10. You have finished.
+
+     8. Job 2: Bonus (exempt up to line 4)
+        Enter the amount.  . . . . . . . . . . . . . . . .   8. [       1,200.50 ]
+
+     9. Enter the smaller of lines 4 and 8.  . . . . . . .   9. [       1,200.50 ]
+
+    10. RESULT: Exempt in all
+        Add lines 6 and 9. . . . . . . . . . . . . . . . .  10. [       4,594.70 ]
+
+    """
+}
+
+test "a division that two branches repeat is mentioned by its line in the reader's branch"
+    with scenarios {
+  formula = """
+    title "Daily credits"
+    language english
+    input pay "Pay": money
+    input days "Days": whole
+    input first "First credit?": yes_no
+    input second "Second credit?": yes_no
+    let daily "Daily pay" = round(pay / days, cents)
+    let twice "Twice line \{daily}" = daily * 2
+    result r "Credits" = (if first then daily else 0) + (if second then twice else 0)
+    """
+  completed = run_on(formula, "fill f pay=1,000 days=3 first=no second=yes")
+  expect completed.exit_code == 0
+  expect completed.stdout == """
+    Daily credits
+    ==============================================================================
+    Fill in the lines in order. Round only where a line says to.
+    Use a calculator that shows at least 12 digits.
+    The arrows (>) say how to go on. Leave the lines that you skip blank.
+
+     1. Pay
+        Enter the amount.  . . . . . . . . . . . . . . . .   1. [       1,000.00 ]
+
+     2. Days
+        Enter a whole number.  . . . . . . . . . . . . . .   2. [              3 ]
+
+     3. First credit?
+        Mark Yes or No.  . . . . . . . . . . . . . . . . .   3. [ ( ) Yes (X) No ]
+
+     4. Second credit?
+        Mark Yes or No.  . . . . . . . . . . . . . . . . .   4. [ (X) Yes ( ) No ]
+
+     5. Did you mark Yes on line 3?  . . . . . . . . . . .   5. [ ( ) Yes (X) No ]
+        > Yes: Go to line 6.
+        > No: Enter 0 on line 7. Go to line 8.
+
+     6. Daily pay
+        Divide line 1 by line 2. Round to 2 decimals
+        (exactly half goes up). If line 2 is zero, stop
+        and ask for help.  . . . . . . . . . . . . . . . .   6. [________________]
+
+     7. Copy line 6. . . . . . . . . . . . . . . . . . . .   7. [           0.00 ]
+
+     8. Did you mark Yes on line 4?  . . . . . . . . . . .   8. [ (X) Yes ( ) No ]
+        > Yes: Go to line 9.
+        > No: Enter 0 on line 11. Go to line 12.
+
+     9. Daily pay
+        Divide line 1 by line 2. Round to 2 decimals
+        (exactly half goes up). If line 2 is zero, stop
+        and ask for help.  . . . . . . . . . . . . . . . .   9. [         333.33 ]
+
+    10. Twice line 9
+        Multiply line 9 by 2. Don't round. . . . . . . . .  10. [         666.66 ]
+
+    11. Copy line 10.  . . . . . . . . . . . . . . . . . .  11. [         666.66 ]
+
+    12. RESULT: Credits
+        Add lines 7 and 11.  . . . . . . . . . . . . . . .  12. [         666.66 ]
+
+    """
+}
+
 test "a label can have several mentions, and the title has none" with scenarios {
   formula = """
     title "Pago \{anual}"
@@ -178,4 +298,18 @@ test "a mention that won't do is placed by line and column, and nothing is print
     """
   expect run_on(outside, "blank f")
     == refusal("f:7:29: can't mention `paid`, since this label is outside its group")
+}
+
+test "a result can't mention a value that only one of its branches needs" with scenarios {
+  formula = """
+    title "Net"
+    language english
+    input a "Pay": money
+    input q "Deduct?": yes_no
+    let d "Deduction" = round(a * 35%, cents)
+    result r "Net of line \{d}" = if q then a - d else a
+    """
+  expect run_on(formula, "blank f") == refusal(
+    "f:6:23: can't mention `d`, since someone who fills in line 4 may have skipped its line"
+  )
 }

@@ -56,6 +56,10 @@ test "an input that may be a rate says how to write a percentage" with scenarios
     """
 }
 
+const added_to_money =
+  "a percentage can't be added to money or taken from it, so multiply instead, "
+    + "as in a * (1 - 10%)"
+
 test "a percentage that's added to money, or taken from it, is refused" with scenarios {
   discount = """
     title "Discount"
@@ -72,9 +76,19 @@ test "a percentage that's added to money, or taken from it, is refused" with sce
     let net = max(price - refund, 0)
     result total "Total" = round(net + vat, cents)
     """
-  message = "a percentage can't be added to money or taken from it, so multiply instead, "
-    + "as in a * (1 - 10%)"
-  expect run_on(discount, "fill f a=1,000") == refusal("f:4:31: {message}")
+  expect run_on(discount, "fill f a=1,000") == refusal("f:4:31: {added_to_money}")
 
-  expect run_on(vat, "blank f") == refusal("f:7:36: {message}")
+  expect run_on(vat, "blank f") == refusal("f:7:36: {added_to_money}")
+}
+
+test "such a percentage is reported ahead of a name that isn't defined, even one above it"
+    with scenarios {
+  formula = """
+    title "Discount"
+    language english
+    input a "Price": money
+    let net = a - refnud
+    result r "To pay" = round(net - 10%, cents)
+    """
+  expect run_on(formula, "blank f") == refusal("f:5:33: {added_to_money}")
 }

@@ -65,6 +65,50 @@ test "fixed numbers whose product is too long for a line are multiplied in turn"
     """
 }
 
+test "each part in parentheses is multiplied by itself if nothing else fits" with scenarios {
+  formula = """
+    title "Two factors"
+    language english
+    input a "First": money
+    input b "Second": money
+    result r "Product" = round(a * 1.04235 * (b * 1.125%), cents)
+    """
+  completed = run_on(formula, "fill f a=1,000.78 b=12.50")
+  expect completed.exit_code == 0
+  expect completed.stdout == """
+    Two factors
+    ==============================================================================
+    Fill in the lines in order. Round only where a line says to.
+    Use a calculator that shows at least 12 digits.
+
+    1. First
+       Enter the amount.  . . . . . . . . . . . . . . . . .  1. [       1,000.78 ]
+
+    2. Second
+       Enter the amount.  . . . . . . . . . . . . . . . . .  2. [          12.50 ]
+
+    3. Multiply line 1 by 1.04235. Don't round. . . . . . .  3. [   1,043.163033 ]
+
+    4. Multiply line 2 by 0.01125. Don't round. . . . . . .  4. [       0.140625 ]
+
+    5. RESULT: Product
+       Multiply line 3 by line 4. Round to 2 decimals
+       (exactly half goes up).  . . . . . . . . . . . . . .  5. [         146.69 ]
+
+    """
+}
+
+test "a product that starts with fixed numbers is refused if theirs is too long" with scenarios {
+  formula = """
+    title "Late payment"
+    language english
+    input a "Tax owed": money
+    result r "Surcharge" = round(1.0423 * 1.125% * a, cents)
+    """
+  expect run_on(formula, "fill f a=1,000.78")
+    == refusal("f:4:30: this can have more than 8 decimals, so round it or a part of it")
+}
+
 test "a product is still refused if it has to be written in full to be divided" with scenarios {
   formula =
     late_payment.replace("1.125%", "1.125% / m") + "\ninput m \"Months\": whole from 1 to 12"
