@@ -1,8 +1,11 @@
 #!/bin/sh
-# Runs the longest sheet that the built program, $PROGRAM, makes, and one that's a line longer.
+# Runs the built program, $PROGRAM, on six large loads: the longest sheet, a condition with many
+# divisions, a group with every count of items, the most sums, the most mentions and the longest
+# product. The longest sheet and the most sums are also tried just past the limit.
 set -eu
 
-# Each round takes four lines. With the input and three more, 2,499 rounds come to 10,000.
+# The longest sheet, and one that's a line longer. Each round takes four lines. With the input and
+# three more, 2,499 rounds come to 10,000.
 formula() {
   echo 'title "Long" language english input x0 "Start": money'
   awk 'BEGIN {
