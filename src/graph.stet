@@ -1,6 +1,6 @@
 // Builds a formula's nodes, one operation at a time. This is where repeated work is merged, fixed
 // numbers are worked out, and each node's decimals are counted.
-part proofs/graph
+part graph/products, proofs/graph
 
 import ./chart { Chart }
 import ./formula {
@@ -152,12 +152,7 @@ fn Graph.add_unshared(edit self, step: Step, label: Frozen<Label>? = none) -> Si
     }
   }
 
-  kind = if step.operation is :repeat {
-    @kind(step.operands[0])
-  } else {
-    @kind_after(step) else panic("only a product can have too many decimals")
-  }
-
+  kind = if step.operation is :repeat { @kind(step.operands[0]) } else { @kind_after(step) }
   @nodes.push(next_node(@inputs, @nodes, step, kind, label))
   proof follows_its_step(@inputs, @nodes, @nodes.size - 1)
   @nodes.size - 1
@@ -337,135 +332,6 @@ fn Graph.unlabeled(self, operand: Operand, operation: Operation) -> List<Operand
   if node.step.operation == operation and node.label is none { node.step.operands } else { none }
 }
 
-pub fn too_many_decimals(at: Size) -> Mistake {
-  Mistake { at, message: "this can have more than 8 decimals, so round it or a part of it" }
-}
-
-// Multiplies in the order that's the least work, or if that needs too many decimals, in the order
-// given. Returns none if that does too.
-pub fn Graph.multiply(edit self, at: Size, factors: [Operand], rounding: Rounding?) -> Operand? {
-  claim every case: Case {
-    if succeeds and result is some(product) and @leads_to(case) {
-      case.exact(product).is_same(case.product(factors).rounded(rounding))
-    }
-  }
-
-  if factors.size > 1
-      and @in_multiplying_order(at, factors) is some(ordered)
-      and @multiply_in_turn(at, ordered, rounding) is some(whole) {
-    prove every case: Case {
-      if @leads_to(case) {
-        case.exact(whole).is_same(case.product(factors).rounded(rounding))
-      }
-    } by {
-      ratio.same_after_rounding(
-        case.exact(whole),
-        case.product(ordered),
-        case.product(factors),
-        rounding,
-      )
-    }
-
-    return whole
-  }
-
-  @multiply_in_turn(at, factors, rounding)
-}
-
-// Only the last step rounds. Returns none if a step can have more decimals than a line holds.
-pub fn Graph.multiply_in_turn(
-  edit self,
-  at: Size,
-  factors: [Operand],
-  rounding: Rounding?,
-) -> Operand? {
-  claim every case: Case {
-    if succeeds and result is some(whole) and @leads_to(case) {
-      case.exact(whole).is_same(case.product(factors).rounded(rounding))
-    }
-  }
-
-  if factors.size == 1 { return @round(at, factors[0], rounding) }
-  last = factors.size - 1
-  var product = factors[0]
-  for done in 1..last {
-    invariant every case: Case {
-      if @leads_to(case) {
-        (old self).leads_to(case) and case.exact(product).is_same(case.product(factors[..done]))
-      }
-    }
-
-    spec before = product
-    product = try @times(at, product, factors[done], none)
-    proof one_more_factor(factors, done, before, product, none)
-  }
-
-  whole = try @times(at, product, factors[last], rounding)
-  proof one_more_factor(factors, last, product, whole, rounding)
-  whole
-}
-
-// Returns none if the product of the fixed numbers has too many decimals.
-fn Graph.in_multiplying_order(edit self, at: Size, factors: [Operand]) -> List<Operand>? {
-  claim every case: Case {
-    if succeeds and result is some(ordered) and @leads_to(case) {
-      case.product(ordered).is_same(case.product(factors))
-    }
-  }
-
-  // Fixed numbers are multiplied here, and not by the taxpayer.
-  fixed = factors.filter(factor => factor is :fixed(_))
-  var ordered = factors.filter(factor => factor is :earlier(_))
-  spec others = ordered
-  proof order_keeps_product(others + fixed, factors)
-  if fixed.is_empty() or ordered.is_empty() {
-    ordered.append(fixed)
-  } else {
-    constant = try @multiply(at, fixed, none)
-    ordered.push(constant)
-    proof grouping_keeps_product(others, fixed, constant)
-  }
-
-  // Leaving the factor with the most decimals for last gives the fewest to copy on the way.
-  spec unsorted = ordered
-  ordered.sort_by(factor => @places(factor))
-  proof order_keeps_product(ordered, unsorted)
-  ordered
-}
-
-// The line only says to round if the product can have more decimals than the rounding keeps.
-fn Graph.times(edit self, at: Size, a: Operand, b: Operand, rounding: Rounding?) -> Operand? {
-  claim every case: Case {
-    if succeeds and result is some(product) and @leads_to(case) {
-      case.exact(product).is_same(case.exact(a).times(case.exact(b)).rounded(rounding))
-    }
-  }
-
-  (a_places, b_places) = (@places(a), @places(b))
-  if rounding is some(stated) and a_places + b_places > stated.places {
-    prove every case: Case {
-      case.exact(a).times(case.exact(b)).rounded(stated)
-        == ratio.of(case.outcome(:multiply(stated), [a, b]))
-    } by {
-      ratio.multiply_is_exact(case.value(a), case.value(b), stated)
-    }
-
-    return @combine(at, :multiply(stated), [a, b])
-  }
-
-  if a_places + b_places > number.max_places { return none }
-  product = @combine(at, :multiply(none), [a, b])
-  prove every case: Case {
-    if @leads_to(case) {
-      case.exact(product).is_same(case.exact(a).times(case.exact(b)).rounded(rounding))
-    }
-  } by {
-    ratio.short_product_is_exact(case.value(a), a_places, case.value(b), b_places, rounding)
-  }
-
-  product
-}
-
 // Dividing comes last, since a quotient can't be written down in full.
 pub fn Graph.divide(
   edit self,
@@ -480,7 +346,7 @@ pub fn Graph.divide(
     }
   }
 
-  divisor = @multiply(at, divisors, none) else fail too_many_decimals(at)
+  divisor = @multiply(at, divisors, none)
   if divisor == :fixed(0) { fail Mistake { at, message: "this divides by zero" } }
   prove every case: Case, whole: Ratio {
     if @leads_to(case) and case.exact(dividend).is_same(whole) {
@@ -535,7 +401,7 @@ pub fn Graph.look_up(
   // sum, since neither part is negative. That saves a line, and the copying of many decimals.
   places = chart.places(:amount)
   early = if rounding is some(stated) and places <= stated.places { rounding } else { none }
-  tax = @multiply(at, [excess, rate], early) else fail too_many_decimals(at)
+  tax = @multiply(at, [excess, rate], early)
   amount = @add_step(at, :look_up(chart, :amount), [base])
   total = @combine(at, :add, [tax, amount])
   prove every case: Case {
@@ -650,7 +516,7 @@ pub fn Graph.add_step(edit self, at: Size, operation: Operation, operands: [Oper
   }
 
   step = Step { operation, operands }
-  kind = @kind_after(step) else fail too_many_decimals(at)
+  kind = @kind_after(step)
   if kind is :amount(_) and work_out(at, step) is some(value) { return :fixed(value) }
   if @positions.get(step) is some(node) {
     proof follows_its_step(@inputs, @nodes, node)
@@ -707,17 +573,16 @@ fn Graph.places(self, operand: Operand) -> Places {
   places
 }
 
-// Returns none if the answer can have more decimals than a line holds.
-fn Graph.kind_after(self, step: Step) -> Kind? {
+fn Graph.kind_after(self, step: Step) -> Kind {
   claim step.operation is not :input(_)
   claim every case: Case {
-    if result is some(kind) and @leads_to(case) {
-      is_of_kind(case.outcome(step.operation, step.operands), kind)
+    if @leads_to(case) {
+      is_of_kind(case.outcome(step.operation, step.operands), result)
     }
   }
 
   claim every case: Case {
-    if result is not none and step.operation == :multiply(none) and @leads_to(case) {
+    if step.operation == :multiply(none) and @leads_to(case) {
       case.value(step.operands[0]) * case.value(step.operands[1]) % number.one == 0
     }
   }
@@ -725,20 +590,8 @@ fn Graph.kind_after(self, step: Step) -> Kind? {
   operands = step.operands
   match step.operation {
     :multiply(some(rounding)) | :divide(rounding) | :round(rounding) => :amount(rounding.places)
-    :multiply(none) => {
-      (a_places, b_places) = (@places(operands[0]), @places(operands[1]))
-      places = try Places.of(a_places + b_places)
-      prove every case: Case {
-        spec product = case.value(operands[0]) * case.value(operands[1])
-        if @leads_to(case) {
-          product % number.one == 0 and product / number.one % number.unit(places) == 0
-        }
-      } by {
-        number.decimals_add_up(case.value(operands[0]), a_places, case.value(operands[1]), b_places)
-      }
-
-      :amount(places)
-    }
+    :multiply(none) =>
+      :amount(@product_places(operands[0], operands[1]) else panic("`times` has seen that it fits"))
     :add | :subtract | :subtract_or_zero | :smallest | :largest => {
       kind = @widest(operands)
       prove every case: Case {

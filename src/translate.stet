@@ -4,7 +4,7 @@ part proofs/translate
 
 import ./chart { Chart, Column, Row }
 import ./formula { Formula, Group, Input, Item, ItemNumber, Label, Opening, Sum, allows_all }
-import ./graph { Case, Graph }
+import ./graph { Case, Factor, Graph }
 import ./meaning { Scope }
 import ./mention
 import ./money
@@ -448,7 +448,7 @@ fn Translator.tax_below(edit self, tier: Tier, below: [Row]) -> Number {
 
   last = below.last() else return 0
   width = @graph.add_step(tier.at, :subtract, [:fixed(tier.start), :fixed(last.start)])
-  tax = @graph.add_step(tier.at, :multiply(none), [width, :fixed(last.rate)])
+  tax = @graph.multiply(tier.at, [width, :fixed(last.rate)], none)
   :fixed(total) = @graph.add_step(tier.at, :add, [tax, :fixed(last.amount)])
     else panic("fixed numbers that aren't negative are worked out")
   total
@@ -472,7 +472,7 @@ fn Translator.value(edit self, expression: Expression) -> Operand {
       :grouped(_) => fail outside_its_group(at, name)
     }
     :sum(added, subtracted) => @sum(at, added, subtracted)
-    :product(_, _) => @product(expression, none)
+    :product(above, below) => @product(at, above, below, none)
     :call(name, arguments) if @is_sum(name, arguments) => @sum_of_items(at, arguments)
     :call(name, arguments) if is_built_in(name) => @call(at, name, arguments)
     :call(name, arguments) => @look_up(at, name, arguments, none)
@@ -645,167 +645,79 @@ fn Translator.total(edit self, at: Size, terms: [Expression]) -> Operand {
   @graph.combine(at, :add, operands)
 }
 
-fn Translator.product(edit self, expression: Expression, rounding: Rounding?) -> Operand {
+fn Translator.product(
+  edit self,
+  at: Size,
+  above: [Expression],
+  below: [Expression],
+  rounding: Rounding?,
+) -> Operand {
   claim every case: Case, scope: Scope {
     if succeeds and @is_in(case, scope) {
-      case.exact(result).is_same(meaning.value(expression, scope).rounded(rounding))
+      case.exact(result).is_same(stated_quotient(above, below, scope).rounded(rounding))
     }
   }
 
-  at = expression.at
-  var factors = List<Operand>(), divisors = List<Operand>()
-  @gather(expression, edit factors, edit divisors)
-  proof quotient_is_right(factors, divisors, expression, rounding)
-  if divisors.is_empty() { return @multiply(expression, factors, rounding) }
+  var divisors = List<Operand>()
+  factors = @factors(above, below, edit divisors)
+  proof quotient_is_right(factors, divisors, above, below, rounding)
+  if divisors.is_empty() { return @graph.multiply_written(at, factors, rounding) }
 
   stated = rounding else fail Mistake {
     at,
     message: "a division has to be rounded at once, as in round(a / b, cents)",
   }
 
-  @graph.divide(at, @multiply(expression, factors, none), divisors, stated)
+  @graph.divide(at, @graph.multiply_written(at, factors, none), divisors, stated)
 }
 
-// `factors` are those that were gathered from the `written` product.
-fn Translator.multiply(
+// The factors keep their parentheses. The divisors are taken out of theirs and added to one list,
+// so that (a / b) * c is the same as a * c / b.
+fn Translator.factors(
   edit self,
-  written: Expression,
-  factors: [Operand],
-  rounding: Rounding?,
-) -> Operand {
-  claim every case: Case {
-    if succeeds and @graph.leads_to(case) {
-      case.exact(result).is_same(case.product(factors).rounded(rounding))
-    }
-  }
-
-  @graph.multiply(written.at, factors, rounding)
-    else @multiply_as_written(written, factors, rounding)
-    else fail graph.too_many_decimals(written.at)
-}
-
-// Keeps the parentheses, since (a * b) * (c * d) may fit on the lines when a * b * c doesn't.
-fn Translator.multiply_as_written(
-  edit self,
-  written: Expression,
-  factors: [Operand],
-  rounding: Rounding?,
-) -> Operand? {
-  claim every case: Case {
-    if succeeds and result is some(whole) and @graph.leads_to(case) {
-      case.exact(whole).is_same(case.product(factors).rounded(rounding))
-    }
-  }
-
-  :product(above, _) = written.form else panic("only a product has several factors")
-  var parts = List<Operand>(), done: Size = 0
-  for part in above {
-    invariant done <= factors.size
-    invariant every case: Case {
-      if @graph.leads_to(case) {
-        (old @graph).leads_to(case) and case.product(parts).is_same(case.product(factors[..done]))
-      }
-    }
-
-    own = factors[done..done + count_factors(part)]
-    operand = if own.size == 1 { own[0] } else { try @multiply_as_written(part, own, none) }
-    proof part_is_multiplied(parts, operand, factors, done, own.size)
-    parts = with_factor(parts, operand)
-    done += own.size
-  }
-
-  if done != factors.size { panic("each factor was gathered from some part") }
-  whole = try @graph.multiply_in_turn(written.at, parts, rounding)
-  prove every case: Case {
-    if @graph.leads_to(case) {
-      case.exact(whole).is_same(case.product(factors).rounded(rounding))
-    }
-  } by {
-    ratio.same_after_rounding(
-      case.exact(whole),
-      case.product(parts),
-      case.product(factors),
-      rounding,
-    )
-  }
-
-  whole
-}
-
-// Fixed numbers at the start need no line, so all that has to fit is their product's own digits.
-fn with_factor(take factors: List<Operand>, next: Operand) -> List<Operand> {
-  claim every case: Case {
-    case.product(result).is_same(case.product(old factors + [next]))
-  }
-
-  if factors is [:fixed(a)] and next is :fixed(b) and number.exact_product(a, b) is some(both) {
-    return [:fixed(both)]
-  }
-
-  factors.push(next)
-  factors
-}
-
-// How many factors are gathered from the expression.
-fn count_factors(expression: Expression) -> Size {
-  :product(above, _) = expression.form else return 1
-  above.sum(count_factors)
-}
-
-// Looks through parentheses, so that (a / b) * c is the same as a / b * c.
-fn Translator.gather(
-  edit self,
-  expression: Expression,
-  edit factors: List<Operand>,
+  above: [Expression],
+  below: [Expression],
   edit divisors: List<Operand>,
-) {
+) -> List<Factor> {
   claim every case: Case, scope: Scope {
     if succeeds and @is_in(case, scope) {
-      quotient(factors, divisors, case)
-        .is_same(quotient(old factors, old divisors, case).times(meaning.value(expression, scope)))
+      quotient(case.written(result), divisors, case)
+        .is_same(inverse(old divisors, case).times(stated_quotient(above, below, scope)))
     }
   }
 
-  :product(above, below) = expression.form else {
-    operand = @amount(expression)
-    proof factor_is_gathered(factors, divisors, operand, expression)
-    return factors.push(operand)
-  }
-
-  for done, factor in above {
-    // The two lists stand for what they did on entry, times the factors that are done.
+  var factors = List<Factor>()
+  for done, part in above {
+    // The two lists stand for the parts that are done, over the divisors that there were on entry.
     invariant every case: Case, scope: Scope {
       if @is_in(case, scope) {
-        quotient(factors, divisors, case).is_same(
-          quotient(old factors, old divisors, case).times(meaning.product(above[..done], scope))
-        )
+        quotient(case.written(factors), divisors, case)
+          .is_same(inverse(old divisors, case).times(meaning.product(above[..done], scope)))
       }
     }
 
-    spec (factors_before, divisors_before) = (factors, divisors)
-    @gather(factor, edit factors, edit divisors)
-    prove every case: Case, scope: Scope {
-      if @is_in(case, scope) {
-        quotient(factors, divisors, case).is_same(
-          quotient(old factors, old divisors, case).times(meaning.product(above[..done + 1], scope))
-        )
-      }
-    } by {
-      prove meaning.product(above[..done + 1], scope)
-        == meaning.product(above[..done], scope).times(meaning.value(factor, scope))
-      ratio.same_in_turn(
-        quotient(old factors, old divisors, case),
-        meaning.product(above[..done], scope),
-        quotient(factors_before, divisors_before, case),
-        meaning.value(factor, scope),
-        quotient(factors, divisors, case),
-      )
-    }
+    spec before = divisors
+    factor = @factor(part, edit divisors)
+    proof factor_is_gathered(old divisors, factors, before, factor, divisors, above, done)
+    factors.push(factor)
   }
 
   operands = @amounts(below)
-  proof divisors_are_gathered(old factors, old divisors, factors, divisors, above, operands, below)
+  proof divisors_are_gathered(old divisors, factors, divisors, above, operands, below)
   divisors.append(operands)
+  factors
+}
+
+fn Translator.factor(edit self, part: Expression, edit divisors: List<Operand>) -> Factor {
+  claim every case: Case, scope: Scope {
+    if succeeds and @is_in(case, scope) {
+      quotient(case.factor(result), divisors, case)
+        .is_same(inverse(old divisors, case).times(meaning.value(part, scope)))
+    }
+  }
+
+  :product(above, below) = part.form else return :amount(@amount(part))
+  :enclosed(part.at, @factors(above, below, edit divisors))
 }
 
 fn is_built_in(name: Str) -> Bool { name is "min" | "max" or rounding_way(name) is not none }
@@ -881,7 +793,7 @@ fn Translator.round(edit self, expression: Expression, rounding: Rounding) -> Op
 
   at = expression.at
   match expression.form {
-    :product(_, _) => @product(expression, rounding)
+    :product(above, below) => @product(at, above, below, rounding)
     :choice(question, if_yes, if_no) =>
       @graph.choose(at, @question(question), @round(if_yes, rounding), @round(if_no, rounding))
     :call(name, arguments) if not is_built_in(name) and not @is_sum(name, arguments) =>

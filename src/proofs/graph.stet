@@ -71,6 +71,29 @@ proof fn one_more_factor(
   }
 }
 
+proof fn Case.written_one_more(self, factors: [Factor], done: Int) {
+  require 0 <= done < factors.size
+  claim @written(factors[..done + 1]) == @written(factors[..done]).times(@factor(factors[done]))
+}
+
+// `next` stands for one more of the factors.
+proof fn factor_is_multiplied(amounts: [Operand], next: Operand, factors: [Factor], done: Int) {
+  require 0 <= done < factors.size
+  claim every case: Case, after: List<Operand> {
+    if case.product(amounts).is_same(case.written(factors[..done]))
+        and case.exact(next).is_same(case.factor(factors[done]))
+        and case.product(after).is_same(case.product(amounts + [next])) {
+      case.product(after).is_same(case.written(factors[..done + 1]))
+    }
+  } by {
+    (before, own) = (case.written(factors[..done]), case.factor(factors[done]))
+    case.written_one_more(factors, done)
+    prove case.product(amounts + [next]) == case.product(amounts).times(case.exact(next))
+    ratio.same_products(case.product(amounts), before, case.exact(next), own)
+    ratio.same_is_transitive(case.product(after), case.product(amounts + [next]), before.times(own))
+  }
+}
+
 spec fn Case.has_totals(self, totals: [Operand], amounts: [Operand]) -> Bool {
   every count, total in totals { @value(total) == @total(amounts, count) }
 }

@@ -99,26 +99,13 @@ pub proof fn multiply_is_exact(a: Int, b: Int, rounding: Rounding) {
   )
 }
 
-pub proof fn short_product_is_exact(
-  a: Int,
-  a_places: Places,
-  b: Int,
-  b_places: Places,
-  rounding: Rounding?,
-) {
-  spec places = if rounding is some(stated) { stated.places } else { number.max_places }
-
-  require a % number.unit(a_places) == 0,
-    b % number.unit(b_places) == 0,
-    a_places + b_places <= places
-
+pub proof fn short_product_is_exact(a: Int, b: Int, places: Places, rounding: Rounding?) {
+  require a * b % number.one == 0, a * b / number.one % number.unit(places) == 0
+  require if rounding is some(stated) { places <= stated.places }
   claim of(a * b / number.one).is_same(of(a).times(of(b)).rounded(rounding))
 
-  number.decimals_add_up(a, a_places, b, b_places)
   same_roundings(of(a * b / number.one), of(a).times(of(b)), rounding)
-  if rounding is some(stated) {
-    needs_no_rounding(a * b / number.one, a_places + b_places, stated)
-  }
+  if rounding is some(stated) { needs_no_rounding(a * b / number.one, places, stated) }
 }
 
 pub proof fn divide_is_exact(a: Int, dividend: Ratio, b: Int, divisor: Ratio, rounding: Rounding) {

@@ -218,119 +218,116 @@ proof fn look_up_is_right(
   }
 }
 
-spec fn quotient(factors: [Operand], divisors: [Operand], case: Case) -> Ratio {
-  opaque
-
-  case.product(factors).over(case.product(divisors))
+spec fn stated_quotient(above: [Expression], below: [Expression], scope: Scope) -> Ratio {
+  meaning.product(above, scope).over(meaning.product(below, scope))
 }
 
+spec fn quotient(dividend: Ratio, divisors: [Operand], case: Case) -> Ratio {
+  dividend.over(case.product(divisors))
+}
+
+spec fn inverse(divisors: [Operand], case: Case) -> Ratio {
+  quotient(Ratio { top: 1, bottom: 1 }, divisors, case)
+}
+
+// The divisors were `first` at the start of the product, `before` ahead of this factor, and are
+// `after` now.
 proof fn factor_is_gathered(
-  factors: [Operand],
-  divisors: [Operand],
-  operand: Operand,
-  expression: Expression,
+  first: [Operand],
+  factors: [Factor],
+  before: [Operand],
+  factor: Factor,
+  after: [Operand],
+  above: [Expression],
+  done: Int,
 ) {
+  require 0 <= done < above.size
   claim every case: Case, scope: Scope {
-    if means(operand, expression, case, scope) {
-      quotient(factors + [operand], divisors, case)
-        .is_same(quotient(factors, divisors, case).times(meaning.value(expression, scope)))
+    if quotient(case.written(factors), before, case)
+          .is_same(inverse(first, case).times(meaning.product(above[..done], scope)))
+        and quotient(case.factor(factor), after, case)
+          .is_same(inverse(before, case).times(meaning.value(above[done], scope))) {
+      quotient(case.written(factors + [factor]), after, case)
+        .is_same(inverse(first, case).times(meaning.product(above[..done + 1], scope)))
     }
   } by {
-    before = quotient(factors, divisors, case)
-    prove case.product(factors + [operand]) == case.product(factors).times(case.exact(operand))
-    prove quotient(factors + [operand], divisors, case) == before.times(case.exact(operand))
+    (so_far, value) = (case.written(factors), meaning.value(above[done], scope))
+    own = quotient(case.factor(factor), after, case)
+    prove meaning.product(above[..done + 1], scope)
+      == meaning.product(above[..done], scope).times(value)
+    prove case.written(factors + [factor]) == so_far.times(case.factor(factor))
+    prove quotient(case.written(factors + [factor]), after, case) == so_far.times(own)
+    prove so_far.times(inverse(before, case).times(value))
+      == quotient(so_far, before, case).times(value)
+    ratio.same_products(so_far, so_far, own, inverse(before, case).times(value))
+    ratio.same_in_turn(
+      inverse(first, case),
+      meaning.product(above[..done], scope),
+      quotient(so_far, before, case),
+      value,
+      so_far.times(own),
+    )
   }
 }
 
 proof fn divisors_are_gathered(
-  first_factors: [Operand],
   first_divisors: [Operand],
-  factors: [Operand],
+  factors: [Factor],
   divisors: [Operand],
   above: [Expression],
   operands: [Operand],
   below: [Expression],
 ) {
   claim every case: Case, scope: Scope {
-    spec start = quotient(first_factors, first_divisors, case)
-    if quotient(factors, divisors, case).is_same(start.times(meaning.product(above, scope)))
+    spec start = inverse(first_divisors, case)
+    if quotient(case.written(factors), divisors, case)
+          .is_same(start.times(meaning.product(above, scope)))
         and mean(operands, below, case, scope) {
-      quotient(factors, divisors + operands, case)
-        .is_same(start.times(meaning.product(above, scope).over(meaning.product(below, scope))))
+      quotient(case.written(factors), divisors + operands, case)
+        .is_same(start.times(stated_quotient(above, below, scope)))
     }
   } by {
-    first = quotient(first_factors, first_divisors, case)
-    middle = quotient(factors, divisors, case)
+    first = inverse(first_divisors, case)
+    middle = quotient(case.written(factors), divisors, case)
     (top, bottom) = (meaning.product(above, scope), meaning.product(below, scope))
     ratio.same_long_products(case.values(operands), meaning.values(below, scope))
     prove case.values(operands).map(factor => ratio.of(factor))
       == operands.map(factor => case.exact(factor))
     case.product_of_both(divisors, operands)
-    prove quotient(factors, divisors + operands, case) == middle.over(case.product(operands))
+    prove quotient(case.written(factors), divisors + operands, case)
+      == middle.over(case.product(operands))
     ratio.same_quotients(middle, first.times(top), case.product(operands), bottom)
     prove first.times(top).over(bottom) == first.times(top.over(bottom))
   }
 }
 
 proof fn quotient_is_right(
-  factors: [Operand],
+  factors: [Factor],
   divisors: [Operand],
-  expression: Expression,
+  above: [Expression],
+  below: [Expression],
   rounding: Rounding?,
 ) {
   claim every case: Case, scope: Scope, found: Operand {
     spec whole = if divisors.is_empty() {
-      case.product(factors)
+      case.written(factors)
     } else {
-      case.product(factors).over(case.product(divisors))
+      case.written(factors).over(case.product(divisors))
     }
 
-    if quotient(factors, divisors, case)
-          .is_same(quotient([], [], case).times(meaning.value(expression, scope)))
+    if quotient(case.written(factors), divisors, case)
+          .is_same(inverse([], case).times(stated_quotient(above, below, scope)))
         and case.exact(found).is_same(whole.rounded(rounding)) {
-      case.exact(found).is_same(meaning.value(expression, scope).rounded(rounding))
+      case.exact(found).is_same(stated_quotient(above, below, scope).rounded(rounding))
     }
   } by {
-    prove quotient([], [], case).times(meaning.value(expression, scope))
-      == meaning.value(expression, scope)
+    prove inverse([], case).times(stated_quotient(above, below, scope))
+      == stated_quotient(above, below, scope)
     ratio.same_after_rounding(
       case.exact(found),
-      quotient(factors, divisors, case),
-      meaning.value(expression, scope),
+      quotient(case.written(factors), divisors, case),
+      stated_quotient(above, below, scope),
       rounding,
-    )
-  }
-}
-
-// `part` stands for `count` more of the factors.
-proof fn part_is_multiplied(
-  parts: [Operand],
-  part: Operand,
-  factors: [Operand],
-  done: Int,
-  count: Int,
-) {
-  require 0 <= done <= done + count <= factors.size
-  claim every case: Case, after: List<Operand> {
-    if case.product(parts).is_same(case.product(factors[..done]))
-        and case.exact(part).is_same(case.product(factors[done..done + count]))
-        and case.product(after).is_same(case.product(parts + [part])) {
-      case.product(after).is_same(case.product(factors[..done + count]))
-    }
-  } by {
-    (before, own) = (factors[..done], factors[done..done + count])
-    case.product_of_both(before, own)
-    prove case.product(parts + [part]) == case.product(parts).times(case.exact(part))
-    ratio.same_products(
-      case.product(parts),
-      case.product(before),
-      case.exact(part),
-      case.product(own),
-    )
-    ratio.same_is_transitive(
-      case.product(after),
-      case.product(parts + [part]),
-      case.product(before + own),
     )
   }
 }
