@@ -1,6 +1,6 @@
 // Builds a formula's nodes, one operation at a time. This is where repeated work is merged, fixed
 // numbers are worked out, and each node's decimals are counted.
-part graph/products, proofs/graph
+part graph/labels, graph/products, proofs/graph
 
 import ./chart { Chart }
 import ./formula {
@@ -119,30 +119,6 @@ pub fn Graph.add_input(edit self, take input: Input, label: Frozen<Label>?) -> O
   @nodes.push(next_node(@inputs, @nodes, step, kind, label))
   :earlier(@nodes.size - 1)
 }
-
-// Returns a node that has this value and this label. It's a new one unless the value's has no
-// label, or `spare` is already a copy of it.
-pub fn Graph.label(edit self, operand: Operand, label: Frozen<Label>, spare: Size? = none) -> Size {
-  claim every case: Case {
-    if @leads_to(case) { case.value(:earlier(result)) == case.value(operand) }
-  }
-
-  if operand is :earlier(node) and @nodes[node].label is none {
-    @nodes[node].label = label
-    return node
-  }
-
-  step = Step { operation: :repeat, operands: [operand] }
-  if spare is some(node) and @nodes[node].step == step {
-    @nodes[node].label = label
-    proof follows_its_step(@inputs, @nodes, node)
-    return node
-  }
-
-  @add_unshared(step, label)
-}
-
-pub fn Graph.remove_label(edit self, node: Size) { @nodes[node].label = none }
 
 // Adds a node that no other work is merged with, so that it can have a line in a place of its own.
 fn Graph.add_unshared(edit self, step: Step, label: Frozen<Label>? = none) -> Size {

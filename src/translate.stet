@@ -4,7 +4,7 @@ part proofs/translate
 
 import ./chart { Chart, Column, Row }
 import ./formula { Formula, Group, Input, Item, ItemNumber, Label, Opening, Sum, allows_all }
-import ./graph { Case, Factor, Graph }
+import ./graph { Case, Factor, Graph, SharedLabels }
 import ./meaning { Scope }
 import ./mention
 import ./money
@@ -26,7 +26,6 @@ type Translator {
   used: Set<Text> = Set(),
   groups: List<Group> = [],
   in_later_groups: Set<Text>,
-  labeled_once: Map<Text, Size> = Map(),  // in a group, the labeled nodes that its items share
 }
   claim every method {
     every case: Case {
@@ -187,10 +186,9 @@ fn Translator.group(edit self, statement: Statement, body: [Statement]) {
   (count, most) = find_count(@graph.inputs, statement)
   @used.add(statement.name)
   for inner in body { _ = @in_later_groups.swap_remove(inner.name) }
-  @labeled_once.clear()
 
   word = statement.label?.words else panic("the parser requires a word for an item")
-  var questions = List<Size?>(), items = List<List<Operand>>()
+  var questions = List<Size?>(), items = List<List<Operand>>(), shared = SharedLabels()
   for done in 0..most {
     invariant questions.size == done and items.size == done
     invariant identical(@names, old @names) and @graph.inputs == group.inputs(done)
@@ -215,7 +213,7 @@ fn Translator.group(edit self, statement: Statement, body: [Statement]) {
 
     item = Item { count, number: done + 1 }
     questions.push(@graph.ask_for(item))
-    items.push(@item(body, item, prefix: "{word} {item.number}: "))
+    items.push(@item(body, item, "{word} {item.number}: ", edit shared))
   }
 
   sums = @bind_sums(body, questions, items)
@@ -241,7 +239,13 @@ fn find_count(inputs: [Input], group: Statement) -> (Size, ItemNumber) {
 }
 
 // Returns the value that each of the body's statements has for this item.
-fn Translator.item(edit self, body: [Statement], item: Item, prefix: Str) -> List<Operand> {
+fn Translator.item(
+  edit self,
+  body: [Statement],
+  item: Item,
+  prefix: Str,
+  edit shared: SharedLabels,
+) -> List<Operand> {
   spec first = (old @graph).inputs.size
   claim if succeeds { identical(@names, old @names) }
   claim if succeeds {
@@ -259,10 +263,7 @@ fn Translator.item(edit self, body: [Statement], item: Item, prefix: Str) -> Lis
     }
   }
 
-  // A label keeps a step from being merged into another. So each item starts with the labels that
-  // the first did, and its shared work then comes out as the same nodes.
-  for node in @labeled_once.values() { @graph.remove_label(node) }
-
+  @graph.start_item(shared)
   outside = copy @names
   @declare_inputs(body, item, prefix)
   for done, statement in body {
@@ -277,7 +278,12 @@ fn Translator.item(edit self, body: [Statement], item: Item, prefix: Str) -> Lis
     }
 
     :definition(expression) = statement.content else continue
-    @bind(statement, :value(@definition(statement, expression, item, prefix)))
+    var operand = @value(expression)
+    if label_of(statement, item, prefix) is some(label) {
+      operand = :earlier(@graph.label_in_item(operand, label, edit shared))
+    }
+
+    @bind(statement, :value(operand))
   }
 
   inside = replace(edit @names, outside)
@@ -366,27 +372,14 @@ fn Translator.bind(edit self, statement: Statement, take named: Named) {
   if statement.content is :result(_) { @used.add(name) }
 }
 
-fn Translator.definition(
-  edit self,
-  statement: Statement,
-  expression: Expression,
-  item: Item? = none,
-  prefix: Str = "",
-) -> Operand {
+fn Translator.definition(edit self, statement: Statement, expression: Expression) -> Operand {
   claim every case: Case, scope: Scope {
     if succeeds and @is_in(case, scope) { means(result, expression, case, scope) }
   }
 
   operand = @value(expression)
-  label = label_of(statement, item, prefix) else return operand
-  if operand is :earlier(own) and @graph.nodes[own].is_per_item {
-    return :earlier(@graph.label(operand, label))
-  }
-
-  common = Frozen.of(Label { ..label.value, item: none, prefix: "" })
-  node = @graph.label(operand, common, spare: @labeled_once.get(statement.name))
-  @labeled_once[statement.name] = node
-  :earlier(node)
+  label = label_of(statement) else return operand
+  :earlier(@graph.label(operand, label))
 }
 
 fn Translator.result_node(edit self, statement: Statement, expression: Expression) -> Size {
