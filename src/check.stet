@@ -262,7 +262,7 @@ pub spec fn mentions_own_lines(lines: [Line], line: Line) -> Bool {
     target < lines.size
       and lines[target].label is some(found)
       and found.name == label.quoted.mentions[index].name
-      and if found.item is some(item) { label.item == item } else { true }
+      and if found.item() is some(item) { label.item() == item } else { true }
   }
 }
 
@@ -299,7 +299,7 @@ pub fn check_mentions(formula: Formula, lines: [Line], at: Size) -> Bool {
     if target > at { return false }
     found = lines[target].label else return false
     if found.name != label.quoted.mentions[index].name { return false }
-    if found.item is not none and found.item != label.item { return false }
+    if found.item() is not none and found.item() != label.item() { return false }
     if not has_answered(formula, lines[target].filled_if, line.filled_if) { return false }
   }
 

@@ -38,14 +38,20 @@ pub type Kind = amount(Places) | question
 // What's plain about a value, for any figures that the inputs allow.
 pub type Sign = above_zero | zero_or_more | unknown
 
-// The label of the value that has this name. An item's has a prefix, such as "Child 2: ".
-pub data Label { name: Text, item: Item?, prefix: Text, quoted: Frozen<Quoted> }
+// What an item's labels start with, such as "Child 2".
+pub data Heading { word: Text, item: Item }
+
+// The label of the value that has this name.
+pub data Label { name: Text, heading: Heading?, quoted: Frozen<Quoted> }
+
+pub fn Label.item(self) -> Item? { @heading?.item }
 
 // The label as it's printed, given the line that each of its mentions stands for.
 pub fn Label.text(self, mentioned: [Size]) -> Text {
   require mentioned.size == @quoted.mentions.size
 
-  var text = copy @prefix, done = 0
+  var text = "", done = 0
+  if @heading is some(heading) { text.add("{heading.word} {heading.item.number}: ") }
   for index, mention in @quoted.mentions {
     text.add("{@quoted.words[done..mention.start]}{mentioned[index] + 1}")
     done = mention.end

@@ -3,7 +3,9 @@
 part proofs/translate
 
 import ./chart { Chart, Column, Row }
-import ./formula { Formula, Group, Input, Item, ItemNumber, Label, Opening, Sum, allows_all }
+import ./formula {
+  Formula, Group, Heading, Input, Item, ItemNumber, Label, Opening, Sum, allows_all,
+}
 import ./graph { Case, Factor, Graph, SharedLabels }
 import ./meaning { Scope }
 import ./mention
@@ -59,7 +61,7 @@ pub fn translate(source: Source) -> Formula {
   var translator = Translator { in_later_groups: names_in_groups(source.statements) }
 
   // These inputs get their nodes first, so that the sheet opens with the taxpayer's own figures.
-  translator.declare_inputs(source.statements, item: none, prefix: "")
+  translator.declare_inputs(source.statements, heading: none)
   results = translator.define_all(source.statements)
   if results.is_empty() { fail Mistake { at: 0, message: "the formula has no result" } }
 
@@ -90,10 +92,10 @@ fn names_in_groups(statements: [Statement]) -> Set<Text> {
   names
 }
 
-fn Translator.declare_inputs(edit self, statements: [Statement], item: Item?, prefix: Str) {
+fn Translator.declare_inputs(edit self, statements: [Statement], heading: Heading?) {
   spec first = (old @graph).inputs.size
   claim if succeeds {
-    @graph.inputs == (old @graph).inputs + meaning.declared(statements, item)
+    @graph.inputs == (old @graph).inputs + meaning.declared(statements, heading?.item)
   }
 
   claim every case: Case, scope: Scope {
@@ -103,7 +105,8 @@ fn Translator.declare_inputs(edit self, statements: [Statement], item: Item?, pr
   }
 
   for done, statement in statements {
-    invariant @graph.inputs == (old @graph).inputs + meaning.declared(statements[..done], item)
+    invariant @graph.inputs
+      == (old @graph).inputs + meaning.declared(statements[..done], heading?.item)
     invariant every case: Case {
       if @graph.leads_to(case) { (old @graph).leads_to(case) }
     }
@@ -115,14 +118,14 @@ fn Translator.declare_inputs(edit self, statements: [Statement], item: Item?, pr
     }
 
     :input(entry) = statement.content else continue
-    label = label_of(statement, item, prefix)
-    operand = @graph.add_input(Input { name: statement.name, entry, item }, label)
+    label = label_of(statement, heading)
+    operand = @graph.add_input(Input { name: statement.name, entry, item: heading?.item }, label)
     @bind(statement, :value(operand))
   }
 }
 
-fn label_of(statement: Statement, item: Item? = none, prefix: Str = "") -> Frozen<Label>? {
-  Frozen.of(Label { name: statement.name, item, prefix, quoted: try statement.label })
+fn label_of(statement: Statement, heading: Heading? = none) -> Frozen<Label>? {
+  Frozen.of(Label { name: statement.name, heading, quoted: try statement.label })
 }
 
 // Returns the nodes of the results.
@@ -213,7 +216,7 @@ fn Translator.group(edit self, statement: Statement, body: [Statement]) {
 
     item = Item { count, number: done + 1 }
     questions.push(@graph.ask_for(item))
-    items.push(@item(body, item, "{word} {item.number}: ", edit shared))
+    items.push(@item(body, Heading { word, item }, edit shared))
   }
 
   sums = @bind_sums(body, questions, items)
@@ -242,14 +245,13 @@ fn find_count(inputs: [Input], group: Statement) -> (Size, ItemNumber) {
 fn Translator.item(
   edit self,
   body: [Statement],
-  item: Item,
-  prefix: Str,
+  heading: Heading,
   edit shared: SharedLabels,
 ) -> List<Operand> {
   spec first = (old @graph).inputs.size
   claim if succeeds { identical(@names, old @names) }
   claim if succeeds {
-    @graph.inputs == (old @graph).inputs + meaning.declared(body, item)
+    @graph.inputs == (old @graph).inputs + meaning.declared(body, heading.item)
   }
 
   claim every case: Case, scope: Scope {
@@ -265,7 +267,7 @@ fn Translator.item(
 
   @graph.start_item(shared)
   outside = copy @names
-  @declare_inputs(body, item, prefix)
+  @declare_inputs(body, heading)
   for done, statement in body {
     invariant every case: Case {
       if @graph.leads_to(case) { (old @graph).leads_to(case) }
@@ -279,7 +281,7 @@ fn Translator.item(
 
     :definition(expression) = statement.content else continue
     var operand = @value(expression)
-    if label_of(statement, item, prefix) is some(label) {
+    if label_of(statement, heading) is some(label) {
       operand = :earlier(@graph.label_in_item(operand, label, edit shared))
     }
 

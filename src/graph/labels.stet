@@ -42,7 +42,7 @@ pub fn Graph.label_in_item(
   if operand is :earlier(own) and @nodes[own].is_per_item { return @label(operand, label) }
 
   // If the first item needed a copy of the value to carry the label, `label` would make another.
-  common = Frozen.of(Label { ..label.value, item: none, prefix: "" })
+  common = Frozen.of(Label { ..label.value, heading: none })
   if shared.nodes.get(label.name) is some(carrier)
       and @nodes[carrier].step == Step { operation: :repeat, operands: [operand] } {
     @nodes[carrier].label = common
