@@ -44,7 +44,7 @@ pub spec fn value(expression: Expression, scope: Scope) -> Ratio {
   match expression.form {
     :number(units, _) => ratio.of(units)
     :name(name) => scope.value_of(name)
-    :sum(added, subtracted) => total(added, scope).minus(total(subtracted, scope))
+    :terms(added, subtracted) => total(added, scope).minus(total(subtracted, scope))
     :product(factors, divisors) => product(factors, scope).over(product(divisors, scope))
     :call(name, arguments) => call(name, arguments, values(arguments, scope), scope)
     :compare(left, comparison, right) =>

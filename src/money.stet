@@ -1,5 +1,5 @@
-// Refuses a sum that has both money and a percentage. On a calculator a - 10% takes a tenth off,
-// and here it would take ten cents.
+// Refuses to add a percentage to money, or to take one from it. On a calculator a - 10% takes a
+// tenth off, and here it would take ten cents.
 //
 // This goes by the file's tree, since a formula's steps don't keep how a number was written. Any
 // other mistake is left for the translator to find.
@@ -15,7 +15,7 @@ type Sort =
 
 type Checker { names: Map<Text, Sort> = Map() }
 
-pub fn check_sums(statements: [Statement]) {
+pub fn check_percentages(statements: [Statement]) {
   var checker = Checker {}
   checker.check(statements)
 }
@@ -45,12 +45,12 @@ fn Checker.check(edit self, statements: [Statement]) {
 
 fn Checker.named(self, name: Str) -> Sort { @names.get(name) else :other }
 
-// Checks every sum within the expression too.
+// Checks every + and - within the expression too.
 fn Checker.sort(self, expression: Expression) -> Sort {
   match expression.form {
     :number(_, is_percent) => if is_percent { return :percentage }
     :name(name) => return @named(name)
-    :sum(added, subtracted) => return sum(@parts(added) + @parts(subtracted))
+    :terms(added, subtracted) => return added_up(@parts(added) + @parts(subtracted))
     :product(factors, divisors) => return product(@parts(factors), @parts(divisors))
     :call(name, arguments) => return @call(name, arguments.map(argument => @sort(argument)))
     :choice(question, if_yes, if_no) => {
@@ -69,7 +69,7 @@ fn money_if(is_money: Bool) -> Sort {
   if is_money { :money } else { :other }
 }
 
-// The tree keeps a sum's or a product's parts in two lists, so it's `at` that gives their order.
+// The tree keeps terms or factors in two lists, so it's `at` that gives their order.
 data Part { at: Size, sort: Sort }
 
 fn Checker.parts(self, expressions: [Expression]) -> List<Part> {
@@ -80,7 +80,7 @@ fn offsets_of(sort: Sort, parts: [Part]) -> List<Size> {
   parts.filter(part => part.sort == sort).map(part => part.at)
 }
 
-fn sum(terms: [Part]) -> Sort {
+fn added_up(terms: [Part]) -> Sort {
   has_money = terms.any(term => term.sort is :money)
   if has_money and offsets_of(:percentage, terms).min() is some(at) {
     message = "a percentage can't be added to money or taken from it, so multiply instead, "

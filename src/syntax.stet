@@ -40,7 +40,7 @@ pub data Expression { at: Size, form: Form }
 pub type Form =
   | number(Number, is_percent: Bool)
   | name(Text)
-  | sum(added: List<Expression>, subtracted: List<Expression>)
+  | terms(added: List<Expression>, subtracted: List<Expression>)
   | product(factors: List<Expression>, divisors: List<Expression>)
   | call(name: Text, arguments: List<Expression>)
   | compare(left: Expression, comparison: Comparison, right: Expression)
@@ -259,17 +259,17 @@ fn parse_opposite(edit input: Scanner) -> Expression {
 
 fn parse_comparison(edit input: Scanner) -> Expression {
   at = next_offset(edit input)
-  left = parse_sum(edit input)
+  left = parse_terms(edit input)
   for comparison in Comparison.all {
     if input.eat_token(comparison.symbol) {
-      return Expression { at, form: :compare(left, comparison, parse_sum(edit input)) }
+      return Expression { at, form: :compare(left, comparison, parse_terms(edit input)) }
     }
   }
 
   left
 }
 
-fn parse_sum(edit input: Scanner) -> Expression {
+fn parse_terms(edit input: Scanner) -> Expression {
   at = next_offset(edit input)
   var added: List<Expression> = [parse_product(edit input)], subtracted = List<Expression>()
   loop {
@@ -283,7 +283,7 @@ fn parse_sum(edit input: Scanner) -> Expression {
   }
 
   if added.size + subtracted.size == 1 { return added.remove(0) }
-  Expression { at, form: :sum(added, subtracted) }
+  Expression { at, form: :terms(added, subtracted) }
 }
 
 fn parse_product(edit input: Scanner) -> Expression {

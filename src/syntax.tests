@@ -5,7 +5,7 @@ fn shape(expression: Expression) -> Text {
   match expression.form {
     :number(value, _) => number.text(value)
     :name(name) => name
-    :sum(added, subtracted) => "sum({shapes(added)}; {shapes(subtracted)})"
+    :terms(added, subtracted) => "sum({shapes(added)}; {shapes(subtracted)})"
     :product(factors, divisors) => "product({shapes(factors)}; {shapes(divisors)})"
     :call(name, arguments) => "{name}({shapes(arguments)})"
     :compare(left, comparison, right) => "({shape(left)} {comparison.symbol} {shape(right)})"

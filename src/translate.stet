@@ -56,7 +56,7 @@ pub fn translate(source: Source) -> Formula {
   }
 
   // This comes first, or staff would be told to round a - 1.5% before they're told not to write it.
-  money.check_sums(source.statements)
+  money.check_percentages(source.statements)
 
   var translator = Translator { in_later_groups: names_in_groups(source.statements) }
 
@@ -466,7 +466,7 @@ fn Translator.value(edit self, expression: Expression) -> Operand {
       :chart(_) => fail Mistake { at, message: "a chart needs an amount, as in {name}(income)" }
       :grouped(_) => fail outside_its_group(at, name)
     }
-    :sum(added, subtracted) => @sum(at, added, subtracted)
+    :terms(added, subtracted) => @add_and_subtract(at, added, subtracted)
     :product(above, below) => @product(at, above, below, none)
     :call(name, arguments) if @is_sum(name, arguments) => @sum_of_items(at, arguments)
     :call(name, arguments) if is_built_in(name) => @call(at, name, arguments)
@@ -611,7 +611,12 @@ fn Translator.sum_of_items(edit self, at: Size, arguments: [Expression]) -> Oper
 }
 
 // Adding up each side first leaves one subtraction, so that no line is negative only for a while.
-fn Translator.sum(edit self, at: Size, added: [Expression], subtracted: [Expression]) -> Operand {
+fn Translator.add_and_subtract(
+  edit self,
+  at: Size,
+  added: [Expression],
+  subtracted: [Expression],
+) -> Operand {
   claim every case: Case, scope: Scope {
     if succeeds and @is_in(case, scope) {
       case.exact(result)
