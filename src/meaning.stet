@@ -225,7 +225,7 @@ pub spec fn scope_after(statements: [Statement], count: Int, figures: [Number]) 
       group = group_of(inputs(statements, count - 1), last.name, body)
       with_sums(body, body.size, group.items(figures, scope), scope)
     }
-    :chart(tiers) => :chart(last.name, tiers, scope)
+    :chart(written) => :chart(last.name, written.tiers, scope)
     :definition(expression) | :result(expression) =>
       :value(last.name, value(expression, scope), scope)
   }

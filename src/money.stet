@@ -32,7 +32,7 @@ fn Checker.check(edit self, statements: [Statement]) {
     match statement.content {
       :input(_) => {}
       :definition(value) | :result(value) => @names[statement.name] = @sort(value)
-      :chart(tiers) => if tiers[0].rate is not none { @names[statement.name] = :brackets }
+      :chart(written) => if written.has_rates { @names[statement.name] = :brackets }
       :group(body) => {
         @check(body)
         for inner in body {

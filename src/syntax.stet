@@ -20,11 +20,15 @@ pub type Content =
   | input(Entry)
   | definition(Expression)
   | result(Expression)
-  | chart(List<Tier>)       // or brackets, whose tiers have rates
+  | chart(Table)
   | group(List<Statement>)  // Its name is the count's, and its label is the word for an item.
 
 // A row of a chart has an amount. A bracket has a rate, and may have an amount before it.
 pub data Tier { at: Size, start: Number, amount: Number?, rate: Number? }
+
+// The rows of a `chart`, or of `brackets`, which are the ones that have rates.
+pub data Table { has_rates: Bool, tiers: List<Tier> }
+  where every tier in tiers { (tier.rate is not none) == has_rates }
 
 // What the taxpayer may write on an input's line.
 pub type Entry = amount(Range) | yes_or_no
@@ -123,8 +127,8 @@ fn parse_statement(edit input: Scanner) -> Statement {
 
   content: Content = match keyword {
     "input" => :input(parse_entry(edit input))
-    "chart" => :chart(parse_tiers(edit input, has_rates: false))
-    "brackets" => :chart(parse_tiers(edit input, has_rates: true))
+    "chart" => :chart(parse_chart(edit input))
+    "brackets" => :chart(parse_brackets(edit input))
     "let" => :definition(parse_value(edit input))
     else => :result(parse_value(edit input))
   }
@@ -161,34 +165,46 @@ fn parse_range(edit input: Scanner) -> Range {
   Range { measure, places, low, high }
 }
 
-fn parse_tiers(edit input: Scanner, has_rates: Bool) -> List<Tier> {
-  var tiers = List<Tier>(), values = List<Numeral>()
+// What follows `from`, as far as the first number after the colon.
+data Row { at: Size, start: Number, first: Numeral }
+
+fn parse_row(edit input: Scanner) -> Row {
+  at = next_offset(edit input)
+  start = parse_number(edit input)
+  expect_symbol(edit input, ":")
+  Row { at, start, first: parse_numeral(edit input) }
+}
+
+fn parse_chart(edit input: Scanner) -> Table {
   expect_word(edit input, "from")
-  loop {
-    at = next_offset(edit input)
-    start = parse_number(edit input)
-    expect_symbol(edit input, ":")
-    first = parse_numeral(edit input)
-    tiers.push(
-      if not has_rates {
-        values.push(first)
-        Tier { at, start, amount: first.value, rate: none }
-      } else if input.eat_token("+") {
-        Tier { at, start, amount: as_fixed_amount(first), rate: as_rate(parse_numeral(edit input)) }
-      } else {
-        Tier { at, start, amount: none, rate: as_rate(first) }
-      }
-    )
+  var rows: List<Row> = [parse_row(edit input)]
+  while eat_word(edit input, "from") { rows.push(parse_row(edit input)) }
 
-    if not eat_word(edit input, "from") { break }
-  }
-
-  if values.any(value => value.is_percent) and values.first_where(lacks_percent) is some(bare) {
+  if rows.any(row => row.first.is_percent)
+      and rows.first_where(row => lacks_percent(row.first)) is some(bare) {
     message = "the % is missing here, since another value in this chart has one"
-    fail Mistake { at: bare.at, message }
+    fail Mistake { at: bare.first.at, message }
   }
 
-  tiers
+  tiers =
+    rows.map(row => Tier { at: row.at, start: row.start, amount: row.first.value, rate: none })
+  Table { has_rates: false, tiers }
+}
+
+fn parse_brackets(edit input: Scanner) -> Table {
+  expect_word(edit input, "from")
+  var tiers: List<Tier> = [parse_bracket(edit input)]
+  while eat_word(edit input, "from") { tiers.push(parse_bracket(edit input)) }
+  Table { has_rates: true, tiers }
+}
+
+fn parse_bracket(edit input: Scanner) -> Tier {
+  Row { at, start, first } = parse_row(edit input)
+  if not input.eat_token("+") {
+    return Tier { at, start, amount: none, rate: as_rate(first) }
+  }
+
+  Tier { at, start, amount: as_fixed_amount(first), rate: as_rate(parse_numeral(edit input)) }
 }
 
 // Zero is the same with a % or without.

@@ -79,8 +79,8 @@ test "a mistake says what was expected, and where" {
 
 fn second_tier(keyword: Str, row: Str) -> Tier? {
   source = parse(`title "T" ` + "{keyword} t \"T\" from 0: 0 from 9: {row}") catch _ { return none }
-  :chart(tiers) = source.statements[0].content else panic("that's a chart")
-  tiers[1]
+  :chart(written) = source.statements[0].content else panic("that's a chart")
+  written.tiers[1]
 }
 
 test "however a bracket is written, it has the rate and the amount that staff read, or is refused" {
@@ -132,8 +132,8 @@ test "a chart's values are all on one scale, or it's refused at the first that l
   }
 
   expect not is_mixed
-  :chart(tiers) = source.statements[1].content else panic("that's a chart")
-  expect tiers.map(tier => tier.amount) == cells.map(cell => some(number.read(cell.text)))
+  :chart(written) = source.statements[1].content else panic("that's a chart")
+  expect written.tiers.map(tier => tier.amount) == cells.map(cell => some(number.read(cell.text)))
 }
 
 // `has_comma` is for a number with a comma, outside any parentheses.

@@ -13,7 +13,7 @@ import ./money
 import ./number { Number, Places, Rounding }
 import ./ratio { Ratio }
 import ./step { Comparison, Operand, Operation }
-import ./syntax { Expression, Mistake, Range, Source, Statement, Tier, rounding_way }
+import ./syntax { Expression, Mistake, Range, Source, Statement, Table, Tier, rounding_way }
 
 type Named =
   | value(Operand)
@@ -158,7 +158,7 @@ fn Translator.define_all(edit self, statements: [Statement]) -> List<Size> {
     match statement.content {
       :input(_) => {}
       :group(body) => @group(statement, body)
-      :chart(tiers) => @bind(statement, :chart(@chart(statement, tiers)))
+      :chart(written) => @bind(statement, :chart(@chart(statement, written)))
       :definition(expression) => @bind(statement, :value(@definition(statement, expression)))
       :result(expression) => {
         node = @result_node(statement, expression)
@@ -399,10 +399,12 @@ fn Translator.result_node(edit self, statement: Statement, expression: Expressio
   @graph.label(operand, label_of(statement) else panic("the parser requires a result's label"))
 }
 
-fn Translator.chart(edit self, statement: Statement, tiers: [Tier]) -> Chart {
+fn Translator.chart(edit self, statement: Statement, written: Table) -> Chart {
   claim every case: Case {
-    if succeeds and @graph.leads_to(case) { is_made_from(result, tiers) }
+    if succeeds and @graph.leads_to(case) { is_made_from(result, written.tiers) }
   }
+
+  tiers = written.tiers
 
   // Official tariffs start at 0.01. Any later start would leave small amounts without a stated row.
   if tiers[0].start > number.unit(2) {
@@ -429,7 +431,7 @@ fn Translator.chart(edit self, statement: Statement, tiers: [Tier]) -> Chart {
   }
 
   title = statement.label?.words else panic("the parser requires a chart's label")
-  Chart { title, has_rates: tiers.any(tier => tier.rate is not none), rows }
+  Chart { title, has_rates: written.has_rates, rows }
 }
 
 // The fixed amount of a bracket that states only its rate: all the tax of the brackets below it.
