@@ -3,7 +3,7 @@
 //
 // This goes by the file's tree, since a formula's steps don't keep how a number was written. Any
 // other mistake is left for the translator to find.
-import ./syntax { Expression, Mistake, Statement, rounding_way }
+import ./syntax { Expression, Mistake, Statement, is_sum, rounding_way }
 
 // What a name or an expression stands for, as far as this rule cares.
 type Sort =
@@ -99,6 +99,9 @@ fn product(factors: [Part], divisors: [Part]) -> Sort {
 
 fn Checker.call(self, name: Str, arguments: [Sort]) -> Sort {
   if name is "min" | "max" { return money_if(arguments.has(:money)) }
-  if name == "sum" and arguments[0] is :money_to_sum { return :money }
-  money_if(arguments[0] is :money and (rounding_way(name) is not none or @named(name) is :brackets))
+
+  // A plain chart and a group's other names make no money, whichever way the call is read.
+  (names_chart, takes_grouped_name) = (@named(name) is :brackets, arguments[0] is :money_to_sum)
+  if is_sum(name, names_chart, takes_grouped_name) { return money_if(takes_grouped_name) }
+  money_if(arguments[0] is :money and (rounding_way(name) is not none or names_chart))
 }

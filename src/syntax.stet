@@ -66,6 +66,13 @@ pub table rounding_way(name: Str) -> Way? {
   else              => none
 }
 
+// Whether a call adds up a group's items. A chart may be named `sum` too, and then it takes
+// whatever isn't a name in a group that has ended. The translator and the check on percentages have
+// to read a call alike, so both ask here.
+pub fn is_sum(name: Str, names_chart: Bool, takes_grouped_name: Bool) -> Bool {
+  name == "sum" and (takes_grouped_name or not names_chart)
+}
+
 pub fn parse(text: Str) -> Source {
   var input = scan.new(text, scan.Comments { line: "#" })
   expect_word(edit input, "title")

@@ -587,12 +587,11 @@ fn outside_its_group(at: Size, name: Str) -> Mistake {
   }
 }
 
-// A chart may be named `sum` too, and then it takes whatever isn't a group's name.
 fn Translator.is_sum(self, name: Str, arguments: [Expression]) -> Bool {
-  if name != "sum" { return false }
-  if @names.get(name)?.named is not some(:chart(_)) { return true }
-  arguments is [Expression { form: :name(summed), .. }]
+  names_chart = @names.get(name)?.named is some(:chart(_))
+  takes_grouped_name = arguments is [Expression { form: :name(summed), .. }]
     and @names.get(summed)?.named is some(:grouped(_))
+  syntax.is_sum(name, names_chart, takes_grouped_name)
 }
 
 fn Translator.sum_of_items(edit self, at: Size, arguments: [Expression]) -> Operand {
