@@ -1,4 +1,4 @@
-// The lemmas behind the claims in graph.stet.
+// The lemmas behind the claims in graph.stet and graph/.
 part of graph
 
 proof fn follows_its_step(inputs: [Input], nodes: [Node], at: Size) {

@@ -1,4 +1,4 @@
-// The lemmas behind the claims in translate.stet.
+// The lemmas behind the claims in translate.stet and translate/.
 part of translate
 
 // Each row states its tier, with a missing amount filled in from the row before it.
