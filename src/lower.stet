@@ -47,11 +47,11 @@ fn Layout.write_sheet(edit self) {
   groups = placement.groups_to_write(@formula)
   outside = placement.outside_groups(@formula, groups)
   for group in groups {
-    @write_all(placement.ahead_of_group(@formula, group, outside, @line_of))
+    @write_all(placement.ahead_of_group(@formula, group, outside, node => @line_of.has(node)))
     @write_group(group)
   }
 
-  @write_all(placement.nodes_to_write(@formula, @formula.results, @line_of))
+  @write_all(@nodes_to_write(@formula.results))
 }
 
 // Whoever comes to an item has done all those before it, and so can use their lines.
@@ -67,12 +67,12 @@ fn Layout.write_group(edit self, group: Group) {
     }
 
     if done == 0 {
-      @write_all(placement.for_all_items(@formula, group, @line_of))
+      @write_all(placement.for_all_items(@formula, group, node => @line_of.has(node)))
     }
 
     @write_all(item.inputs)
     amounts = step.positions(group.sums.map(sum => sum.amounts[done]))
-    @write_all(placement.nodes_to_write(@formula, amounts, @line_of))
+    @write_all(@nodes_to_write(amounts))
 
     // The first item needs no additions, and the last one's are the sums.
     if 0 < done < group.items.size - 1 {
@@ -95,6 +95,10 @@ fn Layout.write_last_total(edit self, sum: Sum) {
   edit last = @lines[@lines.size - 1]
   last.label = @formula.nodes[sum.node].label
   last.filled_if = []
+}
+
+fn Layout.nodes_to_write(self, goals: [Size]) -> List<Size> {
+  placement.nodes_to_write(@formula, goals, node => @line_of.has(node))
 }
 
 fn Layout.write_all(edit self, nodes: [Size]) {
@@ -198,7 +202,7 @@ fn Layout.write_branch(edit self, written: Operand, edit choice: Choice, is_last
 
   value = @settle(written)
   if value is :earlier(node) and not @is_ready(value) {
-    nodes = placement.nodes_to_write(@formula, [node], @line_of)
+    nodes = @nodes_to_write([node])
     @write_all(nodes[..nodes.size - 1])
     if @formula.nodes[node].label is none { return @write_step(node, edit choice, is_last) }
 

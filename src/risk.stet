@@ -16,10 +16,10 @@ pub fn risk_of(nodes: [Node], content: Step, risk_at: fn(Size) -> Risk?) -> Risk
   for position, operand in content.operands {
     :earlier(source) = operand else continue
     risk = risk_at(source) else continue
-    is_guarded = content is Step { operation: :choose, operands: [:earlier(question), ..] }
-      and position > 0
+    is_guarded = content.question() is some(question)
+      and content.branch_at(position) is some(branch)
       and risk is :divisor(divisor)
-      and rules_out_zero(nodes[question].step, is_yes: position == 1, amount: divisor)
+      and rules_out_zero(nodes[question].step, is_yes: branch is :if_yes, amount: divisor)
     if not is_guarded { found.push(risk) }
   }
 

@@ -44,6 +44,22 @@ pub type Operation =
 
 pub data Step { operation: Operation, operands: List<Operand> } where operation.takes(operands.size)
 
+pub type Branch = if_yes | if_no
+
+// The branch that the operand at this position is in. Only a choice's two values are in one.
+pub fn Step.branch_at(self, position: Int) -> Branch? {
+  match (@operation, position) {
+    (:choose, 1) => :if_yes
+    (:choose, 2) => :if_no
+    else => none
+  }
+}
+
+// The position of the question that a choice asks.
+pub fn Step.question(self) -> Size? {
+  if self is Step { operation: :choose, operands: [:earlier(asked), ..] } { asked } else { none }
+}
+
 pub fn Operation.takes(self, operand_count: Int) -> Bool {
   match self {
     :input(_) => operand_count == 0
