@@ -7,22 +7,22 @@ import ./step { Operand, Step }
 
 // A reader who arrives at this line with the earlier ones right finds what it needs, gets the
 // formula's value, and is sent to the right place.
-pub spec fn line_works(formula: Formula, lines: [Line], at: Int, inputs: [Number]) -> Bool {
-  if not 0 <= at < lines.size or not formula.agrees(lines[at].reached_if, inputs) { return true }
+pub spec fn line_works(formula: Formula, lines: [Line], at: Int, figures: [Number]) -> Bool {
+  if not 0 <= at < lines.size or not formula.agrees(lines[at].reached_if, figures) { return true }
   line = lines[at]
-  answer = formula.value(line.node, inputs)
+  answer = formula.value(line.node, figures)
   operands = line.step.operands
-  formula.agrees(line.filled_if, inputs)
-    and (every operand in operands { is_filled(formula, lines, operand, at, inputs) })
+  formula.agrees(line.filled_if, figures)
+    and (every operand in operands { is_filled(formula, lines, operand, at, figures) })
     and formula.outcome(
       line.step.operation,
       operands.map(operand => source(lines, operand)),
-      inputs,
+      figures,
     ) == answer
     and if line.jump is some(jump) and jump.is_taken(answer != step.no) {
-      jump_works(formula, lines, at, jump, inputs)
+      jump_works(formula, lines, at, jump, figures)
     } else {
-      may_reach(formula, lines, at + 1, inputs)
+      may_reach(formula, lines, at + 1, figures)
     }
 }
 
@@ -31,18 +31,18 @@ pub spec fn jump_works(
   lines: [Line],
   at: Int,
   jump: Jump,
-  inputs: [Number],
+  figures: [Number],
 ) -> Bool {
   0 <= at < jump.to < lines.size
-    and (every skipped in at + 1..jump.to { not formula.agrees(lines[skipped].filled_if, inputs) })
+    and (every skipped in at + 1..jump.to { not formula.agrees(lines[skipped].filled_if, figures) })
     and jump.to + jump.entries.size <= lines.size
     and (every offset, entry in jump.entries {
-      is_filled(formula, lines, entry, at + 1, inputs)
-        and formula.agrees(lines[jump.to + offset].filled_if, inputs)
-        and formula.value_of(source(lines, entry), inputs)
-          == formula.value(lines[jump.to + offset].node, inputs)
+      is_filled(formula, lines, entry, at + 1, figures)
+        and formula.agrees(lines[jump.to + offset].filled_if, figures)
+        and formula.value_of(source(lines, entry), figures)
+          == formula.value(lines[jump.to + offset].node, figures)
     })
-    and may_reach(formula, lines, jump.to + jump.entries.size, inputs)
+    and may_reach(formula, lines, jump.to + jump.entries.size, figures)
 }
 
 pub spec fn is_filled(
@@ -50,14 +50,14 @@ pub spec fn is_filled(
   lines: [Line],
   operand: Operand,
   before: Int,
-  inputs: [Number],
+  figures: [Number],
 ) -> Bool {
   :earlier(at) = operand else return true
-  at < before and at < lines.size and formula.agrees(lines[at].filled_if, inputs)
+  at < before and at < lines.size and formula.agrees(lines[at].filled_if, figures)
 }
 
-pub spec fn may_reach(formula: Formula, lines: [Line], at: Int, inputs: [Number]) -> Bool {
-  not 0 <= at < lines.size or formula.agrees(lines[at].reached_if, inputs)
+pub spec fn may_reach(formula: Formula, lines: [Line], at: Int, figures: [Number]) -> Bool {
+  not 0 <= at < lines.size or formula.agrees(lines[at].reached_if, figures)
 }
 
 // An operand of the sheet, as an operand of the formula.
@@ -68,7 +68,7 @@ pub spec fn source(lines: [Line], operand: Operand) -> Operand {
 pub fn check_line(formula: Formula, lines: [Line], at: Size) -> Bool {
   require at < lines.size
   claim if result {
-    every inputs: List<Number> { line_works(formula, lines, at, inputs) }
+    every figures: List<Number> { line_works(formula, lines, at, figures) }
   }
 
   line = lines[at]
@@ -87,8 +87,8 @@ pub fn check_line(formula: Formula, lines: [Line], at: Size) -> Bool {
 }
 
 fn check_jump(formula: Formula, lines: [Line], at: Size, jump: Jump, facts: [Fact]) -> Bool {
-  claim every inputs: List<Number> {
-    if result and formula.agrees(facts, inputs) { jump_works(formula, lines, at, jump, inputs) }
+  claim every figures: List<Number> {
+    if result and formula.agrees(facts, figures) { jump_works(formula, lines, at, jump, figures) }
   }
 
   if not at < jump.to < lines.size { return false }
@@ -110,27 +110,27 @@ fn check_jump(formula: Formula, lines: [Line], at: Size, jump: Jump, facts: [Fac
 
 // Whether a step on the formula's nodes has this node's value, for a reader who has answered so.
 fn gives(formula: Formula, found: Step, node: Size, facts: [Fact]) -> Bool {
-  claim every inputs: List<Number> {
-    if result and formula.agrees(facts, inputs) {
-      formula.outcome(found.operation, found.operands, inputs) == formula.value(node, inputs)
+  claim every figures: List<Number> {
+    if result and formula.agrees(facts, figures) {
+      formula.outcome(found.operation, found.operands, figures) == formula.value(node, figures)
     }
   }
 
   var wanted: Operand = :earlier(node)
   loop {
-    invariant every inputs: List<Number> {
-      if formula.agrees(facts, inputs) {
-        formula.value_of(wanted, inputs) == formula.value(node, inputs)
+    invariant every figures: List<Number> {
+      if formula.agrees(facts, figures) {
+        formula.value_of(wanted, figures) == formula.value(node, figures)
       }
     }
 
     if found.operation is :repeat and found.operands[0] == wanted { return true }
     :earlier(at) = wanted else return false
     if formula.nodes[at].step == found {
-      prove every inputs: List<Number> {
-        formula.value(at, inputs) == formula.outcome(found.operation, found.operands, inputs)
+      prove every figures: List<Number> {
+        formula.value(at, figures) == formula.outcome(found.operation, found.operands, figures)
       } by {
-        value_is_outcome(formula, at, inputs)
+        value_is_outcome(formula, at, figures)
       }
 
       return true
@@ -151,8 +151,8 @@ fn can_reach(lines: [Line], at: Size, facts: [Fact]) -> Bool {
 
 // Facts are listed from the outermost condition inward, so two lists are compared side by side.
 fn follows_from(needed: [Fact], known: [Fact]) -> Bool {
-  claim every formula: Formula, inputs: List<Number> {
-    if result and formula.agrees(known, inputs) { formula.agrees(needed, inputs) }
+  claim every formula: Formula, figures: List<Number> {
+    if result and formula.agrees(known, figures) { formula.agrees(needed, figures) }
   }
 
   needed.size <= known.size and every depth in 0..needed.size { needed[depth] == known[depth] }
@@ -161,8 +161,8 @@ fn follows_from(needed: [Fact], known: [Fact]) -> Bool {
 // Whether anyone who has answered as `known` says has also answered as `needed` does. They may have
 // been asked in another order, or by another group with the same count.
 pub fn has_answered(formula: Formula, needed: [Fact], known: [Fact]) -> Bool {
-  claim every inputs: List<Number> {
-    if result and formula.agrees(known, inputs) { formula.agrees(needed, inputs) }
+  claim every figures: List<Number> {
+    if result and formula.agrees(known, figures) { formula.agrees(needed, figures) }
   }
 
   follows_from(needed, known)
@@ -170,28 +170,28 @@ pub fn has_answered(formula: Formula, needed: [Fact], known: [Fact]) -> Bool {
 }
 
 fn is_same_answer(formula: Formula, a: Fact, b: Fact) -> Bool {
-  claim every inputs: List<Number> {
+  claim every figures: List<Number> {
     if result {
       a.is_yes == b.is_yes
-        and formula.value(a.question, inputs) == formula.value(b.question, inputs)
+        and formula.value(a.question, figures) == formula.value(b.question, figures)
     }
   }
 
   is_same_question = formula.nodes[a.question].step == formula.nodes[b.question].step
-  prove every inputs: List<Number> {
+  prove every figures: List<Number> {
     if is_same_question {
-      formula.value(a.question, inputs) == formula.value(b.question, inputs)
+      formula.value(a.question, figures) == formula.value(b.question, figures)
     }
   } by {
-    value_is_outcome(formula, a.question, inputs)
+    value_is_outcome(formula, a.question, figures)
   }
 
   a.is_yes == b.is_yes and is_same_question
 }
 
 fn contradicts(a: [Fact], b: [Fact]) -> Bool {
-  claim every formula: Formula, inputs: List<Number> {
-    not (result and formula.agrees(a, inputs) and formula.agrees(b, inputs))
+  claim every formula: Formula, figures: List<Number> {
+    not (result and formula.agrees(a, figures) and formula.agrees(b, figures))
   }
 
   any depth in 0..min(a.size, b.size) {
@@ -206,20 +206,20 @@ pub fn in_formula(lines: [Line], operand: Operand) -> Operand {
 }
 
 // Nobody who comes to this line is asked for a figure of an item that they don't have.
-pub spec fn asks_for_own_figure(formula: Formula, line: Line, inputs: [Number]) -> Bool {
+pub spec fn asks_for_own_figure(formula: Formula, line: Line, figures: [Number]) -> Bool {
   opaque
 
   :input(index) = line.step.operation else return true
-  if not allows_all(formula.inputs, inputs) or not formula.agrees(line.reached_if, inputs) {
+  if not allows_all(formula.inputs, figures) or not formula.agrees(line.reached_if, figures) {
     return true
   }
 
-  index < formula.inputs.size and is_asked(formula.inputs[index], inputs)
+  index < formula.inputs.size and is_asked(formula.inputs[index], figures)
 }
 
 pub fn check_input(formula: Formula, line: Line) -> Bool {
-  claim every inputs: List<Number> {
-    if result { asks_for_own_figure(formula, line, inputs) }
+  claim every figures: List<Number> {
+    if result { asks_for_own_figure(formula, line, figures) }
   }
 
   :input(index) = line.step.operation else return true
@@ -235,17 +235,18 @@ pub fn check_input(formula: Formula, line: Line) -> Bool {
 
 // Whether this answer says that the node's value is more than the limit.
 fn shows_more(formula: Formula, fact: Fact, node: Size, limit: Number) -> Bool {
-  claim every inputs: List<Number> {
-    if result and fact.is_yes == (formula.value(fact.question, inputs) != step.no) {
-      formula.value(node, inputs) > limit
+  claim every figures: List<Number> {
+    if result and fact.is_yes == (formula.value(fact.question, figures) != step.no) {
+      formula.value(node, figures) > limit
     }
   }
 
   asked = formula.nodes[fact.question].step
-  prove every inputs: List<Number> {
-    formula.value(fact.question, inputs) == formula.outcome(asked.operation, asked.operands, inputs)
+  prove every figures: List<Number> {
+    formula.value(fact.question, figures)
+      == formula.outcome(asked.operation, asked.operands, figures)
   } by {
-    value_is_outcome(formula, fact.question, inputs)
+    value_is_outcome(formula, fact.question, figures)
   }
 
   fact.is_yes
@@ -271,14 +272,14 @@ pub spec fn mentions_filled_lines(
   formula: Formula,
   lines: [Line],
   at: Size,
-  inputs: [Number],
+  figures: [Number],
 ) -> Bool {
   opaque
 
   at < lines.size and every target in lines[at].mentioned {
     target <= at
-      and if formula.agrees(lines[at].filled_if, inputs) {
-        formula.agrees(lines[target].filled_if, inputs)
+      and if formula.agrees(lines[at].filled_if, figures) {
+        formula.agrees(lines[target].filled_if, figures)
       } else {
         true
       }
@@ -288,8 +289,8 @@ pub spec fn mentions_filled_lines(
 pub fn check_mentions(formula: Formula, lines: [Line], at: Size) -> Bool {
   require at < lines.size
   claim if result { mentions_own_lines(lines, lines[at]) }
-  claim every inputs: List<Number> {
-    if result { mentions_filled_lines(formula, lines, at, inputs) }
+  claim every figures: List<Number> {
+    if result { mentions_filled_lines(formula, lines, at, figures) }
   }
 
   line = lines[at]

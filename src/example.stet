@@ -7,13 +7,13 @@ import ./syntax { Entry, Range }
 
 pub data Refusal { message: Text }
 
-// Returns a value for each input, in order.
-pub fn read(inputs: [Input], figures: [Text]) -> List<Number> {
+// Returns a figure for each input, in order.
+pub fn read(inputs: [Input], typed: [Text]) -> List<Number> {
   claim if succeeds { allows_all(inputs, result) }
 
   names = Set.of(inputs.map(input => name_of(input)))
   var written = Map<Text, Text>()
-  for figure in figures {
+  for figure in typed {
     (typed_name, some(value)) = figure.cut('=')
       else fail Refusal { message: "expected NAME=VALUE, but got `{figure}`" }
     name = unicode.nfc(typed_name)

@@ -1,4 +1,8 @@
-// A formula as a graph of simple steps, in which no step appears twice.
+// A formula as a graph of simple steps. Work that's written twice has one node, apart from a
+// group's questions and totals, and the copies of a value that carry a label.
+//
+// Throughout the program, `inputs` are what a formula declares, and `figures` are one taxpayer's
+// numbers for them.
 import ./number { Number, Places }
 import ./risk { Risk }
 import ./step { Operand, Operation, Step }
@@ -65,7 +69,7 @@ pub data Node {
   kind: Kind,
   sign: Sign,
   risk: Risk?,
-  is_per_item: Bool,  // whether it uses an item's inputs, other than through a sum
+  is_per_item: Bool,  // whether it uses an item's figures, other than through a sum
   label: Frozen<Label>?,
 }
 
@@ -94,7 +98,7 @@ fn sign_from(least: Number) -> Sign {
 }
 
 // How an item starts: it asks whether the taxpayer has it, unless all do, and then for its inputs.
-pub data Opening { question: Size?, inputs: List<Size> }
+pub data Opening { question: Size?, input_nodes: List<Size> }
 
 // `amounts` has one for each item, and `totals[n]` adds up the first n of them. The last total is
 // a node that's made for this sum. `node` picks a total by the answers to the group's questions.
@@ -120,40 +124,40 @@ pub data Formula {
     every node in nodes { node.sign == sign_after(inputs, nodes, node.step) }
 
 // What the formula means: a node's exact value for one taxpayer's figures.
-pub spec fn Formula.value(self, node: Int, inputs: [Number]) -> Int {
+pub spec fn Formula.value(self, node: Int, figures: [Number]) -> Int {
   opaque
 
-  @first_values(node + 1, inputs).get(node) else 0
+  @first_values(node + 1, figures).get(node) else 0
 }
 
 // The values of this many nodes, each worked out from those before it.
-spec fn Formula.first_values(self, count: Int, inputs: [Number]) -> [Int] {
+spec fn Formula.first_values(self, count: Int, figures: [Number]) -> [Int] {
   claim result.size == if 0 <= count <= @nodes.size { count } else { 0 }
 
   if not 0 < count <= @nodes.size { return [] }
-  before = @first_values(count - 1, inputs)
+  before = @first_values(count - 1, figures)
   content = @nodes[count - 1].step
   values = content.operands.map(operand => match operand {
     :fixed(value) => value
     :earlier(source) => before.get(source) else 0
   })
 
-  before + [step.outcome(content.operation, values, inputs)]
+  before + [step.outcome(content.operation, values, figures)]
 }
 
-proof fn values_are_kept(formula: Formula, count: Int, inputs: [Number]) {
+proof fn values_are_kept(formula: Formula, count: Int, figures: [Number]) {
   require 0 <= count <= formula.nodes.size
   claim every node in 0..count {
-    formula.first_values(count, inputs)[node] == formula.value(node, inputs)
+    formula.first_values(count, figures)[node] == formula.value(node, figures)
   }
 
-  if count > 0 { values_are_kept(formula, count - 1, inputs) }
+  if count > 0 { values_are_kept(formula, count - 1, figures) }
 }
 
-pub spec fn Formula.value_of(self, operand: Operand, inputs: [Number]) -> Int {
+pub spec fn Formula.value_of(self, operand: Operand, figures: [Number]) -> Int {
   match operand {
     :fixed(value) => value
-    :earlier(node) => @value(node, inputs)
+    :earlier(node) => @value(node, figures)
   }
 }
 
@@ -162,30 +166,30 @@ pub spec fn Formula.outcome(
   self,
   operation: Operation,
   operands: [Operand],
-  inputs: [Number],
+  figures: [Number],
 ) -> Int {
-  step.outcome(operation, operands.map(operand => @value_of(operand, inputs)), inputs)
+  step.outcome(operation, operands.map(operand => @value_of(operand, figures)), figures)
 }
 
-pub proof fn value_is_outcome(formula: Formula, node: Size, inputs: [Number]) {
+pub proof fn value_is_outcome(formula: Formula, node: Size, figures: [Number]) {
   require node < formula.nodes.size
-  claim formula.value(node, inputs) == formula.outcome(
+  claim formula.value(node, figures) == formula.outcome(
     formula.nodes[node].step.operation,
     formula.nodes[node].step.operands,
-    inputs,
+    figures,
   )
 
-  values_are_kept(formula, node, inputs)
+  values_are_kept(formula, node, figures)
 }
 
 // Whether dividing by this needs a warning. It's true if in doubt.
 pub fn can_be_zero(nodes: [Node], operand: Operand) -> Bool {
-  claim every formula: Formula, inputs: List<Number> {
-    if not result and formula.nodes == nodes and allows_all(formula.inputs, inputs) {
-      formula.value_of(operand, inputs) != 0
+  claim every formula: Formula, figures: List<Number> {
+    if not result and formula.nodes == nodes and allows_all(formula.inputs, figures) {
+      formula.value_of(operand, figures) != 0
     }
   } by {
-    signs_are_right(formula, formula.nodes.size, inputs)
+    signs_are_right(formula, formula.nodes.size, figures)
   }
 
   sign_of(nodes, operand) is not :above_zero
@@ -199,41 +203,41 @@ spec fn has_sign(value: Int, sign: Sign) -> Bool {
   }
 }
 
-proof fn signs_are_right(formula: Formula, count: Int, inputs: [Number]) {
-  require 0 <= count <= formula.nodes.size, allows_all(formula.inputs, inputs)
+proof fn signs_are_right(formula: Formula, count: Int, figures: [Number]) {
+  require 0 <= count <= formula.nodes.size, allows_all(formula.inputs, figures)
   claim every node in 0..count {
-    has_sign(formula.value(node, inputs), formula.nodes[node].sign)
+    has_sign(formula.value(node, figures), formula.nodes[node].sign)
   }
 
   if count > 0 {
-    signs_are_right(formula, count - 1, inputs)
-    value_is_outcome(formula, count - 1, inputs)
+    signs_are_right(formula, count - 1, figures)
+    value_is_outcome(formula, count - 1, figures)
   }
 }
 
 // What the reader is known to have answered to the question at a node.
 pub data Fact { question: Size, is_yes: Bool }
 
-pub spec fn Formula.agrees(self, facts: [Fact], inputs: [Number]) -> Bool {
+pub spec fn Formula.agrees(self, facts: [Fact], figures: [Number]) -> Bool {
   opaque
 
-  every fact in facts { fact.is_yes == (@value(fact.question, inputs) != step.no) }
+  every fact in facts { fact.is_yes == (@value(fact.question, figures) != step.no) }
 }
 
 // If the node is a choice that the facts decide, returns the value that it takes.
 pub fn Formula.decided(self, node: Size, facts: [Fact]) -> Operand? {
-  claim every inputs: List<Number> {
-    if result is some(taken) and @agrees(facts, inputs) {
-      @value_of(taken, inputs) == @value(node, inputs)
+  claim every figures: List<Number> {
+    if result is some(taken) and @agrees(facts, figures) {
+      @value_of(taken, figures) == @value(node, figures)
     }
   }
 
   Step { operation: :choose, operands: [:earlier(question), if_yes, if_no] } =
     @nodes[node].step else return none
-  prove every inputs: List<Number> {
-    @value(node, inputs) == @outcome(:choose, @nodes[node].step.operands, inputs)
+  prove every figures: List<Number> {
+    @value(node, figures) == @outcome(:choose, @nodes[node].step.operands, figures)
   } by {
-    value_is_outcome(self, node, inputs)
+    value_is_outcome(self, node, figures)
   }
 
   fact = try facts.first_where(known => known.question == question)
@@ -242,10 +246,10 @@ pub fn Formula.decided(self, node: Size, facts: [Fact]) -> Operand? {
 
 // Whether this answer plainly shows that the amount isn't zero. It's false if in doubt.
 pub fn rules_out_zero(question: Step, is_yes: Bool, amount: Operand) -> Bool {
-  claim every formula: Formula, inputs: List<Number> {
+  claim every formula: Formula, figures: List<Number> {
     if result
-        and is_yes == (formula.outcome(question.operation, question.operands, inputs) != step.no) {
-      formula.value_of(amount, inputs) != 0
+        and is_yes == (formula.outcome(question.operation, question.operands, figures) != step.no) {
+      formula.value_of(amount, figures) != 0
     }
   }
 
@@ -262,8 +266,8 @@ pub fn rules_out_zero(question: Step, is_yes: Bool, amount: Operand) -> Bool {
 // Whether a - b plainly can't be below zero, for a reader who has answered so. It's false if in
 // doubt.
 pub fn Formula.is_at_least(self, a: Operand, b: Operand, facts: [Fact]) -> Bool {
-  claim every inputs: List<Number> {
-    if result and @agrees(facts, inputs) { @value_of(a, inputs) >= @value_of(b, inputs) }
+  claim every figures: List<Number> {
+    if result and @agrees(facts, figures) { @value_of(a, figures) >= @value_of(b, figures) }
   }
 
   @is_picked_from(a, :largest, b)
@@ -272,35 +276,35 @@ pub fn Formula.is_at_least(self, a: Operand, b: Operand, facts: [Fact]) -> Bool 
 }
 
 fn Formula.is_picked_from(self, picked: Operand, operation: Operation, other: Operand) -> Bool {
-  claim every inputs: List<Number> {
-    spec margin = @value_of(picked, inputs) - @value_of(other, inputs)
+  claim every figures: List<Number> {
+    spec margin = @value_of(picked, figures) - @value_of(other, figures)
     not result
       or ((operation != :largest or margin >= 0) and (operation != :smallest or margin <= 0))
   }
 
   :earlier(node) = picked else return false
   content = @nodes[node].step
-  prove every inputs: List<Number> {
-    @value(node, inputs) == @outcome(content.operation, content.operands, inputs)
+  prove every figures: List<Number> {
+    @value(node, figures) == @outcome(content.operation, content.operands, figures)
   } by {
-    value_is_outcome(self, node, inputs)
+    value_is_outcome(self, node, figures)
   }
 
   content.operation == operation and content.operands.has(other)
 }
 
 fn Formula.shows_at_least(self, fact: Fact, a: Operand, b: Operand) -> Bool {
-  claim every inputs: List<Number> {
-    if result and fact.is_yes == (@value(fact.question, inputs) != step.no) {
-      @value_of(a, inputs) >= @value_of(b, inputs)
+  claim every figures: List<Number> {
+    if result and fact.is_yes == (@value(fact.question, figures) != step.no) {
+      @value_of(a, figures) >= @value_of(b, figures)
     }
   }
 
   content = @nodes[fact.question].step
-  prove every inputs: List<Number> {
-    @value(fact.question, inputs) == @outcome(content.operation, content.operands, inputs)
+  prove every figures: List<Number> {
+    @value(fact.question, figures) == @outcome(content.operation, content.operands, figures)
   } by {
-    value_is_outcome(self, fact.question, inputs)
+    value_is_outcome(self, fact.question, figures)
   }
 
   :compare(comparison) = content.operation else return false

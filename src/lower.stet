@@ -70,7 +70,7 @@ fn Layout.write_group(edit self, group: Group) {
       @write_all(placement.for_all_items(@formula, group, node => @line_of.has(node)))
     }
 
-    @write_all(item.inputs)
+    @write_all(item.input_nodes)
     amounts = step.positions(group.sums.map(sum => sum.amounts[done]))
     @write_all(@nodes_to_write(amounts))
 

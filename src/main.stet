@@ -1,7 +1,7 @@
 // worksheet blank FILE
 // worksheet fill FILE NAME=VALUE...
 //
-// Exits with 1 for a mistake in the formula or the example, with 2 for a wrong command line or a
+// Exits with 1 for a mistake in the formula or the figures, with 2 for a wrong command line or a
 // file that can't be read, and with 3 if output was lost.
 import cli
 import io
@@ -49,12 +49,12 @@ fn compile(file: cli.File) -> Sheet {
   }
 }
 
-fn complete(sheet: Sheet, figures: [Text]) -> Text {
-  inputs = example.read(sheet.formula.inputs, figures) catch e {
+fn complete(sheet: Sheet, typed: [Text]) -> Text {
+  figures = example.read(sheet.formula.inputs, typed) catch e {
     fail Failure { exit_code: 1, message: e.message }
   }
 
-  written = sheet.fill(inputs) catch stopped {
+  written = sheet.fill(figures) catch stopped {
     problem = match stopped.reason {
       :zero_divisor => "divides by zero"
       :too_large => "comes to more than 15 digits"

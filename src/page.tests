@@ -86,16 +86,16 @@ fn try_by_hand(sample: Sample) {
 
   for taxpayer in sample.taxpayers() {
     given = sample.given_by(taxpayer)
-    inputs = example.read(sheet.formula.inputs, given.map(((name, value)) => "{name}={value}"))
-    figures = given.map(((_, value)) => random_formula.figure_value(value))
+    figures = example.read(sheet.formula.inputs, given.map(((name, value)) => "{name}={value}"))
+    fractions = given.map(((_, value)) => random_formula.figure_value(value))
 
     // The sheet says to stop just when the formula, read from left to right, divides by zero.
     // Every sum counts, wherever it's used.
-    outcome = reader.follow(paper, figures)
+    outcome = reader.follow(paper, fractions)
     expect (outcome is none)
       == (sample.results + sample.sums).any(term => term.values[taxpayer] is none)
     by_hand = outcome else {
-      expect sheet.fill(inputs) fails Stopped { reason: :zero_divisor, .. }
+      expect sheet.fill(figures) fails Stopped { reason: :zero_divisor, .. }
       continue
     }
 
@@ -105,7 +105,7 @@ fn try_by_hand(sample: Sample) {
     }
 
     check_labels(sample, taxpayer, paper, by_hand)
-    filled_in = completed(sheet, sheet.fill(inputs))
+    filled_in = completed(sheet, sheet.fill(figures))
     expect without_boxes(filled_in) == without_boxes(printed)
     for at, line in reader.read_page(filled_in).lines {
       expect is_same(in_box(line.box), by_hand[at])

@@ -15,14 +15,14 @@ pub type Sheet {
 }
   claim @lines.size > 0 and @lines[0].reached_if.is_empty()
   claim every at in 0..@lines.size {
-    every inputs: List<Number> { check.line_works(@formula, @lines, at, inputs) }
+    every figures: List<Number> { check.line_works(@formula, @lines, at, figures) }
   }
   claim every at in 0..@lines.size {
-    every inputs: List<Number> { check.asks_for_own_figure(@formula, @lines[at], inputs) }
+    every figures: List<Number> { check.asks_for_own_figure(@formula, @lines[at], figures) }
   }
   claim every at in 0..@lines.size { check.mentions_own_lines(@lines, @lines[at]) }
   claim every at in 0..@lines.size {
-    every inputs: List<Number> { check.mentions_filled_lines(@formula, @lines, at, inputs) }
+    every figures: List<Number> { check.mentions_filled_lines(@formula, @lines, at, figures) }
   }
   claim has_results(@formula, @lines, @results)
 
@@ -68,12 +68,12 @@ pub fn Sheet.warns_of_minus(self, at: Size) -> Bool {
   require at < @lines.size
 
   // Any other plain subtraction is never below zero, for anyone who comes to it.
-  claim every inputs: List<Number> {
+  claim every figures: List<Number> {
     spec line = @lines[at]
     if not result
         and line.step.operation is :subtract
-        and @formula.agrees(line.reached_if, inputs) {
-      @formula.value(line.node, inputs) >= 0
+        and @formula.agrees(line.reached_if, figures) {
+      @formula.value(line.node, figures) >= 0
     }
   }
 
@@ -89,10 +89,10 @@ pub fn Sheet.warns_of_zero(self, at: Size) -> Bool {
   require at < @lines.size
 
   // Any other division never meets a zero, for any figures that the inputs allow.
-  claim every inputs: List<Number> {
+  claim every figures: List<Number> {
     spec content = @lines[at].step
-    if not result and content.operation is :divide(_) and allows_all(@formula.inputs, inputs) {
-      @formula.value_of(check.source(@lines, content.operands[1]), inputs) != 0
+    if not result and content.operation is :divide(_) and allows_all(@formula.inputs, figures) {
+      @formula.value_of(check.source(@lines, content.operands[1]), figures) != 0
     }
   }
 
@@ -105,29 +105,29 @@ pub fn Sheet.warns_of_zero(self, at: Size) -> Bool {
 pub data Stopped { line: Size, reason: Stop }
 
 // A reader with these figures can come to that line, and it really has no answer for that reason.
-pub spec fn Sheet.has_to_stop(self, stopped: Stopped, inputs: [Number]) -> Bool {
+pub spec fn Sheet.has_to_stop(self, stopped: Stopped, figures: [Number]) -> Bool {
   line = @lines.get(stopped.line) else return false
-  @formula.agrees(line.reached_if, inputs) and match stopped.reason {
-    :too_large => step.has_too_many_digits(@formula.value(line.node, inputs))
+  @formula.agrees(line.reached_if, figures) and match stopped.reason {
+    :too_large => step.has_too_many_digits(@formula.value(line.node, figures))
     :zero_divisor => line.step.operation is :divide(_)
-      and @formula.value_of(check.source(@lines, line.step.operands[1]), inputs) == 0
+      and @formula.value_of(check.source(@lines, line.step.operands[1]), figures) == 0
   }
 }
 
 // Follows the sheet as a person would, and returns what's written on each line. A skipped line has
 // none.
-pub fn Sheet.fill(self, inputs: List<Number>) -> List<Number?> {
-  require inputs.size == @formula.inputs.size
+pub fn Sheet.fill(self, figures: List<Number>) -> List<Number?> {
+  require figures.size == @formula.inputs.size
 
   // Following the sheet gives each of the formula's results exactly.
   claim if succeeds {
     result.size == @lines.size and every index, node in @formula.results {
-      result[@results[index]] is some(amount) and amount == @formula.value(node, inputs)
+      result[@results[index]] is some(amount) and amount == @formula.value(node, figures)
     }
   }
 
   // So does every other line that's filled in, for its own part of the formula.
-  claim if succeeds { is_right_so_far(@formula, @lines, result, inputs) }
+  claim if succeeds { is_right_so_far(@formula, @lines, result, figures) }
 
   // No label that the reader writes beside mentions a later line, or one that they left blank.
   claim if succeeds {
@@ -139,25 +139,25 @@ pub fn Sheet.fill(self, inputs: List<Number>) -> List<Number?> {
   }
 
   // Nothing else keeps the reader from getting to the end.
-  claim if fails stopped { @has_to_stop(stopped, inputs) }
+  claim if fails stopped { @has_to_stop(stopped, figures) }
 
   // The reader is never left to divide by zero without being told what to do.
   claim if fails stopped
       and stopped.reason is :zero_divisor
-      and allows_all(@formula.inputs, inputs) {
+      and allows_all(@formula.inputs, figures) {
     if @warns_of_zero(stopped.line) returns warns { warns }
   }
 
   var written = List<Number?>()
   while written.size < @lines.size {
     // Each line so far has its own value, or was rightly skipped.
-    invariant is_right_so_far(@formula, @lines, written, inputs)
+    invariant is_right_so_far(@formula, @lines, written, figures)
 
     // The reader has given the answers that the check assumed for the next line.
-    invariant check.may_reach(@formula, @lines, written.size, inputs)
+    invariant check.may_reach(@formula, @lines, written.size, figures)
 
     at = written.size
-    answer = @do_next_line(written, inputs)
+    answer = @do_next_line(written, figures)
     written.push(answer)
     if @lines[at].jump is some(jump) and jump.is_taken(answer != step.no) {
       entries = jump.entries.map(operand => some(look_back(written, operand)))
@@ -169,12 +169,12 @@ pub fn Sheet.fill(self, inputs: List<Number>) -> List<Number?> {
   written
 }
 
-fn Sheet.do_next_line(self, written: [Number?], inputs: List<Number>) -> Number {
-  proved require written.size < @lines.size and is_right_so_far(@formula, @lines, written, inputs)
-  proved require check.may_reach(@formula, @lines, written.size, inputs)
+fn Sheet.do_next_line(self, written: [Number?], figures: List<Number>) -> Number {
+  proved require written.size < @lines.size and is_right_so_far(@formula, @lines, written, figures)
+  proved require check.may_reach(@formula, @lines, written.size, figures)
   spec operation = @lines[written.size].step.operation
-  claim if succeeds { result == @formula.value(@lines[written.size].node, inputs) }
-  claim if fails stopped { @has_to_stop(stopped, inputs) }
+  claim if succeeds { result == @formula.value(@lines[written.size].node, figures) }
+  claim if fails stopped { @has_to_stop(stopped, figures) }
 
   // A subtraction only comes out below zero on a line that says to write a minus sign.
   claim if succeeds and operation is :subtract | :subtract_or_zero and result < 0 {
@@ -182,15 +182,15 @@ fn Sheet.do_next_line(self, written: [Number?], inputs: List<Number>) -> Number 
   }
 
   // The reader is never asked for a figure of an item that they don't have.
-  proved require if operation is :input(index) and allows_all(@formula.inputs, inputs) {
-    index < @formula.inputs.size and is_asked(@formula.inputs[index], inputs)
+  proved require if operation is :input(index) and allows_all(@formula.inputs, figures) {
+    index < @formula.inputs.size and is_asked(@formula.inputs[index], figures)
   }
 
   at = written.size
   line = @lines[at]
-  prove check.line_works(@formula, @lines, at, inputs)
+  prove check.line_works(@formula, @lines, at, figures)
   values = line.step.operands.map(operand => look_back(written, operand))
-  step.carry_out(line.step.operation, values, inputs) catch reason {
+  step.carry_out(line.step.operation, values, figures) catch reason {
     fail Stopped { line: at, reason }
   }
 }
@@ -199,13 +199,13 @@ spec fn is_right_so_far(
   formula: Formula,
   lines: [Line],
   written: [Number?],
-  inputs: [Number],
+  figures: [Number],
 ) -> Bool {
   written.size <= lines.size and every at, content in written {
     match content {
-      some(amount) => amount == formula.value(lines[at].node, inputs)
-        and formula.agrees(lines[at].filled_if, inputs)
-      none => not formula.agrees(lines[at].filled_if, inputs)
+      some(amount) => amount == formula.value(lines[at].node, figures)
+        and formula.agrees(lines[at].filled_if, figures)
+      none => not formula.agrees(lines[at].filled_if, figures)
     }
   }
 }

@@ -70,12 +70,12 @@ pub fn Operation.takes(self, operand_count: Int) -> Bool {
   }
 }
 
-// What an operation gives, in arithmetic that has no limits. `inputs` are the taxpayer's figures.
-pub spec fn outcome(operation: Operation, values: [Int], inputs: [Number]) -> Int {
+// What an operation gives, in arithmetic that has no limits.
+pub spec fn outcome(operation: Operation, values: [Int], figures: [Number]) -> Int {
   a = values.get(0) else 0
   b = values.get(1) else 0
   match operation {
-    :input(index) => if index < inputs.size { inputs[index] } else { 0 }
+    :input(index) => if index < figures.size { figures[index] } else { 0 }
     :repeat => a
     :add => values.sum()
     :subtract => a - b
@@ -107,22 +107,22 @@ pub spec fn Operation.is_symmetric(self) -> Bool {
   self is :add | :multiply(_) | :smallest | :largest | :all_yes | :any_yes
 }
 
-pub proof fn order_is_ignored(operation: Operation, a: [Int], b: [Int], inputs: [Number]) {
+pub proof fn order_is_ignored(operation: Operation, a: [Int], b: [Int], figures: [Number]) {
   require operation.is_symmetric(),
     is_permutation(a, b),
     operation is not :multiply(_) or a.size == 2
-  claim outcome(operation, a, inputs) == outcome(operation, b, inputs)
+  claim outcome(operation, a, figures) == outcome(operation, b, figures)
 }
 
 pub proof fn adds_no_decimals(
   operation: Operation,
   values: [Int],
-  inputs: [Number],
+  figures: [Number],
   places: Places,
 ) {
   require operation is :add | :subtract | :subtract_or_zero | :smallest | :largest
   require every value in values { value % number.unit(places) == 0 }
-  claim outcome(operation, values, inputs) % number.unit(places) == 0
+  claim outcome(operation, values, figures) % number.unit(places) == 0
 
   sum_of_multiples(values, number.unit(places))
 }
@@ -166,14 +166,14 @@ pub spec fn has_too_many_digits(amount: Int) -> Bool {
   max(amount, -amount) / number.one > 999_999_999_999_999
 }
 
-pub fn carry_out(operation: Operation, values: [Number], inputs: [Number]) -> Number {
+pub fn carry_out(operation: Operation, values: [Number], figures: [Number]) -> Number {
   require operation.takes(values.size)
-  claim if succeeds { result == outcome(operation, values, inputs) }
+  claim if succeeds { result == outcome(operation, values, figures) }
   claim (fails :zero_divisor) == (operation is :divide(_) and values[1] == 0)
-  claim (fails :too_large) == has_too_many_digits(outcome(operation, values, inputs))
+  claim (fails :too_large) == has_too_many_digits(outcome(operation, values, figures))
 
   exact: i128 = match operation {
-    :input(index) => inputs[index]
+    :input(index) => figures[index]
     :repeat => values[0]
     :add => values.sum()
     :subtract => values[0] - values[1]

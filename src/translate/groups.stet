@@ -53,7 +53,7 @@ fn Translator.group(edit self, statement: Statement, body: [Statement]) {
   sums = @bind_sums(body, questions, items)
   openings = List.filled_by(most, at => Opening {
     question: questions[at],
-    inputs: input_nodes(body, items[at]),
+    input_nodes: input_nodes(body, items[at]),
   })
 
   @groups.push(Group { items: openings, sums })
