@@ -8,7 +8,7 @@ import io
 import scan
 import system
 import unicode
-import ./example
+import ./figures { read_figures }
 import ./lower { TooBig, lower }
 import ./page
 import ./sheet { Sheet }
@@ -50,7 +50,7 @@ fn compile(file: cli.File) -> Sheet {
 }
 
 fn complete(sheet: Sheet, typed: [Text]) -> Text {
-  figures = example.read(sheet.formula.inputs, typed) catch e {
+  figures = read_figures(sheet.formula.inputs, typed) catch e {
     fail Failure { exit_code: 1, message: e.message }
   }
 

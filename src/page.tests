@@ -1,6 +1,6 @@
 // From a made-up formula to the printed page, and from there by hand to the result.
 import random
-import ./example
+import ./figures { read_figures }
 import ./fraction { Fraction, whole }
 import ./helpers { sheet_of }
 import ./random_formula { Sample, label_of, statement_of }
@@ -86,7 +86,7 @@ fn try_by_hand(sample: Sample) {
 
   for taxpayer in sample.taxpayers() {
     given = sample.given_by(taxpayer)
-    figures = example.read(sheet.formula.inputs, given.map(((name, value)) => "{name}={value}"))
+    figures = read_figures(sheet.formula.inputs, given.map(((name, value)) => "{name}={value}"))
     fractions = given.map(((_, value)) => random_formula.figure_value(value))
 
     // The sheet says to stop just when the formula, read from left to right, divides by zero.

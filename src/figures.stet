@@ -8,7 +8,7 @@ import ./syntax { Entry, Range }
 pub data Refusal { message: Text }
 
 // Returns a figure for each input, in order.
-pub fn read(inputs: [Input], typed: [Text]) -> List<Number> {
+pub fn read_figures(inputs: [Input], typed: [Text]) -> List<Number> {
   claim if succeeds { allows_all(inputs, result) }
 
   names = Set.of(inputs.map(input => name_of(input)))
