@@ -62,7 +62,7 @@ pub fn find_lines(formula: Formula, edit lines: [Line]) {
 // The name has these lines: one for each item, or for each branch that repeats its division.
 fn find_line(formula: Formula, lines: [Line], at: Size, mention: Mention, named: [Size]) -> Size {
   item = lines[at].label?.item()
-  own = named.filter(line => lines[line].label?.item() is none or lines[line].label?.item() == item)
+  own = named.filter(line => lines[line].label?.item() is not some(owner) or owner == item)
   first = own.first()
     else fail refusal(mention, "each item has its own, and this line is the same for all of them")
   if first > at {

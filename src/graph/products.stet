@@ -96,7 +96,8 @@ fn Graph.regrouped(edit self, at: Size, amounts: [Operand], rounding: Rounding?)
     }
   }
 
-  if amounts.size == 1 { return @in_turn(at, amounts, rounding) }
+  // Two amounts make the same line in either order.
+  if amounts.size <= 2 { return @in_turn(at, amounts, rounding) }
 
   // Fixed numbers are multiplied here, and not by the taxpayer.
   fixed = amounts.filter(amount => amount is :fixed(_))
