@@ -1,6 +1,6 @@
 // Decides what a label may mention, and which line each mention stands for.
 import ./check
-import ./formula { Formula, Label }
+import ./formula { Formula, Item }
 import ./line { Line }
 import ./syntax { Mention, Mistake, Statement }
 
@@ -43,11 +43,15 @@ fn refusal(mention: Mention, problem: Str) -> Mistake {
   Mistake { at: mention.at, message: "can't mention `{mention.name}`, since {problem}" }
 }
 
+// A line that has a label, and the item that the label names.
+data Labeled { line: Size, item: Item? }
+
 // Gives each mention its line. It goes by labels, since other lines can hold the same node's value.
 pub fn find_lines(formula: Formula, edit lines: [Line]) {
-  var labeled = Map<Text, List<Size>>()
+  var labeled = Map<Text, List<Labeled>>()
   for at, line in lines {
-    if line.label is some(label) { labeled.get_or_insert(label.name, []).push(at) }
+    label = line.label else continue
+    labeled.get_or_insert(label.name, []).push(Labeled { line: at, item: label.item() })
   }
 
   for at in 0..lines.size {
@@ -60,9 +64,15 @@ pub fn find_lines(formula: Formula, edit lines: [Line]) {
 }
 
 // The name has these lines: one for each item, or for each branch that repeats its division.
-fn find_line(formula: Formula, lines: [Line], at: Size, mention: Mention, named: [Size]) -> Size {
+fn find_line(
+  formula: Formula,
+  lines: [Line],
+  at: Size,
+  mention: Mention,
+  named: [Labeled],
+) -> Size {
   item = lines[at].label?.item()
-  own = named.filter(line => lines[line].label?.item() is not some(owner) or owner == item)
+  own = named.filter(other => other.item is none or other.item == item).map(other => other.line)
   first = own.first()
     else fail refusal(mention, "each item has its own, and this line is the same for all of them")
   if first > at {
