@@ -116,9 +116,6 @@ fn Graph.regrouped(edit self, at: Size, amounts: [Operand], rounding: Rounding?)
   spec unsorted = ordered
   ordered.sort_by(amount => @places(amount))
   proof order_keeps_product(ordered, unsorted)
-  prove every case: Case {
-    if @leads_to(case) { case.product(ordered).is_same(case.product(amounts)) }
-  }
 
   whole = try @in_turn(at, ordered, rounding)
   prove every case: Case {

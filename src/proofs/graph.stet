@@ -90,7 +90,6 @@ proof fn factor_is_multiplied(amounts: [Operand], next: Operand, factors: [Facto
     case.written_one_more(factors, done)
     prove case.product(amounts + [next]) == case.product(amounts).times(case.exact(next))
     ratio.same_products(case.product(amounts), before, case.exact(next), own)
-    ratio.same_is_transitive(case.product(after), case.product(amounts + [next]), before.times(own))
   }
 }
 

@@ -321,8 +321,6 @@ proof fn quotient_is_right(
       case.exact(found).is_same(stated_quotient(above, below, scope).rounded(rounding))
     }
   } by {
-    prove inverse([], case).times(stated_quotient(above, below, scope))
-      == stated_quotient(above, below, scope)
     ratio.same_after_rounding(
       case.exact(found),
       quotient(case.written(factors), divisors, case),

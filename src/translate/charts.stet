@@ -16,6 +16,8 @@ fn Translator.chart(edit self, statement: Statement, written: Table) -> Chart {
   var rows = List<Row>()
   for done, tier in tiers {
     invariant rows.size == done
+
+    // The rows so far say what their tiers do, with any missing amounts worked out.
     invariant every case: Case {
       if @graph.leads_to(case) { (old @graph).leads_to(case) and states_tiers(rows, tiers) }
     }
