@@ -126,9 +126,9 @@ Arithmetic is exact, and nothing is rounded unless you say so. Round each divisi
 `round(a / b * c, cents)`, and round any result that could have fractions of a cent.
 
 A percentage is just a number, so multiply by it, as in `a * (1 - 10%)` or `a + a * 16%`. To ask the
-taxpayer for a rate, use a `decimals` input. Its line then ends with "If it's a percentage, write it as a
-decimal: 16% is 0.16.", and `fill` takes `rate=16%` for it. If you want them to write 16 for 16%, declare
-it with `to 100`, and divide by 100 in the formula.
+taxpayer for a rate, use an input such as `decimals 4`. Its line then ends with "If it's a percentage,
+write it as a decimal: 16% is 0.16.", and `fill` takes `rate=16%` for it. If you want them to write 16
+for 16%, declare it with `to 100`, and divide by 100 in the formula.
 
 `and` and `or` are read from left to right, as far as the part that settles the answer. So
 `days > 0 and round(pay / days, cents) > 500` is No for someone with 0 days. With the parts in the
