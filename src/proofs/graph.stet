@@ -28,7 +28,7 @@ pub proof fn Case.product_of_both(self, a: [Operand], b: [Operand]) {
   ratio.product_of_both(a.map(factor => @exact(factor)), b.map(factor => @exact(factor)))
 }
 
-proof fn Case.product_of_pair(self, a: Operand, b: Operand) {
+pub proof fn Case.product_of_pair(self, a: Operand, b: Operand) {
   claim @product([a, b]) == @exact(a).times(@exact(b))
 }
 

@@ -48,8 +48,16 @@ fn Translator.tax_below(edit self, tier: Tier, below: [Row]) -> Number {
   }
 
   last = below.last() else return 0
-  width = @graph.add_step(tier.at, :subtract, [:fixed(tier.start), :fixed(last.start)])
-  tax = @graph.multiply(tier.at, [width, :fixed(last.rate)], none)
+  width: Number = tier.start - last.start
+  tax = @graph.multiply(tier.at, [:fixed(width), :fixed(last.rate)], none)
+
+  // The product isn't rounded, so it's exact.
+  prove every case: Case {
+    if @graph.leads_to(case) { case.value(tax) * number.one == width * last.rate }
+  } by {
+    case.product_of_pair(:fixed(width), :fixed(last.rate))
+  }
+
   :fixed(total) = @graph.add_step(tier.at, :add, [tax, :fixed(last.amount)])
     else panic("fixed numbers that aren't negative are worked out")
   total
